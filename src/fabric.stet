@@ -1,0 +1,122 @@
+// The loops of yarn and the needles that hold them. Only this module can move a loop, so its claims
+// hold for the whole program.
+
+// Loops and needles are both numbered from 0, in the order that they first appear.
+pub type LoopId = Size
+pub type NeedleId = Size
+
+pub type Fate = on_needle(NeedleId) | worked_into(LoopId) | bound_off
+
+pub data Loop {
+  through: List<LoopId>,  // The earlier loops that this one was pulled through.
+  fate: Fate,
+}
+
+// Each needle lists its loops from the far end to the working tip.
+pub type Fabric {
+  pub readonly loops: List<Loop> = [],
+  pub readonly needles: List<List<LoopId>> = [],
+}
+  // Whatever a needle holds is a live loop that belongs on that needle, and so on no other.
+  claim every needle, held in @needles {
+    every id in held { id < @loops.size and @loops[id].fate == :on_needle(needle) }
+  }
+
+  // A live loop is on its needle just once, and a worked one has a later loop pulled through it.
+  claim every id, each_loop in @loops {
+    match each_loop.fate {
+      :on_needle(needle) => needle < @needles.size and @needles[needle].count_of(id) == 1
+      :worked_into(later) => id < later < @loops.size and @loops[later].through.has(id)
+      :bound_off => true
+    }
+  }
+
+  // A loop is only pulled through loops that were there before it.
+  claim every id, each_loop in @loops {
+    every earlier in each_loop.through { earlier < id }
+  }
+
+pub fn Fabric.add_needle(edit self) -> NeedleId {
+  claim result == (old @needles).size and @needles == old @needles + [[]]
+  claim @loops == old @loops
+
+  @needles.push([])
+  @needles.size - 1
+}
+
+// Puts a new loop on a needle without using up a live one, as casting on and picking up do.
+pub fn Fabric.add_loop(edit self, needle: NeedleId, through: [LoopId]) -> LoopId {
+  require needle < @needles.size
+  proved require every id in through { id < @loops.size }
+  claim result == (old @loops).size
+  claim @loops == old @loops + [Loop { through, fate: :on_needle(needle) }]
+  claim @needles == (old @needles).with_item_at(needle, (old @needles)[needle] + [result])
+
+  id = @loops.size
+  @loops.push(Loop { through, fate: :on_needle(needle) })
+  @needles[needle].push(id)
+  id
+}
+
+// Pulls a new loop through the `count` loops at the tip of one needle, and onto another.
+pub fn Fabric.work(edit self, from: NeedleId, to: NeedleId, count: Size) -> LoopId {
+  require from < @needles.size, to < @needles.size, from != to, count <= @needles[from].size
+  spec kept = (old @needles)[from].size - count
+  claim result == (old @loops).size and @loops.size == result + 1
+  claim @loops[result].through == (old @needles)[from][kept..]
+  claim every id in @loops[result].through { @loops[id].fate == :worked_into(result) }
+  claim @needles.size == (old @needles).size
+  claim @needles[from] == (old @needles)[from][..kept]
+  claim @needles[to] == (old @needles)[to] + [result]
+
+  through = copy @needles[from][@needles[from].size - count..]
+  id = @add_loop(to, through)
+  for done in 0..count {
+    invariant @loops.size == id + 1 and @loops[id].through == through
+    invariant @needles.size == (old @needles).size and @needles[to] == (old @needles)[to] + [id]
+    invariant @needles[from] == (old @needles)[from][..kept + count - done]
+    invariant every at in count - done..count { @loops[through[at]].fate == :worked_into(id) }
+
+    @drop_into(from, id)
+  }
+
+  id
+}
+
+// Lets the loop at a needle's tip slide off, now that a later loop holds it.
+fn Fabric.drop_into(edit self, needle: NeedleId, later: LoopId) {
+  require needle < @needles.size, later < @loops.size
+  proved require @needles[needle].last() is some(tip) and @loops[later].through.has(tip)
+
+  id = @needles[needle].pop() else panic("the needle has a loop")
+  @loops[id].fate = :worked_into(later)
+}
+
+// Moves the loop at the tip of one needle to the tip of another, without working it.
+pub fn Fabric.slip(edit self, from: NeedleId, to: NeedleId) -> LoopId {
+  require from < @needles.size, to < @needles.size, from != to, @needles[from].size > 0
+  claim @loops.size == (old @loops).size and @needles.size == (old @needles).size
+  claim @needles[from] + [result] == (old @needles)[from]
+  claim @needles[to] == (old @needles)[to] + [result]
+
+  id = @needles[from].pop() else panic("the needle has a loop")
+  @loops[id].fate = :on_needle(to)
+  @needles[to].push(id)
+  id
+}
+
+// Takes the loop at a needle's tip off it for good.
+pub fn Fabric.bind_off(edit self, needle: NeedleId) {
+  require needle < @needles.size, @needles[needle].size > 0
+
+  id = @needles[needle].pop() else panic("the needle has a loop")
+  @loops[id].fate = :bound_off
+}
+
+// Makes the other end of a double-pointed needle its working tip.
+pub fn Fabric.change_ends(edit self, needle: NeedleId) {
+  require needle < @needles.size
+  claim @loops == old @loops
+
+  @needles[needle].reverse()
+}
