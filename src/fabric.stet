@@ -36,6 +36,8 @@ pub type Fabric {
     every earlier in each_loop.through { earlier < id }
   }
 
+pub fn Fabric.new() -> Fabric { Fabric {} }
+
 pub fn Fabric.add_needle(edit self) -> NeedleId {
   claim result == (old @needles).size and @needles == old @needles + [[]]
   claim @loops == old @loops

@@ -1,6 +1,6 @@
 // Three loops on needle 0, and an empty needle 1.
 fn three_loops() -> Fabric {
-  var fabric = Fabric {}
+  var fabric = Fabric()
   for _ in 0..2 { _ = fabric.add_needle() }
   for _ in 0..3 { _ = fabric.add_loop(0, []) }
   fabric

@@ -1,0 +1,22 @@
+// The things that a knitter can be told to do.
+
+// A stitch puts a loop on the right needle, or binds one off, and a move rearranges the needles.
+pub type Kind = stitch | move
+
+// `takes` is how many loops it uses from the left needle.
+pub table Maneuver | kind: Kind | takes: Size | title: Str {
+  cast_on          | :stitch    | 0           | "Cast on"
+  knit             | :stitch    | 1           | "Knit"
+  purl             | :stitch    | 1           | "Purl"
+  slip             | :stitch    | 1           | "Slip"
+  k2tog            | :stitch    | 2           | "Knit two together"
+  ssk              | :stitch    | 2           | "Slip, slip, knit"
+  p2tog            | :stitch    | 2           | "Purl two together"
+  ssp              | :stitch    | 2           | "Slip, slip, purl"
+  bind_off         | :stitch    | 1           | "Bind off"
+  turn             | :move      | 0           | "Turn"
+  short_turn       | :move      | 0           | "Turn partway: a short row"
+  next_needle      | :move      | 0           | "Go on to the next needle"
+  gather           | :move      | 0           | "Gather onto one needle"
+  spare            | :move      | 0           | "Take a spare needle"
+}
