@@ -1,0 +1,196 @@
+// Reads a teacher's directions. README.md describes the notation.
+import scan
+import ./maneuvers { Maneuver }
+
+pub type Count = Int where it >= 1
+
+// A stretch of a row's text, in bytes.
+pub data Span { from: Size, to: Size }
+
+// How far to carry on. `to end` leaves 0 stitches.
+pub type Extent = times(Count) | leaving(Int)
+
+pub type Action = one(Maneuver) | group(List<Instruction>)
+pub data Instruction { action: Action, extent: Extent, span: Span }
+
+// One line of instructions. `text` is the whole line, with its label but without its comment.
+pub data Row { line: Int, text: Text, instructions: List<Instruction> }
+
+// A row is named by its position in `Pattern.rows`.
+pub type Block = row(Size) | repeat(count: Count, blocks: List<Block>)
+
+pub data Pattern { title: Text, rows: List<Row>, blocks: List<Block> }
+
+pub data Mistake { line: Int, column: Int, message: Text }
+
+const letters = ascii_set_where(c => c.is_letter())
+const digits = ascii_set("0123456789")
+const word_bytes = ascii_set_where(c => c.is_letter() or c.is_digit())
+
+// These words take a number, as in `k5` or `co 24`.
+table counted_word(word: Str) -> Maneuver? {
+  "co" => :cast_on
+  "k"  => :knit
+  "p"  => :purl
+  "sl" => :slip
+  "bo" => :bind_off
+  else => none
+}
+
+table plain_word(word: Str) -> Maneuver? {
+  "k2tog"  => :k2tog
+  "ssk"    => :ssk
+  "p2tog"  => :p2tog
+  "ssp"    => :ssp
+  "turn"   => :turn
+  "next"   => :next_needle
+  "gather" => :gather
+  "spare"  => :spare
+  else     => none
+}
+
+// A `repeat` whose `end` hasn't been read yet, and the blocks that came before it.
+data OpenRepeat { line: Int, count: Count, before: List<Block> }
+
+pub fn parse(source: Str) -> Pattern {
+  var pattern = Pattern { title: "A knitting lesson", rows: [], blocks: [] }
+  var open = List<OpenRepeat>()
+  for index, whole_line in source.trim_prefix("\u{feff}").lines() {
+    line = index + 1
+    parse_line(edit pattern, edit open, line, whole_line) catch e {
+      fail match e {
+        scan.ParseError(error) => Mistake { line, column: error.column, message: error.message }
+        TooDeep(_) => Mistake { line, column: 1, message: "the brackets are nested too deeply" }
+      }
+    }
+  }
+
+  if open.last() is some(repeat) {
+    fail Mistake { line: repeat.line, column: 1, message: "this repeat has no `end`" }
+  }
+
+  if pattern.rows.is_empty() {
+    fail Mistake { line: 1, column: 1, message: "there are no instructions" }
+  }
+
+  pattern
+}
+
+fn parse_line(edit pattern: Pattern, edit open: List<OpenRepeat>, line: Int, whole_line: Str) {
+  // A title is taken whole, since it may have a # in it.
+  if whole_line.cut(':') is (label, some(title)) and label.trim().equals_no_case_ascii("title") {
+    pattern.title = title.trim()
+    return
+  }
+
+  text = whole_line.cut('#').0.trim_end()
+  if text.is_empty() { return }
+
+  var input = scan.new(text)
+  if text.has(':') {
+    _ = input.eat_until(':')
+    input.expect_token(":")
+  } else if eat_keyword(edit input, "repeat") {
+    count = parse_count(edit input)
+    input.expect_end()
+    open.push(OpenRepeat { line, count, before: replace(edit pattern.blocks, []) })
+    return
+  } else if eat_keyword(edit input, "end") {
+    input.expect_end()
+    repeat = open.pop() else fail input.error_at(0, "this `end` has no repeat")
+    if pattern.blocks.is_empty() { fail input.error_at(0, "this repeat has no rows") }
+    blocks = replace(edit pattern.blocks, repeat.before)
+    pattern.blocks.push(:repeat(repeat.count, blocks))
+    return
+  }
+
+  instructions = parse_instructions(edit input)
+  if input.skip_to_token() is not none { fail input.error("expected a comma") }
+  pattern.blocks.push(:row(pattern.rows.size))
+  pattern.rows.push(Row { line, text, instructions })
+}
+
+fn parse_instructions(edit input: scan.Scanner) -> List<Instruction> {
+  max_depth 1000  // Deeper brackets are refused, so that they can't overflow the stack.
+
+  var instructions = [parse_instruction(edit input)] + List<Instruction>()
+  while input.eat_token(",") { instructions.push(parse_instruction(edit input)) }
+  instructions
+}
+
+fn parse_instruction(edit input: scan.Scanner) -> Instruction {
+  _ = input.skip_to_token()
+  from = input.offset()
+  (action, count) = parse_action(edit input)
+  extent: Extent = if count is some(times) { :times(times) } else { parse_extent(edit input) }
+  if extent is not :times(_) and not uses_fixed_stitches(action) {
+    fail input.error_at(from, "only stitches from the left needle can be repeated with `to`")
+  }
+
+  Instruction {
+    action,
+    extent,
+    span: Span { from, to: from + input.text_since(from).trim_end().size },
+  }
+}
+
+// Returns the action, and the number that's part of it, as in `k5`.
+fn parse_action(edit input: scan.Scanner) -> (Action, Count?) {
+  for (opener, closer) in [("(", ")"), ("[", "]")] {
+    if input.eat_token(opener) {
+      instructions = parse_instructions(edit input)
+      if not input.eat_token(closer) { fail input.error("expected a comma or `{closer}`") }
+      return (:group(instructions), none)
+    }
+  }
+
+  start = input
+  word = input.eat_word(word_bytes)
+  if plain_word(word.lower_ascii()) is some(maneuver) { return (:one(maneuver), none) }
+  if word.is_empty() { fail input.error("expected an instruction") }
+
+  input = start
+  stem = input.eat_word(letters)
+  if counted_word(stem.lower_ascii()) is some(maneuver)
+      and word[stem.size..].bytes.all(c => c.is_digit()) {
+    has_count = input.skip_to_token() is some(next) and next.is_digit()
+    return (:one(maneuver), if has_count { parse_count(edit input) } else { none })
+  }
+
+  fail start.error("`{word}` isn't an instruction")
+}
+
+fn parse_extent(edit input: scan.Scanner) -> Extent {
+  if eat_keyword(edit input, "x") { return :times(parse_count(edit input)) }
+  if not eat_keyword(edit input, "to") { return :times(1) }
+  if eat_keyword(edit input, "end") { return :leaving(0) }
+  if eat_keyword(edit input, "last") { return :leaving(parse_count(edit input)) }
+  fail input.error("expected `end` or `last`")
+}
+
+fn parse_count(edit input: scan.Scanner) -> Count {
+  _ = input.skip_to_token()
+  at = input.offset()
+  written = input.eat_word(digits)
+  if written.is_empty() { fail input.error("expected a number") }
+  number = written.to_int() else fail input.error_at(at, "this number is too large")
+  Count.of(number) else fail input.error_at(at, "a count has to be at least 1")
+}
+
+// Ignores case, and lets a number follow directly, as in `x3`.
+fn eat_keyword(edit input: scan.Scanner, keyword: Str) -> Bool {
+  _ = input.skip_to_token()
+  var ahead = input
+  if not ahead.eat_word(letters).equals_no_case_ascii(keyword) { return false }
+  input = ahead
+  true
+}
+
+// Such an action brings the end of the needle closer each time, so repeating it has to finish.
+fn uses_fixed_stitches(action: Action) -> Bool {
+  match action {
+    :one(maneuver) => maneuver.takes > 0
+    :group(parts) =>
+      parts.all(part => part.extent is :times(_) and uses_fixed_stitches(part.action))
+  }
+}

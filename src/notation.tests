@@ -1,0 +1,61 @@
+// Writes the first row's instructions out in full, as in "knit*2 (slip*1)-0".
+fn outline(source: Str) -> Text { outline_of(parse(source).rows[0].instructions) }
+
+fn outline_of(instructions: [Instruction]) -> Text {
+  instructions
+    .map(instruction => {
+      action = match instruction.action {
+        :one(maneuver) => "{maneuver.name}"
+        :group(parts) => "({outline_of(parts)})"
+      }
+
+      match instruction.extent {
+        :times(count) => "{action}*{count}"
+        :leaving(count) => "{action}-{count}"
+      }
+    })
+    .join(" ")
+}
+
+fn mistake(source: Str) -> Text {
+  _ = parse(source) catch e { return "{e.line}:{e.column}: {e.message}" }
+  "no mistake"
+}
+
+expect outline("co 24, K5, p, sl1, bo 2") == "cast_on*24 knit*5 purl*1 slip*1 bind_off*2"
+expect outline("k2, k2tog, SSK x2, p2tog, ssp") == "knit*2 k2tog*1 ssk*2 p2tog*1 ssp*1"
+expect outline("turn, next, gather, spare") == "turn*1 next_needle*1 gather*1 spare*1"
+expect outline("Row 1: k to last 3, p to end  # why: because") == "knit-3 purl-0"
+expect outline("[(k1, p1) to end, next] x 3") == "((knit*1 purl*1)-0 next_needle*1)*3"
+
+test "a span covers its instruction and no more" {
+  row = parse("  Row ½: k to end , (k1, p1) x2 , turn # back").rows[0]
+  expect row.instructions.map(part => "{row.text[part.span.from..part.span.to]}")
+    == ["k to end", "(k1, p1) x2", "turn"]
+}
+
+test "repeats of rows nest" {
+  pattern = parse("Title: Sock #2\r\nco 2\nrepeat 3\n turn\n\n Repeat 2\n k\n end\nend\nbo")
+  expect pattern.title == "Sock #2"
+  expect pattern.rows.map(row => row.line) == [2, 4, 7, 10]
+  expect pattern.blocks == [:row(0), :repeat(3, [:row(1), :repeat(2, [:row(2)])]), :row(3)]
+}
+
+expect mistake("co 2\nRow: k1, k3tog") == "2:10: `k3tog` isn't an instruction"
+expect mistake("k1 p1") == "1:4: expected a comma"
+expect mistake("k1,") == "1:4: expected an instruction"
+expect mistake("(k1, p1]") == "1:8: expected a comma or `)`"
+expect mistake("k0") == "1:2: a count has to be at least 1"
+expect mistake("k99999999999999999999") == "1:2: this number is too large"
+expect mistake("ssk x") == "1:6: expected a number"
+expect mistake("k to toe") == "1:6: expected `end` or `last`"
+expect mistake("repeat 2\nk") == "1:1: this repeat has no `end`"
+expect mistake("repeat 2\nend") == "2:1: this repeat has no rows"
+expect mistake("k\nend") == "2:1: this `end` has no repeat"
+expect mistake("# nothing") == "1:1: there are no instructions"
+expect mistake("(".repeat(100_000)) == "1:1: the brackets are nested too deeply"
+
+test "a repeat that might never reach the end of the needle is refused" {
+  expect mistake("{each("co", "turn", "(k1, turn)", "(k to last 2)")} to end")
+    == "1:1: only stitches from the left needle can be repeated with `to`"
+}
