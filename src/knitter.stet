@@ -4,7 +4,7 @@ import ./maneuvers { Maneuver }
 
 // Why the knitter can't do what the directions say.
 pub type Trouble =
-  | too_few(needed: i128, remaining: Int)
+  | too_few(needed: i128, remaining: Int, reserved: Int)
   | left_needle_in_use(remaining: Int)
   | no_other_needle
 
@@ -43,8 +43,22 @@ pub fn Knitter.stitch(edit self, maneuver: Maneuver) -> LoopId {
   id
 }
 
-// Turns the work around, and returns which kind of turn that was.
-pub fn Knitter.turn(edit self) -> Maneuver {
+// Makes a move, and returns it, or for a turn, the kind of turn that it was.
+pub fn Knitter.move(edit self, maneuver: Maneuver) -> Maneuver {
+  require maneuver.kind == :move
+
+  match maneuver {
+    :turn | :short_turn => return @turn()
+    :next_needle => @next_needle()
+    :gather => @gather()
+    :spare => @take_spare()
+    else => panic("a stitch isn't a move")
+  }
+
+  maneuver
+}
+
+fn Knitter.turn(edit self) -> Maneuver {
   kind: Maneuver = if @remaining() > 0 { :short_turn } else { :turn }
   swap(edit @left, edit @right)
   @is_right_side = not @is_right_side
@@ -54,7 +68,7 @@ pub fn Knitter.turn(edit self) -> Maneuver {
 }
 
 // Puts the right needle down, and uses the empty left one to work the next needle's stitches.
-pub fn Knitter.next_needle(edit self) {
+fn Knitter.next_needle(edit self) {
   if @remaining() > 0 { fail Trouble.left_needle_in_use(@remaining()) }
   if @resting.is_empty() and @fabric.needles[@right].is_empty() { fail Trouble.no_other_needle }
 
@@ -64,7 +78,7 @@ pub fn Knitter.next_needle(edit self) {
 }
 
 // Keeps the right needle in hand, so that the next needle's stitches will join those on it.
-pub fn Knitter.gather(edit self) {
+fn Knitter.gather(edit self) {
   if @remaining() > 0 { fail Trouble.left_needle_in_use(@remaining()) }
   if @resting.is_empty() { fail Trouble.no_other_needle }
 
@@ -72,7 +86,7 @@ pub fn Knitter.gather(edit self) {
 }
 
 // Puts the right needle down, and carries on with an empty one.
-pub fn Knitter.take_spare(edit self) {
+fn Knitter.take_spare(edit self) {
   @rest_right_needle()
   for needle, held in @fabric.needles {
     if held.is_empty() and needle != @left {

@@ -1,0 +1,131 @@
+// Follows the directions one stitch at a time, and records each step.
+import ./fabric { LoopId }
+import ./knitter { Knitter, Trouble }
+import ./maneuvers { Maneuver }
+import ./notation { Action, Block, Count, Instruction, Pattern, Span }
+
+// Which time through the innermost `repeat` block this is, counted from 1.
+pub data Pass { number: Int, of: Int }
+
+// A place in the directions.
+pub data Cue { row: Size, span: Span, pass: Pass? }
+
+// One stitch or one move. A stitch has the loop that it made or slipped.
+pub data Step { maneuver: Maneuver, loop_id: LoopId?, cue: Cue }
+
+pub data Stop { cue: Cue, trouble: Trouble }
+
+pub type Lesson {
+  pub readonly knitter: Knitter,
+  pub readonly steps: List<Step> = [],
+  pub readonly stop: Stop? = none,
+}
+
+// Plays the directions to their end, or as far as the first instruction that can't be followed.
+pub fn play(pattern: Pattern) -> Lesson {
+  var lesson = Lesson { knitter: Knitter() }
+  lesson.play_blocks(pattern, pattern.blocks, none) catch stop { lesson.stop = stop }
+  lesson
+}
+
+fn Lesson.play_blocks(edit self, pattern: Pattern, blocks: [Block], pass: Pass?) {
+  for block in blocks {
+    match block {
+      :row(row) => for instruction in pattern.rows[row].instructions {
+        @follow(instruction, Cue { row, span: instruction.span, pass }, 0)
+      }
+      :repeat(count, inner) => for number in 1..=count {
+        @play_blocks(pattern, inner, Pass { number, of: count })
+      }
+    }
+  }
+}
+
+// `reserved` is how many stitches an enclosing `to last` keeps back.
+fn Lesson.follow(edit self, instruction: Instruction, cue: Cue, reserved: Int) {
+  match instruction.extent {
+    :times(count) => @repeat(instruction.action, count, cue, reserved)
+    :leaving(count) => @work_until(instruction.action, count, cue)
+  }
+}
+
+fn Lesson.work_until(edit self, action: Action, reserved: Int, cue: Cue) {
+  remaining = @knitter.remaining()
+  if remaining < reserved { fail Stop { cue, trouble: :too_few(reserved, remaining, 0) } }
+
+  match action {
+    // Rounding up makes a decrease that's left with one stitch stop the lesson.
+    :one(maneuver) =>
+      @work_stitches(maneuver, (remaining - reserved).ceil_div(maneuver.takes), cue, reserved)
+    :group(_) => while @knitter.remaining() > reserved { @repeat(action, 1, cue, reserved) }
+  }
+}
+
+fn Lesson.repeat(edit self, action: Action, count: Count, cue: Cue, reserved: Int) {
+  match action {
+    :one(maneuver) => match maneuver.kind {
+      :stitch => @work_stitches(maneuver, count, cue, reserved)
+      :move => for _ in 0..count { @move(maneuver, cue) }
+    }
+    :group(parts) => for _ in 0..count {
+      for part in parts { @follow(part, Cue { ..cue, span: part.span }, reserved) }
+    }
+  }
+}
+
+fn Lesson.work_stitches(edit self, maneuver: Maneuver, count: Int, cue: Cue, reserved: Int) {
+  require maneuver.kind == :stitch, count >= 0, 0 <= reserved <= @knitter.remaining()
+
+  // The lesson stops exactly when there are too few stitches, at this instruction, and before any
+  // of it is worked.
+  claim fails == (count * maneuver.takes > (old @knitter).remaining() - reserved)
+  claim if fails Stop(stop) { stop.cue == cue and identical(self, old self) }
+  claim if succeeds {
+    @steps.size == (old @steps).size + count
+      and @knitter.remaining() == (old @knitter).remaining() - count * maneuver.takes
+  }
+
+  needed: i128 = i128(count) * maneuver.takes
+  available = @knitter.remaining() - reserved
+  if needed > available {
+    fail Stop { cue, trouble: :too_few(needed, available, reserved) }
+  }
+
+  for done in 0..count {
+    invariant @steps.size == (old @steps).size + done
+    invariant @knitter.remaining() == (old @knitter).remaining() - done * maneuver.takes
+
+    @steps.push(Step { maneuver, loop_id: @knitter.stitch(maneuver), cue })
+  }
+}
+
+fn Lesson.move(edit self, maneuver: Maneuver, cue: Cue) {
+  made = @knitter.move(maneuver) catch trouble { fail Stop { cue, trouble } }
+  @steps.push(Step { maneuver: made, loop_id: none, cue })
+}
+
+// Says what went wrong, as in "`k12` needs 12 stitches, but only 10 remain".
+pub fn Stop.message(self, pattern: Pattern) -> Text {
+  written = pattern.rows[@cue.row].text[@cue.span.from..@cue.span.to]
+  reason = match @trouble {
+    :too_few(needed, remaining, reserved) => {
+      noun = if needed == 1 { "stitch" } else { "stitches" }
+      limit = if reserved > 0 { " before the last {reserved}" } else { "" }
+      "needs {needed} {noun}, but {what_remains(remaining)}{limit}"
+    }
+    :left_needle_in_use(remaining) =>
+      "needs an empty left needle, but it still has {remaining.with_noun("stitch", "stitches")}"
+    :no_other_needle => "needs another needle with stitches on it, but there isn't one"
+  }
+
+  pass = if @cue.pass is some(pass) { " (repeat {pass.number} of {pass.of})" } else { "" }
+  "`{written}` {reason}{pass}"
+}
+
+fn what_remains(count: Int) -> Text {
+  match count {
+    0 => "none remain"
+    1 => "only 1 remains"
+    else => "only {count} remain"
+  }
+}

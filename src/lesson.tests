@@ -1,0 +1,48 @@
+import ./notation
+
+fn played(source: Str) -> Lesson { play(notation.parse(source)) }
+
+fn maneuvers_after(cast_on: Int, source: Str) -> Text {
+  steps = played("co {cast_on}, turn\n{source}").steps
+  steps[cast_on + 1..].map(step => step.maneuver.name).join(" ")
+}
+
+// Says how many steps follow the cast-on and its turn, and why the lesson stopped.
+fn ending(cast_on: Int, source: Str) -> Text {
+  pattern = notation.parse("co {cast_on}, turn\n{source}")
+  lesson = play(pattern)
+  message = lesson.stop.map(stop => stop.message(pattern)) else "finished"
+  "{lesson.steps.size - cast_on - 1}: {message}"
+}
+
+expect maneuvers_after(5, "(k1, p1) x2, turn") == "knit purl knit purl short_turn"
+expect maneuvers_after(5, "k to last 3, ssk, sl to end, turn") == "knit knit ssk slip turn"
+expect maneuvers_after(7, "[sl1, k2tog] to last 1") == "slip k2tog slip k2tog"
+expect maneuvers_after(1, "repeat 2\nk1\nturn\nend\nbo") == "knit turn knit turn bind_off"
+
+expect ending(10, "k10") == "10: finished"
+expect ending(3, "k to last 3, k3, k to end") == "3: finished"
+expect ending(10, "k11, turn, p1") == "0: `k11` needs 11 stitches, but only 10 remain"
+expect ending(3, "k2, ssk") == "2: `ssk` needs 2 stitches, but only 1 remains"
+expect ending(5, "k2tog to end") == "0: `k2tog to end` needs 6 stitches, but only 5 remain"
+expect ending(2, "k to last 3") == "0: `k to last 3` needs 3 stitches, but only 2 remain"
+expect ending(3, "(k1, p1) to end") == "3: `p1` needs 1 stitch, but none remain"
+
+expect ending(6, "(k1, ssk) to last 1")
+  == "3: `ssk` needs 2 stitches, but only 1 remains before the last 1"
+
+expect ending(3, "repeat 5\nssk, k to end, turn\nend")
+  == "5: `ssk` needs 2 stitches, but only 1 remains (repeat 3 of 5)"
+
+expect ending(2, "ssk x9223372036854775807")
+  == "0: `ssk x9223372036854775807` needs 18446744073709551614 stitches, but only 2 remain"
+
+expect ending(2, "k1, next") == "1: `next` needs an empty left needle, but it still has 1 stitch"
+
+expect ending(2, "k2, gather")
+  == "2: `gather` needs another needle with stitches on it, but there isn't one"
+
+test "a row doesn't spill onto the next needle" {
+  lesson = played("co 2, spare, co 2, next\nk3")
+  expect lesson.stop?.trouble == :too_few(3, 2, 0)
+}
