@@ -1,0 +1,34 @@
+// The story of every loop, as text.
+import ./fabric { LoopId, needle_name }
+import ./lesson { Lesson }
+import ./notation { Pattern }
+
+// Writes a line for each loop, and then one for each needle that holds any. Loops are numbered
+// from 1.
+pub fn describe(pattern: Pattern, lesson: Lesson) -> Text {
+  fabric = lesson.knitter.fabric
+  var text = ""
+  for step in lesson.steps {
+    id = step.loop_id else continue
+    if step.maneuver == :slip { continue }
+
+    through = fabric.loops[id].through
+    origin = if through.is_empty() { "" } else { " through {numbers(through.sorted())}" }
+    fate = match fabric.loops[id].fate {
+      :on_needle(needle) => "on needle {needle_name(needle)}"
+      :worked_into(later) => "worked into {later + 1}"
+      :bound_off => "bound off"
+    }
+
+    line = pattern.rows[step.cue.row].line
+    text.add("loop {id + 1}: {step.maneuver.name}{origin} (line {line}), {fate}\n")
+  }
+
+  for needle, held in fabric.needles {
+    if not held.is_empty() { text.add("needle {needle_name(needle)}: {numbers(held)}\n") }
+  }
+
+  text
+}
+
+fn numbers(ids: [LoopId]) -> Text { ids.map(id => "{id + 1}").join(" ") }
