@@ -1,10 +1,12 @@
 // A knitter's two hands, and the needles that rest in the work.
+import ./edges { Edges, spread_evenly }
 import ./fabric { Fabric, LoopId, NeedleId }
 import ./maneuvers { Maneuver }
 
 // Why the knitter can't do what the directions say.
 pub type Trouble =
   | too_few(needed: i128, remaining: Int, reserved: Int)
+  | edge_too_short(needed: Int, remaining: Int)
   | left_needle_in_use(remaining: Int)
   | no_other_needle
 
@@ -15,6 +17,7 @@ pub type Knitter {
   // These are in the order that the yarn will reach them, each with its tip toward the yarn.
   pub readonly resting: List<NeedleId> = [],
   pub readonly is_right_side: Bool = true,
+  edges: Edges = Edges(),
 }
 
 pub fn Knitter.new() -> Knitter {
@@ -29,7 +32,7 @@ pub fn Knitter.remaining(self) -> Size { @fabric.needles[@left].size }
 
 // Works one stitch, and returns the loop that it made or slipped.
 pub fn Knitter.stitch(edit self, maneuver: Maneuver) -> LoopId {
-  require maneuver.kind == :stitch, maneuver.takes <= @remaining()
+  require maneuver.kind == :stitch, maneuver != :pick_up, maneuver.takes <= @remaining()
   claim @remaining() == (old self).remaining() - maneuver.takes
 
   // A new loop is pulled through the loops that were next on the left needle, and no others.
@@ -41,6 +44,28 @@ pub fn Knitter.stitch(edit self, maneuver: Maneuver) -> LoopId {
   id = @fabric.work(@left, @right, maneuver.takes)
   if maneuver == :bind_off { @fabric.bind_off(@right) }
   id
+}
+
+// Picks up `count` stitches along the edge that the yarn has reached, and returns their loops.
+pub fn Knitter.pick_up(edit self, count: Int) -> List<LoopId> {
+  require count >= 1
+  claim if succeeds { result.size == count }
+  claim if fails { identical(self, old self) }
+
+  if @remaining() > 0 { fail Trouble.left_needle_in_use(@remaining()) }
+
+  // A loop that's still on a needle isn't part of the edge yet.
+  edge = @edges.next().filter(id => @fabric.loops[id].fate is not :on_needle(_))
+  if count > edge.size { fail Trouble.edge_too_short(count, edge.size) }
+
+  @edges.close_next()
+  var made = List<LoopId>()
+  for id in spread_evenly(edge, count) {
+    if id >= @fabric.loops.size { panic("an edge only has loops that were made") }
+    made.push(@fabric.add_loop(@right, [id]))
+  }
+
+  made
 }
 
 // Makes a move, and returns it, or for a turn, the kind of turn that it was.
@@ -59,7 +84,13 @@ pub fn Knitter.move(edit self, maneuver: Maneuver) -> Maneuver {
 }
 
 fn Knitter.turn(edit self) -> Maneuver {
-  kind: Maneuver = if @remaining() > 0 { :short_turn } else { :turn }
+  var kind = Maneuver.turn
+  worked = @fabric.needles[@right]
+  if (worked.first(), worked.last()) is (some(first), some(last)) {
+    if @remaining() > 0 { kind = :short_turn } else { @edges.add_row(first, last, @resting.size) }
+  }
+
+  @edges.turn(@resting.size)
   swap(edit @left, edit @right)
   @is_right_side = not @is_right_side
   @resting.reverse()
@@ -75,6 +106,7 @@ fn Knitter.next_needle(edit self) {
   @rest_right_needle()
   @right = @left
   @left = @resting.remove(0)
+  @edges.pass_needle()
 }
 
 // Keeps the right needle in hand, so that the next needle's stitches will join those on it.
@@ -83,6 +115,7 @@ fn Knitter.gather(edit self) {
   if @resting.is_empty() { fail Trouble.no_other_needle }
 
   @left = @resting.remove(0)
+  @edges.pass_needle()
 }
 
 // Puts the right needle down, and carries on with an empty one.

@@ -63,6 +63,7 @@ fn Lesson.work_until(edit self, action: Action, reserved: Int, cue: Cue) {
 
 fn Lesson.repeat(edit self, action: Action, count: Count, cue: Cue, reserved: Int) {
   match action {
+    :one(:pick_up) => @pick_up(count, cue)
     :one(maneuver) => match maneuver.kind {
       :stitch => @work_stitches(maneuver, count, cue, reserved)
       :move => for _ in 0..count { @move(maneuver, cue) }
@@ -74,7 +75,8 @@ fn Lesson.repeat(edit self, action: Action, count: Count, cue: Cue, reserved: In
 }
 
 fn Lesson.work_stitches(edit self, maneuver: Maneuver, count: Int, cue: Cue, reserved: Int) {
-  require maneuver.kind == :stitch, count >= 0, 0 <= reserved <= @knitter.remaining()
+  require maneuver.kind == :stitch, maneuver != :pick_up
+  require count >= 0, 0 <= reserved <= @knitter.remaining()
 
   // The lesson stops exactly when there are too few stitches, at this instruction, and before any
   // of it is worked.
@@ -99,6 +101,11 @@ fn Lesson.work_stitches(edit self, maneuver: Maneuver, count: Int, cue: Cue, res
   }
 }
 
+fn Lesson.pick_up(edit self, count: Count, cue: Cue) {
+  made = @knitter.pick_up(count) catch trouble { fail Stop { cue, trouble } }
+  for id in made { @steps.push(Step { maneuver: :pick_up, loop_id: id, cue }) }
+}
+
 fn Lesson.move(edit self, maneuver: Maneuver, cue: Cue) {
   made = @knitter.move(maneuver) catch trouble { fail Stop { cue, trouble } }
   @steps.push(Step { maneuver: made, loop_id: none, cue })
@@ -113,6 +120,8 @@ pub fn Stop.message(self, pattern: Pattern) -> Text {
       limit = if reserved > 0 { " before the last {reserved}" } else { "" }
       "needs {needed} {noun}, but {what_remains(remaining)}{limit}"
     }
+    :edge_too_short(needed, remaining) =>
+      "needs {needed.with_noun("loop", "loops")} along a flap's edge, but {what_remains(remaining)}"
     :left_needle_in_use(remaining) =>
       "needs an empty left needle, but it still has {remaining.with_noun("stitch", "stitches")}"
     :no_other_needle => "needs another needle with stitches on it, but there isn't one"

@@ -46,3 +46,38 @@ test "a row doesn't spill onto the next needle" {
   lesson = played("co 2, spare, co 2, next\nk3")
   expect lesson.stop?.trouble == :too_few(3, 2, 0)
 }
+
+// Loops 0 to 2 are the heel and 3 and 4 the instep. From the bottom up, the flap's first edge is
+// loops 6 and 10, and its second is 0 and 8.
+const flap = """
+  co 3, spare, co 2, next
+  repeat 2
+    sl1, k to end, turn
+    sl1, p to end, turn
+  end
+  sl1, k to end
+
+  """
+
+fn picked_up_through(source: Str) -> List<LoopId> {
+  lesson = played(source)
+  picked = lesson.steps.filter(step => step.maneuver == :pick_up).filter_map(step => step.loop_id)
+  picked.flat_map(id => lesson.knitter.fabric.loops[id].through)
+}
+
+test "a gusset is picked up down one side of the flap, and up the other" {
+  expect picked_up_through(flap + "pu 2, next, k2, spare, pu 2") == [10, 6, 0, 8]
+}
+
+test "each row of a flap with no slipped stitches can be picked up" {
+  expect picked_up_through("co 2, turn, p2, turn, k2, turn, p2, pu 3") == [4, 3, 0]
+}
+
+test "an edge can be too short, and is gone once it's picked up or passed" {
+  expect played(flap + "pu 3").stop?.trouble == :edge_too_short(3, 2)
+  expect played(flap + "pu 1, pu 1").stop?.trouble == :edge_too_short(1, 0)
+  expect played(flap + "next, k2, next, k3, pu 1").stop?.trouble == :edge_too_short(1, 0)
+}
+
+expect ending(2, "p2, pu 2") == "2: `pu 2` needs 2 loops along a flap's edge, but only 1 remains"
+expect ending(2, "p1, pu 1") == "1: `pu 1` needs an empty left needle, but it still has 1 stitch"

@@ -13,6 +13,7 @@ pub table Maneuver | kind: Kind | takes: Size | title: Str {
   ssk              | :stitch    | 2           | "Slip, slip, knit"
   p2tog            | :stitch    | 2           | "Purl two together"
   ssp              | :stitch    | 2           | "Slip, slip, purl"
+  pick_up          | :stitch    | 0           | "Pick up and knit"
   bind_off         | :stitch    | 1           | "Bind off"
   turn             | :move      | 0           | "Turn"
   short_turn       | :move      | 0           | "Turn partway: a short row"

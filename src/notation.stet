@@ -33,6 +33,7 @@ table counted_word(word: Str) -> Maneuver? {
   "k"  => :knit
   "p"  => :purl
   "sl" => :slip
+  "pu" => :pick_up
   "bo" => :bind_off
   else => none
 }

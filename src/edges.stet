@@ -1,0 +1,68 @@
+// The side edges that grow while a flap is worked back and forth, and wait to be picked up.
+import ./fabric { LoopId }
+
+data Edge {
+  needles_before: Int,  // How many resting needles the yarn has to pass to get here.
+  is_rising: Bool,      // Whether the yarn will meet the oldest row first.
+  loops: List<LoopId>,  // These are oldest first.
+}
+
+pub type Edges { open: List<Edge> = [] }
+
+pub fn Edges.new() -> Edges { Edges {} }
+
+// Records the first and last loops of a row that reached the end of its needle.
+pub fn Edges.add_row(edit self, first: LoopId, last: LoopId, resting_needles: Int) {
+  @extend(0, false, last)
+  @extend(resting_needles, true, first)
+}
+
+fn Edges.extend(edit self, needles_before: Int, is_rising: Bool, id: LoopId) {
+  if @find(needles_before, is_rising) is some(at) {
+    // A slipped loop is the end of two rows, but it's only one place to pick up.
+    if @open[at].loops.last() != id { @open[at].loops.push(id) }
+  } else {
+    @open.push(Edge { needles_before, is_rising, loops: [id] })
+  }
+}
+
+fn Edges.find(self, needles_before: Int, is_rising: Bool) -> Int? {
+  @open.find_where(edge => edge.needles_before == needles_before and edge.is_rising == is_rising)
+}
+
+pub fn Edges.turn(edit self, resting_needles: Int) {
+  for edit edge in @open {
+    edge.needles_before = resting_needles - edge.needles_before
+    edge.is_rising = not edge.is_rising
+  }
+}
+
+// Going on to another needle closes any edge that the yarn has skipped.
+pub fn Edges.pass_needle(edit self) {
+  @open.retain(edge => edge.needles_before > 0)
+  for edit edge in @open { edge.needles_before -= 1 }
+}
+
+fn Edges.find_next(self) -> Int? { @find(0, false) else @find(0, true) }
+
+// The loops of the edge that's just beyond the left needle, in the order that the yarn meets them.
+pub fn Edges.next(self) -> List<LoopId> {
+  edge = @open[@find_next() else return []]
+  if edge.is_rising { edge.loops } else { edge.loops.reversed() }
+}
+
+pub fn Edges.close_next(edit self) {
+  if @find_next() is some(at) { _ = @open.remove(at) }
+}
+
+// Chooses `count` of an edge's loops, each from the middle of an equal share of it.
+pub fn spread_evenly(loops: [LoopId], count: Int) -> List<LoopId> {
+  require 1 <= count <= loops.size
+  claim result.size == count
+
+  List.filled_by(count, share => loops[(2 * share + 1) * loops.size / (2 * count)])
+}
+
+expect spread_evenly([10, 11, 12], 3) == [10, 11, 12]
+expect spread_evenly([10, 11, 12, 13, 14, 15], 3) == [11, 13, 15]
+expect spread_evenly([10, 11, 12], 1) == [11]
