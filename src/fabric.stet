@@ -67,16 +67,18 @@ pub fn Fabric.work(edit self, from: NeedleId, to: NeedleId, count: Size) -> Loop
   claim result == (old @loops).size and @loops.size == result + 1
   claim @loops[result].through == (old @needles)[from][kept..]
   claim every id in @loops[result].through { @loops[id].fate == :worked_into(result) }
-  claim @needles.size == (old @needles).size
-  claim @needles[from] == (old @needles)[from][..kept]
-  claim @needles[to] == (old @needles)[to] + [result]
+  claim @needles == (old @needles)
+    .with_item_at(from, (old @needles)[from][..kept])
+    .with_item_at(to, (old @needles)[to] + [result])
 
   through = copy @needles[from][@needles[from].size - count..]
   id = @add_loop(to, through)
   for done in 0..count {
     invariant @loops.size == id + 1 and @loops[id].through == through
-    invariant @needles.size == (old @needles).size and @needles[to] == (old @needles)[to] + [id]
-    invariant @needles[from] == (old @needles)[from][..kept + count - done]
+    invariant @needles
+      == (old @needles)
+        .with_item_at(from, (old @needles)[from][..kept + count - done])
+        .with_item_at(to, (old @needles)[to] + [id])
     invariant every at in count - done..count { @loops[through[at]].fate == :worked_into(id) }
 
     @drop_into(from, id)

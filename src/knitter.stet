@@ -9,6 +9,7 @@ pub type Trouble =
   | edge_too_short(needed: Int, remaining: Int)
   | left_needle_in_use(remaining: Int)
   | no_other_needle
+  | no_gap
 
 pub type Knitter {
   pub readonly fabric: Fabric,
@@ -17,8 +18,18 @@ pub type Knitter {
   // These are in the order that the yarn will reach them, each with its tip toward the yarn.
   pub readonly resting: List<NeedleId> = [],
   pub readonly is_right_side: Bool = true,
+  // Each open gap, as the unworked loop just past it and whether the right side was showing.
+  pub readonly gaps: Map<LoopId, Bool> = Map(),
   edges: Edges = Edges(),
 }
+  claim @left != @right and @left < @fabric.needles.size and @right < @fabric.needles.size
+  claim every needle in @resting { needle < @fabric.needles.size }
+
+  // No stitches are mislaid: each needle that has any is in a hand, or else rests in just one
+  // place.
+  claim every needle, held in @fabric.needles {
+    @resting.count_of(needle) == Int(held.size > 0 and needle != @left and needle != @right)
+  }
 
 pub fn Knitter.new() -> Knitter {
   var fabric = Fabric()
@@ -30,6 +41,12 @@ pub fn Knitter.new() -> Knitter {
 // The number of stitches that are still to be worked in this row.
 pub fn Knitter.remaining(self) -> Size { @fabric.needles[@left].size }
 
+// The number of stitches on the left needle that are beyond its nearest gap, if it has one.
+pub fn Knitter.stitches_past_gap(self) -> Int? {
+  at = try @fabric.needles[@left].find_last_where(id => @gaps.get(id) == @is_right_side)
+  at + 1
+}
+
 // Works one stitch, and returns the loop that it made or slipped.
 pub fn Knitter.stitch(edit self, maneuver: Maneuver) -> LoopId {
   require maneuver.kind == :stitch, maneuver != :pick_up, maneuver.takes <= @remaining()
@@ -40,6 +57,7 @@ pub fn Knitter.stitch(edit self, maneuver: Maneuver) -> LoopId {
     @fabric.loops[result].through == (old @fabric.needles[@left])[@remaining()..]
   }
 
+  for id in @fabric.needles[@left].last_items(maneuver.takes) { _ = @gaps.swap_remove(id) }
   if maneuver == :slip { return @fabric.slip(@left, @right) }
   id = @fabric.work(@left, @right, maneuver.takes)
   if maneuver == :bind_off { @fabric.bind_off(@right) }
@@ -87,7 +105,12 @@ fn Knitter.turn(edit self) -> Maneuver {
   var kind = Maneuver.turn
   worked = @fabric.needles[@right]
   if (worked.first(), worked.last()) is (some(first), some(last)) {
-    if @remaining() > 0 { kind = :short_turn } else { @edges.add_row(first, last, @resting.size) }
+    if @fabric.needles[@left].last() is some(unworked) {
+      kind = :short_turn
+      @gaps[unworked] = @is_right_side
+    } else {
+      @edges.add_row(first, last, @resting.size)
+    }
   }
 
   @edges.turn(@resting.size)
@@ -103,7 +126,7 @@ fn Knitter.next_needle(edit self) {
   if @remaining() > 0 { fail Trouble.left_needle_in_use(@remaining()) }
   if @resting.is_empty() and @fabric.needles[@right].is_empty() { fail Trouble.no_other_needle }
 
-  @rest_right_needle()
+  put_down(edit @fabric, edit @resting, @right)
   @right = @left
   @left = @resting.remove(0)
   @edges.pass_needle()
@@ -120,7 +143,7 @@ fn Knitter.gather(edit self) {
 
 // Puts the right needle down, and carries on with an empty one.
 fn Knitter.take_spare(edit self) {
-  @rest_right_needle()
+  put_down(edit @fabric, edit @resting, @right)
   for needle, held in @fabric.needles {
     if held.is_empty() and needle != @left {
       @right = needle
@@ -132,8 +155,8 @@ fn Knitter.take_spare(edit self) {
 }
 
 // The yarn will come around to this needle last, and at its other end.
-fn Knitter.rest_right_needle(edit self) {
-  if @fabric.needles[@right].is_empty() { return }
-  @fabric.change_ends(@right)
-  @resting.push(@right)
+fn put_down(edit fabric: Fabric, edit resting: List<NeedleId>, needle: NeedleId) {
+  if fabric.needles[needle].is_empty() { return }
+  fabric.change_ends(needle)
+  resting.push(needle)
 }

@@ -2,7 +2,7 @@
 import ./fabric { LoopId }
 import ./knitter { Knitter, Trouble }
 import ./maneuvers { Maneuver }
-import ./notation { Action, Block, Count, Instruction, Pattern, Span }
+import ./notation { Action, Block, Count, Instruction, Landmark, Pattern, Span }
 
 // Which time through the innermost `repeat` block this is, counted from 1.
 pub data Pass { number: Int, of: Int }
@@ -41,22 +41,30 @@ fn Lesson.play_blocks(edit self, pattern: Pattern, blocks: [Block], pass: Pass?)
   }
 }
 
-// `reserved` is how many stitches an enclosing `to last` keeps back.
+// `reserved` is how many stitches an enclosing `to` keeps back.
 fn Lesson.follow(edit self, instruction: Instruction, cue: Cue, reserved: Int) {
   match instruction.extent {
     :times(count) => @repeat(instruction.action, count, cue, reserved)
-    :leaving(count) => @work_until(instruction.action, count, cue)
+    :until(landmark, short_by) => @work_until(instruction.action, landmark, short_by, cue)
   }
 }
 
-fn Lesson.work_until(edit self, action: Action, reserved: Int, cue: Cue) {
-  remaining = @knitter.remaining()
-  if remaining < reserved { fail Stop { cue, trouble: :too_few(reserved, remaining, 0) } }
+fn Lesson.work_until(edit self, action: Action, landmark: Landmark, short_by: Int, cue: Cue) {
+  beyond = match landmark {
+    :end => 0
+    :gap => @knitter.stitches_past_gap() else fail Stop { cue, trouble: :no_gap }
+  }
 
+  ahead = @knitter.remaining() - beyond
+  if ahead < short_by {
+    fail Stop { cue, trouble: :too_few(short_by, ahead, beyond) }
+  }
+
+  reserved = beyond + short_by
   match action {
     // Rounding up makes a decrease that's left with one stitch stop the lesson.
     :one(maneuver) =>
-      @work_stitches(maneuver, (remaining - reserved).ceil_div(maneuver.takes), cue, reserved)
+      @work_stitches(maneuver, (ahead - short_by).ceil_div(maneuver.takes), cue, reserved)
     :group(_) => while @knitter.remaining() > reserved { @repeat(action, 1, cue, reserved) }
   }
 }
@@ -124,6 +132,7 @@ pub fn Stop.message(self, pattern: Pattern) -> Text {
       "needs {needed.with_noun("loop", "loops")} along a flap's edge, but {what_remains(remaining)}"
     :left_needle_in_use(remaining) =>
       "needs an empty left needle, but it still has {remaining.with_noun("stitch", "stitches")}"
+    :no_gap => "needs the gap from a short row, but the left needle has none"
     :no_other_needle => "needs another needle with stitches on it, but there isn't one"
   }
 

@@ -81,3 +81,32 @@ test "an edge can be too short, and is gone once it's picked up or passed" {
 
 expect ending(2, "p2, pu 2") == "2: `pu 2` needs 2 loops along a flap's edge, but only 1 remains"
 expect ending(2, "p1, pu 1") == "1: `pu 1` needs an empty left needle, but it still has 1 stitch"
+
+const short_rows = "k5, turn, p3, turn, "
+
+expect ending(8, short_rows + "k to gap") == "13: finished"
+
+expect ending(8, short_rows + "k to 1 before gap, ssk, k to gap")
+  == "13: `k to gap` needs the gap from a short row, but the left needle has none"
+
+expect ending(8, short_rows + "k to 4 before gap")
+  == "10: `k to 4 before gap` needs 4 stitches, but only 3 remain before the last 3"
+
+const heel: Str = embed "../examples/heel.knit"
+
+test "the example heel has the stitch counts that a knitter expects" {
+  for (label, counts) in [
+    ("First gusset edge", [8, 8, 10]),
+    ("# Rounds now", [14, 14, 16]),
+    ("repeat 4", [8, 8, 16]),
+    ("Finish", [2, 2, 4]),
+  ] {
+    lesson = played(heel.cut_text(label).0)
+    expect lesson.stop is none
+    expect lesson.knitter.fabric.needles.map(held => held.size).filter(size => size > 0).sorted()
+      == counts
+  }
+
+  lesson = played(heel)
+  expect lesson.stop is none and lesson.knitter.fabric.needles.all(held => held.is_empty())
+}

@@ -7,8 +7,11 @@ pub type Count = Int where it >= 1
 // A stretch of a row's text, in bytes.
 pub data Span { from: Size, to: Size }
 
-// How far to carry on. `to end` leaves 0 stitches.
-pub type Extent = times(Count) | leaving(Int)
+// What `to` works toward: the end of the left needle, or the gap that a short row left on it.
+pub type Landmark = end | gap
+
+// How far to carry on. `to last 3` stops three stitches short of the end.
+pub type Extent = times(Count) | until(Landmark, short_by: Int)
 
 pub type Action = one(Maneuver) | group(List<Instruction>)
 pub data Instruction { action: Action, extent: Extent, span: Span }
@@ -164,9 +167,19 @@ fn parse_action(edit input: scan.Scanner) -> (Action, Count?) {
 fn parse_extent(edit input: scan.Scanner) -> Extent {
   if eat_keyword(edit input, "x") { return :times(parse_count(edit input)) }
   if not eat_keyword(edit input, "to") { return :times(1) }
-  if eat_keyword(edit input, "end") { return :leaving(0) }
-  if eat_keyword(edit input, "last") { return :leaving(parse_count(edit input)) }
-  fail input.error("expected `end` or `last`")
+  if eat_keyword(edit input, "end") { return :until(:end, 0) }
+  if eat_keyword(edit input, "gap") { return :until(:gap, 0) }
+  if eat_keyword(edit input, "last") { return :until(:end, parse_count(edit input)) }
+  if input.peek_byte() is some(next) and next.is_digit() {
+    count = parse_count(edit input)
+    if eat_keyword(edit input, "before") and eat_keyword(edit input, "gap") {
+      return :until(:gap, count)
+    }
+
+    fail input.error("expected `before gap`")
+  }
+
+  fail input.error("expected `end`, `last`, `gap` or a number")
 }
 
 fn parse_count(edit input: scan.Scanner) -> Count {

@@ -11,7 +11,8 @@ fn outline_of(instructions: [Instruction]) -> Text {
 
       match instruction.extent {
         :times(count) => "{action}*{count}"
-        :leaving(count) => "{action}-{count}"
+        :until(:end, count) => "{action}-{count}"
+        :until(:gap, count) => "{action}|{count}"
       }
     })
     .join(" ")
@@ -24,6 +25,7 @@ fn mistake(source: Str) -> Text {
 
 expect outline("co 24, K5, p, sl1, bo 2") == "cast_on*24 knit*5 purl*1 slip*1 bind_off*2"
 expect outline("k2, k2tog, SSK x2, p2tog, ssp") == "knit*2 k2tog*1 ssk*2 p2tog*1 ssp*1"
+expect outline("k to gap, p to 1 before gap") == "knit|0 purl|1"
 expect outline("turn, next, gather, spare") == "turn*1 next_needle*1 gather*1 spare*1"
 expect outline("Row 1: k to last 3, p to end  # why: because") == "knit-3 purl-0"
 expect outline("[(k1, p1) to end, next] x 3") == "((knit*1 purl*1)-0 next_needle*1)*3"
@@ -48,7 +50,8 @@ expect mistake("(k1, p1]") == "1:8: expected a comma or `)`"
 expect mistake("k0") == "1:2: a count has to be at least 1"
 expect mistake("k99999999999999999999") == "1:2: this number is too large"
 expect mistake("ssk x") == "1:6: expected a number"
-expect mistake("k to toe") == "1:6: expected `end` or `last`"
+expect mistake("k to toe") == "1:6: expected `end`, `last`, `gap` or a number"
+expect mistake("k to 1 before end") == "1:15: expected `before gap`"
 expect mistake("repeat 2\nk") == "1:1: this repeat has no `end`"
 expect mistake("repeat 2\nend") == "2:1: this repeat has no rows"
 expect mistake("k\nend") == "2:1: this `end` has no repeat"
