@@ -1,0 +1,83 @@
+// Decides when each step is shown, and for how long. All times are in milliseconds.
+import ./lesson { Step }
+import ./maneuvers { Maneuver }
+
+// `slow` introduces a maneuver, `steady` is an instruction's first step, and `quick` is a repeat.
+pub type Pace = slow | steady | quick
+
+pub data Beat { pace: Pace, start: Int, length: Int }
+
+pub fn Beat.end(self) -> Int { @start + @length }
+
+// The time at which this percentage of the beat has passed.
+pub fn Beat.at(self, percent: Int) -> Int { @start + @length * percent / 100 }
+
+const slow_length = 6000
+
+pub fn schedule(steps: [Step]) -> List<Beat> {
+  claim result.size == steps.size
+
+  // The first use of each maneuver is slow, and nothing else is.
+  claim every at, beat in result { (beat.pace == :slow) == is_first_use(steps, at) }
+
+  // There's time to follow a new maneuver, nobody waits for an old one, and no step is skipped.
+  claim every at, beat in result {
+    if is_first_use(steps, at) { beat.length >= 5000 } else { 50 <= beat.length <= 1000 }
+  }
+
+  // Each step starts as the one before it ends, so none is cut short.
+  claim every at in 1..result.size {
+    result[at].start == result[at - 1].start + result[at - 1].length
+  }
+
+  var beats = List<Beat>(), known = Set<Maneuver>(), plays = Map<(Size, Size), Size>()
+  for at, step in steps {
+    invariant beats.size == at
+    invariant every maneuver: Maneuver {
+      known.has(maneuver) == any earlier in 0..at { steps[earlier].maneuver == maneuver }
+    }
+
+    invariant every done, beat in beats { (beat.pace == :slow) == is_first_use(steps, done) }
+    invariant every beat in beats {
+      if beat.pace == :slow { beat.length == slow_length } else { 50 <= beat.length <= 1000 }
+    }
+
+    invariant every done in 1..at {
+      beats[done].start == beats[done - 1].start + beats[done - 1].length
+    }
+
+    instruction = (step.cue.row, step.cue.span.from)
+    earlier_plays = plays.get(instruction) else 0
+    pace: Pace = if not known.has(step.maneuver) {
+      :slow
+    } else if earlier_plays == 0 {
+      :steady
+    } else {
+      :quick
+    }
+
+    length = if pace == :slow { slow_length } else { familiar_length(step.maneuver, earlier_plays) }
+    start = if beats.last() is some(before) { before.end() } else { 0 }
+    beats.push(Beat { pace, start, length })
+    known.add(step.maneuver)
+    plays[instruction] = earlier_plays + 1
+  }
+
+  beats
+}
+
+spec fn is_first_use(steps: [Step], at: Int) -> Bool {
+  0 <= at < steps.size and every earlier in 0..at { steps[earlier].maneuver != steps[at].maneuver }
+}
+
+// An instruction speeds up as it repeats. Moves and decreases stay slow enough to be noticed.
+fn familiar_length(maneuver: Maneuver, earlier_plays: Size) -> Int {
+  claim 50 <= result <= 1000
+
+  (first, least) = match maneuver.kind {
+    :move => (900, 300)
+    :stitch => if maneuver.takes > 1 { (900, 200) } else { (480, 60) }
+  }
+
+  max(first / (earlier_plays + 1), least)
+}

@@ -1,0 +1,22 @@
+import ./lesson
+import ./notation
+
+fn beats_of(source: Str) -> List<Beat> { schedule(lesson.play(notation.parse(source)).steps) }
+
+fn paces(source: Str) -> Text { beats_of(source).map(beat => beat.pace.name).join(" ") }
+
+expect paces("co 3, turn, k2, k1") == "slow quick quick slow slow quick steady"
+
+test "a new maneuver is slow even inside a repeat" {
+  expect paces("co 4, turn\n(k1, p1) x2").ends_with(" slow slow quick quick")
+}
+
+test "the first turn partway is new, even if the same instruction has already turned at an end" {
+  expect paces("co 2, turn\nrepeat 2\nk2, co 1, turn\nend").ends_with(" quick slow")
+}
+
+test "a repeat gathers speed" {
+  expect beats_of("co 10").map(beat => beat.length) == [6000, 240, 160, 120, 96, 80, 68, 60, 60, 60]
+}
+
+expect beats_of("k1") == []
