@@ -1,15 +1,17 @@
-// sock-heel [FILE] [-o OUT]
+// sock-heel [FILE] [-o OUT] [--loops]
 import cli
 import io
 import system
+import ./film
 import ./lesson
 import ./listing
 import ./notation
 
-// Plays knitting directions stitch by stitch, and lists what became of each loop.
+// Plays knitting directions stitch by stitch, as an animated SVG.
 data Options {
   file: cli.File?,  // the directions, or standard input if there's no file
   out: cli.File?,   // save to this file instead of printing
+  loops: Bool,      // list what became of each loop, in place of the picture
 }
 
 Options is cli.Cli { file as "FILE", out as "-o --out" }
@@ -36,7 +38,12 @@ fn run(options: Options) {
 
   // A lesson that stops is still written, as far as it got.
   played = lesson.play(pattern)
-  output = listing.describe(pattern, played)
+  output = if options.loops {
+    listing.describe(pattern, played)
+  } else {
+    film.draw(pattern, played)
+  }
+
   io.save_or_print(options.out?.path(), add => add(output)) catch e {
     fail Failure.write_failed("couldn't write the lesson: {e}")
   }

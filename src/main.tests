@@ -1,5 +1,6 @@
 // These tests run the real main on a simulated machine.
 import server/scenarios { CommandResult, check_all_or_nothing, read_file, run_command, write_file }
+import ./viewer { film_of }
 
 const directions = "co 3, turn\nRow 1: sl1, p2tog, turn\nbo\n"
 
@@ -24,15 +25,23 @@ fn refusal(exit_code: u8, message: Str) -> CommandResult {
 test "the loops are listed from a file or standard input, to a file or standard output"
     with scenarios {
   with_tool(() => {
-    expect run_command("in") == CommandResult { stdout: loops }
-    expect run_command("-o out", input: directions) == CommandResult {}
+    expect run_command("in --loops") == CommandResult { stdout: loops }
+    expect run_command("--loops -o out", input: directions) == CommandResult {}
     expect read_file("out") == loops
+  })
+}
+
+test "the picture is what's written by default, even if the lesson stops" with scenarios {
+  with_tool(() => {
+    expect run_command("in") == CommandResult { stdout: film_of(directions) }
+    expect run_command("-o out", input: "co 1, k1").exit_code == 1
+    expect read_file("out") == film_of("co 1, k1")
   })
 }
 
 test "a lesson that stops is written as far as it got" with scenarios {
   with_tool(() => {
-    expect run_command("", input: "co 1, turn\nk2, turn") == CommandResult {
+    expect run_command("--loops", input: "co 1, turn\nk2, turn") == CommandResult {
       exit_code: 1,
       stdout: "loop 1: cast_on (line 1), on needle B\nneedle B: 1\n",
       stderr: "sock-heel: the lesson stops at line 2: `k2` needs 2 stitches, but only 1 remains\n",

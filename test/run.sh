@@ -19,7 +19,7 @@ expect_text() {
 }
 
 printf 'co 2, turn\nk2tog\n' > in
-expect_exit 0 "$PROGRAM" in -o saved
+expect_exit 0 "$PROGRAM" in --loops -o saved
 expect_text saved 'loop 3: k2tog through 1 2'
 
 printf 'co 2, turn\nk3\n' > short

@@ -1,0 +1,34 @@
+import ./viewer { film_of, long_after, words }
+
+test "each new maneuver is explained for six seconds, beside its instruction" {
+  film = film_of("co 2\nrepeat 2\n  Back: turn, p2\nend")
+  for time in [0, 5999] {
+    expect words(film, "commentary", time).starts_with("New: Cast on|1. ")
+  }
+
+  expect words(film, "commentary", 6000) == "You know these now|✓ Cast on"
+  expect words(film, "commentary", 6240).starts_with("New: Turn|")
+  expect words(film, "directions", 6240) == "Back: |turn|, p2|line 3, repeat 1 of 2"
+  expect words(film, "commentary", 12240).starts_with("New: Purl|")
+  expect words(film, "commentary", long_after)
+    .ends_with("Loops made: 6|Worked into later stitches: 4|Still on the needles: 2|Bound off: 0")
+}
+
+test "a lesson that stops ends on that instruction, and says why" {
+  film = film_of("co 2, turn\nk1, k2tog, p1")
+  expect words(film, "directions", long_after) == "k1, |k2tog|, p1|line 2"
+  expect words(film, "commentary", long_after)
+    == "The lesson stops at line 2|`k2tog` needs 2 stitches, but only 1 remains"
+  expect words(film_of("k1"), "directions", 0) == "k1|line 1"
+}
+
+test "a teacher's words can't become markup" {
+  film = film_of("title: </title><b>\n<b> & co: co 1")
+  expect not film.contains("<b>")
+  expect words(film, "directions", 0) == "<b> & co: |co 1|line 2"
+}
+
+test "a long row is cut down to the part around the instruction" {
+  row = words(film_of("co 1, ".repeat(50) + "k9" + ", co 1".repeat(50)), "directions", long_after)
+  expect row.starts_with("…") and row.contains("|k9|") and row.size < 110
+}

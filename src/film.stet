@@ -1,0 +1,30 @@
+// Lays the panels out in one animated SVG.
+import ./captions
+import ./lesson { Lesson }
+import ./notation { Pattern }
+import ./pacing
+import ./svg { escape, label }
+
+const style: Str = embed "film.css"
+
+pub fn draw(pattern: Pattern, lesson: Lesson) -> Text {
+  beats = pacing.schedule(lesson.steps)
+  end = if beats.last() is some(beat) { beat.end() } else { 0 }
+  [
+    "<svg xmlns='http://www.w3.org/2000/svg' viewBox='0 0 1280 800'>",
+    "<title>{escape(pattern.title)}</title>",
+    "<style>\n{style}</style>",
+    "<rect class='page' width='1280' height='800'/>",
+    label("title", 24, 48, pattern.title),
+    panel("directions", 24, 68, 1232, 56, captions.directions(pattern, lesson, beats, end)),
+    panel("commentary", 24, 532, 580, 228, captions.commentary(pattern, lesson, beats, end)),
+    "</svg>\n",
+  ].join("\n")
+}
+
+// A panel has its own coordinates, and clips whatever falls outside it.
+fn panel(id: Str, x: Int, y: Int, width: Int, height: Int, content: Str) -> Text {
+  "<svg id='{id}' x='{x}' y='{y}' width='{width}' height='{height}'>"
+    + "<rect class='panel' x='0.5' y='0.5' width='{width - 1}' height='{height - 1}' rx='10'/>\n"
+    + "{content}</svg>"
+}

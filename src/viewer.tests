@@ -1,0 +1,46 @@
+// Plays a film as a browser would, so that tests can ask what's on the screen.
+import html
+import ./film
+import ./lesson
+import ./notation
+
+pub fn film_of(source: Str) -> Text {
+  pattern = notation.parse(source)
+  film.draw(pattern, lesson.play(pattern))
+}
+
+// The tags and words of one panel that are showing at a time in milliseconds.
+pub fn showing(svg: Str, panel: Str, time: Int) -> List<html.Token> {
+  inside = svg.cut_text("<svg id='{panel}'").1 else panic("the film has no such panel")
+  var visible = List<html.Token>(), groups = List<Bool>()
+  for token in html.tokens("<svg" + inside.cut_text("</svg>").0) {
+    match token {
+      :start(tag) if tag.name == "g" => groups.push(tag.get("display") != "none")
+      :end(name) if name == "g" => _ = groups.pop()
+      :start(tag) if tag.name == "set" and tag.get("attributename") == "display" => if time_of(
+        tag,
+        "begin",
+      )
+          <= time
+          < time_of(tag, "end") {
+        groups[groups.size - 1] = tag.get("to") != "none"
+      }
+      else => if groups.all(is_shown => is_shown) { visible.push(token) }
+    }
+  }
+
+  visible
+}
+
+fn time_of(tag: html.Tag, name: Str) -> Int {
+  (tag.get(name) else "").trim_suffix("ms").to_int() else panic("a time is a whole number of ms")
+}
+
+// The words in a panel, with a bar between the pieces.
+pub fn words(svg: Str, panel: Str, time: Int) -> Text {
+  showing(svg, panel, time)
+    .filter_map(token => if token is :text(text) and not text.is_blank() { text } else { none })
+    .join("|")
+}
+
+pub const long_after = 1_000_000_000
