@@ -13,3 +13,11 @@ text { font-family: "Helvetica Neue", Arial, sans-serif; fill: #3b3530; }
 .failed { fill: #c0281c; font-weight: bold; text-decoration: underline; }
 .heading.failed { text-decoration: none; }
 .light { fill: #fdeab6; }
+.needle0 { color: #b9873f; }
+.needle1 { color: #6f8296; }
+.needle2 { color: #7d9a45; }
+.needle3 { color: #b0607c; }
+.needle4 { color: #6b5040; }
+.needle5 { color: #4f68b8; }
+.letter { font-size: 17px; font-weight: bold; fill: currentColor; }
+.strokes { stroke: #2f9e9b; stroke-width: 18; }

@@ -3,9 +3,11 @@ import ./captions
 import ./lesson { Lesson }
 import ./notation { Pattern }
 import ./pacing
+import ./rack
 import ./svg { escape, label }
 
 const style: Str = embed "film.css"
+const shapes: Str = embed "shapes.svg"
 
 pub fn draw(pattern: Pattern, lesson: Lesson) -> Text {
   beats = pacing.schedule(lesson.steps)
@@ -14,10 +16,12 @@ pub fn draw(pattern: Pattern, lesson: Lesson) -> Text {
     "<svg xmlns='http://www.w3.org/2000/svg' viewBox='0 0 1280 800'>",
     "<title>{escape(pattern.title)}</title>",
     "<style>\n{style}</style>",
+    "<defs>\n{shapes}</defs>",
     "<rect class='page' width='1280' height='800'/>",
     label("title", 24, 48, pattern.title),
     panel("directions", 24, 68, 1232, 56, captions.directions(pattern, lesson, beats, end)),
     panel("commentary", 24, 532, 580, 228, captions.commentary(pattern, lesson, beats, end)),
+    panel("rack", 620, 636, 636, 124, rack.draw(lesson, beats)),
     "</svg>\n",
   ].join("\n")
 }

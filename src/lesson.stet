@@ -1,5 +1,5 @@
 // Follows the directions one stitch at a time, and records each step.
-import ./fabric { LoopId }
+import ./fabric { LoopId, NeedleId }
 import ./knitter { Knitter, Trouble }
 import ./maneuvers { Maneuver }
 import ./notation { Action, Block, Count, Instruction, Landmark, Pattern, Span }
@@ -13,20 +13,53 @@ pub data Cue { row: Size, span: Span, pass: Pass? }
 // One stitch or one move. A stitch has the loop that it made or slipped.
 pub data Step { maneuver: Maneuver, loop_id: LoopId?, cue: Cue }
 
+// A needle in a hand, with its loops from the far end to the tip.
+pub data Held { needle: NeedleId, loops: List<LoopId> }
+
+// A stretch of stitches that are worked with the same two needles, and how things stood before it.
+// The step at `end_of_stitches`, if there is one, is the move that leads to the next scene.
+pub data Scene {
+  first_step: Size,
+  end_of_stitches: Size,
+  left: Held,
+  right: Held,
+  resting: List<(NeedleId, Size)>,  // Each needle comes with its number of loops.
+  gaps: List<LoopId>,               // These are the loops that are just past an open gap.
+  is_right_side: Bool,
+}
+
 pub data Stop { cue: Cue, trouble: Trouble }
 
 pub type Lesson {
   pub readonly knitter: Knitter,
   pub readonly steps: List<Step> = [],
+  pub readonly scenes: List<Scene> = [],
   pub readonly stop: Stop? = none,
 }
 
 // Plays the directions to their end, or as far as the first instruction that can't be followed.
 pub fn play(pattern: Pattern) -> Lesson {
   var lesson = Lesson { knitter: Knitter() }
+  lesson.open_scene()
   lesson.play_blocks(pattern, pattern.blocks, none) catch stop { lesson.stop = stop }
+  lesson.close_scene()
   lesson
 }
+
+fn Lesson.open_scene(edit self) {
+  needles = @knitter.fabric.needles
+  @scenes.push(Scene {
+    first_step: @steps.size,
+    end_of_stitches: @steps.size,
+    left: Held { needle: @knitter.left, loops: needles[@knitter.left] },
+    right: Held { needle: @knitter.right, loops: needles[@knitter.right] },
+    resting: @knitter.resting.map(needle => (needle, needles[needle].size)),
+    gaps: @knitter.gaps.keys(),
+    is_right_side: @knitter.is_right_side,
+  })
+}
+
+fn Lesson.close_scene(edit self) { @scenes[@scenes.size - 1].end_of_stitches = @steps.size }
 
 fn Lesson.play_blocks(edit self, pattern: Pattern, blocks: [Block], pass: Pass?) {
   for block in blocks {
@@ -116,7 +149,9 @@ fn Lesson.pick_up(edit self, count: Count, cue: Cue) {
 
 fn Lesson.move(edit self, maneuver: Maneuver, cue: Cue) {
   made = @knitter.move(maneuver) catch trouble { fail Stop { cue, trouble } }
+  @close_scene()
   @steps.push(Step { maneuver: made, loop_id: none, cue })
+  @open_scene()
 }
 
 // Says what went wrong, as in "`k12` needs 12 stitches, but only 10 remain".

@@ -1,5 +1,5 @@
 // Decides when each step is shown, and for how long. All times are in milliseconds.
-import ./lesson { Step }
+import ./lesson { Scene, Step }
 import ./maneuvers { Maneuver }
 
 // `slow` introduces a maneuver, `steady` is an instruction's first step, and `quick` is a repeat.
@@ -11,6 +11,20 @@ pub fn Beat.end(self) -> Int { @start + @length }
 
 // The time at which this percentage of the beat has passed.
 pub fn Beat.at(self, percent: Int) -> Int { @start + @length * percent / 100 }
+
+// When a step's result shows. A slow stitch has three quarters of its beat to be formed first.
+pub fn change_time(maneuver: Maneuver, beat: Beat) -> Int {
+  match maneuver.kind {
+    :move => beat.at(50)
+    :stitch => if beat.pace == :slow { beat.at(75) } else { beat.start }
+  }
+}
+
+// A scene takes over in the middle of the move that leads to it.
+pub fn scene_start(scene: Scene, steps: [Step], beats: [Beat]) -> Int {
+  if scene.first_step == 0 { return 0 }
+  change_time(steps[scene.first_step - 1].maneuver, beats[scene.first_step - 1])
+}
 
 const slow_length = 6000
 
