@@ -21,3 +21,8 @@ text { font-family: "Helvetica Neue", Arial, sans-serif; fill: #3b3530; }
 .needle5 { color: #4f68b8; }
 .letter { font-size: 17px; font-weight: bold; fill: currentColor; }
 .strokes { stroke: #2f9e9b; stroke-width: 18; }
+.track { fill: #e2d7c4; }
+.progress { fill: #2f9e9b; }
+.new-mark { fill: #e9a820; }
+#seek { fill: transparent; cursor: pointer; }
+#hint { display: none; }

@@ -2,12 +2,13 @@
 import ./captions
 import ./lesson { Lesson }
 import ./notation { Pattern }
-import ./pacing
+import ./pacing { Beat }
 import ./rack
 import ./svg { escape, label }
 
 const style: Str = embed "film.css"
 const shapes: Str = embed "shapes.svg"
+const controls: Str = embed "controls.js"
 
 pub fn draw(pattern: Pattern, lesson: Lesson) -> Text {
   beats = pacing.schedule(lesson.steps)
@@ -22,8 +23,28 @@ pub fn draw(pattern: Pattern, lesson: Lesson) -> Text {
     panel("directions", 24, 68, 1232, 56, captions.directions(pattern, lesson, beats, end)),
     panel("commentary", 24, 532, 580, 228, captions.commentary(pattern, lesson, beats, end)),
     panel("rack", 620, 636, 636, 124, rack.draw(lesson, beats)),
+    timeline(beats, end),
+    "<script><![CDATA[\n{controls}]]></script>",
     "</svg>\n",
   ].join("\n")
+}
+
+// A progress bar, with a mark where each new maneuver begins.
+fn timeline(beats: [Beat], end: Int) -> Text {
+  if beats.is_empty() { return "<g id='seek' data-seconds='0'/><g id='hint'/>" }
+
+  var text = "<rect class='track' x='24' y='777' width='1232' height='6' rx='3'/>"
+    + "<rect class='progress' x='24' y='777' width='1232' height='6' rx='3'>"
+    + "<animate attributeName='width' from='0' to='1232' dur='{end}ms'/></rect>\n"
+  for beat in beats {
+    if beat.pace == :slow {
+      text.add("<circle class='new-mark' cx='{24 + 1232 * beat.start / end}' cy='780' r='5'/>")
+    }
+  }
+
+  text
+    + "<rect id='seek' x='24' y='766' width='1232' height='28' data-seconds='{F64(end) / 1000.0}'/>"
+    + "<g id='hint'>{label("note end", 1256, 46, "Click or press space to pause. The bar and ← → skip.")}</g>"
 }
 
 // A panel has its own coordinates, and clips whatever falls outside it.
