@@ -26,3 +26,11 @@ text { font-family: "Helvetica Neue", Arial, sans-serif; fill: #3b3530; }
 .new-mark { fill: #e9a820; }
 #seek { fill: transparent; cursor: pointer; }
 #hint { display: none; }
+.round { color: #45b0aa; }
+.flat { color: #f0bf4c; }
+.short { color: #f08468; }
+.decrease { color: #3f5fae; }
+.picked { color: #b06fd0; }
+.wool { fill: currentColor; stroke: #3b3530; stroke-opacity: .55; stroke-width: 1.3; }
+.yarn { fill: none; stroke: currentColor; stroke-width: 8; stroke-linecap: round; stroke-linejoin: round; }
+.outline { stroke: #3b3530; stroke-opacity: .6; stroke-width: 10.5; }

@@ -1,6 +1,8 @@
 // Lays the panels out in one animated SVG.
 import ./captions
+import ./closeup
 import ./lesson { Lesson }
+import ./looks
 import ./notation { Pattern }
 import ./pacing { Beat }
 import ./rack
@@ -12,6 +14,7 @@ const controls: Str = embed "controls.js"
 
 pub fn draw(pattern: Pattern, lesson: Lesson) -> Text {
   beats = pacing.schedule(lesson.steps)
+  loop_looks = looks.of_loops(lesson)
   end = if beats.last() is some(beat) { beat.end() } else { 0 }
   [
     "<svg xmlns='http://www.w3.org/2000/svg' viewBox='0 0 1280 800'>",
@@ -21,6 +24,7 @@ pub fn draw(pattern: Pattern, lesson: Lesson) -> Text {
     "<rect class='page' width='1280' height='800'/>",
     label("title", 24, 48, pattern.title),
     panel("directions", 24, 68, 1232, 56, captions.directions(pattern, lesson, beats, end)),
+    panel("hands", 24, 136, 580, 384, closeup.draw(lesson, beats, loop_looks)),
     panel("commentary", 24, 532, 580, 228, captions.commentary(pattern, lesson, beats, end)),
     panel("rack", 620, 636, 636, 124, rack.draw(lesson, beats)),
     timeline(beats, end),
@@ -47,9 +51,11 @@ fn timeline(beats: [Beat], end: Int) -> Text {
     + "<g id='hint'>{label("note end", 1256, 46, "Click or press space to pause. The bar and ← → skip.")}</g>"
 }
 
-// A panel has its own coordinates, and clips whatever falls outside it.
+// A panel has its own coordinates, and clips whatever falls outside it. It isn't a nested <svg>,
+// since browsers give one of those its own clock, which the controls wouldn't reach.
 fn panel(id: Str, x: Int, y: Int, width: Int, height: Int, content: Str) -> Text {
-  "<svg id='{id}' x='{x}' y='{y}' width='{width}' height='{height}'>"
+  "<clipPath id='{id}-clip'><rect width='{width}' height='{height}' rx='10'/></clipPath>"
+    + "<g id='{id}' transform='translate({x} {y})' clip-path='url(#{id}-clip)'>"
     + "<rect class='panel' x='0.5' y='0.5' width='{width - 1}' height='{height - 1}' rx='10'/>\n"
-    + "{content}</svg>"
+    + "{content}</g>"
 }

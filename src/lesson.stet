@@ -13,6 +13,8 @@ pub data Cue { row: Size, span: Span, pass: Pass? }
 // One stitch or one move. A stitch has the loop that it made or slipped.
 pub data Step { maneuver: Maneuver, loop_id: LoopId?, cue: Cue }
 
+pub fn Step.made(self) -> LoopId { @loop_id else panic("a move has no loop") }
+
 // A needle in a hand, with its loops from the far end to the tip.
 pub data Held { needle: NeedleId, loops: List<LoopId> }
 
@@ -44,6 +46,14 @@ pub fn play(pattern: Pattern) -> Lesson {
   lesson.play_blocks(pattern, pattern.blocks, none) catch stop { lesson.stop = stop }
   lesson.close_scene()
   lesson
+}
+
+pub fn Lesson.move_before(self, scene: Scene) -> Maneuver? {
+  @steps.get(scene.first_step - 1)?.maneuver
+}
+
+pub fn Lesson.move_after(self, scene: Scene) -> Maneuver? {
+  @steps.get(scene.end_of_stitches)?.maneuver
 }
 
 fn Lesson.open_scene(edit self) {

@@ -21,3 +21,5 @@ pub table Maneuver | kind: Kind | takes: Size | title: Str {
   gather           | :move      | 0           | "Gather onto one needle"
   spare            | :move      | 0           | "Take a spare needle"
 }
+
+pub fn Maneuver.is_purled(self) -> Bool { self is :purl | :p2tog | :ssp }

@@ -43,6 +43,35 @@ pub fn Slides.show(edit self, time: Int, content: Str) {
 
 pub fn Slides.finish(take self) -> Text { @finished + shown(@since, none, @current) }
 
+// A value that changes over time. It holds still except during its glides.
+pub type Track { keys: List<(Int, Text)> }
+
+pub fn Track.new(time: Int, value: Str) -> Track { Track { keys: [(time, value)] } }
+
+// Glides have to be added in order.
+pub fn Track.glide(edit self, from: Int, until: Int, value: Str) {
+  (last_time, last_value) = @keys[@keys.size - 1]
+  if from < last_time or until < from { panic("a track's glides are in order") }
+  if from > last_time { @keys.push((from, last_value)) }
+  @keys.push((until, value))
+}
+
+// Puts `content` in a group whose transform of this kind, such as "scale", follows the track.
+pub fn Track.around(self, kind: Str, content: Str) -> Text {
+  motion = @animation("animateTransform attributeName='transform' type='{kind}'")
+  "<g transform='{kind}({@keys[@keys.size - 1].1})'>{motion}{content}</g>"
+}
+
+fn Track.animation(self, opening: Str) -> Text {
+  begin = @keys[0].0
+  length = @keys[@keys.size - 1].0 - begin
+  if length == 0 { return "" }
+
+  times = @keys.map(key => (F64(key.0 - begin) / F64(length)).to_fixed(6)).join(";")
+  values = @keys.map(key => key.1).join(";")
+  "<{opening} begin='{begin}ms' dur='{length}ms' keyTimes='{times}' values='{values}'/>"
+}
+
 expect escape("<k1> & \u{1}") == "&lt;k1&gt; &amp; \u{fffd}"
 expect [2.0, 2.26, 20.0].map(value => number(value)) == ["2", "2.3", "20"]
 
@@ -50,4 +79,12 @@ test "a slide that's shown again isn't written again" {
   var slides = Slides()
   for (time, content) in [(0, "a"), (5, "a"), (7, "b"), (7, "c")] { slides.show(time, content) }
   expect slides.finish() == shown(0, 7, "a") + shown(7, none, "c")
+}
+
+test "a track holds still between its glides, and rests at its last value" {
+  var track = Track(100, "0")
+  track.glide(150, 300, "7")
+  expect track.around("translate", "x")
+    == "<g transform='translate(7)'><animateTransform attributeName='transform' type='translate' "
+      + "begin='100ms' dur='200ms' keyTimes='0.000000;0.250000;1.000000' values='0;0;7'/>x</g>"
 }

@@ -11,9 +11,9 @@ pub fn film_of(source: Str) -> Text {
 
 // The tags and words of one panel that are showing at a time in milliseconds.
 pub fn showing(svg: Str, panel: Str, time: Int) -> List<html.Token> {
-  inside = svg.cut_text("<svg id='{panel}'").1 else panic("the film has no such panel")
+  inside = svg.cut_text("<g id='{panel}'").1 else panic("the film has no such panel")
   var visible = List<html.Token>(), groups = List<Bool>()
-  for token in html.tokens("<svg" + inside.cut_text("</svg>").0) {
+  for token in html.tokenizer("<g" + inside) {
     match token {
       :start(tag) if tag.name == "g" => groups.push(tag.get("display") != "none")
       :end(name) if name == "g" => _ = groups.pop()
@@ -27,6 +27,8 @@ pub fn showing(svg: Str, panel: Str, time: Int) -> List<html.Token> {
       }
       else => if groups.all(is_shown => is_shown) { visible.push(token) }
     }
+
+    if groups.is_empty() { break }
   }
 
   visible
@@ -44,3 +46,12 @@ pub fn words(svg: Str, panel: Str, time: Int) -> Text {
 }
 
 pub const long_after = 1_000_000_000
+
+// The shapes in a panel, each with its class, as in "loop.round".
+pub fn shapes(svg: Str, panel: Str, time: Int) -> List<Text> {
+  showing(svg, panel, time).filter_map(token => {
+    :start(tag) = token else return none
+    name = try tag.get("href")
+    "{name.trim_prefix("#")}.{tag.get("class") else ""}"
+  })
+}

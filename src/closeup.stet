@@ -1,0 +1,136 @@
+// The panel that shows the two needles in the knitter's hands.
+//
+// The origin is where the needles cross. Each needle carries a strip of columns, which are a live
+// loop and the stitches below it, and both strips slide to the right as stitches are worked.
+import ./columns { Columns, pitch }
+import ./fabric { LoopId, NeedleId, needle_name }
+import ./lesson { Lesson, Scene }
+import ./looks { Look }
+import ./maneuvers { Maneuver }
+import ./pacing { Beat, change_time, scene_start }
+import ./rack { needle_class }
+import ./svg { Slides, Track, label, shown }
+
+// This many columns fit on each side.
+const in_view = 7
+
+// One scene, with all that's needed to draw it.
+data Shot { lesson: read Lesson, beats: [Beat], scene: read Scene, columns: Columns, start: Int }
+
+pub fn draw(lesson: Lesson, beats: [Beat], looks: [Look]) -> Text {
+  var scenes = Slides(), sides = Slides()
+  for scene in lesson.scenes {
+    start = scene_start(scene, lesson.steps, beats)
+    columns = Columns {
+      loops: lesson.knitter.fabric.loops,
+      looks,
+      is_right_side: scene.is_right_side,
+    }
+
+    scenes.show(start, Shot { lesson, beats, scene, columns, start }.draw())
+    side = if scene.is_right_side { "Right side facing you" } else { "Wrong side facing you" }
+    sides.show(start, label("note", 16, 26, side))
+  }
+
+  "<g transform='translate(290 160)'>{scenes.finish()}</g>"
+    + "<rect x='1' y='300' width='578' height='80' fill='url(#fade)'/>{sides.finish()}{pace_badge(beats)}"
+}
+
+fn pace_badge(beats: [Beat]) -> Text {
+  var slides = Slides()
+  for beat in beats {
+    slides.show(beat.start, match beat.pace {
+      :slow => label("note end", 564, 26, "Slowly, the first time")
+      :steady => ""
+      :quick => label("note end", 564, 26, "Repeating »")
+    })
+  }
+
+  if beats.last() is some(last) { slides.show(last.end(), "") }
+  slides.finish()
+}
+
+fn Shot.draw(self) -> Text {
+  left = @transition([:next_needle, :gather], "0", "-360").around("translate", @left_hand())
+  right = @transition([:next_needle, :spare], "0", "360").around("translate", @right_hand())
+  both = "<g transform='rotate(-10)'>{left}</g><g transform='rotate(10)'>{right}</g>"
+  @transition([:turn, :short_turn], "1 1", "0 1").around("scale", both)
+}
+
+// Goes from `away` to `present` as the scene opens with one of these moves, and back as it closes.
+fn Shot.transition(self, moves: [Maneuver], present: Str, away: Str) -> Track {
+  var track = Track(@start, present)
+  if @lesson.move_before(@scene) is some(move) and moves.has(move) {
+    track = Track(@start, away)
+    track.glide(@start, @beats[@scene.first_step - 1].at(80), present)
+  }
+
+  if @lesson.move_after(@scene) is some(move) and moves.has(move) {
+    beat = @beats[@scene.end_of_stitches]
+    track.glide(beat.at(20), beat.at(50), away)
+  }
+
+  track
+}
+
+fn Shot.left_hand(self) -> Text {
+  loops = @scene.left.loops
+  var strip = "", slide = Track(@start, "0"), passed = 0, edge_time: Int? = none
+  for at in @scene.first_step..@scene.end_of_stitches {
+    step = @lesson.steps[at]
+    time = change_time(step.maneuver, @beats[at])
+
+    // Once the left needle is empty, a flap's edge can take its place.
+    if step.maneuver == :pick_up {
+      edge_time = edge_time else @beats[at].start
+      edge = @columns.edge_under(step.made(), -pitch * (passed + 1))
+      strip.add(shown(edge_time else @start, time, edge))
+      passed += 1
+    }
+
+    for _ in 0..step.maneuver.takes {
+      strip.add(shown(@start, time, @waiting(loops[loops.size - 1 - passed], -(passed + 1))))
+      passed += 1
+    }
+
+    slide.glide(time, @beats[at].end(), "{pitch * passed}")
+  }
+
+  for slot in passed..min(passed + in_view, loops.size) {
+    strip.add(@waiting(loops[loops.size - 1 - slot], -(slot + 1)))
+  }
+
+  stick = needle(@scene.left.needle, "left", -250)
+  shown(0, edge_time, stick) + slide.around("translate", strip)
+}
+
+fn Shot.right_hand(self) -> Text {
+  var strip = "", slide = Track(@start, "0")
+  for slot, id in @scene.right.loops.last_items(in_view).reversed() {
+    strip.add(@waiting(id, slot + 1))
+  }
+
+  for at in @scene.first_step..@scene.end_of_stitches {
+    step = @lesson.steps[at]
+    done = at - @scene.first_step
+    time = change_time(step.maneuver, @beats[at])
+    strip.add(shown(time, none, @columns.draw(step.made(), -pitch * done)))
+    slide.glide(time, @beats[at].end(), "{pitch * (done + 1)}")
+  }
+
+  needle(@scene.right.needle, "right", 250) + slide.around("translate", strip)
+}
+
+// A column that was there when the scene began. Slots count outward from the tips, and are negative
+// on the left.
+fn Shot.waiting(self, id: LoopId, slot: Int) -> Text {
+  column = @columns.draw(id, pitch * slot)
+  if not @scene.gaps.has(id) { return column }
+
+  x = pitch * slot - slot.sign() * pitch / 2
+  "{column}<use href='#gap' x='{x}'/>"
+}
+
+fn needle(id: NeedleId, hand: Str, label_x: Int) -> Text {
+  "<g class='{needle_class(id)}'><use href='#{hand}-needle'/>{label("letter middle", label_x, -26, needle_name(id))}</g>"
+}
