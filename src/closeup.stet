@@ -7,6 +7,7 @@ import ./fabric { LoopId, NeedleId, needle_name }
 import ./lesson { Lesson, Scene }
 import ./looks { Look }
 import ./maneuvers { Maneuver }
+import ./motions { RightHand }
 import ./pacing { Beat, change_time, scene_start }
 import ./rack { needle_class }
 import ./svg { Slides, Track, label, shown }
@@ -33,7 +34,7 @@ pub fn draw(lesson: Lesson, beats: [Beat], looks: [Look]) -> Text {
   }
 
   "<g transform='translate(290 160)'>{scenes.finish()}</g>"
-    + "<rect x='1' y='300' width='578' height='80' fill='url(#fade)'/>{sides.finish()}{pace_badge(beats)}"
+    + "<rect x='1' y='304' width='578' height='80' fill='url(#fade)'/>{sides.finish()}{pace_badge(beats)}"
 }
 
 fn pace_badge(beats: [Beat]) -> Text {
@@ -53,8 +54,23 @@ fn pace_badge(beats: [Beat]) -> Text {
 fn Shot.draw(self) -> Text {
   left = @transition([:next_needle, :gather], "0", "-360").around("translate", @left_hand())
   right = @transition([:next_needle, :spare], "0", "360").around("translate", @right_hand())
-  both = "<g transform='rotate(-10)'>{left}</g><g transform='rotate(10)'>{right}</g>"
+  both =
+    "<g transform='rotate(-10)'>{left}</g><g transform='rotate(10)'>{right}</g>" + @front_strands()
   @transition([:turn, :short_turn], "1 1", "0 1").around("scale", both)
+}
+
+fn Shot.front_strands(self) -> Text {
+  var text = ""
+  for at in @scene.first_step..@scene.end_of_stitches {
+    step = @lesson.steps[at]
+    if @beats[at].pace != :slow or step.maneuver.takes == 0 { continue }
+    through = @columns.loops[step.made()].through
+    entered = if step.maneuver == :slip { step.made() } else { through[through.size - 1] }
+    strand = motions.front_strand(step.maneuver, @beats[at], @columns.looks[entered].tint)
+    text.add("<g transform='rotate(-10)'>{strand}</g>")
+  }
+
+  text
 }
 
 // Goes from `away` to `present` as the scene opens with one of these moves, and back as it closes.
@@ -84,12 +100,13 @@ fn Shot.left_hand(self) -> Text {
     if step.maneuver == :pick_up {
       edge_time = edge_time else @beats[at].start
       edge = @columns.edge_under(step.made(), -pitch * (passed + 1))
-      strip.add(shown(edge_time else @start, time, edge))
+      strip.add(@until_worked(edge_time else @start, at, 0, edge))
       passed += 1
     }
 
-    for _ in 0..step.maneuver.takes {
-      strip.add(shown(@start, time, @waiting(loops[loops.size - 1 - passed], -(passed + 1))))
+    for order in 0..step.maneuver.takes {
+      column = @waiting(loops[loops.size - 1 - passed], -(passed + 1))
+      strip.add(@until_worked(@start, at, order, column))
       passed += 1
     }
 
@@ -104,8 +121,20 @@ fn Shot.left_hand(self) -> Text {
   shown(0, edge_time, stick) + slide.around("translate", strip)
 }
 
+// Shows a column on the left until the step at `at` has used it.
+fn Shot.until_worked(self, from: Int, at: Int, order: Int, column: Str) -> Text {
+  beat = @beats[at]
+  if beat.pace != :slow { return shown(from, beat.start, column) }
+
+  shown(from, beat.start, column) + shown(
+    beat.start,
+    beat.end(),
+    motions.old_column(@lesson.steps[at].maneuver, beat, order, column),
+  )
+}
+
 fn Shot.right_hand(self) -> Text {
-  var strip = "", slide = Track(@start, "0")
+  var strip = "", slide = Track(@start, "0"), hand = RightHand(@start)
   for slot, id in @scene.right.loops.last_items(in_view).reversed() {
     strip.add(@waiting(id, slot + 1))
   }
@@ -114,11 +143,18 @@ fn Shot.right_hand(self) -> Text {
     step = @lesson.steps[at]
     done = at - @scene.first_step
     time = change_time(step.maneuver, @beats[at])
-    strip.add(shown(time, none, @columns.draw(step.made(), -pitch * done)))
+    var column = @columns.draw(step.made(), -pitch * done)
+    if @beats[at].pace == :slow {
+      hand.act_out(step.maneuver, @beats[at])
+      column = motions.new_column(step.maneuver, @beats[at], column)
+    }
+
+    strip.add(shown(time, none, column))
     slide.glide(time, @beats[at].end(), "{pitch * (done + 1)}")
   }
 
-  needle(@scene.right.needle, "right", 250) + slide.around("translate", strip)
+  stick = needle(@scene.right.needle, "right", 250)
+  hand.draw(stick, slide.around("translate", strip))
 }
 
 // A column that was there when the scene began. Slots count outward from the tips, and are negative

@@ -28,3 +28,13 @@ test "a picked-up loop hangs from the side of the flap, and the left needle is o
 test "a bound-off loop isn't on the needle" {
   expect hands("co 1, next, bo") == "left-needle. right-needle. chain.round knot.round knit.round"
 }
+
+test "a slow stitch has its old and new loops on screen together, but a slip makes no new one" {
+  for (source, halfway) in [("co 1, next, k1", 2), ("co 1, next, sl1", 1)] {
+    film = film_of(source)
+    counts = [12_000, 15_000, 18_000].map(
+      time => shapes(film, "hands", time).count(shape => shape.starts_with("loop."))
+    )
+    expect counts == [1, halfway, 1]
+  }
+}

@@ -31,6 +31,8 @@ text { font-family: "Helvetica Neue", Arial, sans-serif; fill: #3b3530; }
 .short { color: #f08468; }
 .decrease { color: #3f5fae; }
 .picked { color: #b06fd0; }
+.fresh { color: #dc2f5e; }
 .wool { fill: currentColor; stroke: #3b3530; stroke-opacity: .55; stroke-width: 1.3; }
 .yarn { fill: none; stroke: currentColor; stroke-width: 8; stroke-linecap: round; stroke-linejoin: round; }
 .outline { stroke: #3b3530; stroke-opacity: .6; stroke-width: 10.5; }
+.working { stroke-width: 6; }

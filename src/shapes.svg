@@ -8,6 +8,12 @@
   <path class="outline" d="M-7 38Q-15 14-10-6Q-3-21 7-11M11 12Q12 24 7 38"/>
   <path d="M-7 38Q-15 14-10-6Q-3-21 7-11M11 12Q12 24 7 38"/>
 </g>
+<g id="near-leg" class="yarn" style="stroke-linecap: butt">
+  <path class="outline" d="M-7 38Q-15 14-10-6"/><path d="M-7 38Q-15 14-10-6"/>
+</g>
+<g id="far-leg" class="yarn">
+  <path class="outline" d="M11 12Q12 24 7 38"/><path d="M11 12Q12 24 7 38"/>
+</g>
 <g id="chain" class="yarn">
   <path class="outline" d="M26 22Q-22 6-22 22Q-22 38 26 22"/>
   <path d="M26 22Q-22 6-22 22Q-22 38 26 22"/>

@@ -59,8 +59,19 @@ pub fn Track.glide(edit self, from: Int, until: Int, value: Str) {
 // Puts `content` in a group whose transform of this kind, such as "scale", follows the track.
 pub fn Track.around(self, kind: Str, content: Str) -> Text {
   motion = @animation("animateTransform attributeName='transform' type='{kind}'")
-  "<g transform='{kind}({@keys[@keys.size - 1].1})'>{motion}{content}</g>"
+  "<g transform='{kind}({@last()})'>{motion}{content}</g>"
 }
+
+pub fn Track.fading(self, content: Str) -> Text {
+  "<g opacity='{@last()}'>{@animation("animate attributeName='opacity'")}{content}</g>"
+}
+
+// A path whose outline follows the track.
+pub fn Track.path(self) -> Text {
+  "<path d='{@last()}'>{@animation("animate attributeName='d'")}</path>"
+}
+
+fn Track.last(self) -> Str { @keys[@keys.size - 1].1 }
 
 fn Track.animation(self, opening: Str) -> Text {
   begin = @keys[0].0
