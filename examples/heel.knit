@@ -38,7 +38,13 @@ end
 repeat 4
   Foot: (k to end, next) x3
 end
-repeat 6
+repeat 3
+  Toe, first side: k to last 3, k2tog, k1, next
+  Toe, top: k1, ssk, k to last 3, k2tog, k1, next
+  Toe, second side: k1, ssk, k to end, next
+  Plain round: (k to end, next) x3
+end
+repeat 3
   Toe, first side: k to last 3, k2tog, k1, next
   Toe, top: k1, ssk, k to last 3, k2tog, k1, next
   Toe, second side: k1, ssk, k to end, next

@@ -36,3 +36,6 @@ text { font-family: "Helvetica Neue", Arial, sans-serif; fill: #3b3530; }
 .yarn { fill: none; stroke: currentColor; stroke-width: 8; stroke-linecap: round; stroke-linejoin: round; }
 .outline { stroke: #3b3530; stroke-opacity: .6; stroke-width: 10.5; }
 .working { stroke-width: 6; }
+.backing { fill: currentColor; fill-opacity: 1; }
+.far { fill: #fff; stroke: #3b3530; stroke-opacity: .5; stroke-width: .06; }
+.pointer { fill: none; stroke: #dc2f5e; stroke-width: 2.5; }

@@ -4,6 +4,7 @@ import ./closeup
 import ./lesson { Lesson }
 import ./looks
 import ./notation { Pattern }
+import ./overview
 import ./pacing { Beat }
 import ./rack
 import ./svg { escape, label }
@@ -26,6 +27,7 @@ pub fn draw(pattern: Pattern, lesson: Lesson) -> Text {
     panel("directions", 24, 68, 1232, 56, captions.directions(pattern, lesson, beats, end)),
     panel("hands", 24, 136, 580, 384, closeup.draw(lesson, beats, loop_looks)),
     panel("commentary", 24, 532, 580, 228, captions.commentary(pattern, lesson, beats, end)),
+    panel("fabric", 620, 136, 636, 488, overview.draw(lesson, beats, loop_looks)),
     panel("rack", 620, 636, 636, 124, rack.draw(lesson, beats)),
     timeline(beats, end),
     "<script><![CDATA[\n{controls}]]></script>",

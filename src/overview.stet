@@ -1,0 +1,202 @@
+// The panel that shows the whole fabric as it grows, from two sides.
+import vectors { Vec3, vec3 }
+import ./lesson { Lesson }
+import ./looks { Look, Tint }
+import ./mesh { Knot }
+import ./pacing { Beat, change_time }
+import ./rack { needle_class }
+import ./shape { Patch, Point }
+import ./svg { Track, label, number, shown }
+
+// Three directions at right angles. `toward` points at the viewer.
+data Camera { right: Point, down: Point, toward: Point }
+
+fn Camera.new(toward: Point, down: Point) -> Camera {
+  right = toward.cross(down).normalize_or_zero()
+  Camera {
+    right,
+    down: right.cross(toward).normalize_or_zero(),
+    toward: toward.normalize_or_zero(),
+  }
+}
+
+// A camera's view of the fabric, placed in the panel.
+data View { camera: Camera, scale: F64, x: F64, y: F64 }
+
+// A knot with its place, and the times when it's on a needle.
+data Mark { knot: read Knot, patch: Patch, look: Look, needle: Size?, from: Int, until: Int? }
+
+pub fn draw(lesson: Lesson, beats: [Beat], looks: [Look]) -> Text {
+  knots = mesh.of_lesson(lesson)
+  if knots.is_empty() { return "" }
+
+  patches = shape.settle(knots)
+  marks = marks_of(lesson, beats, looks, knots, patches)
+  (held, worn) = cameras(marks)
+  (first, second) = (extent(held, patches), extent(worn, patches))
+
+  // Both views have one scale, and share the panel's width.
+  width = first.width + second.width
+  scale = min(min(570.0 / width, 390.0 / max(first.height, second.height)), 44.0)
+  margin = (636.0 - width * scale) / 3.0
+  first_middle = margin + first.width * scale / 2.0
+  second_middle = 636.0 - margin - second.width * scale / 2.0
+  first.view(held, scale, first_middle).draw(marks)
+    + second.view(worn, scale, second_middle).draw(marks)
+    + "<text class='note middle' x='{number(max(first_middle, 70.0))}' y='26'>As you hold it</text>"
+    + "<text class='note middle' x='{number(min(second_middle, 540.0))}' y='26'>From the side, cast-on up</text>"
+    + legend(looks)
+}
+
+fn marks_of(
+  lesson: Lesson,
+  beats: [Beat],
+  looks: [Look],
+  knots: [Knot],
+  patches: [Patch],
+) -> List<Mark> {
+  var marks = List<Mark>(), scene = 0
+  for at, knot in knots {
+    while lesson.scenes[scene].end_of_stitches <= knot.step { scene += 1 }
+    from = change_time(knot.maneuver, beats[knot.step])
+    needle: Size? = if knot.maneuver == :bind_off {
+      none
+    } else {
+      lesson.scenes[scene].right.needle
+    }
+
+    marks.push(Mark {
+      knot,
+      patch: patches[at],
+      look: looks[knot.loop_id],
+      needle,
+      from,
+      until: none,
+    })
+
+    if knot.maneuver != :pick_up {
+      for parent in knot.below { marks[parent].until = from }
+    }
+  }
+
+  marks
+}
+
+// The first looks at the heel from behind and above the work, and the second at its profile.
+fn cameras(marks: [Mark]) -> (Camera, Camera) {
+  var growth = Vec3<F64>.zero(), back = Vec3<F64>.zero()
+  for mark in marks {
+    if mark.knot.below.is_empty() { growth = growth + mark.patch.up }
+    if not mark.knot.is_right_side { back = back + mark.patch.normal() }
+  }
+
+  up = growth.normalize() else vec3(0.0, 1.0, 0.0)
+  facing =
+    at_right_angles(back, up) else at_right_angles(vec3(0.0, 0.0, 1.0), up) else vec3(1.0, 0.0, 0.0)
+  side = up.cross(facing)
+  (Camera(facing + up * 0.75, up * -1.0), Camera(side + facing * 0.25 - up * 0.12, up))
+}
+
+fn at_right_angles(direction: Point, axis: Point) -> Point? {
+  rest = direction - axis * direction.dot(axis)
+  if rest.length() < 0.1 { none } else { rest.normalize() }
+}
+
+data Extent { x: F64, y: F64, width: F64, height: F64 }
+
+fn extent(camera: Camera, patches: [Patch]) -> Extent {
+  (x, width) = spread(patches, camera.right)
+  (y, height) = spread(patches, camera.down)
+  Extent { x, y, width, height }
+}
+
+// The middle and the size of the fabric in one direction.
+fn spread(patches: [Patch], direction: Point) -> (F64, F64) {
+  var low = F64.infinity(), high = -F64.infinity()
+  for patch in patches {
+    low = min(low, patch.center.dot(direction))
+    high = max(high, patch.center.dot(direction))
+  }
+
+  ((low + high) / 2.0, high - low + 1.5)
+}
+
+fn Extent.view(self, camera: Camera, scale: F64, middle: F64) -> View {
+  View { camera, scale, x: middle - @x * scale, y: 240.0 - @y * scale }
+}
+
+// Draws from back to front, so that near stitches hide far ones.
+fn View.draw(self, marks: [Mark]) -> Text {
+  var pieces = List<(F64, Text)>()
+  for mark in marks {
+    depth = mark.patch.center.dot(@camera.toward)
+    pieces.push(
+      (
+        depth + if mark.knot.maneuver == :slip { 0.3 } else { 0.0 },
+        shown(mark.from, none, @stitch(mark)),
+      )
+    )
+    if mark.needle is some(needle) {
+      rod = "<use href='#rod' class='{needle_class(needle)}' transform='{@matrix(mark.patch)}'/>"
+      pieces.push((depth + 0.9, shown(mark.from, mark.until, rod)))
+    }
+  }
+
+  pieces.sort_by(piece => piece.0)
+  pieces.map(piece => piece.1).join("") + @pointer(marks)
+}
+
+// A ring that follows the newest stitch, even where that's out of sight.
+fn View.pointer(self, marks: [Mark]) -> Text {
+  var track = Track(0, @position(marks[0].patch)), since = 0
+  for mark in marks {
+    track.glide(max(since, mark.from - 50), mark.from, @position(mark.patch))
+    since = mark.from
+  }
+
+  shown(marks[0].from, none, track.around("translate", "<circle class='pointer' r='9'/>"))
+}
+
+fn View.stitch(self, mark: Mark) -> Text {
+  facing = mark.patch.normal().dot(@camera.toward)
+  is_outside = facing >= 0.0
+  name = if mark.look.is_smooth == is_outside { "far-knit" } else { "far-purl" }
+
+  // A slipped loop is drawn again over the row below, as one long stitch.
+  var patch = mark.patch
+  if mark.knot.maneuver == :slip {
+    patch = Patch { ..patch, center: patch.center - patch.up * 0.5, up: patch.up * 1.8 }
+  }
+
+  // Fabric catches more light as it faces the viewer, and none inside.
+  light = if is_outside { 0.35 * facing } else { 0.0 }
+  "<use href='#{name}' class='{mark.look.tint.name}' fill-opacity='{light.to_fixed(2)}' transform='{@matrix(patch)}'/>"
+}
+
+// Maps a unit square around the origin onto the patch, with y pointing up the fabric.
+fn View.matrix(self, patch: Patch) -> Text {
+  (a, b) = @project(patch.across)
+  (c, d) = @project(patch.up)
+  "matrix({number(a)} {number(b)} {number(c)} {number(d)} {@position(patch)})"
+}
+
+fn View.position(self, patch: Patch) -> Text {
+  (x, y) = @project(patch.center)
+  "{number(@x + x)} {number(@y + y)}"
+}
+
+fn View.project(self, point: Point) -> (F64, F64) {
+  (point.dot(@camera.right) * @scale, point.dot(@camera.down) * @scale)
+}
+
+fn legend(looks: [Look]) -> Text {
+  var text = "", x = 22
+  for tint in Tint.all {
+    if not looks.any(look => look.tint == tint) { continue }
+    text.add("<circle class='{tint.name}' cx='{x}' cy='465' r='7' fill='currentColor'/>")
+    text.add(label("note", x + 12, 470, tint.meaning))
+    x += 44 + 7 * tint.meaning.size
+  }
+
+  text
+}

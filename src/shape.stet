@@ -1,0 +1,196 @@
+// Finds the shape that the fabric takes. Nothing here knows what a sock is: the knots are joined by
+// springs and a tube is gently inflated, so a heel turns only if its short rows make it turn.
+//
+// Lengths are in stitch widths.
+import math { tau }
+import vectors { Vec3, vec3 }
+import ./mesh { Knot }
+
+pub type Point = Vec3<F64>
+
+// Where a knot lies. `across` is one stitch along its row, in the direction that the right side is
+// worked, and `up` is one row.
+pub data Patch { center: Point, across: Point, up: Point }
+
+// This points out of the fabric's right side.
+pub fn Patch.normal(self) -> Point { @up.cross(@across).normalize_or_zero() }
+
+const row_height = 0.7
+const slipped_height = 0.5
+
+// The fabric grows in at most this many stages and settles after each, so that it can't tangle. The
+// work is then in proportion to its size.
+const stages = 120
+const steps_per_stage = 16
+const final_steps = 400
+
+const pressure = 0.012
+
+// A flat piece curls away from its right side by this many radians, as real knitting does. That
+// decides which way a practice heel will cup.
+const flat_curl = 2.0
+
+const bend_stiffness = 0.015
+const momentum = 0.9
+
+data Spring { a: Size, b: Size, length: F64, stiffness: F64 }
+
+// The knots on each side of one. Where there's none, it's the knot itself.
+data Neighbors { before: Size, after: Size, below: Size, above: Size }
+
+data Cloth {
+  is_tube: Bool,
+  radius: F64,  // This is the radius of the cast-on.
+  points: List<Point> = [],
+  previous: List<Point> = [],
+  neighbors: List<Neighbors> = [],
+  springs: List<Spring> = [],
+}
+
+pub fn settle(knots: [Knot]) -> List<Patch> {
+  // It's a tube if the first stitch carries straight on from the cast-on, with no turn.
+  cast_on = knots.find_where(knot => knot.maneuver != :cast_on) else knots.size
+  is_tube = knots.get(cast_on)?.beside is not none and cast_on > 2
+  var cloth = Cloth {
+    is_tube,
+    radius: F64(max(cast_on, 3)) / if is_tube { tau } else { flat_curl },
+  }
+
+  stage_size = max(knots.size.ceil_div(stages), 1)
+  for at, knot in knots {
+    cloth.add(knot, if at < cast_on { cloth.cast_on_point(at) } else { cloth.guess(knot) })
+    if at >= cast_on and at % stage_size == 0 { cloth.relax(steps_per_stage) }
+  }
+
+  cloth.relax(final_steps)
+  List.filled_by(knots.size, at => cloth.patch(at))
+}
+
+// The fabric grows along y, and its first stitch faces z. A tube is really a spiral.
+fn Cloth.cast_on_point(self, at: Int) -> Point {
+  angle = F64(at) / @radius
+  vec3(
+    -@radius * angle.sin(),
+    if @is_tube { row_height * angle / tau } else { 0.0 },
+    @radius * angle.cos(),
+  )
+}
+
+// A first place for a new knot, which carries on the way that the fabric was going.
+fn Cloth.guess(self, knot: Knot) -> Point {
+  if knot.below.first() is some(parent) {
+    patch = @patch(parent)
+
+    if knot.maneuver != :pick_up {
+      return patch.center + patch.up.normalize_or_zero() * row_height
+    }
+
+    // A picked-up stitch goes on whichever side of the edge has no fabric.
+    is_row_start = @neighbors[parent].before == parent
+    return patch.center
+      + patch.across.normalize_or_zero() * if is_row_start { -row_height } else { row_height }
+  }
+
+  last = @patch(@points.size - 1)
+  last.center + last.across * if knot.is_right_side { 1.0 } else { -1.0 }
+}
+
+fn Cloth.add(edit self, knot: Knot, point: Point) {
+  at = @points.size
+  @points.push(point)
+  @previous.push(point)
+  @neighbors.push(Neighbors { before: at, after: at, below: at, above: at })
+
+  height = if knot.maneuver == :slip { slipped_height } else { row_height }
+  for parent in knot.below {
+    @join(at, parent, if knot.below.size > 1 { 0.8 } else { height }, 1.0)
+    @neighbors[at].below = parent
+    if knot.maneuver != :pick_up { @neighbors[parent].above = at }
+  }
+
+  beside = knot.beside else return
+  @join(at, beside, 1.0, 1.0)
+  (first, second) = if knot.is_right_side { (beside, at) } else { (at, beside) }
+  @neighbors[first].after = second
+  @neighbors[second].before = first
+
+  // These keep the stitches from leaning.
+  diagonal = (1.0 + height * height).sqrt()
+  for (one, other) in [(at, beside), (beside, at)] {
+    if @neighbors[other].below != other { @join(one, @neighbors[other].below, diagonal, 0.15) }
+  }
+}
+
+fn Cloth.join(edit self, a: Size, b: Size, length: F64, stiffness: F64) {
+  @springs.push(Spring { a, b, length, stiffness })
+}
+
+fn Cloth.relax(edit self, steps: Int) {
+  var bottom = 0, top = 0
+  for at, near in @neighbors {
+    bottom += Int(near.below == at)
+    top += Int(near.above == at)
+  }
+
+  for _ in 0..steps {
+    for at in 0..@points.size {
+      point = @points[at]
+      push = if @is_tube { @inflation(at, bottom, top) } else { Vec3.zero() }
+      @previous[at] = point + (point - @previous[at]) * momentum + push
+    }
+
+    swap(edit @points, edit @previous)
+    for at in 0..@points.size {
+      near = @neighbors[at]
+      curl = @patch(at).normal() * (1.0 / @radius)
+      @straighten(near.before, at, near.after, curl)
+      @straighten(near.below, at, near.above, Vec3.zero())
+    }
+
+    for spring in @springs {
+      offset = @points[spring.b] - @points[spring.a]
+      length = offset.length()
+      if length == 0.0 { continue }
+      pull = offset * (0.5 * spring.stiffness * (length - spring.length) / length)
+      @points[spring.a] = @points[spring.a] + pull
+      @points[spring.b] = @points[spring.b] - pull
+    }
+  }
+}
+
+// Resists a fold at the middle one of three knots, apart from the curve that `curl` asks for.
+fn Cloth.straighten(edit self, from: Size, at: Size, to: Size, curl: Point) {
+  if from == at or to == at { return }
+  pull = (@points[from] + @points[to] - @points[at] * 2.0 + curl) * bend_stiffness
+  @points[at] = @points[at] + pull * 2.0
+  @points[from] = @points[from] - pull
+  @points[to] = @points[to] - pull
+}
+
+// The push on a knot, given how many knots are around each open end. The ends are pulled as if they
+// had lids, since a long tube would buckle without that.
+fn Cloth.inflation(self, at: Size, bottom: Int, top: Int) -> Point {
+  patch = @patch(at)
+  near = @neighbors[at]
+  rim = Int(near.above == at) * top - Int(near.below == at) * bottom
+  lid = F64(rim) / (2.0 * tau * row_height)
+
+  // A knot at the end of a row has nothing to hold it in, so pressure would flare it.
+  is_surrounded = near.before != at and near.after != at
+  (patch.normal() * F64(Int(is_surrounded)) + patch.up.normalize_or_zero() * lid) * pressure
+}
+
+fn Cloth.patch(self, at: Size) -> Patch {
+  near = @neighbors[at]
+  Patch {
+    center: @points[at],
+    across: @slope(near.before, at, near.after) else vec3(-1.0, 0.0, 0.0),
+    up: @slope(near.below, at, near.above) else vec3(0.0, row_height, 0.0),
+  }
+}
+
+// The average step along a line of up to three knots, or none if it's only the one.
+fn Cloth.slope(self, from: Size, at: Size, to: Size) -> Point? {
+  links = Int(from != at) + Int(to != at)
+  if links == 0 { none } else { (@points[to] - @points[from]) * (1.0 / F64(links)) }
+}

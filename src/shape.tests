@@ -1,0 +1,40 @@
+import ./lesson
+import ./mesh
+import ./notation
+
+fn patches_of(source: Str) -> List<Patch> {
+  settle(mesh.of_lesson(lesson.play(notation.parse(source))))
+}
+
+fn middle(patches: [Patch]) -> Point {
+  var total = Vec3<F64>.zero()
+  for patch in patches { total = total + patch.center }
+  total * (1.0 / F64(patches.size))
+}
+
+test "a swatch curls gently away from its right side, and its columns stay straight" {
+  patches = patches_of("co 8, turn\nrepeat 4\np8, turn, k8, turn\nend")
+  center = middle(patches)
+  expect patches.all(
+    patch => patch.up.normalize_or_zero().dot(patches[0].up.normalize_or_zero()) > 0.95
+  )
+  expect patches.all(patch => 0.0 < (patch.center - center).dot(patch.normal()) < 2.0)
+}
+
+test "rounds make a tube with its right side out" {
+  patches = patches_of("co 12, spare, co 12, next\n(k12, next) x16")
+  center = middle(patches)
+  for patch in patches {
+    expect 3.0 < (patch.center - center).dot(patch.normal()) < 5.0
+  }
+}
+
+const heel: Str = embed "../examples/heel.knit"
+
+test "the example's heel turns a corner, so that its foot points away from its leg" {
+  patches = patches_of(heel.cut_text("repeat 3\n  Toe").0)
+  leg = middle(patches[256..288]) - middle(patches[..32])
+  foot = middle(patches.last_items(32)) - middle(patches.last_items(128)[..32])
+  angle = leg.normalize_or_zero().dot(foot.normalize_or_zero()).acos().to_degrees()
+  expect 50.0 < angle < 100.0
+}
