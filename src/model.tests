@@ -2,6 +2,8 @@
 import ./fabric { Fate }
 import ./lesson
 import ./notation
+import ./pacing
+import ./viewer { film_of, shapes, words }
 
 type Few = Int where 1 <= it <= 4
 
@@ -104,4 +106,40 @@ test "a lesson matches the model, and stops only where the model does" (
       expect made.fate == Fate.worked_into(later)
     }
   }
+}
+
+// The time that the film of these rows takes.
+fn length_of(rows: [Text]) -> Int {
+  beats = pacing.schedule(lesson.play(notation.parse(rows.join("\n"))).steps)
+  beats[beats.size - 1].end()
+}
+
+type Orders = List<Order> where it.size <= 12
+
+test "after any row, the picture has the model's loops on the model's needles" (
+  orders: Orders,
+  pause: u8,
+) {
+  set_time_limit(120s)
+  var model = Model {}, rows = List<Text>(), rings = List<List<List<Int>>>()
+  for order in [Order.work(:cast_on, 4)] + orders {
+    if not model.follow(order) { continue }
+    rows.push(order.written())
+    rings.push(model.ring)
+  }
+
+  // The extra move keeps the next stitch from starting at the very moment that's looked at.
+  done = Int(pause) % rows.size
+  ring = rings[done]
+  film = film_of((rows[..done + 1] + ["turn, turn"] + rows[done + 1..]).join("\n"))
+  time = length_of(rows[..done + 1])
+
+  var expected: List<Text> = ["{ring[0].size} left hand", "{ring[ring.size - 1].size} right hand"]
+  for needle in ring[1..ring.size - 1] { expected.push("{needle.size} resting") }
+  labels =
+    words(film, "rack", time).split('|').filter(label => label.has(' ') and label != "0 spare")
+  expect labels.map(label => "{label}").sorted() == expected.sorted()
+
+  live = ring.sum(needle => needle.size)
+  expect shapes(film, "fabric", time).count(shape => shape.starts_with("rod.")) == 2 * live
 }
