@@ -1,7 +1,9 @@
 import ./viewer { film_of, long_after, shapes, words }
 
 // What's in each hand at the end, from the tips outward for old loops and then in the order made.
-fn hands(source: Str) -> Text { shapes(film_of(source), "hands", long_after).join(" ") }
+fn hands(source: Str) -> Text {
+  shapes(film_of(source), "hands", long_after).filter(shape => shape != "path.").join(" ")
+}
 
 test "a purl is a bump from the side that it's worked on, and a V from the other" {
   expect hands("co 1, turn, p1") == "left-needle. right-needle. loop.flat knot.flat purl.flat"

@@ -36,6 +36,10 @@ text { font-family: "Helvetica Neue", Arial, sans-serif; fill: #3b3530; }
 .yarn { fill: none; stroke: currentColor; stroke-width: 8; stroke-linecap: round; stroke-linejoin: round; }
 .outline { stroke: #3b3530; stroke-opacity: .6; stroke-width: 10.5; }
 .working { stroke-width: 6; }
-.backing { fill: currentColor; fill-opacity: 1; }
-.far { fill: #fff; stroke: #3b3530; stroke-opacity: .5; stroke-width: .06; }
+.far { fill: currentColor; stroke: #2a2420; stroke-opacity: .5; stroke-width: .07; }
+.light0 { fill: color-mix(in srgb, currentColor 68%, black); }
+.light1 { fill: color-mix(in srgb, currentColor 84%, black); }
+.light2 { fill: color-mix(in srgb, currentColor 93%, black); }
+.light4 { fill: color-mix(in srgb, currentColor 88%, white); }
+.rod { stroke: currentColor; stroke-width: .6; stroke-linecap: round; }
 .pointer { fill: none; stroke: #dc2f5e; stroke-width: 2.5; }

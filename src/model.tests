@@ -141,5 +141,5 @@ test "after any row, the picture has the model's loops on the model's needles" (
   expect labels.map(label => "{label}").sorted() == expected.sorted()
 
   live = ring.sum(needle => needle.size)
-  expect shapes(film, "fabric", time).count(shape => shape.starts_with("rod.")) == 2 * live
+  expect shapes(film, "fabric", time).count(shape => shape.starts_with("path.rod")) == 2 * live
 }

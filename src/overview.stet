@@ -8,6 +8,10 @@ import ./rack { needle_class }
 import ./shape { Patch, Point }
 import ./svg { Track, label, number, shown }
 
+// Thousands of stitches show at once, so each is a single path. With <use>, playback stutters.
+const knit_outline = "M0-.9Q-.7-.3-.5 .8Q-.1 .7 0 .3Q.1 .7 .5 .8Q.7-.3 0-.9V.3"
+const purl_outline = "M-.55-.6Q0-.3 .55-.6V.5Q0 .9-.55 .5z"
+
 // Three directions at right angles. `toward` points at the viewer.
 data Camera { right: Point, down: Point, toward: Point }
 
@@ -130,20 +134,19 @@ fn View.draw(self, marks: [Mark]) -> Text {
   var pieces = List<(F64, Text)>()
   for mark in marks {
     depth = mark.patch.center.dot(@camera.toward)
-    pieces.push(
-      (
-        depth + if mark.knot.maneuver == :slip { 0.3 } else { 0.0 },
-        shown(mark.from, none, @stitch(mark)),
-      )
-    )
+    lift = if mark.knot.maneuver == :slip { 0.3 } else { 0.0 }
+    pieces.push((depth + lift, shown(mark.from, none, @stitch(mark))))
     if mark.needle is some(needle) {
-      rod = "<use href='#rod' class='{needle_class(needle)}' transform='{@matrix(mark.patch)}'/>"
+      rod = "<path class='rod {needle_class(needle)}' d='M-.55 .3h1.1' transform='{@matrix(mark.patch)}'/>"
       pieces.push((depth + 0.9, shown(mark.from, mark.until, rod)))
     }
   }
 
   pieces.sort_by(piece => piece.0)
-  pieces.map(piece => piece.1).join("") + @pointer(marks)
+
+  // Browsers are slow to show or hide an element that has thousands of siblings.
+  batches = pieces.chunks(100).map(batch => "<g>{batch.map(piece => piece.1).join("")}</g>")
+  batches.join("") + @pointer(marks)
 }
 
 // A ring that follows the newest stitch, even where that's out of sight.
@@ -160,7 +163,7 @@ fn View.pointer(self, marks: [Mark]) -> Text {
 fn View.stitch(self, mark: Mark) -> Text {
   facing = mark.patch.normal().dot(@camera.toward)
   is_outside = facing >= 0.0
-  name = if mark.look.is_smooth == is_outside { "far-knit" } else { "far-purl" }
+  outline = if mark.look.is_smooth == is_outside { knit_outline } else { purl_outline }
 
   // A slipped loop is drawn again over the row below, as one long stitch.
   var patch = mark.patch
@@ -169,8 +172,8 @@ fn View.stitch(self, mark: Mark) -> Text {
   }
 
   // Fabric catches more light as it faces the viewer, and none inside.
-  light = if is_outside { 0.35 * facing } else { 0.0 }
-  "<use href='#{name}' class='{mark.look.tint.name}' fill-opacity='{light.to_fixed(2)}' transform='{@matrix(patch)}'/>"
+  light = if is_outside { 1 + (facing * 4.0).to_int_clamped(0, 3) } else { 0 }
+  "<path class='far {mark.look.tint.name} light{light}' d='{outline}' transform='{@matrix(patch)}'/>"
 }
 
 // Maps a unit square around the origin onto the patch, with y pointing up the fabric.

@@ -4,8 +4,8 @@ test "each view gains a stitch with every step, and has a needle through just th
   film = film_of("co 3, turn, p2tog, bo")
   for (time, stitches, live) in [(0, 0, 0), (7000, 3, 3), (18_400, 4, 2), (long_after, 5, 1)] {
     seen = shapes(film, "fabric", time)
-    expect seen.count(shape => shape.starts_with("far-")) == 2 * stitches
-    expect seen.count(shape => shape.starts_with("rod.")) == 2 * live
+    expect seen.count(shape => shape.starts_with("path.far")) == 2 * stitches
+    expect seen.count(shape => shape.starts_with("path.rod")) == 2 * live
   }
 }
 

@@ -30,7 +30,7 @@ pub fn draw(lesson: Lesson, beats: [Beat]) -> Text {
   // The needles stand in two columns, which shrink if there are more than three rows.
   rows = max(needles.size.ceil_div(2), 3)
   var text = "<g transform='scale({3.0 / F64(rows)})'>"
-  for needle, slides in take needles {
+  for needle, slides in needles {
     text.add(
       "<g class='{needle_class(needle)}' transform='translate({needle % 2 * width / 2} {26 + needle / 2 * (height - 16) / 3})'>"
     )

@@ -33,12 +33,3 @@
   <path d="M0-22V150" stroke="#c0281c" stroke-width="2" stroke-dasharray="4 5"/>
   <text y="-30" font-size="15" text-anchor="middle" style="fill: #c0281c">gap</text>
 </g>
-<g id="far-knit">
-  <path class="backing" d="M-.56-.6h1.12v1.2h-1.12z"/>
-  <path class="far" d="M0-.75C-.45-.5-.58 .2-.42 .65C-.1 .45 .05-.2 0-.75zM0-.75C.45-.5 .58 .2 .42 .65C.1 .45-.05-.2 0-.75z"/>
-</g>
-<g id="far-purl">
-  <path class="backing" d="M-.56-.6h1.12v1.2h-1.12z"/>
-  <path class="far" d="M-.48-.25q.48 .3 .96 0q.1 .45-.1 .55q-.38 .25-.76 0q-.2-.1-.1-.55z"/>
-</g>
-<path id="rod" d="M-.55 .3h1.1" stroke="currentColor" stroke-width=".55" stroke-linecap="round"/>

@@ -21,27 +21,39 @@ pub fn label(class: Str, x: Int, y: Int, text: Str) -> Text {
 // end is visible by default, so a viewer that can't animate shows the last frame.
 pub fn shown(from: Int, until: Int?, content: Str) -> Text {
   if until is some(end) {
-    if end <= from { return "" }
-    return "<g display='none'><set attributeName='display' to='inline' begin='{from}ms' end='{end}ms'/>{content}</g>\n"
+    return if end <= from { "" } else { shown_during([(from, end)], content) }
   }
 
   if from == 0 { return "{content}\n" }
   "<g><set attributeName='display' to='none' begin='0ms' end='{from}ms'/>{content}</g>\n"
 }
 
-// Shows one thing at a time, each until the next one replaces it.
-pub type Slides { finished: Text = "", since: Int = 0, current: Text = "" }
+fn shown_during(spans: [(Int, Int)], content: Str) -> Text {
+  begin = spans.map(span => "{span.0}ms").join(";")
+  end = spans.map(span => "{span.1}ms").join(";")
+  "<g display='none'><set attributeName='display' to='inline' begin='{begin}' end='{end}'/>{content}</g>\n"
+}
+
+// Shows one thing at a time, each until the next one replaces it. A slide that comes back is only
+// written once, with all of its times.
+pub type Slides { past: Map<Text, List<(Int, Int)>> = Map(), since: Int = 0, current: Text = "" }
 
 pub fn Slides.new() -> Slides { Slides {} }
 
 pub fn Slides.show(edit self, time: Int, content: Str) {
   if content == @current { return }
-  if not @current.is_empty() { @finished.add(shown(@since, time, @current)) }
+  if time > @since and not @current.is_empty() {
+    @past.get_or_insert(@current, []).push((@since, time))
+  }
+
   @since = time
   @current = content
 }
 
-pub fn Slides.finish(take self) -> Text { @finished + shown(@since, none, @current) }
+pub fn Slides.finish(self) -> Text {
+  @past.map((content, spans) => shown_during(spans, content)).join("")
+    + shown(@since, none, @current)
+}
 
 // A value that changes over time. It holds still except during its glides.
 pub type Track { keys: List<(Int, Text)> }
@@ -88,8 +100,12 @@ expect [2.0, 2.26, 20.0].map(value => number(value)) == ["2", "2.3", "20"]
 
 test "a slide that's shown again isn't written again" {
   var slides = Slides()
-  for (time, content) in [(0, "a"), (5, "a"), (7, "b"), (7, "c")] { slides.show(time, content) }
-  expect slides.finish() == shown(0, 7, "a") + shown(7, none, "c")
+  for (time, content) in [(0, "a"), (5, "a"), (7, "b"), (7, "c"), (8, "a"), (9, "d")] {
+    slides.show(time, content)
+  }
+
+  expect slides.finish()
+    == shown_during([(0, 7), (8, 9)], "a") + shown(7, 8, "c") + shown(9, none, "d")
 }
 
 test "a track holds still between its glides, and rests at its last value" {

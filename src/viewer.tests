@@ -17,12 +17,7 @@ pub fn showing(svg: Str, panel: Str, time: Int) -> List<html.Token> {
     match token {
       :start(tag) if tag.name == "g" => groups.push(tag.get("display") != "none")
       :end(name) if name == "g" => _ = groups.pop()
-      :start(tag) if tag.name == "set" and tag.get("attributename") == "display" => if time_of(
-        tag,
-        "begin",
-      )
-          <= time
-          < time_of(tag, "end") {
+      :start(tag) if tag.name == "set" => if is_active(tag, time) {
         groups[groups.size - 1] = tag.get("to") != "none"
       }
       else => if groups.all(is_shown => is_shown) { visible.push(token) }
@@ -34,8 +29,13 @@ pub fn showing(svg: Str, panel: Str, time: Int) -> List<html.Token> {
   visible
 }
 
-fn time_of(tag: html.Tag, name: Str) -> Int {
-  (tag.get(name) else "").trim_suffix("ms").to_int() else panic("a time is a whole number of ms")
+fn is_active(set: html.Tag, time: Int) -> Bool {
+  times(set, "begin").count(begin => begin <= time) > times(set, "end").count(end => end <= time)
+}
+
+fn times(tag: html.Tag, name: Str) -> List<Int> {
+  list = tag.get(name) else panic("a set has both of its times")
+  list.split(';').map(time => time.trim_suffix("ms").to_int() else panic("a time is in whole ms"))
 }
 
 // The words in a panel, with a bar between the pieces.
@@ -51,7 +51,7 @@ pub const long_after = 1_000_000_000
 pub fn shapes(svg: Str, panel: Str, time: Int) -> List<Text> {
   showing(svg, panel, time).filter_map(token => {
     :start(tag) = token else return none
-    name = try tag.get("href")
+    name = try (tag.get("href") else if tag.name == "path" { "path" } else { none })
     "{name.trim_prefix("#")}.{tag.get("class") else ""}"
   })
 }
