@@ -1,7 +1,7 @@
 text { font-family: "Helvetica Neue", Arial, sans-serif; fill: #3b3530; }
 .page { fill: #f3ece0; }
 .panel { fill: #fffcf6; stroke: #e2d7c4; }
-.title { font: bold 30px Georgia, serif; }
+.title { font-family: Georgia, serif; font-weight: bold; }
 .heading { font: bold 22px Georgia, serif; }
 .body { font-size: 18px; }
 .small { font-size: 15px; }

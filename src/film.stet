@@ -23,7 +23,7 @@ pub fn draw(pattern: Pattern, lesson: Lesson) -> Text {
     "<style>\n{style}</style>",
     "<defs>\n{shapes}</defs>",
     "<rect class='page' width='1280' height='800'/>",
-    label("title", 24, 48, pattern.title),
+    heading(pattern.title),
     panel("directions", 24, 68, 1232, 56, captions.directions(pattern, lesson, beats, end)),
     panel("hands", 24, 136, 580, 384, closeup.draw(lesson, beats, loop_looks)),
     panel("commentary", 24, 532, 580, 228, captions.commentary(pattern, lesson, beats, end)),
@@ -33,6 +33,12 @@ pub fn draw(pattern: Pattern, lesson: Lesson) -> Text {
     "<script><![CDATA[\n{controls}]]></script>",
     "</svg>\n",
   ].join("\n")
+}
+
+// A long title is set smaller, to keep clear of the hint on its right.
+fn heading(title: Str) -> Text {
+  size = min(30, 1400.ceil_div(max(title.char_count(), 1)))
+  "<text class='title' x='24' y='48' font-size='{size}'>{escape(title)}</text>"
 }
 
 // A progress bar, with a mark where each new maneuver begins.

@@ -54,3 +54,6 @@ test "damaged directions are refused or played, with no panic" (position: u16, n
   _ = captions.directions(pattern, played, pacing.schedule(played.steps), 0)
   _ = played.stop.map(stop => stop.message(pattern))
 }
+
+expect heading("Heel").contains("font-size='30'")
+expect heading("Heel ".repeat(20)).contains("font-size='14'")

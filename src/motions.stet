@@ -23,7 +23,7 @@ pub fn RightHand.new(start: Int) -> RightHand {
 
 // The working yarn runs from the last stitch, through a bend, and out toward the ball.
 fn yarn_through(x: Int, y: Int) -> Text {
-  "M{pitch} 26Q{x + 14} {y + 22} {x} {y}Q{x - 14} {y - 26} {x + 50} {y - 62}T330-200"
+  "M{pitch} 26Q{x + 14} {y + 22} {x} {y}Q{x - 14} {y - 26} {x + 50} {y - 62}T330-200l300-140"
 }
 
 fn slack_yarn() -> Text { yarn_through(36, -6) }
