@@ -4,13 +4,35 @@
 - The spec doesn't say what "remain" covers when there are several needles. Here it's the stitches
   on the left needle. A row never spills onto the next needle unless the directions say so.
 - The spec doesn't say whether the instruction that runs short is begun. Here it isn't: `k12` with
-  ten stitches left works none of them.
+  ten stitches left works none of them. In a bracketed repeat, the stop is at the instruction inside
+  the brackets that runs short.
 
 ## Rules that must always hold
 1. Every loop is on exactly one needle, or was worked into one later stitch, or was bound off. It's
    never two of those, and never none.
-2. A stitch is pulled through the loops that were next on the left needle, and through no others.
+2. A stitch is pulled through the loops that were next on the left needle, and through no others. A
+   picked-up stitch is pulled through one loop of a flap's edge.
 3. The first time I meet a maneuver, it's shown slowly, even in the middle of a repeat.
 4. A row that needs more stitches than remain stops the lesson at that instruction. I see all that
-   came before it, and nothing after. A row that has enough stitches never stops.
+   came before it, and nothing after. A row that has enough is never said to be short.
 5. The picture shows what the directions did: the same loops, on the same needles, in that order.
+
+## Other rules
+- A turn partway through a row is a maneuver of its own, apart from a turn at the end. So are each
+  of the four decreases and each of the three needle changes.
+- `next`, `gather` and `pu` need an empty left needle, and `to gap` needs an open gap on it.
+  Otherwise they stop the lesson, just as a row that runs short does.
+- `to` may repeat only stitches from the left needle, with fixed counts. If it's already at its
+  goal, it works nothing. If a repeat doesn't fit its goal exactly, the lesson stops.
+- A flap's edge has a loop for each row, or one for two rows where the edge stitch is slipped. `pu`
+  takes at most one stitch from each. An edge is gone once it's picked up, or passed by `next` or
+  `gather`. Picking up doesn't change which stitch the edge's loop was worked into.
+- A gap stays open until the stitch just past it is worked or slipped.
+- Binding off a stitch knits it and takes the new loop off the needle. No last loop is left over.
+- Needles are lettered as they're first needed, and `spare` reuses an empty one if it can.
+- `--loops` numbers loops from 1, and lists each needle's from its far end to its working tip.
+- Case doesn't matter in the notation. A `title:` line has no comment, so a title may hold a #.
+- Counts are at least 1, and have no upper limit, so a huge one takes time and memory to match.
+  Brackets nested about 1,000 deep are refused.
+- The overview draws each stitch where it will lie in the finished fabric, so its needles bend.
+- `--out` may not name the file of directions.
