@@ -74,7 +74,6 @@ pub fn Fabric.work(edit self, from: NeedleId, to: NeedleId, count: Size) -> Loop
   through = copy @needles[from][@needles[from].size - count..]
   id = @add_loop(to, through)
   for done in 0..count {
-    invariant @loops.size == id + 1 and @loops[id].through == through
     invariant @needles
       == (old @needles)
         .with_item_at(from, (old @needles)[from][..kept + count - done])

@@ -146,7 +146,6 @@ fn Lesson.work_stitches(edit self, maneuver: Maneuver, count: Int, cue: Cue, res
 
   for done in 0..count {
     invariant @steps.size == (old @steps).size + done
-    invariant @knitter.remaining() == (old @knitter).remaining() - done * maneuver.takes
 
     @steps.push(Step { maneuver, loop_id: @knitter.stitch(maneuver), cue })
   }

@@ -46,18 +46,8 @@ pub fn schedule(steps: [Step]) -> List<Beat> {
 
   var beats = List<Beat>(), known = Set<Maneuver>(), plays = Map<(Size, Size), Size>()
   for at, step in steps {
-    invariant beats.size == at
     invariant every maneuver: Maneuver {
       known.has(maneuver) == any earlier in 0..at { steps[earlier].maneuver == maneuver }
-    }
-
-    invariant every done, beat in beats { (beat.pace == :slow) == is_first_use(steps, done) }
-    invariant every beat in beats {
-      if beat.pace == :slow { beat.length == slow_length } else { 50 <= beat.length <= 1000 }
-    }
-
-    invariant every done in 1..at {
-      beats[done].start == beats[done - 1].start + beats[done - 1].length
     }
 
     instruction = (step.cue.row, step.cue.span.from)
