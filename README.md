@@ -6,8 +6,8 @@ growing in three dimensions. Each new maneuver is acted out slowly and explained
 by.
 
     stet release -o out/sock-heel
-    out/sock-heel examples/heel.knit -o /tmp/heel.svg       # a whole small sock
-    out/sock-heel examples/flat-heel.knit > /tmp/flat.svg   # just the flap and the turn
+    out/sock-heel examples/heel.knit -o out/heel.svg        # a whole small sock
+    out/sock-heel examples/flat-heel.knit > out/flat.svg    # just the flap and the turn
     echo 'co 2, turn, k2tog' | out/sock-heel --loops        # what became of each loop, as text
 
 Open the picture in a browser. Click or press space to pause, and use the arrow keys or the bar to
