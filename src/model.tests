@@ -1,145 +1,155 @@
-// Checks lessons against a plain model, which keeps all the live loops in one ring.
-import ./fabric { Fate }
-import ./lesson
-import ./notation
-import ./pacing
-import ./viewer { film_of, shapes, words }
+// A plain model of a knitter, written from README.md and NOTES.md, which keeps all the live loops
+// in one ring. It shares the program's types, but none of its logic.
+import ./fabric { LoopId, NeedleId }
+import ./lesson { Cue, Pass, Stop }
+import ./maneuvers { Maneuver }
+import ./notation { Action, Block, Instruction, Pattern }
 
-type Few = Int where 1 <= it <= 4
+// A needle's loops are in the order that the yarn will reach them.
+pub data Needle { id: NeedleId, loops: List<LoopId> = [] }
 
-table Stitch | written: Str | uses: Int {
-  cast_on    | "co"         | 0
-  knit       | "k"          | 1
-  purl       | "p"          | 1
-  slip       | "sl"         | 1
-  k2tog      | "k2tog"      | 2
-  ssk        | "ssk"        | 2
-  p2tog      | "p2tog"      | 2
-  ssp        | "ssp"        | 2
-  bind_off   | "bo"         | 1
-}
+pub data Made { maneuver: Maneuver, through: List<LoopId>, is_right_side: Bool }
 
-type Order = work(Stitch, Few) | finish_row | turn | next | gather | spare
-
-fn Order.written(self) -> Text {
-  match self {
-    :work(stitch, count) => "{stitch.written} x{count}"
-    :finish_row => "k to end"
-    :turn => "turn"
-    :next => "next"
-    :gather => "gather"
-    :spare => "spare"
-  }
+// A step, and how it left the needles.
+pub data Moment {
+  maneuver: Maneuver,
+  cue: Cue,
+  loop_id: LoopId?,
+  needles: List<Needle>,
+  is_right_side: Bool,
 }
 
 // The ring starts at the yarn, so the left needle comes first and the right needle last.
-data Model {
-  ring: List<List<Int>> = [[], []],
-  through: List<List<Int>> = [],
-  bound_off: List<Int> = [],
+pub data Model {
+  ring: List<Needle> = [Needle { id: 0 }, Needle { id: 1 }],
+  is_right_side: Bool = true,
+  made: List<Made> = [],
+  moments: List<Moment> = [],
+  stop: Stop? = none,
 }
 
-// Returns false, and changes nothing, if the order can't be followed.
-fn Model.follow(edit self, order: Order) -> Bool {
-  last = @ring.size - 1
-  match order {
-    :work(stitch, count) => return @work(stitch, count)
-    :finish_row => return @work(:knit, @ring[0].size)
-    :turn => @ring = @ring.reversed().map(needle => needle.reversed())
-    :spare => if not @ring[last].is_empty() { @ring.push([]) }
-    :next => {
-      if not @ring[0].is_empty() or @ring.all(needle => needle.is_empty()) { return false }
-      @ring.retain(needle => not needle.is_empty())
-      @ring.push([])
+pub fn of(pattern: Pattern) -> Model {
+  var model = Model {}
+  model.play(pattern)
+  model
+}
+
+pub fn Model.play(edit self, pattern: Pattern) {
+  @read(pattern, pattern.blocks, none) catch stop { @stop = stop }
+}
+
+fn Model.read(edit self, pattern: Pattern, blocks: [Block], pass: Pass?) {
+  for block in blocks {
+    match block {
+      :row(row) => for instruction in pattern.rows[row].instructions {
+        @follow(instruction, Cue { row, span: instruction.span, pass }, 0)
+      }
+      :repeat(count, inner) => for done in 0..count {
+        @read(pattern, inner, Pass { number: done + 1, of: count })
+      }
+    }
+  }
+}
+
+// The last `kept` loops on the left needle are out of bounds.
+fn Model.follow(edit self, instruction: Instruction, cue: Cue, kept: Int) {
+  match instruction.extent {
+    :times(count) => @repeat(instruction.action, count, cue, kept)
+    :until(_, short_by) => {
+      beyond = 0
+      @check_room(short_by, cue, beyond)
+      goal = beyond + short_by
+      if instruction.action is :one(maneuver) {
+        var count = 0
+        while @on_left() - count * loops_used(maneuver) > goal { count += 1 }
+        @repeat(instruction.action, count, cue, goal)
+      }
+
+      while @on_left() > goal { @repeat(instruction.action, 1, cue, goal) }
+    }
+  }
+}
+
+fn Model.repeat(edit self, action: Action, count: Int, cue: Cue, kept: Int) {
+  match action {
+    :group(parts) => for _ in 0..count {
+      for part in parts {
+        @follow(part, Cue { row: cue.row, span: part.span, pass: cue.pass }, kept)
+      }
+    }
+    :one(maneuver) if is_move(maneuver) => for _ in 0..count { @move(maneuver, cue) }
+    :one(maneuver) => {
+      @check_room(count * loops_used(maneuver), cue, kept)
+      for _ in 0..count { @stitch(maneuver, cue) }
+    }
+  }
+}
+
+pub fn is_move(maneuver: Maneuver) -> Bool {
+  maneuver is :turn | :short_turn | :next_needle | :gather | :spare
+}
+
+pub table loops_used(maneuver: Maneuver) -> Int {
+  :knit or :purl or :slip or :bind_off => 1
+  :k2tog or :ssk or :p2tog or :ssp     => 2
+  else                                 => 0
+}
+
+fn Model.on_left(self) -> Int { @ring[0].loops.size }
+
+fn Model.check_room(self, needed: Int, cue: Cue, kept: Int) {
+  room = @on_left() - kept
+  if needed > room { fail Stop { cue, trouble: :too_few(needed, room, kept) } }
+}
+
+fn Model.stitch(edit self, maneuver: Maneuver, cue: Cue) {
+  used = List.filled_by(loops_used(maneuver), _ => @ring[0].loops.remove(0))
+  id = if maneuver == :slip { used[0] } else { @made.size }
+  if maneuver != :slip {
+    @made.push(Made { maneuver, through: used, is_right_side: @is_right_side })
+  }
+
+  if maneuver != :bind_off { @ring[@ring.size - 1].loops.push(id) }
+  @record(maneuver, cue, id)
+}
+
+fn Model.move(edit self, maneuver: Maneuver, cue: Cue) {
+  if maneuver is :next_needle | :gather and @on_left() > 0 {
+    fail Stop { cue, trouble: :left_needle_in_use(@on_left()) }
+  }
+
+  left = @ring[0]
+  right = @ring[@ring.size - 1]
+  var shown_as = maneuver
+  match maneuver {
+    :turn => {
+      if not left.loops.is_empty() and not right.loops.is_empty() { shown_as = :short_turn }
+      @ring = @ring.reversed().map(needle => Needle { ..needle, loops: needle.loops.reversed() })
+      @is_right_side = not @is_right_side
+    }
+    :next_needle => {
+      if @ring.all(needle => needle.loops.is_empty()) {
+        fail Stop { cue, trouble: :no_other_needle }
+      }
+
+      @ring.retain(needle => not needle.loops.is_empty())
+      @ring.push(left)
     }
     :gather => {
-      if not @ring[0].is_empty() or last == 1 { return false }
+      if @ring.size == 2 { fail Stop { cue, trouble: :no_other_needle } }
       _ = @ring.remove(0)
     }
-  }
-
-  true
-}
-
-fn Model.work(edit self, stitch: Stitch, count: Int) -> Bool {
-  if stitch.uses * count > @ring[0].size { return false }
-  last = @ring.size - 1
-  for _ in 0..count {
-    var used = List<Int>()
-    for _ in 0..stitch.uses { used.push(@ring[0].remove(0)) }
-    match stitch {
-      :slip => @ring[last].append(used)
-      :bind_off => @bound_off.push(@through.size)
-      else => @ring[last].push(@through.size)
-    }
-
-    if stitch != :slip { @through.push(used.sorted()) }
-  }
-
-  true
-}
-
-// Orders that can't be followed are left out, so that lessons get long, except for the final one.
-test "a lesson matches the model, and stops only where the model does" (
-  orders: List<Order>,
-  final: Order,
-) {
-  var model = Model {}, rows = List<Text>()
-  for order in [Order.work(:cast_on, 4)] + orders {
-    if model.follow(order) { rows.push(order.written()) }
-  }
-
-  is_possible = model.follow(final)
-  source = (rows + [final.written()]).join("\n")
-  played = lesson.play(notation.parse(if is_possible { source } else { "{source}\nco 1" }))
-  expect played.stop.map(stop => stop.cue.row) == if is_possible { none } else { rows.size }
-
-  knitter = played.knitter
-  needles = knitter.fabric.needles
-  ring = ([knitter.left] + knitter.resting).map(needle => needles[needle].reversed())
-    + [needles[knitter.right]]
-  expect "{ring}" == "{model.ring}"
-  expect "{knitter.fabric.loops.map(made => made.through.sorted())}" == "{model.through}"
-  for id, made in knitter.fabric.loops {
-    expect (made.fate == :bound_off) == model.bound_off.has(id)
-    if model.through.find_where(used => used.has(id)) is some(later) {
-      expect made.fate == Fate.worked_into(later)
+    else => {
+      if right.loops.is_empty() { _ = @ring.pop() }
+      var id = 0
+      while @ring.any(needle => needle.id == id) { id += 1 }
+      @ring.push(Needle { id })
     }
   }
+
+  @record(shown_as, cue, none)
 }
 
-// The time that the film of these rows takes.
-fn length_of(rows: [Text]) -> Int {
-  beats = pacing.schedule(lesson.play(notation.parse(rows.join("\n"))).steps)
-  beats[beats.size - 1].end()
-}
-
-type Orders = List<Order> where it.size <= 12
-
-test "after any row, the picture has the model's loops on the model's needles" (
-  orders: Orders,
-  pause: u8,
-) {
-  set_time_limit(120s)
-  var model = Model {}, rows = List<Text>(), rings = List<List<List<Int>>>()
-  for order in [Order.work(:cast_on, 4)] + orders {
-    if not model.follow(order) { continue }
-    rows.push(order.written())
-    rings.push(model.ring)
-  }
-
-  // The extra move keeps the next stitch from starting at the very moment that's looked at.
-  done = Int(pause) % rows.size
-  ring = rings[done]
-  film = film_of((rows[..done + 1] + ["turn, turn"] + rows[done + 1..]).join("\n"))
-  time = length_of(rows[..done + 1])
-
-  var expected: List<Text> = ["{ring[0].size} left hand", "{ring[ring.size - 1].size} right hand"]
-  for needle in ring[1..ring.size - 1] { expected.push("{needle.size} resting") }
-  labels =
-    words(film, "rack", time).split('|').filter(label => label.has(' ') and label != "0 spare")
-  expect labels.map(label => "{label}").sorted() == expected.sorted()
-
-  live = ring.sum(needle => needle.size)
-  expect shapes(film, "fabric", time).count(shape => shape.starts_with("path.rod")) == 2 * live
+fn Model.record(edit self, maneuver: Maneuver, cue: Cue, loop_id: LoopId?) {
+  @moments.push(Moment { maneuver, cue, loop_id, needles: @ring, is_right_side: @is_right_side })
 }

@@ -1,0 +1,82 @@
+// Makes up directions that use the whole notation, and that can be followed for a good while.
+import random { Rng }
+import ./model { Model }
+import ./notation
+
+// Returns directions of about this many steps. Half of the time, they end with something that can't
+// be followed, and then a row that mustn't be played.
+pub fn directions(seed: u64, steps: Int) -> Text {
+  var teacher = Teacher { rng: random.new(seed) }
+  var source = "co {teacher.count(8)}\n", model = Model {}
+  _ = model.can_follow(source)
+  while model.moments.size < steps {
+    rows = teacher.block(2)
+    var further = copy model
+    if further.can_follow(rows) and further.moments.size <= 2 * steps {
+      source.add(rows)
+      model = further
+    }
+  }
+
+  if teacher.rng.chance(0.5) { return source }
+  loop {
+    rows = teacher.block(2)
+    var further = copy model
+    if not further.can_follow(rows) { return "{source}{rows}co 1\n" }
+  }
+}
+
+fn Model.can_follow(edit self, rows: Str) -> Bool {
+  @play(notation.parse(rows))
+  @stop is none
+}
+
+type Teacher { rng: Rng }
+
+fn Teacher.count(edit self, most: Int) -> Int { 1 + @rng.below(most) }
+
+fn Teacher.one_of(edit self, words: [Str]) -> Text { words[@rng.below(words.size)] }
+
+// A row, or a `repeat` with up to `depth` levels.
+fn Teacher.block(edit self, depth: Int) -> Text {
+  if depth == 0 or @rng.chance(0.85) { return "{@instructions(2)}\n" }
+  blocks = List.filled_by(@count(2), _ => @block(depth - 1))
+  "repeat {@count(3)}\n{blocks.join("")}end\n"
+}
+
+fn Teacher.instructions(edit self, depth: Int) -> Text {
+  List.filled_by(@count(2), _ => @instruction(depth)).join(", ")
+}
+
+fn Teacher.instruction(edit self, depth: Int) -> Text {
+  match @rng.below(12) {
+    0 | 1 => @stitches(depth)
+    2 => "co {@count(3)}"
+    3 | 4 => "{@repeatable(depth)} to {@goal()}"
+    5 | 6 => @move()
+    7 => "{@move()} x2"
+    8 if depth > 0 => "({@instructions(depth - 1)}) x{@count(3)}"
+    else => "{@one_of(["k", "p", "sl"])} to end, {@move()}"
+  }
+}
+
+fn Teacher.move(edit self) -> Text { @one_of(["turn", "turn", "turn", "next", "gather", "spare"]) }
+
+fn Teacher.goal(edit self) -> Text {
+  if @rng.chance(0.4) { "end" } else { "last {@count(3)}" }
+}
+
+// A fixed number of stitches from the left needle.
+fn Teacher.stitches(edit self, depth: Int) -> Text {
+  action = @repeatable(depth)
+  count = @count(3)
+  if action.size <= 2 { "{action} {count}" } else { "{action} x{count}" }
+}
+
+fn Teacher.repeatable(edit self, depth: Int) -> Text {
+  if depth == 0 or @rng.chance(0.6) {
+    return @one_of(["k", "k", "k", "p", "p", "p", "sl", "sl", "bo", "k2tog", "ssk", "p2tog", "ssp"])
+  }
+
+  "({List.filled_by(@count(3), _ => @stitches(depth - 1)).join(", ")})"
+}
