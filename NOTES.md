@@ -27,7 +27,8 @@
 - A flap's edge has a loop for each row, or one for two rows where the edge stitch is slipped. `pu`
   takes at most one stitch from each. An edge is gone once it's picked up, or passed by `next` or
   `gather`. Picking up doesn't change which stitch the edge's loop was worked into.
-- A gap stays open until the stitch just past it is worked or slipped.
+- A gap stays open until the stitch that its short row left unworked beside it is worked or slipped.
+  `to gap` goes to the nearest open one, even if a round has brought me to it from the other side.
 - Binding off a stitch knits it and takes the new loop off the needle. No last loop is left over.
 - Needles are lettered as they're first needed, and `spare` reuses an empty one if it can.
 - `--loops` numbers loops from 1, and lists each needle's from its far end to its working tip.

@@ -12,21 +12,17 @@ fn expect_to_match_the_model(source: Str) {
   played = lesson.play(pattern)
   expected = model.of(pattern)
 
-  // The source is compared too, so that a failure prints it.
-  expect (source, played.stop) == (source, expected.stop)
-  expect (source, played.steps.map(step => (step.maneuver, step.cue, step.loop_id)))
-    == (source, expected.moments.map(moment => (moment.maneuver, moment.cue, moment.loop_id)))
+  expect played.stop == expected.stop
+  expect played.steps.map(step => (step.maneuver, step.cue, step.loop_id))
+    == expected.moments.map(moment => (moment.maneuver, moment.cue, moment.loop_id))
 
   knitter = played.knitter
   needles = knitter.fabric.needles
   ring = ([knitter.left] + knitter.resting).map(id => Needle { id, loops: needles[id].reversed() })
     + [Needle { id: knitter.right, loops: needles[knitter.right] }]
-  expect (source, ring) == (source, expected.ring)
-  expect (source, knitter.fabric.loops.map(made => (made.through.reversed(), made.fate)))
-    == (
-      source,
-      List.filled_by(expected.made.size, id => (expected.made[id].through, expected.fate(id))),
-    )
+  expect ring == expected.ring
+  expect knitter.fabric.loops.map(made => (made.through.reversed(), made.fate))
+    == List.filled_by(expected.made.size, id => (expected.made[id].through, expected.fate(id)))
 }
 
 // Each loop has just one fate.

@@ -161,7 +161,7 @@ fn Shot.right_hand(self) -> Text {
 // on the left.
 fn Shot.waiting(self, id: LoopId, slot: Int) -> Text {
   column = @columns.draw(id, pitch * slot)
-  if not @scene.gaps.has(id) { return column }
+  if not @scene.gaps.any(gap => gap.unworked == id) { return column }
 
   x = pitch * slot - slot.sign() * pitch / 2
   "{column}<use href='#gap' x='{x}'/>"

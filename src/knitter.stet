@@ -11,6 +11,15 @@ pub type Trouble =
   | no_other_needle
   | no_gap
 
+// A short row's gap, as the loop that it left unworked and the side that was showing. While that
+// side shows, the yarn reaches the gap just before the loop, and otherwise just after it.
+pub data Gap { unworked: LoopId, is_right_side: Bool }
+
+// A loop can have a gap on each side of it.
+pub fn gaps_beside(unworked: LoopId) -> [Gap; 2] {
+  [Gap { unworked, is_right_side: true }, Gap { unworked, is_right_side: false }]
+}
+
 pub type Knitter {
   pub readonly fabric: Fabric,
   pub readonly left: NeedleId,
@@ -18,8 +27,7 @@ pub type Knitter {
   // These are in the order that the yarn will reach them, each with its tip toward the yarn.
   pub readonly resting: List<NeedleId> = [],
   pub readonly is_right_side: Bool = true,
-  // Each open gap, as the unworked loop just past it and whether the right side was showing.
-  pub readonly gaps: Map<LoopId, Bool> = Map(),
+  pub readonly gaps: Set<Gap> = Set(),  // These are the ones that are still open.
   edges: Edges = Edges(),
 }
   claim @left != @right and @left < @fabric.needles.size and @right < @fabric.needles.size
@@ -43,8 +51,24 @@ pub fn Knitter.remaining(self) -> Size { @fabric.needles[@left].size }
 
 // The number of stitches on the left needle that are beyond its nearest gap, if it has one.
 pub fn Knitter.stitches_past_gap(self) -> Int? {
-  at = try @fabric.needles[@left].find_last_where(id => @gaps.get(id) == @is_right_side)
-  at + 1
+  claim if result is some(beyond) { @has_gap_at(beyond) }
+  claim every beyond in 0..=@remaining() {
+    if @has_gap_at(beyond) { result is some(nearest) and nearest >= beyond }
+  }
+
+  held = @fabric.needles[@left]
+  at = try held.find_last_where(id => gaps_beside(id).any(gap => @gaps.has(gap)))
+  if @gaps.has(Gap { unworked: held[at], is_right_side: @is_right_side }) { at + 1 } else { at }
+}
+
+// Whether there's an open gap on the left needle with just this many stitches beyond it.
+pub spec fn Knitter.has_gap_at(self, beyond: Int) -> Bool {
+  held = @fabric.needles[@left]
+  is_before_a_loop = 0 < beyond <= held.size
+    and @gaps.has(Gap { unworked: held[beyond - 1], is_right_side: @is_right_side })
+  is_after_a_loop = 0 <= beyond < held.size
+    and @gaps.has(Gap { unworked: held[beyond], is_right_side: not @is_right_side })
+  is_before_a_loop or is_after_a_loop
 }
 
 // Works one stitch, and returns the loop that it made or slipped.
@@ -57,7 +81,10 @@ pub fn Knitter.stitch(edit self, maneuver: Maneuver) -> LoopId {
     @fabric.loops[result].through == (old @fabric.needles[@left])[@remaining()..]
   }
 
-  for id in @fabric.needles[@left].last_items(maneuver.takes) { _ = @gaps.swap_remove(id) }
+  for id in @fabric.needles[@left].last_items(maneuver.takes) {
+    for gap in gaps_beside(id) { @gaps.swap_remove(gap) }
+  }
+
   if maneuver == :slip { return @fabric.slip(@left, @right) }
   id = @fabric.work(@left, @right, maneuver.takes)
   if maneuver == :bind_off { @fabric.bind_off(@right) }
@@ -107,7 +134,7 @@ fn Knitter.turn(edit self) -> Maneuver {
   if (worked.first(), worked.last()) is (some(first), some(last)) {
     if @fabric.needles[@left].last() is some(unworked) {
       kind = :short_turn
-      @gaps[unworked] = @is_right_side
+      @gaps.add(Gap { unworked, is_right_side: @is_right_side })
     } else {
       @edges.add_row(first, last, @resting.size)
     }

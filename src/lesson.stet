@@ -1,6 +1,6 @@
 // Follows the directions one stitch at a time, and records each step.
 import ./fabric { LoopId, NeedleId }
-import ./knitter { Knitter, Trouble }
+import ./knitter { Gap, Knitter, Trouble }
 import ./maneuvers { Maneuver }
 import ./notation { Action, Block, Count, Instruction, Landmark, Pattern, Span }
 
@@ -26,7 +26,7 @@ pub data Scene {
   left: Held,
   right: Held,
   resting: List<(NeedleId, Size)>,  // Each needle comes with its number of loops.
-  gaps: List<LoopId>,               // These are the loops that are just past an open gap.
+  gaps: List<Gap>,
   is_right_side: Bool,
 }
 

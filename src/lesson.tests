@@ -92,6 +92,21 @@ expect ending(8, short_rows + "k to 1 before gap, ssk, k to gap")
 expect ending(8, short_rows + "k to 4 before gap")
   == "10: `k to 4 before gap` needs 4 stitches, but only 3 remain before the last 3"
 
+test "of two gaps on the needle, `to gap` goes to the nearer" {
+  expect ending(8, "k6, turn, p6, turn, k3, turn, p3, turn, k to gap") == "25: finished"
+}
+
+test "a gap that a purl row left is found when a round comes back to it from behind" {
+  lesson = played("co 8, next, " + short_rows + "k to end, next, k to 1 before gap, k2tog")
+  expect lesson.stop is none
+  expect lesson.knitter.fabric.loops.last()?.through == [16, 9]
+}
+
+test "a second gap beside a loop doesn't close the first" {
+  lesson = played("co 4, next, k2, turn, p2, next, p1, turn, k1, next, k to gap")
+  expect lesson.stop is none and lesson.knitter.remaining() == 2
+}
+
 const heel: Str = embed "../examples/heel.knit"
 
 test "the example heel has the stitch counts that a knitter expects" {

@@ -47,5 +47,5 @@ fn row_tint(lesson: Lesson, scene: Scene) -> Tint {
   if not moves.has(:turn) { return :round }
 
   // The last short row runs from end to end, but it still closes a gap.
-  if scene.gaps.any(id => scene.left.loops.has(id)) { :short } else { :flat }
+  if scene.gaps.any(gap => scene.left.loops.has(gap.unworked)) { :short } else { :flat }
 }

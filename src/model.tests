@@ -10,12 +10,17 @@ pub data Needle { id: NeedleId, loops: List<LoopId> = [] }
 
 pub data Made { maneuver: Maneuver, through: List<LoopId>, is_right_side: Bool }
 
+// A gap beside the loop that a short row left unworked. The yarn will reach it either just before
+// that loop, or just after it.
+pub data Gap { beside: LoopId, comes_first: Bool }
+
 // A step, and how it left the needles.
 pub data Moment {
   maneuver: Maneuver,
   cue: Cue,
   loop_id: LoopId?,
   needles: List<Needle>,
+  gaps: List<Gap>,
   is_right_side: Bool,
 }
 
@@ -23,6 +28,7 @@ pub data Moment {
 pub data Model {
   ring: List<Needle> = [Needle { id: 0 }, Needle { id: 1 }],
   is_right_side: Bool = true,
+  gaps: List<Gap> = [],
   made: List<Made> = [],
   moments: List<Moment> = [],
   stop: Stop? = none,
@@ -55,8 +61,8 @@ fn Model.read(edit self, pattern: Pattern, blocks: [Block], pass: Pass?) {
 fn Model.follow(edit self, instruction: Instruction, cue: Cue, kept: Int) {
   match instruction.extent {
     :times(count) => @repeat(instruction.action, count, cue, kept)
-    :until(_, short_by) => {
-      beyond = 0
+    :until(landmark, short_by) => {
+      beyond = if landmark == :end { 0 } else { @beyond_first_gap(cue) }
       @check_room(short_by, cue, beyond)
       goal = beyond + short_by
       if instruction.action is :one(maneuver) {
@@ -97,6 +103,17 @@ pub table loops_used(maneuver: Maneuver) -> Int {
 
 fn Model.on_left(self) -> Int { @ring[0].loops.size }
 
+fn Model.beyond_first_gap(self, cue: Cue) -> Int {
+  var beyond = @on_left()
+  for id in @ring[0].loops {
+    if @gaps.has(Gap { beside: id, comes_first: true }) { return beyond }
+    beyond -= 1
+    if @gaps.has(Gap { beside: id, comes_first: false }) { return beyond }
+  }
+
+  fail Stop { cue, trouble: :no_gap }
+}
+
 fn Model.check_room(self, needed: Int, cue: Cue, kept: Int) {
   room = @on_left() - kept
   if needed > room { fail Stop { cue, trouble: :too_few(needed, room, kept) } }
@@ -104,6 +121,7 @@ fn Model.check_room(self, needed: Int, cue: Cue, kept: Int) {
 
 fn Model.stitch(edit self, maneuver: Maneuver, cue: Cue) {
   used = List.filled_by(loops_used(maneuver), _ => @ring[0].loops.remove(0))
+  @gaps.retain(gap => not used.has(gap.beside))
   id = if maneuver == :slip { used[0] } else { @made.size }
   if maneuver != :slip {
     @made.push(Made { maneuver, through: used, is_right_side: @is_right_side })
@@ -123,7 +141,12 @@ fn Model.move(edit self, maneuver: Maneuver, cue: Cue) {
   var shown_as = maneuver
   match maneuver {
     :turn => {
-      if not left.loops.is_empty() and not right.loops.is_empty() { shown_as = :short_turn }
+      if not left.loops.is_empty() and not right.loops.is_empty() {
+        shown_as = :short_turn
+        @gaps.push_unique(Gap { beside: left.loops[0], comes_first: true })
+      }
+
+      for edit gap in @gaps { gap.comes_first = not gap.comes_first }
       @ring = @ring.reversed().map(needle => Needle { ..needle, loops: needle.loops.reversed() })
       @is_right_side = not @is_right_side
     }
@@ -151,5 +174,12 @@ fn Model.move(edit self, maneuver: Maneuver, cue: Cue) {
 }
 
 fn Model.record(edit self, maneuver: Maneuver, cue: Cue, loop_id: LoopId?) {
-  @moments.push(Moment { maneuver, cue, loop_id, needles: @ring, is_right_side: @is_right_side })
+  @moments.push(Moment {
+    maneuver,
+    cue,
+    loop_id,
+    needles: @ring,
+    gaps: @gaps,
+    is_right_side: @is_right_side,
+  })
 }

@@ -49,13 +49,14 @@ fn Teacher.instructions(edit self, depth: Int) -> Text {
 }
 
 fn Teacher.instruction(edit self, depth: Int) -> Text {
-  match @rng.below(12) {
+  match @rng.below(14) {
     0 | 1 => @stitches(depth)
     2 => "co {@count(3)}"
     3 | 4 => "{@repeatable(depth)} to {@goal()}"
     5 | 6 => @move()
     7 => "{@move()} x2"
     8 if depth > 0 => "({@instructions(depth - 1)}) x{@count(3)}"
+    9 | 10 => "{@stitches(0)}, turn"
     else => "{@one_of(["k", "p", "sl"])} to end, {@move()}"
   }
 }
@@ -63,7 +64,8 @@ fn Teacher.instruction(edit self, depth: Int) -> Text {
 fn Teacher.move(edit self) -> Text { @one_of(["turn", "turn", "turn", "next", "gather", "spare"]) }
 
 fn Teacher.goal(edit self) -> Text {
-  if @rng.chance(0.4) { "end" } else { "last {@count(3)}" }
+  count = @count(3)
+  @one_of(["end", "last {count}", "gap", "{count} before gap"])
 }
 
 // A fixed number of stitches from the left needle.
