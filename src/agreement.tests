@@ -1,6 +1,7 @@
 // Checks whole lessons against the model.
 import ./fabric { Fate }
 import ./lesson
+import ./maneuvers { Maneuver }
 import ./model { Model, Needle }
 import ./notation
 import ./pacing
@@ -20,7 +21,7 @@ fn expect_to_match_the_model(source: Str) {
   needles = knitter.fabric.needles
   ring = ([knitter.left] + knitter.resting).map(id => Needle { id, loops: needles[id].reversed() })
     + [Needle { id: knitter.right, loops: needles[knitter.right] }]
-  expect ring == expected.ring
+  expect ring == expected.needles()
   expect knitter.fabric.loops.map(made => (made.through.reversed(), made.fate))
     == List.filled_by(expected.made.size, id => (expected.made[id].through, expected.fate(id)))
 }
@@ -29,12 +30,12 @@ fn expect_to_match_the_model(source: Str) {
 fn Model.fate(self, id: Int) -> Fate {
   var fates = List<Fate>()
   if @made[id].maneuver == :bind_off { fates.push(:bound_off) }
-  for needle in @ring {
+  for needle in @needles() {
     if needle.loops.has(id) { fates.push(:on_needle(needle.id)) }
   }
 
   for later, made in @made {
-    if made.through.has(id) { fates.push(:worked_into(later)) }
+    if made.maneuver != :pick_up and made.through.has(id) { fates.push(:worked_into(later)) }
   }
 
   expect fates.size == 1
@@ -70,4 +71,32 @@ test "after any step, the picture has the model's loops on the model's needles" 
 
   live = ring.sum(needle => needle.loops.size)
   expect shapes(film, "fabric", time).count(shape => shape.starts_with("path.rod")) == 2 * live
+}
+
+const heel: Str = embed "../examples/heel.knit"
+const flat_heel: Str = embed "../examples/flat-heel.knit"
+
+test "the examples match the model" { expect_to_match_the_model(each(heel, flat_heel)) }
+
+test "a turned heel's gussets match the model, however many stitches are picked up" {
+  turned = heel.cut_text("First gusset edge").0
+  count = each(1..11)
+  expect_to_match_the_model(
+    "{turned}sl1, k to end, pu {count}, next, k to end, gather, k to end, spare, pu {10 - count % 10}"
+  )
+}
+
+// A change to the teacher could otherwise leave the tests above with little to try.
+test "the made-up lessons have every maneuver and every kind of stop" {
+  set_time_limit(120s)
+  var used = Set<Maneuver>(), troubles = Set<Text>()
+  for seed in 0..60 {
+    expected = model.of(notation.parse(teacher.directions(u64(seed), 20)))
+    for moment in expected.moments { used.add(moment.maneuver) }
+    if expected.stop is some(stop) { troubles.add("{stop.trouble}".cut('(').0) }
+  }
+
+  expect used.size == Maneuver.all.size
+  expect troubles.keys().sorted()
+    == ["edge_too_short", "left_needle_in_use", "no_gap", "no_other_needle", "too_few"]
 }

@@ -4,7 +4,7 @@ import ./fabric { LoopId }
 data Edge {
   needles_before: Int,  // How many resting needles the yarn has to pass to get here.
   is_rising: Bool,      // Whether the yarn will meet the oldest row first.
-  loops: List<LoopId>,  // These are oldest first.
+  loops: Set<LoopId>,   // These are oldest first.
 }
 
 pub type Edges { open: List<Edge> = [] }
@@ -19,10 +19,10 @@ pub fn Edges.add_row(edit self, first: LoopId, last: LoopId, resting_needles: In
 
 fn Edges.extend(edit self, needles_before: Int, is_rising: Bool, id: LoopId) {
   if @find(needles_before, is_rising) is some(at) {
-    // A slipped loop is the end of two rows, but it's only one place to pick up.
-    if @open[at].loops.last() != id { @open[at].loops.push(id) }
+    // A slipped loop is the end of two rows or more, but it's only one place to pick up.
+    @open[at].loops.add(id)
   } else {
-    @open.push(Edge { needles_before, is_rising, loops: [id] })
+    @open.push(Edge { needles_before, is_rising, loops: Set.of([id]) })
   }
 }
 
@@ -48,7 +48,7 @@ fn Edges.find_next(self) -> Int? { @find(0, false) else @find(0, true) }
 // The loops of the edge that's just beyond the left needle, in the order that the yarn meets them.
 pub fn Edges.next(self) -> List<LoopId> {
   edge = @open[@find_next() else return []]
-  if edge.is_rising { edge.loops } else { edge.loops.reversed() }
+  if edge.is_rising { edge.loops.keys() } else { edge.loops.keys().reversed() }
 }
 
 pub fn Edges.close_next(edit self) {

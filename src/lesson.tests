@@ -69,6 +69,33 @@ test "a gusset is picked up down one side of the flap, and up the other" {
   expect picked_up_through(flap + "pu 2, next, k2, spare, pu 2") == [10, 6, 0, 8]
 }
 
+// Loop 0 is an edge stitch, then has loop 1 beyond it, and is slipped at the edge again.
+test "a loop that comes back to the edge is still only picked up once" {
+  odd_flap = "co 1, turn, sl1, co 1, turn, bo, sl1, turn, k1, turn, k1, turn, k1, "
+  expect picked_up_through(odd_flap + "pu 4") == [4, 3, 1, 0]
+  expect played(odd_flap + "pu 5").stop?.trouble == :edge_too_short(5, 4)
+}
+
+// Loops 0 to 7 are the heel, and 8 and 9 the instep. From the bottom up, the loops that were
+// slipped or waited at the first edge are 16, 30 and 48, and at the second they're 0, 23 and 37.
+test "a turned heel's gussets go through the edge stitches, and not where a short row turned" {
+  turned = """
+    co 8, spare, co 2, next
+    repeat 2
+      sl1, k to end, turn
+      sl1, p to end, turn
+    end
+    sl1, k4, ssk, turn
+    sl1, p2, p2tog, turn
+    sl1, k to 1 before gap, ssk, turn
+    sl1, p to 1 before gap, p2tog, turn
+    sl1, k to end
+
+    """
+  expect picked_up_through(turned + "pu 3, next, k2, spare, pu 3") == [48, 30, 16, 0, 23, 37]
+  expect played(turned + "pu 4").stop?.trouble == :edge_too_short(4, 3)
+}
+
 test "each row of a flap with no slipped stitches can be picked up" {
   expect picked_up_through("co 2, turn, p2, turn, k2, turn, p2, pu 3") == [4, 3, 0]
 }

@@ -24,9 +24,17 @@ pub data Moment {
   is_right_side: Bool,
 }
 
+// The side of a flap, with its loops in the order that the yarn will reach them. It's rising if
+// that's from the oldest row.
+pub data Edge { is_rising: Bool, loops: List<LoopId> = [] }
+
+pub type Piece = needle(Needle) | edge(Edge)
+
 // The ring starts at the yarn, so the left needle comes first and the right needle last.
 pub data Model {
-  ring: List<Needle> = [Needle { id: 0 }, Needle { id: 1 }],
+  left: Needle = Needle { id: 0 },
+  between: List<Piece> = [],
+  right: Needle = Needle { id: 1 },
   is_right_side: Bool = true,
   gaps: List<Gap> = [],
   made: List<Made> = [],
@@ -38,6 +46,12 @@ pub fn of(pattern: Pattern) -> Model {
   var model = Model {}
   model.play(pattern)
   model
+}
+
+pub fn Model.needles(self) -> List<Needle> { [@left] + @resting() + [@right] }
+
+fn Model.resting(self) -> List<Needle> {
+  @between.filter_map(piece => if piece is :needle(needle) { needle } else { none })
 }
 
 pub fn Model.play(edit self, pattern: Pattern) {
@@ -83,6 +97,7 @@ fn Model.repeat(edit self, action: Action, count: Int, cue: Cue, kept: Int) {
         @follow(part, Cue { row: cue.row, span: part.span, pass: cue.pass }, kept)
       }
     }
+    :one(:pick_up) => @pick_up(count, cue)
     :one(maneuver) if is_move(maneuver) => for _ in 0..count { @move(maneuver, cue) }
     :one(maneuver) => {
       @check_room(count * loops_used(maneuver), cue, kept)
@@ -101,11 +116,11 @@ pub table loops_used(maneuver: Maneuver) -> Int {
   else                                 => 0
 }
 
-fn Model.on_left(self) -> Int { @ring[0].loops.size }
+fn Model.on_left(self) -> Int { @left.loops.size }
 
 fn Model.beyond_first_gap(self, cue: Cue) -> Int {
   var beyond = @on_left()
-  for id in @ring[0].loops {
+  for id in @left.loops {
     if @gaps.has(Gap { beside: id, comes_first: true }) { return beyond }
     beyond -= 1
     if @gaps.has(Gap { beside: id, comes_first: false }) { return beyond }
@@ -120,57 +135,119 @@ fn Model.check_room(self, needed: Int, cue: Cue, kept: Int) {
 }
 
 fn Model.stitch(edit self, maneuver: Maneuver, cue: Cue) {
-  used = List.filled_by(loops_used(maneuver), _ => @ring[0].loops.remove(0))
+  used = List.filled_by(loops_used(maneuver), _ => @left.loops.remove(0))
   @gaps.retain(gap => not used.has(gap.beside))
   id = if maneuver == :slip { used[0] } else { @made.size }
   if maneuver != :slip {
     @made.push(Made { maneuver, through: used, is_right_side: @is_right_side })
   }
 
-  if maneuver != :bind_off { @ring[@ring.size - 1].loops.push(id) }
+  if maneuver != :bind_off { @right.loops.push(id) }
   @record(maneuver, cue, id)
 }
 
-fn Model.move(edit self, maneuver: Maneuver, cue: Cue) {
-  if maneuver is :next_needle | :gather and @on_left() > 0 {
-    fail Stop { cue, trouble: :left_needle_in_use(@on_left()) }
+fn Model.pick_up(edit self, count: Int, cue: Cue) {
+  @check_left_is_empty(cue)
+  var edge = List<LoopId>()
+  if @between.first() is some(:edge(found)) {
+    edge = found.loops.filter(id => not @needles().any(needle => needle.loops.has(id)))
   }
 
-  left = @ring[0]
-  right = @ring[@ring.size - 1]
-  var shown_as = maneuver
-  match maneuver {
-    :turn => {
-      if not left.loops.is_empty() and not right.loops.is_empty() {
-        shown_as = :short_turn
-        @gaps.push_unique(Gap { beside: left.loops[0], comes_first: true })
-      }
+  if count > edge.size {
+    fail Stop { cue, trouble: :edge_too_short(count, edge.size) }
+  }
 
-      for edit gap in @gaps { gap.comes_first = not gap.comes_first }
-      @ring = @ring.reversed().map(needle => Needle { ..needle, loops: needle.loops.reversed() })
-      @is_right_side = not @is_right_side
+  // Each stitch has an equal share of the edge, and goes through the loop in the middle of that.
+  _ = @between.remove(0)
+  for share in 0..count {
+    var at = 0
+    while F64(at + 1) <= (F64(share) + 0.5) * F64(edge.size) / F64(count) { at += 1 }
+    @made.push(Made { maneuver: :pick_up, through: [edge[at]], is_right_side: @is_right_side })
+    @right.loops.push(@made.size - 1)
+    @record(:pick_up, cue, @made.size - 1)
+  }
+}
+
+fn Model.check_left_is_empty(self, cue: Cue) {
+  if @on_left() > 0 { fail Stop { cue, trouble: :left_needle_in_use(@on_left()) } }
+}
+
+fn Model.move(edit self, maneuver: Maneuver, cue: Cue) {
+  is_partway = not @left.loops.is_empty() and not @right.loops.is_empty()
+  match maneuver {
+    :turn => @turn()
+    :spare => {
+      @put_down()
+      var id = 0
+      while id == @left.id or @resting().any(needle => needle.id == id) { id += 1 }
+      @right = Needle { id }
     }
-    :next_needle => {
-      if @ring.all(needle => needle.loops.is_empty()) {
+    else => {
+      @check_left_is_empty(cue)
+      if @resting().is_empty() and (maneuver == :gather or @right.loops.is_empty()) {
         fail Stop { cue, trouble: :no_other_needle }
       }
 
-      @ring.retain(needle => not needle.loops.is_empty())
-      @ring.push(left)
-    }
-    :gather => {
-      if @ring.size == 2 { fail Stop { cue, trouble: :no_other_needle } }
-      _ = @ring.remove(0)
-    }
-    else => {
-      if right.loops.is_empty() { _ = @ring.pop() }
-      var id = 0
-      while @ring.any(needle => needle.id == id) { id += 1 }
-      @ring.push(Needle { id })
+      if maneuver == :next_needle {
+        @put_down()
+        @right = @left
+      }
+
+      // The yarn passes any edge on its way to the next needle.
+      while @left.loops.is_empty() {
+        if @between.remove(0) is :needle(needle) { @left = needle }
+      }
     }
   }
 
-  @record(shown_as, cue, none)
+  @record(if maneuver == :turn and is_partway { :short_turn } else { maneuver }, cue, none)
+}
+
+fn Model.put_down(edit self) {
+  if not @right.loops.is_empty() { @between.push(:needle(@right)) }
+}
+
+fn Model.turn(edit self) {
+  if not @right.loops.is_empty() {
+    if @left.loops.is_empty() {
+      @end_row()
+    } else {
+      @gaps.push_unique(Gap { beside: @left.loops[0], comes_first: true })
+    }
+  }
+
+  // Everything is now reached in the opposite order.
+  swap(edit @left, edit @right)
+  @left.loops.reverse()
+  @right.loops.reverse()
+  @between.reverse()
+  for edit piece in @between {
+    match piece {
+      :needle(needle) => piece = :needle(Needle { ..needle, loops: needle.loops.reversed() })
+      :edge(edge) =>
+        piece = :edge(Edge { is_rising: not edge.is_rising, loops: edge.loops.reversed() })
+    }
+  }
+
+  for edit gap in @gaps { gap.comes_first = not gap.comes_first }
+  @is_right_side = not @is_right_side
+}
+
+// The row's last loop tops the edge that falls away ahead of the yarn, and its first loop tops the
+// edge that rises to the right needle's far end.
+fn Model.end_row(edit self) {
+  if @between.first() is not some(:edge(Edge { is_rising: false, .. })) {
+    @between.insert(0, :edge(Edge { is_rising: false }))
+  }
+
+  if @between.last() is not some(:edge(Edge { is_rising: true, .. })) {
+    @between.push(:edge(Edge { is_rising: true }))
+  }
+
+  first = @right.loops[0]
+  last = @right.loops[@right.loops.size - 1]
+  if edit @between[0] is :edge(edge) and not edge.loops.has(last) { edge.loops.insert(0, last) }
+  if edit @between[@between.size - 1] is :edge(edge) { edge.loops.push_unique(first) }
 }
 
 fn Model.record(edit self, maneuver: Maneuver, cue: Cue, loop_id: LoopId?) {
@@ -178,7 +255,7 @@ fn Model.record(edit self, maneuver: Maneuver, cue: Cue, loop_id: LoopId?) {
     maneuver,
     cue,
     loop_id,
-    needles: @ring,
+    needles: @needles(),
     gaps: @gaps,
     is_right_side: @is_right_side,
   })

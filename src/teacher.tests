@@ -49,7 +49,7 @@ fn Teacher.instructions(edit self, depth: Int) -> Text {
 }
 
 fn Teacher.instruction(edit self, depth: Int) -> Text {
-  match @rng.below(14) {
+  match @rng.below(17) {
     0 | 1 => @stitches(depth)
     2 => "co {@count(3)}"
     3 | 4 => "{@repeatable(depth)} to {@goal()}"
@@ -57,6 +57,9 @@ fn Teacher.instruction(edit self, depth: Int) -> Text {
     7 => "{@move()} x2"
     8 if depth > 0 => "({@instructions(depth - 1)}) x{@count(3)}"
     9 | 10 => "{@stitches(0)}, turn"
+    11 => "pu {@count(2)}"
+    12 => "k to end, pu {@count(4)}"
+    13 => "({@one_of(["sl 1", "k 1", "bo 1"])}, k to end, turn) x{@count(4)}"
     else => "{@one_of(["k", "p", "sl"])} to end, {@move()}"
   }
 }
