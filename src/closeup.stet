@@ -160,11 +160,16 @@ fn Shot.right_hand(self) -> Text {
 // A column that was there when the scene began. Slots count outward from the tips, and are negative
 // on the left.
 fn Shot.waiting(self, id: LoopId, slot: Int) -> Text {
-  column = @columns.draw(id, pitch * slot)
-  if not @scene.gaps.any(gap => gap.unworked == id) { return column }
+  var column = @columns.draw(id, pitch * slot)
+  for gap in @scene.gaps {
+    if gap.unworked != id { continue }
 
-  x = pitch * slot - slot.sign() * pitch / 2
-  "{column}<use href='#gap' x='{x}'/>"
+    // A gap is to the right of its loop from the side that it was made on, on either needle.
+    offset = if gap.is_right_side == @scene.is_right_side { pitch / 2 } else { -pitch / 2 }
+    column.add("<use href='#gap' x='{pitch * slot + offset}'/>")
+  }
+
+  column
 }
 
 fn needle(id: NeedleId, hand: Str, label_x: Int) -> Text {

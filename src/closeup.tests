@@ -1,4 +1,8 @@
-import ./viewer { film_of, long_after, shapes, words }
+import ./fabric { LoopId }
+import ./model { Model }
+import ./screening { small_sock }
+import ./teacher
+import ./viewer { Place, Seen, film_of, long_after, panel, rounded, shapes, words, words_in }
 
 // What's in each hand at the end, from the tips outward for old loops and then in the order made.
 fn hands(source: Str) -> Text {
@@ -39,4 +43,138 @@ test "a slow stitch has its old and new loops on screen together, but a slip mak
     )
     expect counts == [1, halfway, 1]
   }
+}
+
+// A live loop or a bound-off chain, with the stitches below it from the top down. `along` is its
+// distance from the needle's tip, where loops are 46 apart.
+data Column { along: Int, head: Text, below: List<Text> }
+
+// What's on one needle, as far as the edge of the panel.
+data Hand { columns: List<Column>, gaps: List<Int> }
+
+const farthest = 6 * 46
+
+// Finds what lies on a needle's shaft. `outward` is the direction that leads away from its tip.
+fn hand_in(frame: [Seen], needle: Place, outward: F64) -> Hand {
+  var columns = List<Column>(), gaps = Set<Int>()
+  for seen in frame {
+    (x, y) = seen.place.seen_from(needle)
+    along = rounded(x * outward)
+    if rounded(y) != 0 or not (0 < along <= farthest) { continue }
+    if seen.name == "gap" { gaps.add(along) }
+    if seen.name is not "loop" | "chain" { continue }
+    below = frame.filter(cell => {
+      cell.name is "knit" | "purl" | "knot" | "sideways"
+        and cell.place.seen_from(seen.place).0.abs() < 20.0
+    })
+
+    columns.push(Column { along, head: seen.name, below: below.reversed().map(cell => cell.name) })
+  }
+
+  Hand { columns: columns.sorted_by(column => column.along), gaps: gaps.keys().sorted() }
+}
+
+// How a loop's stitch, and those under it, look from one side.
+fn Model.stitches_under(self, id: LoopId, is_right_side: Bool) -> List<Text> {
+  made = @made[id]
+  if made.maneuver == :cast_on { return ["knot"] }
+  if made.maneuver == :pick_up { return List.filled(4, "sideways") }
+  is_bump = (made.maneuver is :purl | :p2tog | :ssp) == (made.is_right_side == is_right_side)
+  made.through.map(_ => Text(if is_bump { "purl" } else { "knit" }))
+    + @stitches_under(made.through[made.through.size - 1], is_right_side)
+}
+
+// The loops on the right needle from its tip, and among them the chains bound off since a move.
+fn Model.right_of(self, at: Int) -> List<LoopId> {
+  worked = @moments[..at + 1].split_where(moment => moment.loop_id is none).last() else []
+  recent = worked.filter_map(moment => moment.loop_id)
+  held = @moments[at].needles[@moments[at].needles.size - 1].loops
+  (held.filter(id => not recent.has(id)) + recent).reversed()
+}
+
+// `ids` are in order from the tip.
+fn Model.expect_hand(self, at: Int, seen: Hand, ids: [LoopId], is_left: Bool) {
+  moment = @moments[at]
+  var columns = List<Column>(), gaps = Set<Int>()
+  for slot, id in ids.first_items(6) {
+    along = 46 * (slot + 1)
+
+    // Only the top few rows fit, so any start of the whole column will do.
+    depth = max(seen.columns.get(slot)?.below.size else 0, 1)
+    columns.push(Column {
+      along,
+      head: if @made[id].maneuver == :bind_off { "chain" } else { "loop" },
+      below: @stitches_under(id, moment.is_right_side).first_items(depth),
+    })
+
+    for gap in moment.gaps.filter(gap => gap.beside == id) {
+      gaps.add(if gap.comes_first == is_left { along - 23 } else { along + 23 })
+    }
+  }
+
+  expect seen == Hand { columns, gaps: gaps.keys().filter(along => along < farthest).sorted() }
+}
+
+// The needles cross in the middle of the panel, each 10 degrees below the level.
+fn needle_place(degrees: F64) -> Place {
+  (sin, cos) = (degrees.to_radians().sin(), degrees.to_radians().cos())
+  Place { a: cos, b: sin, c: -sin, d: cos, x: 290.0, y: 160.0 }
+}
+
+fn expect_the_models_hands(source: Str) {
+  shown = screening.of(source)
+  hands = panel(shown.film, "hands")
+  (left, right) = (needle_place(-10.0), needle_place(10.0))
+  for (at, time) in shown.pauses() {
+    frame = hands.at(time).filter(seen => seen.opacity > 0.01)
+    moment = shown.model.moments[at]
+    held = [moment.needles[0], moment.needles[moment.needles.size - 1]]
+    shown.model.expect_hand(at, hand_in(frame, left, -1.0), held[0].loops, true)
+    shown.model.expect_hand(at, hand_in(frame, right, 1.0), shown.model.right_of(at), false)
+
+    // No loop is anywhere else.
+    for seen in frame.filter(seen => seen.name == "loop") {
+      (on_left, on_right) = (seen.place.seen_from(left), seen.place.seen_from(right))
+      expect (rounded(on_left.1) == 0 and on_left.0 < -1.0)
+        or (rounded(on_right.1) == 0 and on_right.0 > 1.0)
+    }
+
+    // A flap's edge takes the empty left needle's place until the next move.
+    is_picking_up = shown.model.moments[..at + 1].last_where(
+      earlier => earlier.maneuver == :pick_up or earlier.loop_id is none
+    )?.maneuver == :pick_up
+    var needles = [("right-needle", held[1].id, right)] + List<(Str, Size, Place)>()
+    if not is_picking_up { needles.insert(0, ("left-needle", held[0].id, left)) }
+    drawn = frame.filter(seen => seen.name.ends_with("-needle"))
+    expect drawn.size == needles.size
+    for index, (name, id, place) in needles {
+      expect (drawn[index].name, drawn[index].color) == (name, "needle{id % 6}")
+      expect drawn[index].place.is_near(place)
+    }
+
+    letters = needles.map(needle => needle_name(needle.1)).join("|")
+    expect words_in(frame)
+      .starts_with("{letters}|{if moment.is_right_side { "Right" } else { "Wrong" }} side")
+  }
+}
+
+fn Place.is_near(self, other: Place) -> Bool {
+  [@a - other.a, @b - other.b, @c - other.c, @d - other.d, @x - other.x, @y - other.y].all(
+    difference => difference.abs() < 0.01
+  )
+}
+
+test "after every step of a sock, each hand has the model's loops and gaps, in order" {
+  expect_the_models_hands(small_sock)
+}
+
+test "after every step of any lesson, each hand has the model's loops and gaps, in order" (
+  seed: u64,
+) {
+  set_time_limit(120s)
+  expect_the_models_hands(teacher.directions(seed, 30))
+}
+
+test "a gap that a round comes to from behind is marked on the far side of its loop" {
+  expect_the_models_hands("co 5, next, k4, turn, p2, turn, k to end, next, k1, turn")
 }

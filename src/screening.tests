@@ -1,0 +1,43 @@
+// A lesson's film beside what the model says should be in it.
+import ./lesson
+import ./model { Model }
+import ./notation { Pattern }
+import ./pacing { Beat }
+import ./viewer { film_of }
+
+// There's a beat for each of the model's moments.
+pub data Screening { pattern: Pattern, film: Text, beats: List<Beat>, model: Model }
+
+pub fn of(source: Str) -> Screening {
+  pattern = notation.parse(source)
+  Screening {
+    pattern,
+    film: film_of(source),
+    beats: pacing.schedule(lesson.play(pattern).steps),
+    model: model.of(pattern),
+  }
+}
+
+// Pairs each moment's position with the last instant of its beat, and the last one's with a time
+// after the film has ended too.
+pub fn Screening.pauses(self) -> List<(Int, F64)> {
+  List.filled_by(@beats.size, at => (at, F64(@beats[at].end()) - 0.01))
+    + [(@beats.size - 1, F64(viewer.long_after))]
+}
+
+// This has more loops on a needle than fit in the close-up, and a turned heel with both gussets.
+pub const small_sock = """
+  co 8, spare, co 3, next
+  repeat 2
+    (sl1, k1) to end, turn
+    sl1, p to end, turn
+  end
+  sl1, k4, ssk, turn
+  sl1, p2, p2tog, turn
+  sl1, k to 1 before gap, ssk, turn
+  sl1, p to 1 before gap, ssp, turn
+  sl1, k to end, pu 3, next
+  p1, k2, spare, pu 3, gather, k2, spare
+  k to last 2, k2tog, turn, p1, k2, turn, k to end, next
+  bo to end
+  """
