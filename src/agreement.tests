@@ -4,9 +4,7 @@ import ./lesson
 import ./maneuvers { Maneuver }
 import ./model { Model, Needle }
 import ./notation
-import ./pacing
 import ./teacher
-import ./viewer { film_of, shapes, words }
 
 fn expect_to_match_the_model(source: Str) {
   pattern = notation.parse(source)
@@ -45,32 +43,6 @@ fn Model.fate(self, id: Int) -> Fate {
 test "a lesson matches the model, and stops only where the model does" (seed: u64) {
   set_time_limit(120s)
   expect_to_match_the_model(teacher.directions(seed, each(10, 80)))
-}
-
-test "after any step, the picture has the model's loops on the model's needles" (
-  seed: u64,
-  pause: u8,
-) {
-  set_time_limit(120s)
-  source = teacher.directions(seed, 20)
-  pattern = notation.parse(source)
-  moments = model.of(pattern).moments
-  at = Int(pause) % moments.size
-  ring = moments[at].needles
-  film = film_of(source)
-  time = pacing.schedule(lesson.play(pattern).steps)[at].end() - 1
-
-  var expected: List<Text> = [
-    "{ring[0].loops.size} left hand",
-    "{ring[ring.size - 1].loops.size} right hand",
-  ]
-  for needle in ring[1..ring.size - 1] { expected.push("{needle.loops.size} resting") }
-  labels =
-    words(film, "rack", time).split('|').filter(label => label.has(' ') and label != "0 spare")
-  expect labels.map(label => "{label}").sorted() == expected.sorted()
-
-  live = ring.sum(needle => needle.loops.size)
-  expect shapes(film, "fabric", time).count(shape => shape.starts_with("path.rod")) == 2 * live
 }
 
 const heel: Str = embed "../examples/heel.knit"

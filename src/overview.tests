@@ -1,4 +1,7 @@
-import ./viewer { film_of, long_after, shapes, words }
+import ./fabric { LoopId }
+import ./screening { small_sock }
+import ./teacher
+import ./viewer { film_of, long_after, panel, shapes, words }
 
 test "each view gains a stitch with every step, and has a needle through just the live ones" {
   film = film_of("co 3, turn, p2tog, bo")
@@ -11,4 +14,51 @@ test "each view gains a stitch with every step, and has a needle through just th
 
 test "the legend has just the colors that are used" {
   expect words(film_of("co 2, turn, ssk"), "fabric", 0).ends_with("|back and forth|decreases")
+}
+
+// A loop is known by the pieces of needle that appeared with its latest stitch, one in each view.
+fn expect_the_models_fabric(source: Str) {
+  shown = screening.of(source)
+  fabric = panel(shown.film, "fabric")
+  var known = Set<Int>(), rods_of = Map<LoopId, List<Int>>(), stitch_count = 0
+  for (at, time) in shown.pauses() {
+    moment = shown.model.moments[at]
+    frame = fabric.at(time)
+    rods = frame.filter(seen => seen.class.starts_with("rod "))
+    stitches = frame.filter(seen => seen.class.starts_with("far "))
+    new_rods = rods.filter(rod => not known.has(rod.serial))
+    new_stitches = stitches.filter(stitch => not known.has(stitch.serial))
+    for seen in frame { known.add(seen.serial) }
+
+    if moment.loop_id is some(id) and time < F64(long_after) {
+      stitch_count += 1
+      rods_of[id] = new_rods.map(rod => rod.serial)
+      expect new_stitches.size == 2
+      expect new_rods.size == if moment.maneuver == :bind_off { 0 } else { 2 }
+
+      // A slipped loop is drawn longer, and so has another middle.
+      if moment.maneuver is not :slip | :bind_off {
+        expect new_rods.map(rod => rod.place) == new_stitches.map(stitch => stitch.place)
+      }
+    }
+
+    expect stitches.size == 2 * stitch_count
+    var expected = List<(Int, Text)>()
+    for needle in moment.needles {
+      for id in needle.loops {
+        for serial in rods_of[id] { expected.push((serial, "rod needle{needle.id % 6}")) }
+      }
+    }
+
+    expect rods.map(rod => (rod.serial, rod.class)).sorted() == expected.sorted()
+  }
+}
+
+test "after every step of a sock, each live loop has its own needle through it" {
+  expect_the_models_fabric(small_sock)
+}
+
+test "after every step of any lesson, each live loop has its own needle through it" (seed: u64) {
+  set_time_limit(120s)
+  expect_the_models_fabric(teacher.directions(seed, 30))
 }
