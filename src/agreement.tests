@@ -1,9 +1,10 @@
 // Checks whole lessons against the model.
-import ./fabric { Fate }
+import ./fabric { Fate, LoopId, needle_name }
 import ./lesson
+import ./listing
 import ./maneuvers { Maneuver }
 import ./model { Model, Needle }
-import ./notation
+import ./notation { Pattern }
 import ./teacher
 
 fn expect_to_match_the_model(source: Str) {
@@ -22,7 +23,36 @@ fn expect_to_match_the_model(source: Str) {
   expect ring == expected.needles()
   expect knitter.fabric.loops.map(made => (made.through.reversed(), made.fate))
     == List.filled_by(expected.made.size, id => (expected.made[id].through, expected.fate(id)))
+  expect listing.describe(pattern, played) == expected.listing(pattern)
 }
+
+// What `--loops` should say.
+fn Model.listing(self, pattern: Pattern) -> Text {
+  var lines = List<Text>()
+  for id, made in @made {
+    moment = @moments.first_where(moment => moment.loop_id == id) else panic("a step made it")
+    through = if made.through.is_empty() { "" } else { " through {numbers(made.through.sorted())}" }
+    fate = match @fate(id) {
+      :on_needle(needle) => "on needle {needle_name(needle)}"
+      :worked_into(later) => "worked into {later + 1}"
+      :bound_off => "bound off"
+    }
+
+    line = pattern.rows[moment.cue.row].line
+    lines.push("loop {id + 1}: {made.maneuver.name}{through} (line {line}), {fate}")
+  }
+
+  for needle in @needles().sorted_by(needle => needle.id) {
+    to_tip = if needle.id == @right.id { needle.loops } else { needle.loops.reversed() }
+    if not to_tip.is_empty() {
+      lines.push("needle {needle_name(needle.id)}: {numbers(to_tip)}")
+    }
+  }
+
+  lines.join("\n") + "\n"
+}
+
+fn numbers(ids: [LoopId]) -> Text { ids.map(id => "{id + 1}").join(" ") }
 
 // Each loop has just one fate.
 fn Model.fate(self, id: Int) -> Fate {

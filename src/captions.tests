@@ -1,4 +1,6 @@
-import ./viewer { film_of, long_after, words }
+import ./screening
+import ./teacher
+import ./viewer { film_of, long_after, panel, words, words_in }
 
 test "each new maneuver is explained for six seconds, beside its instruction" {
   film = film_of("co 2\nrepeat 2\n  Back: turn, p2\nend")
@@ -31,4 +33,27 @@ test "a teacher's words can't become markup" {
 test "a long row is cut down to the part around the instruction" {
   row = words(film_of("co 1, ".repeat(50) + "k9" + ", co 1".repeat(50)), "directions", long_after)
   expect row.starts_with("…") and row.contains("|k9|") and row.size < 110
+}
+
+test "each step lights its own instruction, and a stop marks its own once they're all done" (
+  seed: u64,
+) {
+  set_time_limit(120s)
+  shown = screening.of(teacher.directions(seed, 20))
+  rows = panel(shown.film, "directions")
+  for (at, time) in shown.pauses() {
+    stop = if time < F64(long_after) { none } else { shown.model.stop }
+    cue = stop?.cue else shown.model.moments[at].cue
+    row = shown.pattern.rows[cue.row]
+    frame = rows.at(time)
+    [lit] = frame.filter(seen => seen.class is "current" | "failed")[..] else panic("one is lit")
+    expect lit.class == if stop is none { "current" } else { "failed" }
+    expect lit.words == shortened(row.text[cue.span.from..cue.span.to], row_width)
+
+    pass = cue.pass.map(pass => ", repeat {pass.number} of {pass.of}") else ""
+    expect words_in(frame).ends_with("|line {row.line}{pass}")
+  }
+
+  expect words(shown.film, "commentary", long_after).starts_with("The lesson stops")
+    == (shown.model.stop is not none)
 }

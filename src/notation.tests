@@ -1,3 +1,5 @@
+import ./teacher
+
 // Writes the first row's instructions out in full, as in "knit*2 (slip*1)-0".
 fn outline(source: Str) -> Text { outline_of(parse(source).rows[0].instructions) }
 
@@ -61,4 +63,59 @@ expect mistake("(".repeat(100_000)) == "1:1: the brackets are nested too deeply"
 test "a repeat that might never reach the end of the needle is refused" {
   expect mistake("{each("co", "turn", "(k1, turn)", "(k to last 2)")} to end")
     == "1:1: only stitches from the left needle can be repeated with `to`"
+}
+
+table spelling(maneuver: Maneuver) -> Str {
+  :cast_on             => "co"
+  :knit                => "k"
+  :purl                => "p"
+  :slip                => "sl"
+  :k2tog               => "k2tog"
+  :ssk                 => "ssk"
+  :p2tog               => "p2tog"
+  :ssp                 => "ssp"
+  :pick_up             => "pu"
+  :bind_off            => "bo"
+  :turn or :short_turn => "turn"
+  :next_needle         => "next"
+  :gather              => "gather"
+  :spare               => "spare"
+}
+
+// Writes an instruction as the made-up teacher does, and checks that its span has just those words.
+fn written(instruction: Instruction, row: Row) -> Text {
+  action = match instruction.action {
+    :one(maneuver) => "{spelling(maneuver)}"
+    :group(parts) => "({parts.map(part => written(part, row)).join(", ")})"
+  }
+
+  text = match instruction.extent {
+    :times(1) if action is "turn" | "next" | "gather" | "spare" => action
+    :times(count) => if action.size <= 2 { "{action} {count}" } else { "{action} x{count}" }
+    :until(:end, 0) => "{action} to end"
+    :until(:end, count) => "{action} to last {count}"
+    :until(:gap, 0) => "{action} to gap"
+    :until(:gap, count) => "{action} to {count} before gap"
+  }
+
+  expect row.text[instruction.span.from..instruction.span.to] == text
+  text
+}
+
+fn Pattern.written_lines(self, blocks: [Block]) -> Text {
+  blocks
+    .map(block => match block {
+      :row(at) => @rows[at].instructions.map(part => written(part, @rows[at])).join(", ") + "\n"
+      :repeat(count, inner) => "repeat {count}\n{@written_lines(inner)}end\n"
+    })
+    .join("")
+}
+
+// The model is given what the parser read, so this is what ties the two to the teacher's words.
+test "what's read from any directions can be written back as the same words" (seed: u64) {
+  set_time_limit(120s)
+  source = teacher.directions(seed, 40)
+  pattern = parse(source)
+  expect pattern.written_lines(pattern.blocks) == source
+  expect pattern.rows.all(row => source.lines()[row.line - 1] == row.text)
 }
