@@ -36,6 +36,16 @@ pub type Fabric {
     every earlier in each_loop.through { earlier < id }
   }
 
+  // What's knitted stays knitted. No loop is forgotten or pulled through anything else, and one
+  // that has left the needles never comes back, so it can't be worked twice.
+  claim every method {
+    every id, earlier in old @loops {
+      id < @loops.size
+        and @loops[id].through == earlier.through
+        and (earlier.fate is :on_needle(_) or @loops[id].fate == earlier.fate)
+    }
+  }
+
 pub fn Fabric.new() -> Fabric { Fabric {} }
 
 pub fn Fabric.add_needle(edit self) -> NeedleId {
@@ -101,6 +111,9 @@ pub fn Fabric.slip(edit self, from: NeedleId, to: NeedleId) -> LoopId {
   claim @loops.size == (old @loops).size and @needles.size == (old @needles).size
   claim @needles[from] + [result] == (old @needles)[from]
   claim @needles[to] == (old @needles)[to] + [result]
+  claim every other, held in @needles {
+    other == from or other == to or held == (old @needles)[other]
+  }
 
   id = @needles[from].pop() else panic("the needle has a loop")
   @loops[id].fate = :on_needle(to)
@@ -111,6 +124,9 @@ pub fn Fabric.slip(edit self, from: NeedleId, to: NeedleId) -> LoopId {
 // Takes the loop at a needle's tip off it for good.
 pub fn Fabric.bind_off(edit self, needle: NeedleId) {
   require needle < @needles.size, @needles[needle].size > 0
+  spec held = (old @needles)[needle]
+  claim @needles == (old @needles).with_item_at(needle, held[..held.size - 1])
+  claim @loops[held[held.size - 1]].fate == :bound_off
 
   id = @needles[needle].pop() else panic("the needle has a loop")
   @loops[id].fate = :bound_off
@@ -120,6 +136,7 @@ pub fn Fabric.bind_off(edit self, needle: NeedleId) {
 pub fn Fabric.change_ends(edit self, needle: NeedleId) {
   require needle < @needles.size
   claim @loops == old @loops
+  claim @needles == (old @needles).with_item_at(needle, (old @needles)[needle].reversed())
 
   @needles[needle].reverse()
 }

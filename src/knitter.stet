@@ -81,6 +81,33 @@ pub fn Knitter.stitch(edit self, maneuver: Maneuver) -> LoopId {
     @fabric.loops[result].through == (old @fabric.needles[@left])[@remaining()..]
   }
 
+  // Those loops are worked into it, and a slip moves the next loop without making one.
+  claim if maneuver == :slip {
+    result == (old @fabric.needles[@left])[@remaining()]
+      and @fabric.loops.size == (old @fabric.loops).size
+  } else {
+    result == (old @fabric.loops).size
+      and @fabric.loops.size == result + 1
+      and every id in @fabric.loops[result].through {
+        @fabric.loops[id].fate == :worked_into(result)
+      }
+  }
+
+  // The loop goes to the right needle's tip, unless it's bound off. All the rest stay in order.
+  claim @left == old @left and @right == old @right
+  claim @fabric.loops[result].fate
+    == if maneuver == :bind_off { :bound_off } else { :on_needle(@right) }
+  claim every needle, held in old @fabric.needles {
+    @fabric.needles[needle]
+      == if needle == @left {
+        held[..held.size - maneuver.takes]
+      } else if needle == @right and maneuver != :bind_off {
+        held + [result]
+      } else {
+        held
+      }
+  }
+
   for id in @fabric.needles[@left].last_items(maneuver.takes) {
     for gap in gaps_beside(id) { @gaps.swap_remove(gap) }
   }
