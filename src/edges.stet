@@ -47,6 +47,8 @@ fn Edges.find_next(self) -> Int? { @find(0, false) else @find(0, true) }
 
 // The loops of the edge that's just beyond the left needle, in the order that the yarn meets them.
 pub fn Edges.next(self) -> List<LoopId> {
+  claim every id in result { result.count_of(id) == 1 }
+
   edge = @open[@find_next() else return []]
   if edge.is_rising { edge.loops.keys() } else { edge.loops.keys().reversed() }
 }
@@ -59,8 +61,22 @@ pub fn Edges.close_next(edit self) {
 pub fn spread_evenly(loops: [LoopId], count: Int) -> List<LoopId> {
   require 1 <= count <= loops.size
   claim result.size == count
+  claim every share, id in result { id == loops[middle_of_share(share, count, loops.size)] }
 
   List.filled_by(count, share => loops[(2 * share + 1) * loops.size / (2 * count)])
+}
+
+// The position that's halfway through one of `count` equal shares of `size` places.
+pub spec fn middle_of_share(share: Int, count: Int, size: Int) -> Int {
+  claim if 0 <= share < count <= size { 0 <= result < size }
+
+  if count < 1 { 0 } else { (share * size + (share + 1) * size) / (2 * count) }
+}
+
+// Stitches are picked up in order along an edge, and never two in one place.
+pub proof fn shares_are_in_order(earlier: Int, later: Int, count: Int, size: Int) {
+  require 0 <= earlier < later < count <= size
+  claim middle_of_share(earlier, count, size) < middle_of_share(later, count, size)
 }
 
 expect spread_evenly([10, 11, 12], 3) == [10, 11, 12]

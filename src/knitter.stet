@@ -1,5 +1,5 @@
 // A knitter's two hands, and the needles that rest in the work.
-import ./edges { Edges, spread_evenly }
+import ./edges { Edges, middle_of_share, spread_evenly }
 import ./fabric { Fabric, LoopId, NeedleId }
 import ./maneuvers { Maneuver }
 
@@ -118,24 +118,69 @@ pub fn Knitter.stitch(edit self, maneuver: Maneuver) -> LoopId {
   id
 }
 
+// The loops that can be picked up along the edge that the yarn has reached, in the order that it
+// meets them. A loop that's still on a needle isn't part of the edge yet.
+pub fn Knitter.edge(self) -> List<LoopId> {
+  claim every id in result {
+    id < @fabric.loops.size
+      and @fabric.loops[id].fate is not :on_needle(_)
+      and result.count_of(id) == 1
+  }
+
+  @edges.next().filter(id => @fabric.loops[id].fate is not :on_needle(_))
+}
+
 // Picks up `count` stitches along the edge that the yarn has reached, and returns their loops.
 pub fn Knitter.pick_up(edit self, count: Int) -> List<LoopId> {
   require count >= 1
-  claim if succeeds { result.size == count }
+  spec edge_before = (old self).edge()
+
+  // It's refused only for the reason that it gives, and then nothing changes.
+  claim if (old self).remaining() > 0 {
+    fails Trouble(trouble) and trouble == :left_needle_in_use((old self).remaining())
+  } else if count > edge_before.size {
+    fails Trouble(trouble) and trouble == :edge_too_short(count, edge_before.size)
+  } else {
+    succeeds and result.size == count
+  }
+
   claim if fails { identical(self, old self) }
+
+  // Each new loop is pulled through one loop of the edge, in the middle of its share.
+  claim if succeeds {
+    every share, id in result {
+      id == (old @fabric.loops).size + share
+        and @fabric.loops[id].through
+          == [edge_before[middle_of_share(share, count, edge_before.size)]]
+    }
+  }
+
+  // No two go through the same loop.
+  claim if succeeds {
+    every later in 0..count {
+      every earlier in 0..later {
+        @fabric.loops[result[earlier]].through != @fabric.loops[result[later]].through
+      }
+    }
+  }
+
+  // They join the right needle in order, and no other loop is touched.
+  claim if succeeds {
+    @left == old @left
+      and @right == old @right
+      and @fabric.needles
+        == (old @fabric.needles).with_item_at(@right, (old @fabric.needles)[@right] + result)
+      and @fabric.loops[..@fabric.loops.size - count] == old @fabric.loops
+  }
 
   if @remaining() > 0 { fail Trouble.left_needle_in_use(@remaining()) }
 
-  // A loop that's still on a needle isn't part of the edge yet.
-  edge = @edges.next().filter(id => @fabric.loops[id].fate is not :on_needle(_))
+  edge = @edge()
   if count > edge.size { fail Trouble.edge_too_short(count, edge.size) }
 
   @edges.close_next()
   var made = List<LoopId>()
-  for id in spread_evenly(edge, count) {
-    if id >= @fabric.loops.size { panic("an edge only has loops that were made") }
-    made.push(@fabric.add_loop(@right, [id]))
-  }
+  for id in spread_evenly(edge, count) { made.push(@fabric.add_loop(@right, [id])) }
 
   made
 }
