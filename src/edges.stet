@@ -11,6 +11,12 @@ pub type Edges { open: List<Edge> = [] }
 
 pub fn Edges.new() -> Edges { Edges {} }
 
+pub spec fn Edges.has_only_loops_before(self, limit: Int) -> Bool {
+  every edge in @open {
+    every id in edge.loops { id < limit }
+  }
+}
+
 // Records the first and last loops of a row that reached the end of its needle.
 pub fn Edges.add_row(edit self, first: LoopId, last: LoopId, resting_needles: Int) {
   @extend(0, false, last)

@@ -32,6 +32,7 @@ pub type Knitter {
 }
   claim @left != @right and @left < @fabric.needles.size and @right < @fabric.needles.size
   claim every needle in @resting { needle < @fabric.needles.size }
+  claim @edges.has_only_loops_before(@fabric.loops.size)
 
   // No stitches are mislaid: each needle that has any is in a hand, or else rests in just one
   // place.
@@ -56,9 +57,25 @@ pub fn Knitter.stitches_past_gap(self) -> Int? {
     if @has_gap_at(beyond) { result is some(nearest) and nearest >= beyond }
   }
 
+  claim result == @nearest_gap()
+
   held = @fabric.needles[@left]
   at = try held.find_last_where(id => gaps_beside(id).any(gap => @gaps.has(gap)))
   if @gaps.has(Gap { unworked: held[at], is_right_side: @is_right_side }) { at + 1 } else { at }
+}
+
+// Of several gaps, the nearest has the most stitches beyond it.
+pub spec fn Knitter.nearest_gap(self) -> Int? {
+  opaque
+
+  claim if result is some(beyond) { 0 <= beyond <= @remaining() and @has_gap_at(beyond) }
+  claim every beyond in 0..=@remaining() {
+    if @has_gap_at(beyond) { result is some(nearest) and nearest >= beyond }
+  }
+
+  places = range_list(0, @remaining() + 1)
+  prove every beyond in 0..=@remaining() { places[beyond] == beyond }
+  places.find_last_where(beyond => @has_gap_at(beyond))
 }
 
 // Whether there's an open gap on the left needle with just this many stitches beyond it.
@@ -121,6 +138,7 @@ pub fn Knitter.stitch(edit self, maneuver: Maneuver) -> LoopId {
 // The loops that can be picked up along the edge that the yarn has reached, in the order that it
 // meets them. A loop that's still on a needle isn't part of the edge yet.
 pub fn Knitter.edge(self) -> List<LoopId> {
+  claim never panics
   claim every id in result {
     id < @fabric.loops.size
       and @fabric.loops[id].fate is not :on_needle(_)
@@ -188,6 +206,14 @@ pub fn Knitter.pick_up(edit self, count: Int) -> List<LoopId> {
 // Makes a move, and returns it, or for a turn, the kind of turn that it was.
 pub fn Knitter.move(edit self, maneuver: Maneuver) -> Maneuver {
   require maneuver.kind == :move
+  claim succeeds == (old self).can_move(maneuver)
+  claim if succeeds { result == (old self).kind_of_move(maneuver) }
+  claim if fails Trouble(trouble) {
+    trouble is not :too_few(_, _, _) and identical(self, old self)
+  }
+
+  // No loop is made or worked, or changes its needle.
+  claim @fabric.loops == old @fabric.loops
 
   match maneuver {
     :turn | :short_turn => return @turn()
@@ -198,6 +224,21 @@ pub fn Knitter.move(edit self, maneuver: Maneuver) -> Maneuver {
   }
 
   maneuver
+}
+
+// Going on to another needle needs an empty left one, and some stitches to go on to.
+pub spec fn Knitter.can_move(self, maneuver: Maneuver) -> Bool {
+  match maneuver {
+    :next_needle => @remaining() == 0 and (@resting.size > 0 or @fabric.needles[@right].size > 0)
+    :gather => @remaining() == 0 and @resting.size > 0
+    else => true
+  }
+}
+
+// A turn is partway through a row if both hands have stitches.
+pub spec fn Knitter.kind_of_move(self, maneuver: Maneuver) -> Maneuver {
+  if maneuver is not :turn | :short_turn { return maneuver }
+  if @remaining() > 0 and @fabric.needles[@right].size > 0 { :short_turn } else { :turn }
 }
 
 fn Knitter.turn(edit self) -> Maneuver {

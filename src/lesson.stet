@@ -3,6 +3,10 @@ import ./fabric { LoopId, NeedleId }
 import ./knitter { Gap, Knitter, Trouble }
 import ./maneuvers { Maneuver }
 import ./notation { Action, Block, Count, Instruction, Landmark, Pattern, Span }
+import ./reading {
+  Order, Stage, block_orders, is_carried_out, is_fair, is_reading, orders_of, reads_on, times_over,
+  written_out, row_orders, passes_from, group_orders,
+}
 
 // Which time through the innermost `repeat` block this is, counted from 1.
 pub data Pass { number: Int, of: Int }
@@ -37,15 +41,84 @@ pub type Lesson {
   pub readonly steps: List<Step> = [],
   pub readonly scenes: List<Scene> = [],
   pub readonly stop: Stop? = none,
+  // These are only for the claims: the directions written out, and each stage in reading them.
+  orders: ProofOnly<List<Order>>,
+  stages: ProofOnly<List<Stage>>,
 }
 
 // Plays the directions to their end, or as far as the first instruction that can't be followed.
 pub fn play(pattern: Pattern) -> Lesson {
-  var lesson = Lesson { knitter: Knitter() }
+  // The lesson is the directions' orders, each done just as it's written and with none left out.
+  claim result.orders == written_out(pattern, pattern.blocks, none) and result.is_as_read()
+
+  // It does them all, or else stops at one that can't be followed, and plays nothing after that.
+  claim if result.stop is some(stop) { result.is_stuck(stop) } else { result.to_do().size == 0 }
+
+  // I'm never told that I'm short of stitches that are there on my needle.
+  claim if result.stop is some(stop) and stop.trouble is :too_few(needed, available, reserved) {
+    needed > available and available + reserved == result.knitter.remaining()
+  }
+
+  knitter = Knitter()
+  spec orders = written_out(pattern, pattern.blocks, none)
+  var lesson = Lesson {
+    knitter,
+    orders: proof_only(orders),
+    stages: proof_only([Stage { to_do: orders, knitter, steps: [] }]),
+  }
+
   lesson.open_scene()
   lesson.play_blocks(pattern, pattern.blocks, none) catch stop { lesson.stop = stop }
   lesson.close_scene()
   lesson
+}
+
+// The stages are a reading of the orders, and the last of them is how the lesson stands.
+spec fn Lesson.is_as_read(self) -> Bool {
+  @stages.size > 0
+    and is_reading(@orders, @stages)
+    and identical(@stages[@stages.size - 1].knitter, @knitter)
+    and @stages[@stages.size - 1].steps == @steps
+}
+
+spec fn Lesson.to_do(self) -> [Order] {
+  if @stages.last() is some(stage) { stage.to_do } else { [] }
+}
+
+spec fn Lesson.is_stuck(self, stop: Stop) -> Bool {
+  @to_do().first() is some(order) and is_fair(stop, order, @knitter)
+}
+
+// The lesson has been read faithfully so far, and has come to these orders.
+spec fn Lesson.is_at(self, orders: [Order]) -> Bool {
+  @is_as_read() and orders.is_prefix_of(@to_do())
+}
+
+spec fn Lesson.goes_on_from(self, before: Lesson) -> Bool {
+  @is_as_read() and @orders == before.orders and @stop == before.stop
+}
+
+// Since `before`, it has done these orders, apart from those that are `left`.
+spec fn Lesson.has_left(self, before: Lesson, orders: [Order], left: [Order]) -> Bool {
+  @goes_on_from(before)
+    and orders.size <= before.to_do().size
+    and @to_do() == left + before.to_do()[orders.size..]
+}
+
+spec fn Lesson.has_read(self, before: Lesson, orders: [Order]) -> Bool {
+  @has_left(before, orders, [])
+}
+
+// Notes that the first order is done, or has given way to others. Nothing happens at run time.
+fn Lesson.tick_off(edit self) {
+  proved require is_reading(@orders, @stages) and @stages.size > 0
+  spec before = (old @stages)[(old @stages).size - 1]
+  proved require is_carried_out(before, @knitter, @steps)
+  claim @goes_on_from(old self) and @to_do() == before.still_to_do()
+
+  spec after = Stage { to_do: before.still_to_do(), knitter: @knitter, steps: @steps }
+  proof reads_on(@orders, @stages, after)
+  @stages = proof_only(@stages + [after])
 }
 
 pub fn Lesson.move_before(self, scene: Scene) -> Maneuver? {
@@ -72,20 +145,49 @@ fn Lesson.open_scene(edit self) {
 fn Lesson.close_scene(edit self) { @scenes[@scenes.size - 1].end_of_stitches = @steps.size }
 
 fn Lesson.play_blocks(edit self, pattern: Pattern, blocks: [Block], pass: Pass?) {
-  for block in blocks {
-    match block {
-      :row(row) => for instruction in pattern.rows[row].instructions {
-        @follow(instruction, Cue { row, span: instruction.span, pass }, 0)
-      }
-      :repeat(count, inner) => for number in 1..=count {
-        @play_blocks(pattern, inner, Pass { number, of: count })
-      }
+  spec orders = written_out(pattern, blocks, pass)
+  proved require @is_at(orders)
+  claim if succeeds { @has_read(old self, orders) }
+  claim if fails Stop(stop) { @goes_on_from(old self) and @is_stuck(stop) }
+
+  for at, block in blocks {
+    invariant @has_left(old self, orders, written_out(pattern, blocks[at..], pass))
+
+    @play_block(pattern, block, pass)
+  }
+}
+
+fn Lesson.play_block(edit self, pattern: Pattern, block: Block, pass: Pass?) {
+  spec orders = block_orders(pattern, block, pass)
+  proved require @is_at(orders)
+  claim if succeeds { @has_read(old self, orders) }
+  claim if fails Stop(stop) { @goes_on_from(old self) and @is_stuck(stop) }
+
+  match block {
+    :row(row) => for at, instruction in pattern.rows[row].instructions {
+      invariant @has_left(
+        old self,
+        orders,
+        row_orders(pattern.rows[row].instructions[at..], row, pass),
+      )
+
+      @follow(instruction, Cue { row, span: instruction.span, pass }, 0)
+    }
+    :repeat(count, inner) => for done in 0..count {
+      invariant @has_left(old self, orders, passes_from(done, count, pattern, inner))
+
+      @play_blocks(pattern, inner, Pass { number: done + 1, of: count })
     }
   }
 }
 
 // `reserved` is how many stitches an enclosing `to` keeps back.
 fn Lesson.follow(edit self, instruction: Instruction, cue: Cue, reserved: Int) {
+  spec orders = orders_of(instruction, cue, reserved)
+  proved require @is_at(orders)
+  claim if succeeds { @has_read(old self, orders) }
+  claim if fails Stop(stop) { @goes_on_from(old self) and @is_stuck(stop) }
+
   match instruction.extent {
     :times(count) => @repeat(instruction.action, count, cue, reserved)
     :until(landmark, short_by) => @work_until(instruction.action, landmark, short_by, cue)
@@ -93,6 +195,11 @@ fn Lesson.follow(edit self, instruction: Instruction, cue: Cue, reserved: Int) {
 }
 
 fn Lesson.work_until(edit self, action: Action, landmark: Landmark, short_by: Int, cue: Cue) {
+  spec orders = [Order { task: :until(action, landmark, short_by), cue }]
+  proved require @is_at(orders)
+  claim if succeeds { @has_read(old self, orders) }
+  claim if fails Stop(stop) { @goes_on_from(old self) and @is_stuck(stop) }
+
   beyond = match landmark {
     :end => 0
     :gap => @knitter.stitches_past_gap() else fail Stop { cue, trouble: :no_gap }
@@ -103,31 +210,69 @@ fn Lesson.work_until(edit self, action: Action, landmark: Landmark, short_by: In
     fail Stop { cue, trouble: :too_few(short_by, ahead, beyond) }
   }
 
+  @tick_off()
   reserved = beyond + short_by
   match action {
     // Rounding up makes a decrease that's left with one stitch stop the lesson.
     :one(maneuver) =>
       @work_stitches(maneuver, (ahead - short_by).ceil_div(maneuver.takes), cue, reserved)
-    :group(_) => while @knitter.remaining() > reserved { @repeat(action, 1, cue, reserved) }
+    :group(_) => {
+      while @knitter.remaining() > reserved {
+        invariant @has_left(old self, orders, [Order { task: :down_to(action, reserved), cue }])
+
+        @tick_off()
+        @repeat(action, 1, cue, reserved)
+      }
+
+      @tick_off()
+    }
   }
 }
 
 fn Lesson.repeat(edit self, action: Action, count: Count, cue: Cue, reserved: Int) {
+  spec orders = times_over(action, count, cue, reserved)
+  proved require @is_at(orders)
+  claim if succeeds { @has_read(old self, orders) }
+  claim if fails Stop(stop) { @goes_on_from(old self) and @is_stuck(stop) }
+
   match action {
     :one(:pick_up) => @pick_up(count, cue)
     :one(maneuver) => match maneuver.kind {
       :stitch => @work_stitches(maneuver, count, cue, reserved)
-      :move => for _ in 0..count { @move(maneuver, cue) }
+      :move => for done in 0..count {
+        invariant @has_left(old self, orders, times_over(action, count - done, cue, reserved))
+
+        @move(maneuver, cue)
+      }
     }
-    :group(parts) => for _ in 0..count {
-      for part in parts { @follow(part, Cue { ..cue, span: part.span }, reserved) }
+    :group(parts) => for done in 0..count {
+      invariant @has_left(old self, orders, times_over(action, count - done, cue, reserved))
+
+      @follow_group(parts, cue, reserved)
     }
+  }
+}
+
+fn Lesson.follow_group(edit self, parts: [Instruction], cue: Cue, reserved: Int) {
+  spec orders = group_orders(parts, cue, reserved)
+  proved require @is_at(orders)
+  claim if succeeds { @has_read(old self, orders) }
+  claim if fails Stop(stop) { @goes_on_from(old self) and @is_stuck(stop) }
+
+  for at, part in parts {
+    invariant @has_left(old self, orders, group_orders(parts[at..], cue, reserved))
+
+    @follow(part, Cue { ..cue, span: part.span }, reserved)
   }
 }
 
 fn Lesson.work_stitches(edit self, maneuver: Maneuver, count: Int, cue: Cue, reserved: Int) {
   require maneuver.kind == :stitch, maneuver != :pick_up
   require count >= 0, 0 <= reserved <= @knitter.remaining()
+  spec orders = [Order { task: :work(maneuver, count, reserved), cue }]
+  proved require @is_at(orders)
+  claim if succeeds { @has_read(old self, orders) }
+  claim if fails Stop(stop) { @goes_on_from(old self) and @is_stuck(stop) }
 
   // The lesson stops exactly when there are too few stitches, at this instruction, and before any
   // of it is worked.
@@ -146,21 +291,41 @@ fn Lesson.work_stitches(edit self, maneuver: Maneuver, count: Int, cue: Cue, res
 
   for done in 0..count {
     invariant @steps.size == (old @steps).size + done
+    invariant @steps[..(old @steps).size] == old @steps
+    invariant every step in @steps[(old @steps).size..] {
+      step.maneuver == maneuver and step.cue == cue
+    }
+
+    invariant @knitter.remaining() == (old @knitter).remaining() - done * maneuver.takes
 
     @steps.push(Step { maneuver, loop_id: @knitter.stitch(maneuver), cue })
   }
+
+  @tick_off()
 }
 
 fn Lesson.pick_up(edit self, count: Count, cue: Cue) {
+  spec orders = [Order { task: :pick_up(count), cue }]
+  proved require @is_at(orders)
+  claim if succeeds { @has_read(old self, orders) }
+  claim if fails Stop(stop) { @goes_on_from(old self) and @is_stuck(stop) }
+
   made = @knitter.pick_up(count) catch trouble { fail Stop { cue, trouble } }
   for id in made { @steps.push(Step { maneuver: :pick_up, loop_id: id, cue }) }
+  @tick_off()
 }
 
 fn Lesson.move(edit self, maneuver: Maneuver, cue: Cue) {
+  spec orders = [Order { task: :move(maneuver), cue }]
+  proved require @is_at(orders)
+  claim if succeeds { @has_read(old self, orders) }
+  claim if fails Stop(stop) { @goes_on_from(old self) and @is_stuck(stop) }
+
   made = @knitter.move(maneuver) catch trouble { fail Stop { cue, trouble } }
   @close_scene()
   @steps.push(Step { maneuver: made, loop_id: none, cue })
   @open_scene()
+  @tick_off()
 }
 
 // Says what went wrong, as in "`k12` needs 12 stitches, but only 10 remain".

@@ -1,0 +1,189 @@
+// What it means to follow a whole lesson's directions. This is only for the claims on
+// `lesson.play`, and none of it runs.
+//
+// The directions are written out as one list of orders, with no brackets or repeats. A reading then
+// takes them from the front, one at a time.
+import ./knitter { Knitter, Trouble }
+import ./lesson { Cue, Pass, Step, Stop }
+import ./maneuvers { Maneuver }
+import ./notation { Action, Block, Count, Instruction, Landmark, Pattern }
+
+// `reserved` is how many stitches a `to` keeps back at the far end of the left needle.
+pub spec type Task =
+  | work(Maneuver, count: Int, reserved: Int)
+  | pick_up(count: Int)
+  | move(Maneuver)
+  | until(Action, Landmark, short_by: Int)  // This has yet to look for its landmark.
+  | down_to(Action, reserved: Int)
+
+pub spec data Order { task: Task, cue: Cue }
+
+pub spec fn written_out(pattern: Pattern, blocks: [Block], pass: Pass?) -> [Order] {
+  decreases (blocks.sum(block => weight(block)), 1, blocks.size)
+
+  first = blocks.first() else return []
+  block_orders(pattern, first, pass) + written_out(pattern, blocks[1..], pass)
+}
+
+pub spec fn block_orders(pattern: Pattern, block: Block, pass: Pass?) -> [Order] {
+  decreases (weight(block), 0, 0)
+
+  match block {
+    :row(row) => {
+      found = pattern.rows.get(row) else return []
+      row_orders(found.instructions, row, pass)
+    }
+    :repeat(count, inner) => passes_from(0, count, pattern, inner)
+  }
+}
+
+pub spec fn passes_from(done: Int, count: Count, pattern: Pattern, blocks: [Block]) -> [Order] {
+  decreases (blocks.sum(block => weight(block)), 2, count - done)
+
+  if not (0 <= done < count) { return [] }
+  written_out(pattern, blocks, Pass { number: done + 1, of: count })
+    + passes_from(done + 1, count, pattern, blocks)
+}
+
+// This only shows that writing the blocks out comes to an end.
+spec fn weight(block: Block) -> Int {
+  claim result >= 0
+
+  if block is :repeat(_, inner) { 1 + inner.sum(each_block => weight(each_block)) } else { 0 }
+}
+
+pub spec fn row_orders(parts: [Instruction], row: Size, pass: Pass?) -> [Order] {
+  parts.flat_map(part => orders_of(part, Cue { row, span: part.span, pass }, 0))
+}
+
+pub spec fn group_orders(parts: [Instruction], cue: Cue, reserved: Int) -> [Order] {
+  parts.flat_map(part => orders_of(part, Cue { ..cue, span: part.span }, reserved))
+}
+
+pub spec fn orders_of(instruction: Instruction, cue: Cue, reserved: Int) -> [Order] {
+  match instruction.extent {
+    :times(count) => times_over(instruction.action, count, cue, reserved)
+    :until(landmark, short_by) => [
+      Order { task: :until(instruction.action, landmark, short_by), cue },
+    ]
+  }
+}
+
+pub spec fn times_over(action: Action, count: Int, cue: Cue, reserved: Int) -> [Order] {
+  match action {
+    :one(:pick_up) => [Order { task: :pick_up(count), cue }]
+    :one(maneuver) => if maneuver.kind == :move {
+      repeated([Order { task: :move(maneuver), cue }], count)
+    } else {
+      [Order { task: :work(maneuver, count, reserved), cue }]
+    }
+    :group(parts) => repeated(group_orders(parts, cue, reserved), count)
+  }
+}
+
+pub spec fn repeated(orders: [Order], count: Int) -> [Order] {
+  if count <= 0 { [] } else { orders + repeated(orders, count - 1) }
+}
+
+// How things stand between two orders.
+pub spec data Stage { to_do: List<Order>, knitter: Knitter, steps: List<Step> }
+
+// Each stage comes from the one before it by carrying out the first order that was still to do.
+pub spec fn is_reading(orders: [Order], stages: [Stage]) -> Bool {
+  opaque
+  stages.size > 0
+    and stages[0].to_do == orders
+    and stages[0].steps.size == 0
+    and stages[0].knitter.fabric.loops.size == 0
+    and every at in 1..stages.size { leads_to(stages[at - 1], stages[at]) }
+}
+
+pub proof fn reads_on(orders: [Order], stages: [Stage], next: Stage) {
+  require is_reading(orders, stages), stages.size > 0, leads_to(stages[stages.size - 1], next)
+  claim is_reading(orders, stages + [next])
+}
+
+spec fn leads_to(before: Stage, after: Stage) -> Bool {
+  after.to_do == before.still_to_do() and is_carried_out(before, after.knitter, after.steps)
+}
+
+pub spec fn Stage.still_to_do(self) -> [Order] {
+  order = @to_do.first() else return []
+  in_place_of(order, @knitter) + @to_do[1..]
+}
+
+// The stage's first order was possible, and has added its own steps and no others.
+pub spec fn is_carried_out(before: Stage, knitter: Knitter, steps: [Step]) -> Bool {
+  opaque
+  order = before.to_do.first() else return false
+  is_possible(order.task, before.knitter)
+    and before.steps.is_prefix_of(steps)
+    and (every step in steps[before.steps.size..] { step.cue == order.cue })
+    and is_done(order.task, before.knitter, steps[before.steps.size..], knitter)
+}
+
+pub spec fn is_possible(task: Task, knitter: Knitter) -> Bool {
+  match task {
+    :work(maneuver, count, reserved) => count * maneuver.takes <= knitter.remaining() - reserved
+    :pick_up(count) => knitter.remaining() == 0 and count <= knitter.edge().size
+    :move(maneuver) => knitter.can_move(maneuver)
+    :until(_, landmark, short_by) => stitches_beyond(landmark, knitter) is some(beyond)
+      and beyond + short_by <= knitter.remaining()
+    :down_to(_, _) => true
+  }
+}
+
+pub spec fn stitches_beyond(landmark: Landmark, knitter: Knitter) -> Int? {
+  if landmark == :end { 0 } else { knitter.nearest_gap() }
+}
+
+// A `to` isn't worked itself, but gives way to other orders.
+pub spec fn in_place_of(order: Order, knitter: Knitter) -> [Order] {
+  match order.task {
+    :until(action, landmark, short_by) => {
+      reserved = (stitches_beyond(landmark, knitter) else 0) + short_by
+      task: Task = if action is :one(maneuver) and maneuver.takes > 0 {
+        :work(maneuver, (knitter.remaining() - reserved).ceil_div(maneuver.takes), reserved)
+      } else {
+        :down_to(action, reserved)
+      }
+
+      [Order { task, cue: order.cue }]
+    }
+    :down_to(action, reserved) if knitter.remaining() > reserved =>
+      times_over(action, 1, order.cue, reserved) + [order]
+    else => []
+  }
+}
+
+// Whether these are just the steps that the task asks for.
+pub spec fn is_done(task: Task, before: Knitter, steps: [Step], after: Knitter) -> Bool {
+  match task {
+    :work(maneuver, count, _) => steps.size == count
+      and (every step in steps { step.maneuver == maneuver })
+      and after.remaining() == before.remaining() - count * maneuver.takes
+    :pick_up(count) => steps.size == count
+      and (every step in steps { step.maneuver == :pick_up })
+      and after.remaining() == 0
+    :move(maneuver) => steps.size == 1
+      and steps[0].maneuver == before.kind_of_move(maneuver)
+      and after.fabric.loops == before.fabric.loops
+    :until(_, _, _) | :down_to(_, _) => steps.size == 0 and identical(after, before)
+  }
+}
+
+// The stop names the order, which really can't be followed. If it says that stitches are short,
+// then its numbers are the true ones.
+pub spec fn is_fair(stop: Stop, order: Order, knitter: Knitter) -> Bool {
+  stop.cue == order.cue and not is_possible(order.task, knitter) and match stop.trouble {
+    :too_few(needed, available, kept) => available + kept == knitter.remaining()
+      and needed > available
+      and match order.task {
+        :work(maneuver, count, reserved) => needed == count * maneuver.takes and kept == reserved
+        :until(_, landmark, short_by) =>
+          needed == short_by and stitches_beyond(landmark, knitter) == kept
+        else => false
+      }
+    else => order.task is not :work(_, _, _)
+  }
+}
