@@ -2,10 +2,12 @@
 import ./fabric { LoopId, NeedleId }
 import ./knitter { Gap, Knitter, Trouble }
 import ./maneuvers { Maneuver }
-import ./notation { Action, Block, Count, Instruction, Landmark, Pattern, Span }
+import ./notation {
+  Action, Block, Count, Instruction, Landmark, Pattern, Span, is_fixed, total_width, width,
+}
 import ./reading {
   Order, Stage, block_orders, is_carried_out, is_fair, is_reading, orders_of, reads_on, times_over,
-  written_out, row_orders, passes_from, group_orders,
+  written_out, row_orders, stitches_beyond, passes_from, group_orders,
 }
 
 // Which time through the innermost `repeat` block this is, counted from 1.
@@ -109,6 +111,21 @@ spec fn Lesson.has_read(self, before: Lesson, orders: [Order]) -> Bool {
   @has_left(before, orders, [])
 }
 
+// The stitches were worked just if that many were there, and the reserved ones weren't touched.
+spec fn Lesson.used_if_there(
+  self,
+  before: Lesson,
+  needed: Int,
+  reserved: Int,
+  was_worked: Bool,
+) -> Bool {
+  had = before.knitter.remaining()
+  if not (0 <= reserved <= had) { return true }
+  was_worked == (needed <= had - reserved)
+    and @knitter.remaining() >= reserved
+    and (not was_worked or @knitter.remaining() == had - needed)
+}
+
 // Notes that the first order is done, or has given way to others. Nothing happens at run time.
 fn Lesson.tick_off(edit self) {
   proved require is_reading(@orders, @stages) and @stages.size > 0
@@ -187,6 +204,9 @@ fn Lesson.follow(edit self, instruction: Instruction, cue: Cue, reserved: Int) {
   proved require @is_at(orders)
   claim if succeeds { @has_read(old self, orders) }
   claim if fails Stop(stop) { @goes_on_from(old self) and @is_stuck(stop) }
+  claim if instruction.extent is :times(count) and is_fixed(instruction.action) {
+    @used_if_there(old self, count * width(instruction.action), reserved, succeeds)
+  }
 
   match instruction.extent {
     :times(count) => @repeat(instruction.action, count, cue, reserved)
@@ -199,6 +219,18 @@ fn Lesson.work_until(edit self, action: Action, landmark: Landmark, short_by: In
   proved require @is_at(orders)
   claim if succeeds { @has_read(old self, orders) }
   claim if fails Stop(stop) { @goes_on_from(old self) and @is_stuck(stop) }
+
+  // `to` works whenever whole repeats fit before its goal, and then it ends just there. It never
+  // goes past, even if it stops the lesson.
+  claim if is_fixed(action)
+      and width(action) > 0
+      and short_by >= 0
+      and stitches_beyond(landmark, old @knitter) is some(past) {
+    room = (old @knitter).remaining() - past - short_by
+    succeeds == (room >= 0 and room % width(action) == 0)
+      and (fails or @knitter.remaining() == past + short_by)
+      and (room < 0 or @knitter.remaining() >= past + short_by)
+  }
 
   beyond = match landmark {
     :end => 0
@@ -217,9 +249,15 @@ fn Lesson.work_until(edit self, action: Action, landmark: Landmark, short_by: In
     :one(maneuver) =>
       @work_stitches(maneuver, (ahead - short_by).ceil_div(maneuver.takes), cue, reserved)
     :group(_) => {
+      spec var repeats = 0
       while @knitter.remaining() > reserved {
         invariant @has_left(old self, orders, [Order { task: :down_to(action, reserved), cue }])
+        invariant if is_fixed(action) and width(action) > 0 and short_by >= 0 {
+          @knitter.remaining() >= reserved
+            and (ahead - short_by) - (@knitter.remaining() - reserved) == repeats * width(action)
+        }
 
+        spec repeats += 1
         @tick_off()
         @repeat(action, 1, cue, reserved)
       }
@@ -234,6 +272,9 @@ fn Lesson.repeat(edit self, action: Action, count: Count, cue: Cue, reserved: In
   proved require @is_at(orders)
   claim if succeeds { @has_read(old self, orders) }
   claim if fails Stop(stop) { @goes_on_from(old self) and @is_stuck(stop) }
+  claim if is_fixed(action) {
+    @used_if_there(old self, count * width(action), reserved, succeeds)
+  }
 
   match action {
     :one(:pick_up) => @pick_up(count, cue)
@@ -247,6 +288,9 @@ fn Lesson.repeat(edit self, action: Action, count: Count, cue: Cue, reserved: In
     }
     :group(parts) => for done in 0..count {
       invariant @has_left(old self, orders, times_over(action, count - done, cue, reserved))
+      invariant if is_fixed(action) {
+        @used_if_there(old self, done * width(action), reserved, true)
+      }
 
       @follow_group(parts, cue, reserved)
     }
@@ -258,9 +302,16 @@ fn Lesson.follow_group(edit self, parts: [Instruction], cue: Cue, reserved: Int)
   proved require @is_at(orders)
   claim if succeeds { @has_read(old self, orders) }
   claim if fails Stop(stop) { @goes_on_from(old self) and @is_stuck(stop) }
+  spec are_fixed = every part in parts { part.extent is :times(_) and is_fixed(part.action) }
+  claim if are_fixed {
+    @used_if_there(old self, total_width(parts), reserved, succeeds)
+  }
 
   for at, part in parts {
     invariant @has_left(old self, orders, group_orders(parts[at..], cue, reserved))
+    invariant if are_fixed {
+      @used_if_there(old self, total_width(parts[..at]), reserved, true)
+    }
 
     @follow(part, Cue { ..cue, span: part.span }, reserved)
   }

@@ -123,6 +123,8 @@ fn parse_instructions(edit input: scan.Scanner) -> List<Instruction> {
 }
 
 fn parse_instruction(edit input: scan.Scanner) -> Instruction {
+  claim if succeeds { result.extent is :times(_) or is_fixed(result.action) }
+
   _ = input.skip_to_token()
   from = input.offset()
   (action, count) = parse_action(edit input)
@@ -200,8 +202,35 @@ fn eat_keyword(edit input: scan.Scanner, keyword: Str) -> Bool {
   true
 }
 
+// Whether it only works set numbers of stitches from the left needle, as all that `to` repeats
+// does.
+pub spec fn is_fixed(action: Action) -> Bool {
+  match action {
+    :one(maneuver) => maneuver.takes > 0
+    :group(parts) => every part in parts { part.extent is :times(_) and is_fixed(part.action) }
+  }
+}
+
+// How many loops a fixed action uses each time.
+pub spec fn width(action: Action) -> Int {
+  claim result >= 0
+
+  match action {
+    :one(maneuver) => maneuver.takes
+    :group(parts) => total_width(parts)
+  }
+}
+
+pub spec fn total_width(parts: [Instruction]) -> Int {
+  claim result >= 0
+
+  parts.sum(part => if part.extent is :times(count) { count * width(part.action) } else { 0 })
+}
+
 // Such an action brings the end of the needle closer each time, so repeating it has to finish.
 fn uses_fixed_stitches(action: Action) -> Bool {
+  claim result == is_fixed(action)
+
   match action {
     :one(maneuver) => maneuver.takes > 0
     :group(parts) =>
