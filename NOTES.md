@@ -34,6 +34,6 @@
 - `--loops` numbers loops from 1, and lists each needle's from its far end to its working tip.
 - Case doesn't matter in the notation. A `title:` line has no comment, so a title may hold a #.
 - Counts are at least 1, and have no upper limit, so a huge one takes time and memory to match.
-  Brackets nested about 1,000 deep are refused.
+  Brackets or repeats nested more than about 1,000 deep are refused.
 - The overview draws each stitch where it will lie in the finished fabric, so its needles bend.
 - `--out` may not name the file of directions.

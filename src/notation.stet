@@ -53,6 +53,9 @@ table plain_word(word: Str) -> Maneuver? {
   else     => none
 }
 
+// Deeper repeats are refused, so that playing them can't overflow the stack.
+const deepest_repeat = 1000
+
 // A `repeat` whose `end` hasn't been read yet, and the blocks that came before it.
 data OpenRepeat { line: Int, count: Count, before: List<Block> }
 
@@ -97,6 +100,7 @@ fn parse_line(edit pattern: Pattern, edit open: List<OpenRepeat>, line: Int, who
   } else if eat_keyword(edit input, "repeat") {
     count = parse_count(edit input)
     input.expect_end()
+    if open.size == deepest_repeat { fail input.error_at(0, "the repeats are nested too deeply") }
     open.push(OpenRepeat { line, count, before: replace(edit pattern.blocks, []) })
     return
   } else if eat_keyword(edit input, "end") {

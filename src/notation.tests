@@ -59,6 +59,7 @@ expect mistake("repeat 2\nend") == "2:1: this repeat has no rows"
 expect mistake("k\nend") == "2:1: this `end` has no repeat"
 expect mistake("# nothing") == "1:1: there are no instructions"
 expect mistake("(".repeat(100_000)) == "1:1: the brackets are nested too deeply"
+expect mistake("repeat 1\n".repeat(100_000)) == "1001:1: the repeats are nested too deeply"
 
 test "a repeat that might never reach the end of the needle is refused" {
   expect mistake("{each("co", "turn", "(k1, turn)", "(k to last 2)")} to end")

@@ -26,6 +26,11 @@ printf 'co 2, turn\nk3\n' > short
 expect_exit 1 "$PROGRAM" short
 expect_text err 'the lesson stops at line 2'
 
+# The deepest repeats and brackets that are read can be played too.
+python3 -c "print('repeat 1\n' * 1000 + '(' * 900 + 'co 1' + ')' * 900 + '\nend' * 1000)" > deep
+expect_exit 0 "$PROGRAM" deep --loops
+expect_text out 'needle B: 1'
+
 expect_exit 2 "$PROGRAM" missing
 expect_text err 'no such file or folder'
 
