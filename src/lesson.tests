@@ -112,6 +112,10 @@ expect ending(2, "p1, pu 1") == "1: `pu 1` needs an empty left needle, but it st
 const short_rows = "k5, turn, p3, turn, "
 
 expect ending(8, short_rows + "k to gap") == "13: finished"
+expect ending(8, short_rows + "(k1, p1) to 1 before gap") == "12: finished"
+
+expect ending(8, short_rows + "k2tog to 2 before gap")
+  == "10: `k2tog to 2 before gap` needs 2 stitches, but only 1 remains before the last 5"
 
 expect ending(8, short_rows + "k to 1 before gap, ssk, k to gap")
   == "13: `k to gap` needs the gap from a short row, but the left needle has none"
