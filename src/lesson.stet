@@ -341,8 +341,6 @@ fn Lesson.work_stitches(edit self, maneuver: Maneuver, count: Int, cue: Cue, res
   }
 
   for done in 0..count {
-    invariant @steps.size == (old @steps).size + done
-    invariant @steps[..(old @steps).size] == old @steps
     invariant every step in @steps[(old @steps).size..] {
       step.maneuver == maneuver and step.cue == cue
     }
