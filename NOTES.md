@@ -6,6 +6,8 @@
 - The spec doesn't say whether the instruction that runs short is begun. Here it isn't: `k12` with
   ten stitches left works none of them. In a bracketed repeat, the stop is at the instruction inside
   the brackets that runs short.
+- The spec doesn't say whether a short row's gap still counts when a round comes back to it from the
+  other side. Here it does, so `to gap` stops there.
 
 ## Rules that must always hold
 1. Every loop is on exactly one needle, or was worked into one later stitch, or was bound off. It's
@@ -25,10 +27,11 @@
 - `to` may repeat only stitches from the left needle, with fixed counts. If it's already at its
   goal, it works nothing. If a repeat doesn't fit its goal exactly, the lesson stops.
 - A flap's edge has a loop for each row, or one for two rows where the edge stitch is slipped. `pu`
-  takes at most one stitch from each. An edge is gone once it's picked up, or passed by `next` or
-  `gather`. Picking up doesn't change which stitch the edge's loop was worked into.
+  takes at most one stitch from each, even if slipping has brought a loop to the edge again. An edge
+  is gone once it's picked up, or passed by `next` or `gather`. Picking up doesn't change which
+  stitch the edge's loop was worked into.
 - A gap stays open until the stitch that its short row left unworked beside it is worked or slipped.
-  `to gap` goes to the nearest open one, even if a round has brought me to it from the other side.
+  `to gap` goes to the nearest open one.
 - Binding off a stitch knits it and takes the new loop off the needle. No last loop is left over.
 - Needles are lettered as they're first needed, and `spare` reuses an empty one if it can.
 - `--loops` numbers loops from 1, and lists each needle's from its far end to its working tip.

@@ -46,20 +46,52 @@ and 3 if the output can't be written.
 
 ## What's proved, and what's only tested
 
-Proved, for any directions:
-- Every loop is on exactly one needle, just once, or else is on none and was either worked into a
-  later loop or bound off. Every needle with loops on it is in a hand or resting in the work.
-- A knit, a purl, a decrease or a bind-off is pulled through the loops that were next on the left
-  needle, and no others.
-- In the schedule of steps, the first use of each maneuver lasts at least five seconds, every other
-  step lasts from a twentieth of a second to one second, and each starts as the last one ends.
-- A run of stitches, such as `k12`, is refused exactly when it needs more than are available, and
-  then none of it is worked and the refusal names that instruction.
+The proofs hold for any directions once they've been read, and are about the lesson that's worked
+out from them. None is about the picture.
+
+Proved:
+- **Loops.** Every loop is on exactly one needle, just once, or else is on none and was either
+  worked into a later loop or bound off. No change to the fabric brings back one that has left the
+  needles, or works it again. Every needle with loops on it is in a hand or resting in the work.
+- **Stitches.** A knit, a purl, a decrease or a bind-off is pulled through the loops that were next
+  on the left needle, and no others. Its loop, or a slipped one, goes to the tip of the right needle
+  unless it's bound off, and the rest stay in order. That a decrease takes two loops and the others
+  one is only tested.
+- **Following the directions.** With their brackets and repeats written out, the instructions are
+  played in order, and each has just the steps that it asks for. The lesson plays them all, or else
+  stops at the first that can't be followed, names that one, and plays nothing after it. That each
+  step is tied to the right loop, for drawing, is only tested.
+- **Running short.** A run of stitches, such as `k12`, is refused exactly when it needs more than
+  are available, and then none of it is worked. The numbers of stitches that it's said to need and
+  to have are the true ones. Putting them into words is only tested.
+- **`to`.** It works exactly when whole repeats fit before its goal, and then it ends just there. It
+  never goes past. `to gap` aims for the nearest open gap. Which gaps are open is only tested.
+- **`pu`.** It's refused exactly when the left needle has stitches, or the edge is too short. Each
+  stitch goes through a different loop of the edge, evenly spaced and in order, and never through
+  one that's on a needle. Which loops make up the edge, and so how long it is, is only tested.
+- **Turns and needle changes.** None makes or works a loop, or moves one to another needle. Which
+  needles are in the hands afterward, and which way round they are, is only tested.
+- **Pace.** In the schedule of steps, the first use of each maneuver lasts at least five seconds,
+  every other step lasts from a twentieth of a second to one second, and each starts as the last one
+  ends. That the picture keeps to the schedule is only tested.
+
+These hold whenever the program gets to the end. That it never panics, or runs out of time or
+memory, isn't proved. Its `require` lines, such as that a stitch has loops to take, are checked at
+run time.
 
 Only tested:
-- Reading the notation, working out how far `to` goes, and that nothing is played after a stop.
-- Turns, needle changes and stops, against a plain model of a ring of needles, on generated lessons.
-- Which loops a gusset is picked up through, and where the gaps are.
-- That the picture follows the schedule and has the right number of loops on each needle, and that
-  the fabric settles into a tube or a heel. How it looks and the controls were checked by hand, in
-  Chromium only.
+- **Whole lessons,** against a plain model of a ring of needles, on the examples and on made-up
+  directions that use every maneuver and meet every kind of stop. This compares each step, each
+  loop, the needles, the stop and the `--loops` listing, so it covers gaps, edges, turns and needle
+  changes.
+- **Reading the notation,** including damaged directions, and the words of each message.
+- **The picture,** against the same model. After every step of a small sock and of made-up lessons,
+  the close-up has the right loops and gaps in order, the rack has each needle's count, the overview
+  has each live loop on its own needle, and the right instruction is lit. The first use of each of
+  the fifteen maneuvers is acted out and explained. These tests play the SVG in a small viewer of
+  their own, and not in a browser.
+- That the fabric settles into a tube or a heel, and that an adult's sock is drawn as well-formed
+  XML.
+- The command's files and exit codes, with faults in reading and writing.
+
+How the picture looks, and its controls, were checked by hand, in Chromium only.
