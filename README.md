@@ -86,10 +86,10 @@ Only tested:
   changes.
 - **Reading the notation,** including damaged directions, and the words of each message.
 - **The picture,** against the same model. After every step of a small sock and of made-up lessons,
-  the close-up has the right loops and gaps in order, the rack has each needle's count, the overview
-  has each live loop on its own needle, and the right instruction is lit. The first use of each of
-  the fifteen maneuvers is acted out and explained. These tests play the SVG in a small viewer of
-  their own, and not in a browser.
+  the close-up has the right loops and gaps in order, the rack has each needle's count, and the
+  overview has each live loop on its own needle. In made-up lessons, each step lights its own
+  instruction. The first use of each of the fifteen maneuvers is acted out and explained. These
+  tests play the SVG in a small viewer of their own, and not in a browser.
 - That the fabric settles into a tube or a heel, and that an adult's sock is drawn as well-formed
   XML.
 - The command's files and exit codes, with faults in reading and writing.
