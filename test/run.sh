@@ -22,6 +22,26 @@ printf 'co 2, turn\nk2tog\n' > in
 expect_exit 0 "$PROGRAM" in --loops -o saved
 expect_text saved 'loop 3: k2tog through 1 2'
 
+# The directions aren't overwritten, however they're given and whatever --out calls them.
+cp in original
+ln -s in link
+for name in in ./in link; do
+  expect_exit 2 "$PROGRAM" in -o "$name"
+  expect_exit 2 "$PROGRAM" link -o "$name"
+  expect_exit 2 "$PROGRAM" -o "$name" < in
+  expect_text err 'would overwrite the directions'
+  cmp in original
+done
+
+# Any other file is replaced.
+expect_exit 0 "$PROGRAM" -o saved < in
+expect_text saved '<svg'
+
+# It isn't the directions' fault if --out can't even be looked at.
+ln -s circle circle
+expect_exit 3 "$PROGRAM" in -o circle
+expect_exit 3 "$PROGRAM" -o circle < in
+
 printf 'co 2, turn\nk3\n' > short
 expect_exit 1 "$PROGRAM" short
 expect_text err 'the lesson stops at line 2'
