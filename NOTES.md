@@ -39,4 +39,4 @@
 - Counts are at least 1, and have no upper limit, so a huge one takes time and memory to match.
   Brackets or repeats nested more than about 1,000 deep are refused.
 - The overview draws each stitch where it will lie in the finished fabric, so its needles bend.
-- `--out` may not name the file of directions.
+- `--out` may not name the file of directions, even if standard input is redirected from it.

@@ -19,18 +19,30 @@ Options is cli.Cli { file as "FILE", out as "-o --out" }
 // The ways that a run can fail. Each one holds the message for the user.
 type Failure = stopped(Text) | bad_input(Text) | write_failed(Text)
 
-fn read_directions(options: Options) -> Text {
-  if options.file is some(file) and options.out is some(out) {
-    if io.is_same_file(file.path(), out.path()) {
-      fail Failure.bad_input("--out would overwrite the directions")
-    }
-  }
+// The file that holds the directions, which may be one that standard input is redirected from.
+fn directions_file(options: Options) -> io.Stat? {
+  if options.file is some(file) { return io.stat(file.path()) }
+  if Stdin.stat_file() is :ok(redirected) { redirected } else { none }
+}
 
+fn check_out_is_apart(options: Options) {
+  out = options.out else return
+  directions = directions_file(options) catch e { fail Failure.bad_input("{e}") }
+  replaced = io.stat(out.path()) catch e { fail unwritable(e) }
+  if (directions, replaced) is (some(one), some(other)) and one.is_same_file(other) {
+    fail Failure.bad_input("--out would overwrite the directions")
+  }
+}
+
+fn unwritable(e: io.Error) -> Failure { :write_failed("couldn't write the lesson: {e}") }
+
+fn read_directions(options: Options) -> Text {
   bytes = io.reader_or_stdin(options.file?.path()).read_all()
   bytes.into_text() else fail Failure.bad_input("the directions aren't UTF-8 text")
 }
 
 fn run(options: Options) {
+  check_out_is_apart(options)
   source = read_directions(options) catch io.Error(e) { fail Failure.bad_input("{e}") }
   pattern = notation.parse(source) catch mistake {
     fail Failure.bad_input("line {mistake.line}, column {mistake.column}: {mistake.message}")
@@ -44,9 +56,7 @@ fn run(options: Options) {
     film.draw(pattern, played)
   }
 
-  io.save_or_print(options.out?.path(), add => add(output)) catch e {
-    fail Failure.write_failed("couldn't write the lesson: {e}")
-  }
+  io.save_or_print(options.out?.path(), add => add(output)) catch e { fail unwritable(e) }
 
   if played.stop is some(stop) {
     line = pattern.rows[stop.cue.row].line
