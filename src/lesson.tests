@@ -100,6 +100,15 @@ test "each row of a flap with no slipped stitches can be picked up" {
   expect picked_up_through("co 2, turn, p2, turn, k2, turn, p2, pu 3") == [4, 3, 0]
 }
 
+test "a flap that's worked across two needles has a loop for each row too" {
+  rows = "(k2, next, k2, turn, p2, next, p2, turn) x2, k2, next, k2"
+  expect picked_up_through("co 2, spare, co 2, spare, co 2, next, {rows}, pu 4") == [18, 17, 10, 9]
+}
+
+test "a short row that sets out from the edge has a loop there" {
+  expect picked_up_through("co 3, turn, p2, turn, k2, pu 2") == [3, 2]
+}
+
 test "an edge can be too short, and is gone once it's picked up or passed" {
   expect played(flap + "pu 3").stop?.trouble == :edge_too_short(3, 2)
   expect played(flap + "pu 1, pu 1").stop?.trouble == :edge_too_short(1, 0)
