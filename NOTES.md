@@ -26,10 +26,11 @@
   Otherwise they stop the lesson, just as a row that runs short does.
 - `to` may repeat only stitches from the left needle, with fixed counts. If it's already at its
   goal, it works nothing. If a repeat doesn't fit its goal exactly, the lesson stops.
-- A flap's edge has a loop for each row, or one for two rows where the edge stitch is slipped. `pu`
-  takes at most one stitch from each, even if slipping has brought a loop to the edge again. An edge
-  is gone once it's picked up, or passed by `next` or `gather`. Picking up doesn't change which
-  stitch the edge's loop was worked into.
+- A flap's edge has a loop for each row that starts or ends at it, or one for two rows where the
+  edge stitch is slipped. That counts short rows, and rows that cross several needles. `pu` takes at
+  most one stitch from each, even if slipping has brought a loop to the edge again. An edge is gone
+  once it's picked up, or passed by `next` or `gather`. Picking up doesn't change which stitch the
+  edge's loop was worked into.
 - A gap stays open until the stitch that its short row left unworked beside it is worked or slipped.
   `to gap` goes to the nearest open one.
 - Binding off a stitch knits it and takes the new loop off the needle. No last loop is left over.

@@ -1,10 +1,14 @@
 // The side edges that grow while a flap is worked back and forth, and wait to be picked up.
 import ./fabric { LoopId }
 
+// Wherever the yarn starts on a needle, it may later come back and turn, so an edge is begun there.
+// That's only sure to be a flap's once the work is turned with its needle in hand, or if it's where
+// the cast-on began.
 data Edge {
   needles_before: Int,  // How many resting needles the yarn has to pass to get here.
   is_rising: Bool,      // Whether the yarn will meet the oldest row first.
   loops: Set<LoopId>,   // These are oldest first.
+  is_sure: Bool,
 }
 
 pub type Edges { open: List<Edge> = [] }
@@ -17,18 +21,20 @@ pub spec fn Edges.has_only_loops_before(self, limit: Int) -> Bool {
   }
 }
 
-// Records the first and last loops of a row that reached the end of its needle.
-pub fn Edges.add_row(edit self, first: LoopId, last: LoopId, resting_needles: Int) {
-  @extend(0, false, last)
+// Records the first loop to go onto an empty right needle.
+pub fn Edges.begin_row(edit self, first: LoopId, resting_needles: Int) {
   @extend(resting_needles, true, first)
 }
+
+// Records the last loop of a row that turns at the end of its needle.
+pub fn Edges.end_row(edit self, last: LoopId) { @extend(0, false, last) }
 
 fn Edges.extend(edit self, needles_before: Int, is_rising: Bool, id: LoopId) {
   if @find(needles_before, is_rising) is some(at) {
     // A slipped loop is the end of two rows or more, but it's only one place to pick up.
     @open[at].loops.add(id)
   } else {
-    @open.push(Edge { needles_before, is_rising, loops: Set.of([id]) })
+    @open.push(Edge { needles_before, is_rising, loops: Set.of([id]), is_sure: id == 0 })
   }
 }
 
@@ -38,6 +44,8 @@ fn Edges.find(self, needles_before: Int, is_rising: Bool) -> Int? {
 
 pub fn Edges.turn(edit self, resting_needles: Int) {
   for edit edge in @open {
+    is_in_hand = edge.needles_before == if edge.is_rising { resting_needles } else { 0 }
+    edge.is_sure = edge.is_sure or is_in_hand
     edge.needles_before = resting_needles - edge.needles_before
     edge.is_rising = not edge.is_rising
   }
@@ -49,7 +57,13 @@ pub fn Edges.pass_needle(edit self) {
   for edit edge in @open { edge.needles_before -= 1 }
 }
 
-fn Edges.find_next(self) -> Int? { @find(0, false) else @find(0, true) }
+// Between two needles, the yarn goes down one edge before it goes up the other. But it doesn't stop
+// for one that may be no flap's, if the other is sure.
+fn Edges.find_next(self) -> Int? {
+  falling = @find(0, false) else return @find(0, true)
+  rising = @find(0, true) else return falling
+  if @open[rising].is_sure and not @open[falling].is_sure { rising } else { falling }
+}
 
 // The loops of the edge that's just beyond the left needle, in the order that the yarn meets them.
 pub fn Edges.next(self) -> List<LoopId> {

@@ -129,9 +129,18 @@ pub fn Knitter.stitch(edit self, maneuver: Maneuver) -> LoopId {
     for gap in gaps_beside(id) { @gaps.swap_remove(gap) }
   }
 
-  if maneuver == :slip { return @fabric.slip(@left, @right) }
-  id = @fabric.work(@left, @right, maneuver.takes)
-  if maneuver == :bind_off { @fabric.bind_off(@right) }
+  id = if maneuver == :slip {
+    @fabric.slip(@left, @right)
+  } else {
+    @fabric.work(@left, @right, maneuver.takes)
+  }
+
+  if maneuver == :bind_off {
+    @fabric.bind_off(@right)
+  } else if @fabric.needles[@right].size == 1 {
+    @edges.begin_row(id, @resting.size)
+  }
+
   id
 }
 
@@ -199,6 +208,7 @@ pub fn Knitter.pick_up(edit self, count: Int) -> List<LoopId> {
   @edges.close_next()
   var made = List<LoopId>()
   for id in spread_evenly(edge, count) { made.push(@fabric.add_loop(@right, [id])) }
+  if @fabric.needles[@right].size == count { @edges.begin_row(made[0], @resting.size) }
 
   made
 }
@@ -243,13 +253,12 @@ pub spec fn Knitter.kind_of_move(self, maneuver: Maneuver) -> Maneuver {
 
 fn Knitter.turn(edit self) -> Maneuver {
   var kind = Maneuver.turn
-  worked = @fabric.needles[@right]
-  if (worked.first(), worked.last()) is (some(first), some(last)) {
+  if @fabric.needles[@right].last() is some(last) {
     if @fabric.needles[@left].last() is some(unworked) {
       kind = :short_turn
       @gaps.add(Gap { unworked, is_right_side: @is_right_side })
     } else {
-      @edges.add_row(first, last, @resting.size)
+      @edges.end_row(last)
     }
   }
 

@@ -25,8 +25,8 @@ pub data Moment {
 }
 
 // The side of a flap, with its loops in the order that the yarn will reach them. It's rising if
-// that's from the oldest row.
-pub data Edge { is_rising: Bool, loops: List<LoopId> = [] }
+// that's from the oldest row. Until it's sure, it may be just where a round came to a needle.
+pub data Edge { is_rising: Bool, is_sure: Bool, loops: List<LoopId> = [] }
 
 pub type Piece = needle(Needle) | edge(Edge)
 
@@ -142,14 +142,32 @@ fn Model.stitch(edit self, maneuver: Maneuver, cue: Cue) {
     @made.push(Made { maneuver, through: used, is_right_side: @is_right_side })
   }
 
-  if maneuver != :bind_off { @right.loops.push(id) }
+  if maneuver != :bind_off { @put_on_right(id) }
   @record(maneuver, cue, id)
+}
+
+// A needle's first loop tops the edge that rises to its far end.
+fn Model.put_on_right(edit self, id: LoopId) {
+  @right.loops.push(id)
+  if @right.loops.size > 1 { return }
+  if @between.last() is not some(:edge(Edge { is_rising: true, .. })) {
+    @between.push(:edge(Edge {
+      is_rising: true,
+      is_sure: @moments.all(moment => moment.loop_id is none),
+    }))
+  }
+
+  if edit @between[@between.size - 1] is :edge(edge) { edge.loops.push_unique(id) }
 }
 
 fn Model.pick_up(edit self, count: Int, cue: Cue) {
   @check_left_is_empty(cue)
-  var edge = List<LoopId>()
-  if @between.first() is some(:edge(found)) {
+  var edge = List<LoopId>(), place = 0
+  if @between[..] is [:edge(Edge { is_sure: false, .. }), :edge(Edge { is_sure: true, .. }), ..] {
+    place = 1
+  }
+
+  if @between.get(place) is some(:edge(found)) {
     edge = found.loops.filter(id => not @needles().any(needle => needle.loops.has(id)))
   }
 
@@ -158,12 +176,12 @@ fn Model.pick_up(edit self, count: Int, cue: Cue) {
   }
 
   // Each stitch has an equal share of the edge, and goes through the loop in the middle of that.
-  _ = @between.remove(0)
+  _ = @between.remove(place)
   for share in 0..count {
     var at = 0
     while F64(at + 1) <= (F64(share) + 0.5) * F64(edge.size) / F64(count) { at += 1 }
     @made.push(Made { maneuver: :pick_up, through: [edge[at]], is_right_side: @is_right_side })
-    @right.loops.push(@made.size - 1)
+    @put_on_right(@made.size - 1)
     @record(:pick_up, cue, @made.size - 1)
   }
 }
@@ -216,6 +234,10 @@ fn Model.turn(edit self) {
     }
   }
 
+  // The edges on each side of the hands are a flap's.
+  if edit @between.first() is some(:edge(ahead)) and not ahead.is_rising { ahead.is_sure = true }
+  if edit @between.last() is some(:edge(behind)) and behind.is_rising { behind.is_sure = true }
+
   // Everything is now reached in the opposite order.
   swap(edit @left, edit @right)
   @left.loops.reverse()
@@ -225,7 +247,7 @@ fn Model.turn(edit self) {
     match piece {
       :needle(needle) => piece = :needle(Needle { ..needle, loops: needle.loops.reversed() })
       :edge(edge) =>
-        piece = :edge(Edge { is_rising: not edge.is_rising, loops: edge.loops.reversed() })
+        piece = :edge(Edge { ..edge, is_rising: not edge.is_rising, loops: edge.loops.reversed() })
     }
   }
 
@@ -233,21 +255,14 @@ fn Model.turn(edit self) {
   @is_right_side = not @is_right_side
 }
 
-// The row's last loop tops the edge that falls away ahead of the yarn, and its first loop tops the
-// edge that rises to the right needle's far end.
+// The row's last loop tops the edge that falls away ahead of the yarn.
 fn Model.end_row(edit self) {
   if @between.first() is not some(:edge(Edge { is_rising: false, .. })) {
-    @between.insert(0, :edge(Edge { is_rising: false }))
+    @between.insert(0, :edge(Edge { is_rising: false, is_sure: true }))
   }
 
-  if @between.last() is not some(:edge(Edge { is_rising: true, .. })) {
-    @between.push(:edge(Edge { is_rising: true }))
-  }
-
-  first = @right.loops[0]
   last = @right.loops[@right.loops.size - 1]
   if edit @between[0] is :edge(edge) and not edge.loops.has(last) { edge.loops.insert(0, last) }
-  if edit @between[@between.size - 1] is :edge(edge) { edge.loops.push_unique(first) }
 }
 
 fn Model.record(edit self, maneuver: Maneuver, cue: Cue, loop_id: LoopId?) {
