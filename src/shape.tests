@@ -29,6 +29,14 @@ test "rounds make a tube with its right side out" {
   }
 }
 
+test "a cuff that's joined after its first row is still a tube" {
+  patches = patches_of("co 24, turn\n(k24, next) x9")
+  center = middle(patches)
+  for patch in patches {
+    expect 3.0 < (patch.center - center).dot(patch.normal()) < 5.0
+  }
+}
+
 const heel: Str = embed "../examples/heel.knit"
 
 test "the example's heel turns a corner, so that its foot points away from its leg" {
