@@ -46,3 +46,30 @@ test "the example's heel turns a corner, so that its foot points away from its l
   angle = leg.normalize_or_zero().dot(foot.normalize_or_zero()).acos().to_degrees()
   expect 50.0 < angle < 100.0
 }
+
+// How far the knots of a round are from its middle, at least and at most, as a share of the radius
+// that a circle of them would have. That's measured along their right sides, so it's negative for a
+// knot that faces inward.
+fn roundness(round: [Patch]) -> (F64, F64) {
+  center = middle(round)
+  radius = F64(round.size) / tau
+  shares = round
+    .map(patch => (patch.center - center).dot(patch.normal()) / radius)
+    .sorted_by(share => share)
+  (shares[0], shares[shares.size - 1])
+}
+
+test "however a tube is begun, each of its rounds is open and has its right side out" {
+  set_time_limit(120s)
+  size = each(16, 32)
+  flat_rows = each(0, 1, 2, 7, 8)
+  added = each(0, size / 2)
+  source = "co {size - added}"
+    + ", turn, k to end".repeat(flat_rows)
+    + (if added > 0 { ", co {added}" } else { "" })
+    + ", (next, k to end) x16"
+  for round in patches_of(source).last_items(12 * size).chunks(size) {
+    (least, most) = roundness(round)
+    expect 0.7 < least and most < 1.3
+  }
+}
