@@ -39,5 +39,7 @@
 - Case doesn't matter in the notation. A `title:` line has no comment, so a title may hold a #.
 - Counts are at least 1, and have no upper limit, so a huge one takes time and memory to match.
   Brackets or repeats nested more than about 1,000 deep are refused.
+- The right side is the one that faces you as you cast on, and the overview draws a tube with that
+  side out. So a cuff that's joined after an odd number of turns is drawn inside out.
 - The overview draws each stitch where it will lie in the finished fabric, so its needles bend.
 - `--out` may not name the file of directions, even if standard input is redirected from it.

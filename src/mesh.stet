@@ -11,13 +11,18 @@ pub data Knot {
   is_right_side: Bool,
   below: List<Size>,  // The knots of the loops that this one was pulled through or slipped from.
   beside: Size?,      // The knot that came just before this one in its row.
+  round_from: Size?,  // The knot below, if the yarn has come around to it with no turn.
 }
 
 // The knots are in the order that they were worked, and only refer to earlier ones.
 pub fn of_lesson(lesson: Lesson) -> List<Knot> {
-  var knots = List<Knot>(), latest = List<Size>(), beside: Size? = none
+  var knots = List<Knot>(), latest = List<Size>(), beside: Size? = none, row_start = 0
   for scene in lesson.scenes {
-    if lesson.move_before(scene) is some(:turn | :short_turn) { beside = none }
+    if lesson.move_before(scene) is some(:turn | :short_turn) {
+      beside = none
+      row_start = knots.size
+    }
+
     for step in scene.first_step..scene.end_of_stitches {
       maneuver = lesson.steps[step].maneuver
       loop_id = lesson.steps[step].made()
@@ -30,6 +35,8 @@ pub fn of_lesson(lesson: Lesson) -> List<Knot> {
         latest.push(knots.size)
       }
 
+      parent = if maneuver == :pick_up { none } else { below.min() }
+      round_from = if parent is some(at) and at >= row_start { at } else { none }
       knots.push(Knot {
         step,
         loop_id,
@@ -37,6 +44,7 @@ pub fn of_lesson(lesson: Lesson) -> List<Knot> {
         is_right_side: scene.is_right_side,
         below,
         beside,
+        round_from,
       })
 
       beside = knots.size - 1
@@ -44,4 +52,16 @@ pub fn of_lesson(lesson: Lesson) -> List<Knot> {
   }
 
   knots
+}
+
+// The knots from `from` until `until` are the first that the yarn went all the way around.
+pub data Round { from: Size, until: Size }
+
+// There's none if the fabric is flat, but some flat rows may come before it.
+pub fn first_round(knots: [Knot]) -> Round? {
+  for until, knot in knots {
+    if knot.round_from is some(from) { return Round { from, until } }
+  }
+
+  none
 }

@@ -36,7 +36,8 @@ pub fn draw(lesson: Lesson, beats: [Beat], looks: [Look]) -> Text {
 
   patches = shape.settle(knots)
   marks = marks_of(lesson, beats, looks, knots, patches)
-  (held, worn) = cameras(marks)
+  rounds_side = mesh.first_round(knots).map(round => knots[round.until].is_right_side) else true
+  (held, worn) = cameras(marks, rounds_side)
   (first, second) = (extent(held, patches), extent(worn, patches))
 
   // Both views have one scale, and share the panel's width.
@@ -86,12 +87,13 @@ fn marks_of(
   marks
 }
 
-// The first looks at the heel from behind and above the work, and the second at its profile.
-fn cameras(marks: [Mark]) -> (Camera, Camera) {
+// The first looks at the heel from behind and above the work, and the second at its profile. The
+// heel is where rows were worked from the other side than the rounds.
+fn cameras(marks: [Mark], rounds_side: Bool) -> (Camera, Camera) {
   var growth = Vec3<F64>.zero(), back = Vec3<F64>.zero()
   for mark in marks {
     if mark.knot.below.is_empty() { growth = growth + mark.patch.up }
-    if not mark.knot.is_right_side { back = back + mark.patch.normal() }
+    if mark.knot.is_right_side != rounds_side { back = back + mark.patch.normal() }
   }
 
   up = growth.normalize() else vec3(0.0, 1.0, 0.0)

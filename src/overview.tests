@@ -16,6 +16,22 @@ test "the legend has just the colors that are used" {
   expect words(film_of("co 2, turn, ssk"), "fabric", 0).ends_with("|back and forth|decreases")
 }
 
+const heel: Str = embed "../examples/heel.knit"
+
+test "the first view faces the heel, whichever side the rounds are worked from" {
+  set_time_limit(120s)
+  cuff = each("co 32, turn", "co 32, turn, p32, turn") + ", k8, spare, k8, spare, k16"
+  source = heel.replace("co 8, spare, co 8, spare, co 16", cuff)
+  stitches =
+    shapes(film_of(source), "fabric", long_after).filter(shape => shape.starts_with("path.far"))
+
+  // The flap has 256 stitches, and any that face away get no light.
+  lit = stitches[..stitches.size / 2].count(
+    shape => shape.contains(" flat ") and not shape.ends_with("light0")
+  )
+  expect lit >= 200
+}
+
 // A loop is known by the pieces of needle that appeared with its latest stitch, one in each view.
 fn expect_the_models_fabric(source: Str) {
   shown = screening.of(source)

@@ -39,8 +39,8 @@ data Spring { a: Size, b: Size, length: F64, stiffness: F64 }
 data Neighbors { before: Size, after: Size, below: Size, above: Size }
 
 data Cloth {
-  is_tube: Bool,
-  radius: F64,  // This is the radius of the cast-on.
+  tube_start: Size?,  // The knots before this one are a flat piece, which isn't inflated.
+  radius: F64,        // This is the radius of the cast-on.
   points: List<Point> = [],
   previous: List<Point> = [],
   neighbors: List<Neighbors> = [],
@@ -48,12 +48,11 @@ data Cloth {
 }
 
 pub fn settle(knots: [Knot]) -> List<Patch> {
-  // It's a tube if the first stitch carries straight on from the cast-on, with no turn.
   cast_on = knots.find_where(knot => knot.maneuver != :cast_on) else knots.size
-  is_tube = knots.get(cast_on)?.beside is not none and cast_on > 2
-  var cloth = Cloth {
-    is_tube,
-    radius: F64(max(cast_on, 3)) / if is_tube { tau } else { flat_curl },
+  var cloth = Cloth { tube_start: none, radius: F64(max(cast_on, 3)) / flat_curl }
+  if mesh.first_round(knots) is some(round) and round.until - round.from > 2 {
+    around = max(round.until - round.from, cast_on)
+    cloth = Cloth { tube_start: round.from, radius: F64(around) / tau }
   }
 
   stage_size = max(knots.size.ceil_div(stages), 1)
@@ -71,7 +70,7 @@ fn Cloth.cast_on_point(self, at: Int) -> Point {
   angle = F64(at) / @radius
   vec3(
     -@radius * angle.sin(),
-    if @is_tube { row_height * angle / tau } else { 0.0 },
+    if @tube_start == 0 { row_height * angle / tau } else { 0.0 },
     @radius * angle.cos(),
   )
 }
@@ -128,14 +127,15 @@ fn Cloth.join(edit self, a: Size, b: Size, length: F64, stiffness: F64) {
 fn Cloth.relax(edit self, steps: Int) {
   var bottom = 0, top = 0
   for at, near in @neighbors {
-    bottom += Int(near.below == at)
+    if not @is_in_tube(at) { continue }
+    bottom += Int(@is_at_bottom(at))
     top += Int(near.above == at)
   }
 
   for _ in 0..steps {
     for at in 0..@points.size {
       point = @points[at]
-      push = if @is_tube { @inflation(at, bottom, top) } else { Vec3.zero() }
+      push = if @is_in_tube(at) { @inflation(at, bottom, top) } else { Vec3.zero() }
       @previous[at] = point + (point - @previous[at]) * momentum + push
     }
 
@@ -158,6 +158,12 @@ fn Cloth.relax(edit self, steps: Int) {
   }
 }
 
+fn Cloth.is_in_tube(self, at: Size) -> Bool { @tube_start is some(start) and at >= start }
+
+fn Cloth.is_at_bottom(self, at: Size) -> Bool {
+  @neighbors[at].below == at or not @is_in_tube(@neighbors[at].below)
+}
+
 // Resists a fold at the middle one of three knots, apart from the curve that `curl` asks for.
 fn Cloth.straighten(edit self, from: Size, at: Size, to: Size, curl: Point) {
   if from == at or to == at { return }
@@ -172,7 +178,7 @@ fn Cloth.straighten(edit self, from: Size, at: Size, to: Size, curl: Point) {
 fn Cloth.inflation(self, at: Size, bottom: Int, top: Int) -> Point {
   patch = @patch(at)
   near = @neighbors[at]
-  rim = Int(near.above == at) * top - Int(near.below == at) * bottom
+  rim = Int(near.above == at) * top - Int(@is_at_bottom(at)) * bottom
   lid = F64(rim) / (2.0 * tau * row_height)
 
   // A knot at the end of a row has nothing to hold it in, so pressure would flare it.
