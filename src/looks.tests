@@ -17,3 +17,20 @@ fn tints(source: Str) -> List<List<Tint>> {
 test "a flat piece on three needles isn't in the round" {
   expect tints("co 2, spare, co 2, spare, co 2, turn, (p2, next) x2, p2, turn") == [[Tint.flat]]
 }
+
+test "a row has one tint from turn to turn, however many needles it crosses" {
+  crossings = each(0..4)
+  cast_on = "co 3" + ", spare, co 3".repeat(crossings)
+  across = "k to end, next, ".repeat(crossings)
+  rows = "{across}k3, turn\n{across}k1, turn\n{across}k to end, turn\n{across}k3"
+
+  // The last row is the one that closes the short rows' gap.
+  expect tints("{cast_on}, turn\n{rows}")[..4]
+    == [[Tint.flat], [Tint.flat], [Tint.short], [Tint.short]]
+  expect not tints("{cast_on}, turn\n{rows}")[4].has(:round)
+
+  // In a sock, the flap's first and last rows are also parts of rounds.
+  sock = tints("{cast_on}, spare, co 3, next\n{across}k3, turn\n{rows}, turn\n{across}k3, next\nk3")
+  expect sock[0] == [Tint.round] and sock[sock.size - 1] == [Tint.round]
+  expect sock[2..5] == [[Tint.flat], [Tint.short], [Tint.short]]
+}
