@@ -1,6 +1,7 @@
 // How each loop is drawn. Its color tells which part of the heel it belongs to.
 import ./lesson { Lesson, Scene }
 import ./maneuvers { Maneuver }
+import ./mesh
 
 pub table Tint | meaning: Str {
   round        | "in the round"
@@ -17,8 +18,8 @@ pub data Look { maneuver: Maneuver, tint: Tint, is_smooth: Bool, rows: Int = 1 }
 // Returns one Look for each loop, in order.
 pub fn of_loops(lesson: Lesson) -> List<Look> {
   var looks = List<Look>()
-  for scene in lesson.scenes {
-    plain = row_tint(lesson, scene)
+  for at, plain in scene_tints(lesson) {
+    scene = lesson.scenes[at]
     for step in lesson.steps[scene.first_step..scene.end_of_stitches] {
       maneuver = step.maneuver
       if maneuver == :slip {
@@ -41,11 +42,34 @@ pub fn of_loops(lesson: Lesson) -> List<Look> {
   looks
 }
 
-fn row_tint(lesson: Lesson, scene: Scene) -> Tint {
-  moves = [lesson.move_before(scene), lesson.move_after(scene)]
+// Returns the tint of each scene's plain stitches. The scenes from one turn to the next are one
+// row, unless the yarn goes around in them. So are those after a flat piece's last turn.
+fn scene_tints(lesson: Lesson) -> List<Tint> {
+  knots = mesh.of_lesson(lesson)
+  round_steps = knots.filter(knot => knot.round_from is not none).map(knot => knot.step)
+  var tints = List<Tint>()
+  for at, last in lesson.scenes {
+    is_turned = lesson.move_after(last) is some(:turn | :short_turn)
+    if not is_turned and at < lesson.scenes.size - 1 { continue }
+
+    scenes = lesson.scenes[tints.size..at + 1]
+    goes_around = round_steps.partition_point(step => step < scenes[0].first_step)
+      < round_steps.partition_point(step => step < last.end_of_stitches)
+    is_one_row = if is_turned { not goes_around } else { round_steps.is_empty() }
+    for row in scenes.chunks(if is_one_row { scenes.size } else { 1 }) {
+      tints.grow_by(row.size, row_tint(lesson, row))
+    }
+  }
+
+  tints
+}
+
+fn row_tint(lesson: Lesson, scenes: [Scene]) -> Tint {
+  moves = [lesson.move_before(scenes[0]), lesson.move_after(scenes[scenes.size - 1])]
   if moves.has(:short_turn) { return :short }
   if not moves.has(:turn) { return :round }
 
   // The last short row runs from end to end, but it still closes a gap.
-  if scene.gaps.any(gap => scene.left.loops.has(gap.unworked)) { :short } else { :flat }
+  closes_a_gap = scenes.any(scene => scene.gaps.any(gap => scene.left.loops.has(gap.unworked)))
+  if closes_a_gap { :short } else { :flat }
 }
