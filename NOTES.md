@@ -8,6 +8,18 @@
   the brackets that runs short.
 - The spec doesn't say whether a short row's gap still counts when a round comes back to it from the
   other side. Here it does, so `to gap` stops there.
+- Should a label that looks like directions be refused? Here all that's before a colon is a label,
+  so `repeat 3: k4, turn` plays once, and `k4, turn, Row 2: p4` plays only `p4`, with no warning.
+  Refusing those would also refuse labels such as `Repeat 2:` and `Turn:`.
+- Should an edge be picked up in several goes? Here one `pu` uses it all, so `pu 4, spare, pu 4`
+  stops the lesson, and on a flat piece `pu 2, pu 2` goes on to the far edge. The alternative is to
+  take loops one after another, in place of spreading them evenly.
+- Should `pu` allow an extra stitch in a gusset's corner, as many patterns do? Here asking for more
+  than the edge has stops the lesson.
+- Is a turn between two needles a short row's turn? Here it's the end of a row and leaves no gap,
+  even straight after `spare`, since it looks just like the turn at a flap's edge.
+- Should there be a limit on a lesson's size? Here there's none. 100,000 stitches make a 130 MB
+  picture, so a count with a few digits too many can use up the machine's memory, or run for hours.
 
 ## Rules that must always hold
 1. Every loop is on exactly one needle, or was worked into one later stitch, or was bound off. It's
@@ -37,8 +49,7 @@
 - Needles are lettered as they're first needed, and `spare` reuses an empty one if it can.
 - `--loops` numbers loops from 1, and lists each needle's from its far end to its working tip.
 - Case doesn't matter in the notation. A `title:` line has no comment, so a title may hold a #.
-- Counts are at least 1, and have no upper limit, so a huge one takes time and memory to match.
-  Brackets or repeats nested more than about 1,000 deep are refused.
+- Counts are at least 1. Brackets or repeats nested more than about 1,000 deep are refused.
 - The right side is the one that faces you as you cast on, and the overview draws a tube with that
   side out. So a cuff that's joined after an odd number of turns is drawn inside out.
 - The overview draws each stitch where it will lie in the finished fabric, so its needles bend.

@@ -29,6 +29,8 @@ and 3 if the output can't be written.
     end
     Short row: sl1, p4, p2tog, turn
 
+All that comes before a line's first colon is its label, and isn't played.
+
 | Write | To |
 |-|-|
 | `co 8` | cast on, onto the right needle |
@@ -62,15 +64,17 @@ Proved:
   stops at the first that can't be followed, names that one, and plays nothing after it. That each
   step is tied to the right loop, for drawing, is only tested.
 - **Running short.** A run of stitches, such as `k12`, is refused exactly when it needs more than
-  are available, and then none of it is worked. The numbers of stitches that it's said to need and
-  to have are the true ones. Putting them into words is only tested.
+  the left needle has, leaving out any that a `to` keeps back. Then none of it is worked. The
+  numbers of stitches that it's said to need and to have are the true ones. Putting them into words,
+  and the reason that's given for any other stop, is only tested.
 - **`to`.** It works exactly when whole repeats fit before its goal, and then it ends just there. It
   never goes past. `to gap` aims for the nearest open gap. Which gaps are open is only tested.
 - **`pu`.** It's refused exactly when the left needle has stitches, or the edge is too short. Each
   stitch goes through a different loop of the edge, evenly spaced and in order, and never through
   one that's on a needle. Which loops make up the edge, and so how long it is, is only tested.
 - **Turns and needle changes.** None makes or works a loop, or moves one to another needle. Which
-  needles are in the hands afterward, and which way round they are, is only tested.
+  needles are in the hands afterward, and the order of the needles and of the loops on them, is only
+  tested.
 - **Pace.** In the schedule of steps, the first use of each maneuver lasts at least five seconds,
   every other step lasts from a twentieth of a second to one second, and each starts as the last one
   ends. That the picture keeps to the schedule is only tested.
@@ -84,14 +88,17 @@ Only tested:
   directions that use every maneuver and meet every kind of stop. This compares each step, each
   loop, the needles, the stop and the `--loops` listing, so it covers gaps, edges, turns and needle
   changes.
+- **A flap's edges,** also on made-up flaps whose sides are known from how they were written, over
+  one to three needles and with slipped and short rows.
 - **Reading the notation,** including damaged directions, and the words of each message.
 - **The picture,** against the same model. After every step of a small sock and of made-up lessons,
   the close-up has the right loops and gaps in order, the rack has each needle's count, and the
   overview has each live loop on its own needle. In made-up lessons, each step lights its own
   instruction. The first use of each of the fifteen maneuvers is acted out and explained. These
   tests play the SVG in a small viewer of their own, and not in a browser.
-- That the fabric settles into a tube or a heel, and that an adult's sock is drawn as well-formed
-  XML.
+- That the fabric settles into a tube or a heel, even if it's begun flat, that a row has one color,
+  and that an adult's sock is drawn as well-formed XML. A wide cuff of only two or three rounds may
+  be drawn buckled.
 - The command's files and exit codes, with faults in reading and writing.
 
 How the picture looks, and its controls, were checked by hand, in Chromium only.
