@@ -109,6 +109,11 @@ test "a short row that sets out from the edge has a loop there" {
   expect picked_up_through("co 3, turn, p2, turn, k2, pu 2") == [3, 2]
 }
 
+// Loop 0 begins the instep, and the flap's edge beyond it is loop 1.
+test "slipping the very first loop in a round doesn't make an edge that hides a flap's" {
+  expect picked_up_through("co 1, next, sl1, spare, co 1, turn, k1, next, k1, pu 1") == [1]
+}
+
 test "an edge can be too short, and is gone once it's picked up or passed" {
   expect played(flap + "pu 3").stop?.trouble == :edge_too_short(3, 2)
   expect played(flap + "pu 1, pu 1").stop?.trouble == :edge_too_short(1, 0)
