@@ -22,19 +22,19 @@ pub spec fn Edges.has_only_loops_before(self, limit: Int) -> Bool {
 }
 
 // Records the first loop to go onto an empty right needle.
-pub fn Edges.begin_row(edit self, first: LoopId, resting_needles: Int) {
-  @extend(resting_needles, true, first)
+pub fn Edges.begin_row(edit self, first: LoopId, resting_needles: Int, is_first_stitch: Bool) {
+  @extend(resting_needles, true, first, is_sure: is_first_stitch)
 }
 
 // Records the last loop of a row that turns at the end of its needle.
-pub fn Edges.end_row(edit self, last: LoopId) { @extend(0, false, last) }
+pub fn Edges.end_row(edit self, last: LoopId) { @extend(0, false, last, is_sure: true) }
 
-fn Edges.extend(edit self, needles_before: Int, is_rising: Bool, id: LoopId) {
+fn Edges.extend(edit self, needles_before: Int, is_rising: Bool, id: LoopId, is_sure: Bool) {
   if @find(needles_before, is_rising) is some(at) {
     // A slipped loop is the end of two rows or more, but it's only one place to pick up.
     @open[at].loops.add(id)
   } else {
-    @open.push(Edge { needles_before, is_rising, loops: Set.of([id]), is_sure: id == 0 })
+    @open.push(Edge { needles_before, is_rising, loops: Set.of([id]), is_sure })
   }
 }
 

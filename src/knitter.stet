@@ -138,7 +138,7 @@ pub fn Knitter.stitch(edit self, maneuver: Maneuver) -> LoopId {
   if maneuver == :bind_off {
     @fabric.bind_off(@right)
   } else if @fabric.needles[@right].size == 1 {
-    @edges.begin_row(id, @resting.size)
+    @edges.begin_row(id, @resting.size, is_first_stitch: maneuver == :cast_on and id == 0)
   }
 
   id
@@ -208,7 +208,9 @@ pub fn Knitter.pick_up(edit self, count: Int) -> List<LoopId> {
   @edges.close_next()
   var made = List<LoopId>()
   for id in spread_evenly(edge, count) { made.push(@fabric.add_loop(@right, [id])) }
-  if @fabric.needles[@right].size == count { @edges.begin_row(made[0], @resting.size) }
+  if @fabric.needles[@right].size == count {
+    @edges.begin_row(made[0], @resting.size, is_first_stitch: false)
+  }
 
   made
 }
