@@ -1,23 +1,9 @@
 # Notes
 
 ## Open questions
-- The spec doesn't say what "remain" covers when there are several needles. Here it's the stitches
-  on the left needle. A row never spills onto the next needle unless the directions say so.
-- The spec doesn't say whether the instruction that runs short is begun. Here it isn't: `k12` with
-  ten stitches left works none of them. In a bracketed repeat, the stop is at the instruction inside
-  the brackets that runs short.
-- The spec doesn't say whether a short row's gap still counts when a round comes back to it from the
-  other side. Here it does, so `to gap` stops there.
 - Should a label that looks like directions be refused? Here all that's before a colon is a label,
   so `repeat 3: k4, turn` plays once, and `k4, turn, Row 2: p4` plays only `p4`, with no warning.
   Refusing those would also refuse labels such as `Repeat 2:` and `Turn:`.
-- Should an edge be picked up in several goes? Here one `pu` uses it all, so `pu 4, spare, pu 4`
-  stops the lesson, and on a flat piece `pu 2, pu 2` goes on to the far edge. The alternative is to
-  take loops one after another, in place of spreading them evenly.
-- Should `pu` allow an extra stitch in a gusset's corner, as many patterns do? Here asking for more
-  than the edge has stops the lesson.
-- Is a turn between two needles a short row's turn? Here it's the end of a row and leaves no gap,
-  even straight after `spare`, since it looks just like the turn at a flap's edge.
 - Should there be a limit on a lesson's size? Here there's none. 100,000 stitches make a 130 MB
   picture, so a count with a few digits too many can use up the machine's memory, or run for hours.
 
@@ -32,6 +18,10 @@
 5. The picture shows what the directions did: the same loops, on the same needles, in that order.
 
 ## Other rules
+- The stitches that "remain" are those on the left needle. A row never spills onto the next needle
+  unless the directions say so.
+- An instruction that runs short isn't begun: `k12` with ten stitches left works none of them. In a
+  bracketed repeat, the stop is at the instruction inside the brackets that runs short.
 - A turn partway through a row is a maneuver of its own, apart from a turn at the end. So are each
   of the four decreases and each of the three needle changes.
 - `next`, `gather` and `pu` need an empty left needle, and `to gap` needs an open gap on it.
@@ -43,8 +33,12 @@
   most one stitch from each, even if slipping has brought a loop to the edge again. An edge is gone
   once it's picked up, or passed by `next` or `gather`. Picking up doesn't change which stitch the
   edge's loop was worked into.
+- `pu` takes no more stitches than the edge has loops. Asking for an extra one in a gusset's corner
+  stops the lesson.
 - A gap stays open until the stitch that its short row left unworked beside it is worked or slipped.
-  `to gap` goes to the nearest open one.
+  `to gap` goes to the nearest open one. A gap counts from either side, so `to gap` also stops at
+  one that a round comes back to from behind.
+- A turn between two needles is the end of a row and leaves no gap, even straight after `spare`.
 - Binding off a stitch knits it and takes the new loop off the needle. No last loop is left over.
 - Needles are lettered as they're first needed, and `spare` reuses an empty one if it can.
 - `--loops` numbers loops from 1, and lists each needle's from its far end to its working tip.

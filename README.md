@@ -46,6 +46,9 @@ All that comes before a line's first colon is its label, and isn't played.
 | `k to gap` `p to 1 before gap` | repeat to the gap that a short row left, or short of it |
 | `repeat 3` … `end` | repeat the lines between |
 
+One `pu` uses up its edge, however few stitches it takes. So `pu 4, spare, pu 4` stops the lesson,
+and on a flat piece `pu 2, pu 2` goes on to the far edge.
+
 ## What's proved, and what's only tested
 
 The proofs hold for any directions once they've been read, and are about the lesson that's worked

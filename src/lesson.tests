@@ -120,6 +120,10 @@ test "an edge can be too short, and is gone once it's picked up or passed" {
   expect played(flap + "next, k2, next, k3, pu 1").stop?.trouble == :edge_too_short(1, 0)
 }
 
+test "one `pu` uses up its edge, even if it leaves some of its loops alone" {
+  expect played(flap + "pu 1, spare, pu 1").stop?.trouble == :edge_too_short(1, 0)
+}
+
 expect ending(2, "p2, pu 2") == "2: `pu 2` needs 2 loops along a flap's edge, but only 1 remains"
 expect ending(2, "p1, pu 1") == "1: `pu 1` needs an empty left needle, but it still has 1 stitch"
 
@@ -145,6 +149,12 @@ test "a gap that a purl row left is found when a round comes back to it from beh
   lesson = played("co 8, next, " + short_rows + "k to end, next, k to 1 before gap, k2tog")
   expect lesson.stop is none
   expect lesson.knitter.fabric.loops.last()?.through == [16, 9]
+}
+
+test "a turn between two needles leaves no gap" {
+  between = each("co 2, spare, co 2, next, k2", "co 4, next, k2, spare")
+  lesson = played("{between}, turn")
+  expect lesson.steps.last()?.maneuver == :turn and lesson.knitter.gaps.is_empty()
 }
 
 test "a second gap beside a loop doesn't close the first" {
