@@ -60,6 +60,46 @@ test "directions that can't be read write nothing" with scenarios {
   })
 }
 
+test "directions that would be taken as a label are refused, and write nothing" with scenarios {
+  with_tool(() => {
+    expect run_command("--loops", input: "co 4, turn\nrepeat 3: k4, turn\n") == refusal(
+      2,
+      "line 2, column 1: this repeat would be taken as a label. Put `repeat` and its number on a "
+        + "line of their own, with no colon, and `end` on a line after the rows",
+    )
+
+    expect run_command("", input: "co 4, turn\nk4, turn, Row 2: p4\n") == refusal(
+      2,
+      "line 2, column 1: the instructions before the colon would be taken as a label. Start a new "
+        + "line where the label begins, or reword the label if they're part of it",
+    )
+  })
+}
+
+test "a label may have an instruction's word in it" with scenarios {
+  labeled = """
+    Cast on: co 2
+    Turn: turn
+    Turn 1: p2, turn
+    Repeat row: k2, turn
+    Heel turn, row 1: p2tog
+    """
+  listed = """
+    loop 1: cast_on (line 1), worked into 4
+    loop 2: cast_on (line 1), worked into 3
+    loop 3: purl through 2 (line 3), worked into 6
+    loop 4: purl through 1 (line 3), worked into 5
+    loop 5: knit through 4 (line 4), worked into 7
+    loop 6: knit through 3 (line 4), worked into 7
+    loop 7: p2tog through 5 6 (line 5), on needle A
+    needle A: 7
+
+    """
+  with_tool(() => {
+    expect run_command("--loops", input: labeled) == CommandResult { stdout: listed }
+  })
+}
+
 test "the directions are never overwritten" with scenarios {
   with_tool(() => {
     expect run_command("in -o ./in") == refusal(2, "--out would overwrite the directions")
