@@ -120,3 +120,66 @@ test "what's read from any directions can be written back as the same words" (se
   expect pattern.written_lines(pattern.blocks) == source
   expect pattern.rows.all(row => source.lines()[row.line - 1] == row.text)
 }
+
+// The line that's refused because it has directions in its label, if any is.
+fn swallowing_line(source: Str) -> Int? {
+  _ = parse(source) catch e {
+    if e.message.contains("taken as a label") { return e.line }
+  }
+
+  none
+}
+
+// A `repeat` line is joined to the next by a colon, and a row to a labeled one by a comma.
+test "no line of any directions is lost by running it into the next" (seed: u64) {
+  set_time_limit(120s)
+  source = teacher.directions(seed, 20)
+  lines =
+    (if each(false, true) { source.upper_ascii() } else { source }).lines().map(line => "{line}")
+  for at, line in lines {
+    if line.equals_no_case_ascii("end") { continue }
+    joints = if line.lower_ascii().starts_with("repeat") {
+      [": ", " times: "]
+    } else {
+      [", Row 2: ", " ,: "]
+    }
+
+    for joint in joints {
+      run_on = lines[..at] + ["  {line}{joint}k1"] + lines[at + 1..]
+      expect swallowing_line(run_on.join("\n")) == at + 1
+    }
+  }
+}
+
+test "a repeat's number needn't be one that could be played" {
+  expect swallowing_line(
+    "{each("repeat3", "Repeat 0", "repeat 2x", "repeat " + "9".repeat(30))}: k"
+  ) == 1
+}
+
+test "every other label is still a label" {
+  label = each(
+    "",
+    "Turn",
+    "Turn 1",
+    "Turn the heel, row 1",
+    "Next row, right side",
+    "k4",
+    "(k1, p1) to end",
+    "(RS), row 1",
+    "Knit, then turn",
+    "Repeat",
+    "Repeat row",
+    "Repeat row 3",
+    "Repeats 3",
+    "Rows 1-4",
+    "Heel turn, row 1",
+    "End",
+    "(".repeat(5000),
+  )
+
+  expect outline("{label}: p4, turn") == "purl*4 turn*1"
+}
+
+expect outline("k4, turn  # Row 2: p4") == "knit*4 turn*1"
+expect parse("Title: k4, turn: repeat 3\nk").title == "k4, turn: repeat 3"
