@@ -1,9 +1,6 @@
 # Notes
 
 ## Open questions
-- Should a label that looks like directions be refused? Here all that's before a colon is a label,
-  so `repeat 3: k4, turn` plays once, and `k4, turn, Row 2: p4` plays only `p4`, with no warning.
-  Refusing those would also refuse labels such as `Repeat 2:` and `Turn:`.
 - Should there be a limit on a lesson's size? Here there's none. 100,000 stitches make a 130 MB
   picture, so a count with a few digits too many can use up the machine's memory, or run for hours.
 
@@ -43,6 +40,8 @@
 - Needles are lettered as they're first needed, and `spare` reuses an empty one if it can.
 - `--loops` numbers loops from 1, and lists each needle's from its far end to its working tip.
 - Case doesn't matter in the notation. A `title:` line has no comment, so a title may hold a #.
+- A label is refused if any digit follows its `repeat`, even in `Repeat 2nd row:`. One that begins
+  with what couldn't be read as an instruction, as `k0, Row 2:` does, is just a label.
 - Counts are at least 1. Brackets or repeats nested more than about 1,000 deep are refused.
 - The right side is the one that faces you as you cast on, and the overview draws a tube with that
   side out. So a cuff that's joined after an odd number of turns is drawn inside out.

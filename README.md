@@ -29,7 +29,11 @@ and 3 if the output can't be written.
     end
     Short row: sl1, p4, p2tog, turn
 
-All that comes before a line's first colon is its label, and isn't played.
+All that comes before a line's first colon is its label, and isn't played. So that directions can't
+vanish that way, a label is refused if it begins with the word `repeat` and a number, as in
+`Repeat 3 times:`, or with a whole instruction and then a comma, as in `k4, turn, Row 2:`. Any other
+label is just a label, such as `Turn:`, `Repeat row:` or `Heel turn, row 1:`. **A row that's labeled
+`Rows 1-4:` still plays once.** To play it four times, put it between `repeat 4` and `end`.
 
 | Write | To |
 |-|-|
@@ -93,7 +97,8 @@ Only tested:
   changes.
 - **A flap's edges,** also on made-up flaps whose sides are known from how they were written, over
   one to three needles and with slipped and short rows.
-- **Reading the notation,** including damaged directions, and the words of each message.
+- **Reading the notation,** including damaged directions, which labels are refused, and the words of
+  each message.
 - **The picture,** against the same model. After every step of a small sock and of made-up lessons,
   the close-up has the right loops and gaps in order, the rack has each needle's count, and the
   overview has each live loop on its own needle. In made-up lessons, each step lights its own

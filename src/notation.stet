@@ -95,7 +95,7 @@ fn parse_line(edit pattern: Pattern, edit open: List<OpenRepeat>, line: Int, who
 
   var input = scan.new(text)
   if text.has(':') {
-    _ = input.eat_until(':')
+    check_label(input.eat_until(':'))
     input.expect_token(":")
   } else if eat_keyword(edit input, "repeat") {
     count = parse_count(edit input)
@@ -116,6 +116,30 @@ fn parse_line(edit pattern: Pattern, edit open: List<OpenRepeat>, line: Int, who
   if input.skip_to_token() is not none { fail input.error("expected a comma") }
   pattern.blocks.push(:row(pattern.rows.size))
   pattern.rows.push(Row { line, text, instructions })
+}
+
+// A label isn't played, so one that begins like directions is refused.
+fn check_label(label: Str) {
+  var input = scan.new(label)
+  _ = input.skip_to_token()
+  from = input.offset()
+  if eat_keyword(edit input, "repeat") and not input.eat_word(digits).is_empty() {
+    fail input.error_at(
+      from,
+      "this repeat would be taken as a label. Put `repeat` and its number on a line of their own, "
+        + "with no colon, and `end` on a line after the rows",
+    )
+  }
+
+  input = scan.new(label)
+  _ = parse_instruction(edit input) catch _ { return }
+  if input.eat_token(",") {
+    fail input.error_at(
+      from,
+      "the instructions before the colon would be taken as a label. Start a new line where the "
+        + "label begins, or reword the label if they're part of it",
+    )
+  }
 }
 
 fn parse_instructions(edit input: scan.Scanner) -> List<Instruction> {
