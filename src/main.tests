@@ -100,6 +100,64 @@ test "a label may have an instruction's word in it" with scenarios {
   })
 }
 
+fn too_large(line: Int, written: Str, limit: Str) -> CommandResult {
+  refusal(2, "line {line}: `{written}` would take the lesson past its limit of {limit}")
+}
+
+test "a lesson that goes past a limit is refused, and --out is left as it was" with scenarios {
+  options = each("", "--loops", "-o out")
+  with_tool(() => {
+    write_file("out", "an earlier lesson")
+    expect run_command(options, input: "(co 1, spare) x25\n") == too_large(1, "spare", "26 needles")
+    for (input, line, written) in [
+      ("co 1\nturn x50000\n", 2, "turn x50000"),
+      ("co 99999999999", 1, "co 99999999999"),
+      ("co 1, co 9223372036854775807", 1, "co 9223372036854775807"),
+      ("co 2, (k to end) x99999999999\n", 1, "k to end"),
+      ("repeat 99999999999\n(k1, p1) to end\nend", 2, "(k1, p1) to end"),
+    ] {
+      expect run_command(options, input) == too_large(line, written, "50,000 steps")
+    }
+
+    expect read_file("out") == "an earlier lesson"
+  })
+}
+
+test "a lesson may go right up to the limits" with scenarios {
+  with_tool(() => {
+    expect run_command("--loops", input: "co 1, turn x49999\n")
+      == CommandResult { stdout: "loop 1: cast_on (line 1), on needle B\nneedle B: 1\n" }
+
+    // Taking a spare needle again and again only uses the same one.
+    most = run_command("--loops", input: "(co 1, spare) x24, spare x99, co 1")
+    expect most.exit_code == 0 and most.stdout.ends_with("needle Z: 25\n")
+  })
+}
+
+test "what can't be followed stops the lesson, however large its number" with scenarios {
+  listed = """
+    loop 1: cast_on (line 1), worked into 4
+    loop 2: cast_on (line 1), worked into 3
+    loop 3: knit through 2 (line 2), on needle A
+    loop 4: knit through 1 (line 2), on needle A
+    needle A: 3 4
+
+    """
+  with_tool(() => {
+    expect run_command("--loops", input: "co 2, turn\n(k1) x99999999999\n") == CommandResult {
+      exit_code: 1,
+      stdout: listed,
+      stderr: "sock-heel: the lesson stops at line 2: `k1` needs 1 stitch, but none remain\n",
+    }
+
+    // These come when the lesson has no steps to spare.
+    for last in ["k99999999999", "pu 99999999999", "gather x99999999999", "k to gap"] {
+      input = "co 1, (k to end) x49999, {last}, co 99999999999"
+      expect run_command("--loops", input).exit_code == 1
+    }
+  })
+}
+
 test "the directions are never overwritten" with scenarios {
   with_tool(() => {
     expect run_command("in -o ./in") == refusal(2, "--out would overwrite the directions")
