@@ -1,5 +1,8 @@
 // These tests run the real main on a simulated machine.
 import server/scenarios { CommandResult, check_all_or_nothing, read_file, run_command, write_file }
+import ./lesson { Cue }
+import ./model
+import ./teacher
 import ./viewer { film_of }
 
 const directions = "co 3, turn\nRow 1: sl1, p2tog, turn\nbo\n"
@@ -156,6 +159,42 @@ test "what can't be followed stops the lesson, however large its number" with sc
       expect run_command("--loops", input).exit_code == 1
     }
   })
+}
+
+// Directions that go past no limit end as the model does.
+fn expect_refusal_at(past: Cue?, input: Str, limit: Str) {
+  pattern = notation.parse(input)
+  with_tool(() => {
+    ran = run_command("--loops", input)
+    if past is some(cue) {
+      row = pattern.rows[cue.row]
+      expect ran == too_large(row.line, row.text[cue.span.from..cue.span.to], limit)
+    } else {
+      expect ran.exit_code == if model.of(pattern).stop is none { 0 } else { 1 }
+    }
+  })
+}
+
+// The model has no limits, so it shows what would be played. The first line uses up all but `room`
+// of the steps, and otherwise changes nothing.
+test "any lesson is refused just if its steps go past the limit, at the first that does" (seed: u64)
+    with scenarios {
+  set_time_limit(120s)
+  rows = teacher.directions(seed, 30)
+  size = model.of(notation.parse(rows)).counted.size
+  room = each(size, size - 1, Int(seed % u64(size)))
+  source = "(k to end) x{50_000 - room}\n{rows}"
+  expect_refusal_at(model.of(notation.parse(source)).counted.get(50_000), source, "50,000 steps")
+}
+
+// The needles that the first line fills are at rest, so the directions find them in their way.
+test "any lesson is refused just if it needs a 27th needle, where it does" (seed: u64)
+    with scenarios {
+  set_time_limit(120s)
+  source = "(co 1, spare) x{each(22..=24)}\n{teacher.directions(seed, 30)}"
+  moments = model.of(notation.parse(source)).moments
+  past = moments.first_where(moment => moment.needles.any(needle => needle.id >= 26))
+  expect_refusal_at(past?.cue, source, "26 needles")
 }
 
 test "the directions are never overwritten" with scenarios {

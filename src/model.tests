@@ -39,6 +39,7 @@ pub data Model {
   gaps: List<Gap> = [],
   made: List<Made> = [],
   moments: List<Moment> = [],
+  counted: List<Cue> = [],  // There's one for each step, and for each `to` that worked nothing.
   stop: Stop? = none,
 }
 
@@ -79,6 +80,7 @@ fn Model.follow(edit self, instruction: Instruction, cue: Cue, kept: Int) {
       beyond = if landmark == :end { 0 } else { @beyond_first_gap(cue) }
       @check_room(short_by, cue, beyond)
       goal = beyond + short_by
+      if @on_left() == goal { @counted.push(cue) }
       if instruction.action is :one(maneuver) {
         var count = 0
         while @on_left() - count * loops_used(maneuver) > goal { count += 1 }
@@ -266,6 +268,7 @@ fn Model.end_row(edit self) {
 }
 
 fn Model.record(edit self, maneuver: Maneuver, cue: Cue, loop_id: LoopId?) {
+  @counted.push(cue)
   @moments.push(Moment {
     maneuver,
     cue,
