@@ -1,8 +1,7 @@
 # Notes
 
 ## Open questions
-- Should there be a limit on a lesson's size? Here there's none. 100,000 stitches make a 130 MB
-  picture, so a count with a few digits too many can use up the machine's memory, or run for hours.
+None.
 
 ## Rules that must always hold
 1. Every loop is on exactly one needle, or was worked into one later stitch, or was bound off. It's
@@ -13,6 +12,8 @@
 4. A row that needs more stitches than remain stops the lesson at that instruction. I see all that
    came before it, and nothing after. A row that has enough is never said to be short.
 5. The picture shows what the directions did: the same loops, on the same needles, in that order.
+6. No lesson has more than 50,000 steps or 26 needles, and none within those limits is refused as
+   too large.
 
 ## Other rules
 - The stitches that "remain" are those on the left needle. A row never spills onto the next needle
@@ -37,7 +38,8 @@
   one that a round comes back to from behind.
 - A turn between two needles is the end of a row and leaves no gap, even straight after `spare`.
 - Binding off a stitch knits it and takes the new loop off the needle. No last loop is left over.
-- Needles are lettered as they're first needed, and `spare` reuses an empty one if it can.
+- Needles are lettered as they're first needed, and `spare` reuses an empty one if it can. The two
+  that a lesson starts with count toward its 26, and so does an empty one in a hand.
 - `--loops` numbers loops from 1, and lists each needle's from its far end to its working tip.
 - Case doesn't matter in the notation. A `title:` line has no comment, so a title may hold a #.
 - A label is refused if any digit follows its `repeat`, even in `Repeat 2nd row:`. One that begins

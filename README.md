@@ -19,6 +19,11 @@ It exits with 0 if the lesson finishes. If an instruction can't be followed, it 
 lesson as far as that, says why, and exits with 1. It exits with 2 if the directions can't be read,
 and 3 if the output can't be written.
 
+A lesson may have **50,000 steps and 26 needles.** Each stitch, turn and needle change is a step,
+and a `to` that works nothing counts as one. Directions that would go past either limit are refused
+with exit code 2, and nothing is written. Only what would be played counts, so `k99999` with ten
+stitches left just stops the lesson.
+
 ## The notation
 
     title: A little flap
@@ -56,7 +61,7 @@ and on a flat piece `pu 2, pu 2` goes on to the far edge.
 ## What's proved, and what's only tested
 
 The proofs hold for any directions once they've been read, and are about the lesson that's worked
-out from them. None is about the picture.
+out from them, unless it's refused as too large. None is about the picture.
 
 Proved:
 - **Loops.** Every loop is on exactly one needle, just once, or else is on none and was either
@@ -70,8 +75,11 @@ Proved:
   played in order, and each has just the steps that it asks for. The lesson plays them all, or else
   stops at the first that can't be followed, names that one, and plays nothing after it. That each
   step is tied to the right loop, for drawing, is only tested.
-- **Running short.** A run of stitches, such as `k12`, is refused exactly when it needs more than
-  the left needle has, leaving out any that a `to` keeps back. Then none of it is worked. The
+- **Size.** No lesson has more than 50,000 steps or 26 needles. Directions are refused as too large
+  only at an instruction that's really reached and could be followed, and that would go past the
+  limit that's named. That the command then writes nothing, and answers quickly, is only tested.
+- **Running short.** A run of stitches, such as `k12`, stops the lesson exactly when it needs more
+  than the left needle has, leaving out any that a `to` keeps back. Then none of it is worked. The
   numbers of stitches that it's said to need and to have are the true ones. Putting them into words,
   and the reason that's given for any other stop, is only tested.
 - **`to`.** It works exactly when whole repeats fit before its goal, and then it ends just there. It

@@ -141,8 +141,9 @@ pub fn Fabric.change_ends(edit self, needle: NeedleId) {
   @needles[needle].reverse()
 }
 
-// Needles are called A to Z, and then A2 to Z2, and so on.
+// Needles are called A to Z.
 pub fn needle_name(needle: NeedleId) -> Text {
-  letter = Char(u8(65 + needle % 26))
-  if needle < 26 { "{letter}" } else { "{letter}{needle / 26 + 1}" }
+  require needle < 26
+
+  "{Char(u8(65 + needle))}"
 }

@@ -227,6 +227,10 @@ pub fn Knitter.move(edit self, maneuver: Maneuver) -> Maneuver {
   // No loop is made or worked, or changes its needle.
   claim @fabric.loops == old @fabric.loops
 
+  // A needle is only added when a spare is wanted, and there's none.
+  claim @fabric.needles.size
+    == (old @fabric.needles).size + Int(maneuver == :spare and (old self).has_no_spare())
+
   match maneuver {
     :turn | :short_turn => return @turn()
     :next_needle => @next_needle()
@@ -245,6 +249,10 @@ pub spec fn Knitter.can_move(self, maneuver: Maneuver) -> Bool {
     :gather => @remaining() == 0 and @resting.size > 0
     else => true
   }
+}
+
+pub spec fn Knitter.has_no_spare(self) -> Bool {
+  every needle, held in @fabric.needles { needle == @left or held.size > 0 }
 }
 
 // A turn is partway through a row if both hands have stitches.

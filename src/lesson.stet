@@ -7,7 +7,7 @@ import ./notation {
 }
 import ./reading {
   Order, Stage, block_orders, is_carried_out, is_fair, is_reading, orders_of, reads_on, times_over,
-  written_out, row_orders, stitches_beyond, passes_from, group_orders,
+  written_out, row_orders, stitches_beyond, passes_from, group_orders, goes_past,
 }
 
 // Which time through the innermost `repeat` block this is, counted from 1.
@@ -38,39 +38,61 @@ pub data Scene {
 
 pub data Stop { cue: Cue, trouble: Trouble }
 
+pub table Limit | most: Size | noun: Str {
+  steps         | 50_000     | "steps"
+  needles       | 26         | "needles"
+}
+
+// The instruction that would take a lesson past a limit, and for the claims, what led up to it.
+pub data TooLarge { cue: Cue, limit: Limit, stages: ProofOnly<List<Stage>> }
+
 pub type Lesson {
   pub readonly knitter: Knitter,
   pub readonly steps: List<Step> = [],
   pub readonly scenes: List<Scene> = [],
   pub readonly stop: Stop? = none,
+  size: Size = 0,  // This counts the steps, and each `to` that worked nothing.
   // These are only for the claims: the directions written out, and each stage in reading them.
   orders: ProofOnly<List<Order>>,
   stages: ProofOnly<List<Stage>>,
 }
 
 // Plays the directions to their end, or as far as the first instruction that can't be followed.
+// Fails if they go past a limit before that.
 pub fn play(pattern: Pattern) -> Lesson {
+  spec orders = written_out(pattern, pattern.blocks, none)
+
   // The lesson is the directions' orders, each done just as it's written and with none left out.
-  claim result.orders == written_out(pattern, pattern.blocks, none) and result.is_as_read()
+  claim if succeeds { result.orders == orders and result.is_as_read() }
 
   // It does them all, or else stops at one that can't be followed, and plays nothing after that.
-  claim if result.stop is some(stop) { result.is_stuck(stop) } else { result.to_do().size == 0 }
+  claim if succeeds {
+    if result.stop is some(stop) { result.is_stuck(stop) } else { result.to_do().size == 0 }
+  }
 
   // I'm never told that I'm short of stitches that are there on my needle.
-  claim if result.stop is some(stop) and stop.trouble is :too_few(needed, available, reserved) {
+  claim if succeeds
+      and result.stop is some(stop)
+      and stop.trouble is :too_few(needed, available, reserved) {
     needed > available and available + reserved == result.knitter.remaining()
   }
 
+  // No lesson is too large, and none is refused unless playing it would really go past a limit.
+  claim if succeeds {
+    result.steps.size <= result.size <= 50_000 and result.knitter.fabric.needles.size <= 26
+  }
+
+  claim if fails TooLarge(refusal) { goes_past(refusal, orders) }
+
   knitter = Knitter()
-  spec orders = written_out(pattern, pattern.blocks, none)
   var lesson = Lesson {
     knitter,
     orders: proof_only(orders),
-    stages: proof_only([Stage { to_do: orders, knitter, steps: [] }]),
+    stages: proof_only([Stage { to_do: orders, knitter, steps: [], size: 0 }]),
   }
 
   lesson.open_scene()
-  lesson.play_blocks(pattern, pattern.blocks, none) catch stop { lesson.stop = stop }
+  lesson.play_blocks(pattern, pattern.blocks, none) catch Stop(stop) { lesson.stop = stop }
   lesson.close_scene()
   lesson
 }
@@ -81,6 +103,12 @@ spec fn Lesson.is_as_read(self) -> Bool {
     and is_reading(@orders, @stages)
     and identical(@stages[@stages.size - 1].knitter, @knitter)
     and @stages[@stages.size - 1].steps == @steps
+    and @stages[@stages.size - 1].size == @size
+    and @is_within_limits()
+}
+
+spec fn Lesson.is_within_limits(self) -> Bool {
+  @steps.size <= @size <= Limit.steps.most and @knitter.fabric.needles.size <= Limit.needles.most
 }
 
 spec fn Lesson.to_do(self) -> [Order] {
@@ -130,10 +158,10 @@ spec fn Lesson.used_if_there(
 fn Lesson.tick_off(edit self) {
   proved require is_reading(@orders, @stages) and @stages.size > 0
   spec before = (old @stages)[(old @stages).size - 1]
-  proved require is_carried_out(before, @knitter, @steps)
+  proved require is_carried_out(before, @knitter, @steps, @size) and @is_within_limits()
   claim @goes_on_from(old self) and @to_do() == before.still_to_do()
 
-  spec after = Stage { to_do: before.still_to_do(), knitter: @knitter, steps: @steps }
+  spec after = Stage { to_do: before.still_to_do(), knitter: @knitter, steps: @steps, size: @size }
   proof reads_on(@orders, @stages, after)
   @stages = proof_only(@stages + [after])
 }
@@ -166,6 +194,7 @@ fn Lesson.play_blocks(edit self, pattern: Pattern, blocks: [Block], pass: Pass?)
   proved require @is_at(orders)
   claim if succeeds { @has_read(old self, orders) }
   claim if fails Stop(stop) { @goes_on_from(old self) and @is_stuck(stop) }
+  claim if fails TooLarge(refusal) { goes_past(refusal, old @orders) }
 
   for at, block in blocks {
     invariant @has_left(old self, orders, written_out(pattern, blocks[at..], pass))
@@ -179,6 +208,7 @@ fn Lesson.play_block(edit self, pattern: Pattern, block: Block, pass: Pass?) {
   proved require @is_at(orders)
   claim if succeeds { @has_read(old self, orders) }
   claim if fails Stop(stop) { @goes_on_from(old self) and @is_stuck(stop) }
+  claim if fails TooLarge(refusal) { goes_past(refusal, old @orders) }
 
   match block {
     :row(row) => for at, instruction in pattern.rows[row].instructions {
@@ -204,7 +234,10 @@ fn Lesson.follow(edit self, instruction: Instruction, cue: Cue, reserved: Int) {
   proved require @is_at(orders)
   claim if succeeds { @has_read(old self, orders) }
   claim if fails Stop(stop) { @goes_on_from(old self) and @is_stuck(stop) }
-  claim if instruction.extent is :times(count) and is_fixed(instruction.action) {
+  claim if fails TooLarge(refusal) { goes_past(refusal, old @orders) }
+  claim if not fails TooLarge
+      and instruction.extent is :times(count)
+      and is_fixed(instruction.action) {
     @used_if_there(old self, count * width(instruction.action), reserved, succeeds)
   }
 
@@ -219,10 +252,12 @@ fn Lesson.work_until(edit self, action: Action, landmark: Landmark, short_by: In
   proved require @is_at(orders)
   claim if succeeds { @has_read(old self, orders) }
   claim if fails Stop(stop) { @goes_on_from(old self) and @is_stuck(stop) }
+  claim if fails TooLarge(refusal) { goes_past(refusal, old @orders) }
 
   // `to` works whenever whole repeats fit before its goal, and then it ends just there. It never
   // goes past, even if it stops the lesson.
-  claim if is_fixed(action)
+  claim if not fails TooLarge
+      and is_fixed(action)
       and width(action) > 0
       and short_by >= 0
       and stitches_beyond(landmark, old @knitter) is some(past) {
@@ -242,6 +277,7 @@ fn Lesson.work_until(edit self, action: Action, landmark: Landmark, short_by: In
     fail Stop { cue, trouble: :too_few(short_by, ahead, beyond) }
   }
 
+  if ahead == short_by { @grow(1, cue) }
   @tick_off()
   reserved = beyond + short_by
   match action {
@@ -272,7 +308,8 @@ fn Lesson.repeat(edit self, action: Action, count: Count, cue: Cue, reserved: In
   proved require @is_at(orders)
   claim if succeeds { @has_read(old self, orders) }
   claim if fails Stop(stop) { @goes_on_from(old self) and @is_stuck(stop) }
-  claim if is_fixed(action) {
+  claim if fails TooLarge(refusal) { goes_past(refusal, old @orders) }
+  claim if not fails TooLarge and is_fixed(action) {
     @used_if_there(old self, count * width(action), reserved, succeeds)
   }
 
@@ -302,8 +339,9 @@ fn Lesson.follow_group(edit self, parts: [Instruction], cue: Cue, reserved: Int)
   proved require @is_at(orders)
   claim if succeeds { @has_read(old self, orders) }
   claim if fails Stop(stop) { @goes_on_from(old self) and @is_stuck(stop) }
+  claim if fails TooLarge(refusal) { goes_past(refusal, old @orders) }
   spec are_fixed = every part in parts { part.extent is :times(_) and is_fixed(part.action) }
-  claim if are_fixed {
+  claim if not fails TooLarge and are_fixed {
     @used_if_there(old self, total_width(parts), reserved, succeeds)
   }
 
@@ -324,10 +362,11 @@ fn Lesson.work_stitches(edit self, maneuver: Maneuver, count: Int, cue: Cue, res
   proved require @is_at(orders)
   claim if succeeds { @has_read(old self, orders) }
   claim if fails Stop(stop) { @goes_on_from(old self) and @is_stuck(stop) }
+  claim if fails TooLarge(refusal) { goes_past(refusal, old @orders) }
 
   // The lesson stops exactly when there are too few stitches, at this instruction, and before any
   // of it is worked.
-  claim fails == (count * maneuver.takes > (old @knitter).remaining() - reserved)
+  claim (fails Stop) == (count * maneuver.takes > (old @knitter).remaining() - reserved)
   claim if fails Stop(stop) { stop.cue == cue and identical(self, old self) }
   claim if succeeds {
     @steps.size == (old @steps).size + count
@@ -340,6 +379,7 @@ fn Lesson.work_stitches(edit self, maneuver: Maneuver, count: Int, cue: Cue, res
     fail Stop { cue, trouble: :too_few(needed, available, reserved) }
   }
 
+  @grow(count, cue)
   for done in 0..count {
     invariant every step in @steps[(old @steps).size..] {
       step.maneuver == maneuver and step.cue == cue
@@ -358,8 +398,10 @@ fn Lesson.pick_up(edit self, count: Count, cue: Cue) {
   proved require @is_at(orders)
   claim if succeeds { @has_read(old self, orders) }
   claim if fails Stop(stop) { @goes_on_from(old self) and @is_stuck(stop) }
+  claim if fails TooLarge(refusal) { goes_past(refusal, old @orders) }
 
   made = @knitter.pick_up(count) catch trouble { fail Stop { cue, trouble } }
+  @grow(count, cue)
   for id in made { @steps.push(Step { maneuver: :pick_up, loop_id: id, cue }) }
   @tick_off()
 }
@@ -369,17 +411,35 @@ fn Lesson.move(edit self, maneuver: Maneuver, cue: Cue) {
   proved require @is_at(orders)
   claim if succeeds { @has_read(old self, orders) }
   claim if fails Stop(stop) { @goes_on_from(old self) and @is_stuck(stop) }
+  claim if fails TooLarge(refusal) { goes_past(refusal, old @orders) }
 
   made = @knitter.move(maneuver) catch trouble { fail Stop { cue, trouble } }
+  @grow(1, cue)
+  if @knitter.fabric.needles.size > Limit.needles.most {
+    fail TooLarge { cue, limit: :needles, stages: @stages }
+  }
+
   @close_scene()
   @steps.push(Step { maneuver: made, loop_id: none, cue })
   @open_scene()
   @tick_off()
 }
 
+// Counts steps toward the limit. That comes after finding that they can be worked at all.
+fn Lesson.grow(edit self, count: Int, cue: Cue) {
+  if count > Limit.steps.most - @size { fail TooLarge { cue, limit: :steps, stages: @stages } }
+  @size += count
+}
+
+fn Cue.written(self, pattern: Pattern) -> Str { pattern.rows[@row].text[@span.from..@span.to] }
+
+pub fn TooLarge.message(self, pattern: Pattern) -> Text {
+  limit = "{@limit.most.with_commas()} {@limit.noun}"
+  "`{@cue.written(pattern)}` would take the lesson past its limit of {limit}"
+}
+
 // Says what went wrong, as in "`k12` needs 12 stitches, but only 10 remain".
 pub fn Stop.message(self, pattern: Pattern) -> Text {
-  written = pattern.rows[@cue.row].text[@cue.span.from..@cue.span.to]
   reason = match @trouble {
     :too_few(needed, remaining, reserved) => {
       noun = if needed == 1 { "stitch" } else { "stitches" }
@@ -395,7 +455,7 @@ pub fn Stop.message(self, pattern: Pattern) -> Text {
   }
 
   pass = if @cue.pass is some(pass) { " (repeat {pass.number} of {pass.of})" } else { "" }
-  "`{written}` {reason}{pass}"
+  "`{@cue.written(pattern)}` {reason}{pass}"
 }
 
 fn what_remains(count: Int) -> Text {

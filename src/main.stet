@@ -49,7 +49,11 @@ fn run(options: Options) {
   }
 
   // A lesson that stops is still written, as far as it got.
-  played = lesson.play(pattern)
+  played = lesson.play(pattern) catch refusal {
+    line = pattern.rows[refusal.cue.row].line
+    fail Failure.bad_input("line {line}: {refusal.message(pattern)}")
+  }
+
   output = if options.loops {
     listing.describe(pattern, played)
   } else {

@@ -4,7 +4,7 @@
 // The directions are written out as one list of orders, with no brackets or repeats. A reading then
 // takes them from the front, one at a time.
 import ./knitter { Knitter, Trouble }
-import ./lesson { Cue, Pass, Step, Stop }
+import ./lesson { Cue, Pass, Step, Stop, TooLarge }
 import ./maneuvers { Maneuver }
 import ./notation { Action, Block, Count, Instruction, Landmark, Pattern }
 
@@ -85,8 +85,8 @@ pub spec fn repeated(orders: [Order], count: Int) -> [Order] {
   if count <= 0 { [] } else { orders + repeated(orders, count - 1) }
 }
 
-// How things stand between two orders.
-pub spec data Stage { to_do: List<Order>, knitter: Knitter, steps: List<Step> }
+// How things stand between two orders. `size` is how much counts toward the limit on steps.
+pub spec data Stage { to_do: List<Order>, knitter: Knitter, steps: List<Step>, size: Int }
 
 // Each stage comes from the one before it by carrying out the first order that was still to do.
 pub spec fn is_reading(orders: [Order], stages: [Stage]) -> Bool {
@@ -94,6 +94,7 @@ pub spec fn is_reading(orders: [Order], stages: [Stage]) -> Bool {
   stages.size > 0
     and stages[0].to_do == orders
     and stages[0].steps.size == 0
+    and stages[0].size == 0
     and stages[0].knitter.fabric.loops.size == 0
     and every at in 1..stages.size { leads_to(stages[at - 1], stages[at]) }
 }
@@ -104,7 +105,8 @@ pub proof fn reads_on(orders: [Order], stages: [Stage], next: Stage) {
 }
 
 spec fn leads_to(before: Stage, after: Stage) -> Bool {
-  after.to_do == before.still_to_do() and is_carried_out(before, after.knitter, after.steps)
+  after.to_do == before.still_to_do()
+    and is_carried_out(before, after.knitter, after.steps, after.size)
 }
 
 pub spec fn Stage.still_to_do(self) -> [Order] {
@@ -113,13 +115,25 @@ pub spec fn Stage.still_to_do(self) -> [Order] {
 }
 
 // The stage's first order was possible, and has added its own steps and no others.
-pub spec fn is_carried_out(before: Stage, knitter: Knitter, steps: [Step]) -> Bool {
+pub spec fn is_carried_out(before: Stage, knitter: Knitter, steps: [Step], size: Int) -> Bool {
   opaque
   order = before.to_do.first() else return false
   is_possible(order.task, before.knitter)
     and before.steps.is_prefix_of(steps)
     and (every step in steps[before.steps.size..] { step.cue == order.cue })
     and is_done(order.task, before.knitter, steps[before.steps.size..], knitter)
+    and size == before.size + size_of(order.task, before.knitter)
+}
+
+// Each stitch and each move counts as one, and so does a `to` that's already at its goal.
+pub spec fn size_of(task: Task, knitter: Knitter) -> Int {
+  match task {
+    :work(_, count, _) | :pick_up(count) => count
+    :move(_) => 1
+    :until(_, landmark, short_by) =>
+      Int(stitches_beyond(landmark, knitter) == knitter.remaining() - short_by)
+    :down_to(_, _) => 0
+  }
 }
 
 pub spec fn is_possible(task: Task, knitter: Knitter) -> Bool {
@@ -186,4 +200,20 @@ pub spec fn is_fair(stop: Stop, order: Order, knitter: Knitter) -> Bool {
       }
     else => order.task is not :work(_, _, _)
   }
+}
+
+// A reading of the orders comes to the one that's named, which can be followed, but only by going
+// past the limit that's named.
+pub spec fn goes_past(refusal: TooLarge, orders: [Order]) -> Bool {
+  stage = refusal.stages.last() else return false
+  order = stage.to_do.first() else return false
+  is_reading(orders, refusal.stages)
+    and refusal.cue == order.cue
+    and is_possible(order.task, stage.knitter)
+    and match refusal.limit {
+      :steps => stage.size + size_of(order.task, stage.knitter) > 50_000
+      :needles => order.task is :move(:spare)
+        and stage.knitter.has_no_spare()
+        and stage.knitter.fabric.needles.size >= 26
+    }
 }
