@@ -162,6 +162,14 @@ test "a second gap beside a loop doesn't close the first" {
   expect lesson.stop is none and lesson.knitter.remaining() == 2
 }
 
+test "what a lesson keeps grows with its steps, and not with how full its needles are" {
+  again = each("turn", "k1, turn", "spare", "k2, turn, p1, turn")
+  lesson = played("co 500, turn, ({again}) x400")
+  expect lesson.stop is none
+  expect lesson.scenes.sum(scene => scene.left.loops.size + scene.right.loops.size)
+    < 20 * lesson.steps.size
+}
+
 const heel: Str = embed "../examples/heel.knit"
 
 test "the example heel has the stitch counts that a knitter expects" {
