@@ -3,17 +3,14 @@
 // The origin is where the needles cross. Each needle carries a strip of columns, which are a live
 // loop and the stitches below it, and both strips slide to the right as stitches are worked.
 import ./columns { Columns, pitch }
-import ./fabric { LoopId, NeedleId, needle_name }
-import ./lesson { Lesson, Scene }
+import ./fabric { NeedleId, needle_name }
+import ./lesson { HeldLoop, Lesson, Scene }
 import ./looks { Look }
 import ./maneuvers { Maneuver }
 import ./motions { RightHand }
 import ./pacing { Beat, change_time, scene_start }
 import ./rack { needle_class }
 import ./svg { Slides, Track, label, shown }
-
-// This many columns fit on each side.
-const in_view = 7
 
 // One scene, with all that's needed to draw it.
 data Shot { lesson: read Lesson, beats: [Beat], scene: read Scene, columns: Columns, start: Int }
@@ -105,7 +102,7 @@ fn Shot.left_hand(self) -> Text {
     }
 
     for order in 0..step.maneuver.takes {
-      column = @waiting(loops[loops.size - 1 - passed], -(passed + 1))
+      column = @waiting(loops[passed], -(passed + 1))
       strip.add(@until_worked(@start, at, order, column))
       passed += 1
     }
@@ -113,9 +110,7 @@ fn Shot.left_hand(self) -> Text {
     slide.glide(time, @beats[at].end(), "{pitch * passed}")
   }
 
-  for slot in passed..min(passed + in_view, loops.size) {
-    strip.add(@waiting(loops[loops.size - 1 - slot], -(slot + 1)))
-  }
+  for slot in passed..loops.size { strip.add(@waiting(loops[slot], -(slot + 1))) }
 
   stick = needle(@scene.left.needle, "left", -250)
   shown(0, edge_time, stick) + slide.around("translate", strip)
@@ -135,9 +130,7 @@ fn Shot.until_worked(self, from: Int, at: Int, order: Int, column: Str) -> Text 
 
 fn Shot.right_hand(self) -> Text {
   var strip = "", slide = Track(@start, "0"), hand = RightHand(@start)
-  for slot, id in @scene.right.loops.last_items(in_view).reversed() {
-    strip.add(@waiting(id, slot + 1))
-  }
+  for slot, held in @scene.right.loops { strip.add(@waiting(held, slot + 1)) }
 
   for at in @scene.first_step..@scene.end_of_stitches {
     step = @lesson.steps[at]
@@ -159,16 +152,11 @@ fn Shot.right_hand(self) -> Text {
 
 // A column that was there when the scene began. Slots count outward from the tips, and are negative
 // on the left.
-fn Shot.waiting(self, id: LoopId, slot: Int) -> Text {
-  var column = @columns.draw(id, pitch * slot)
-  for gap in @scene.gaps {
-    if gap.unworked != id { continue }
-
-    // A gap is to the right of its loop from the side that it was made on, on either needle.
-    offset = if gap.is_right_side == @scene.is_right_side { pitch / 2 } else { -pitch / 2 }
-    column.add("<use href='#gap' x='{pitch * slot + offset}'/>")
-  }
-
+fn Shot.waiting(self, held: HeldLoop, slot: Int) -> Text {
+  x = pitch * slot
+  var column = @columns.draw(held.id, x)
+  if held.has_gap_on_left { column.add("<use href='#gap' x='{x - pitch / 2}'/>") }
+  if held.has_gap_on_right { column.add("<use href='#gap' x='{x + pitch / 2}'/>") }
   column
 }
 

@@ -21,8 +21,41 @@ pub data Step { maneuver: Maneuver, loop_id: LoopId?, cue: Cue }
 
 pub fn Step.made(self) -> LoopId { @loop_id else panic("a move has no loop") }
 
-// A needle in a hand, with its loops from the far end to the tip.
-pub data Held { needle: NeedleId, loops: List<LoopId> }
+// This many loops can be seen on each side of the needles' tips.
+const in_view = 7
+
+// The sides are as the knitter sees them.
+pub data HeldLoop { id: LoopId, has_gap_on_left: Bool, has_gap_on_right: Bool }
+
+// A needle in a hand, with `count` loops on it. `loops` starts at the tip, and has only those that
+// come into view, since a lesson may turn thousands of times with thousands of loops in hand.
+pub data Held { needle: NeedleId, count: Size, loops: List<HeldLoop> = [] }
+
+fn Held.new(knitter: Knitter, needle: NeedleId) -> Held {
+  var held = Held { needle, count: knitter.fabric.needles[needle].size }
+  held.look_past(0, knitter)
+  held
+}
+
+// Adds the loops that will be in view once `worked` of them have been worked.
+fn Held.look_past(edit self, worked: Int, knitter: Knitter) {
+  for slot in @loops.size..min(worked + in_view, @count) {
+    id = knitter.fabric.needles[@needle][@count - 1 - slot]
+
+    // A gap is to the right of its loop from the side that it was made on, on either needle.
+    @loops.push(HeldLoop {
+      id,
+      has_gap_on_left: knitter.gaps.has(Gap {
+        unworked: id,
+        is_right_side: not knitter.is_right_side,
+      }),
+      has_gap_on_right: knitter.gaps.has(Gap {
+        unworked: id,
+        is_right_side: knitter.is_right_side,
+      }),
+    })
+  }
+}
 
 // A stretch of stitches that are worked with the same two needles, and how things stood before it.
 // The step at `end_of_stitches`, if there is one, is the move that leads to the next scene.
@@ -32,7 +65,7 @@ pub data Scene {
   left: Held,
   right: Held,
   resting: List<(NeedleId, Size)>,  // Each needle comes with its number of loops.
-  gaps: List<Gap>,
+  has_gap_ahead: Bool,              // Whether the left needle has an open gap anywhere.
   is_right_side: Bool,
 }
 
@@ -175,14 +208,16 @@ pub fn Lesson.move_after(self, scene: Scene) -> Maneuver? {
 }
 
 fn Lesson.open_scene(edit self) {
-  needles = @knitter.fabric.needles
+  fabric = @knitter.fabric
   @scenes.push(Scene {
     first_step: @steps.size,
     end_of_stitches: @steps.size,
-    left: Held { needle: @knitter.left, loops: needles[@knitter.left] },
-    right: Held { needle: @knitter.right, loops: needles[@knitter.right] },
-    resting: @knitter.resting.map(needle => (needle, needles[needle].size)),
-    gaps: @knitter.gaps.keys(),
+    left: Held(@knitter, @knitter.left),
+    right: Held(@knitter, @knitter.right),
+    resting: @knitter.resting.map(needle => (needle, fabric.needles[needle].size)),
+    has_gap_ahead: @knitter.gaps.any(
+      gap => fabric.loops[gap.unworked].fate == :on_needle(@knitter.left)
+    ),
     is_right_side: @knitter.is_right_side,
   })
 }
@@ -380,6 +415,8 @@ fn Lesson.work_stitches(edit self, maneuver: Maneuver, count: Int, cue: Cue, res
   }
 
   @grow(count, cue)
+  edit left = @scenes[@scenes.size - 1].left
+  left.look_past(left.count - @knitter.remaining() + count * maneuver.takes, @knitter)
   for done in 0..count {
     invariant every step in @steps[(old @steps).size..] {
       step.maneuver == maneuver and step.cue == cue

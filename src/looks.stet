@@ -70,6 +70,5 @@ fn row_tint(lesson: Lesson, scenes: [Scene]) -> Tint {
   if not moves.has(:turn) { return :round }
 
   // The last short row runs from end to end, but it still closes a gap.
-  closes_a_gap = scenes.any(scene => scene.gaps.any(gap => scene.left.loops.has(gap.unworked)))
-  if closes_a_gap { :short } else { :flat }
+  if scenes.any(scene => scene.has_gap_ahead) { :short } else { :flat }
 }

@@ -49,14 +49,14 @@ fn states(lesson: Lesson, beats: [Beat]) -> List<State> {
       time,
       needle: scene.left.needle,
       holder: :left_hand,
-      count: scene.left.loops.size,
+      count: scene.left.count,
     }
 
     var right = State {
       time,
       needle: scene.right.needle,
       holder: :right_hand,
-      count: scene.right.loops.size,
+      count: scene.right.count,
     }
 
     // A needle that was in a hand is spare, unless one of the states after this says otherwise.

@@ -1,0 +1,25 @@
+#!/bin/sh
+# Runaway counts are refused quickly, and lessons that are just within the limits are drawn.
+set -eu
+
+# Each takes two seconds at most, but the time limit allows for a busy machine.
+expect_exit() {
+  code=0
+  echo "$2" | timeout 30 "$PROGRAM" -o lesson.svg 2> err || code=$?
+  if [ "$code" != "$1" ]; then
+    echo "$2: expected exit code $1, but got $code: $(cat err)"
+    exit 1
+  fi
+}
+
+expect_exit 2 'co 99999999999'
+expect_exit 2 'co 2, (k to end) x99999999999'
+expect_exit 2 '(co 1, spare) x25000'
+expect_exit 2 'co 25000, turn x99999999999'
+expect_exit 2 'co 25000, spare, turn x99999999999'
+expect_exit 2 'co 6000, turn, (k2, turn, k1, turn) x5999, turn x99999999999'
+test ! -e lesson.svg
+
+expect_exit 0 'co 50000'
+expect_exit 0 'co 10000, turn x40000'
+expect_exit 0 '(co 1, spare) x24, co 1, turn x49951'
