@@ -15,6 +15,12 @@ test "a purl is a bump from the side that it's worked on, and a V from the other
   expect words(film_of("co 1, turn"), "hands", long_after) == "B|A|Wrong side facing you"
 }
 
+test "the right side is the one that faces you at the join, from the first step on" {
+  film = film_of("co 24, turn, (k24, next) x9")
+  expect words(film, "hands", 0).contains("Wrong side facing you")
+  expect words(film, "hands", long_after).contains("Right side facing you")
+}
+
 test "a decrease hangs from two loops" {
   expect hands("co 2, next, k2tog").ends_with("loop.decrease knot.round knit.round knit.round")
 }

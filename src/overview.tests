@@ -1,7 +1,7 @@
 import ./fabric { LoopId }
 import ./screening { small_sock }
 import ./teacher
-import ./viewer { film_of, long_after, panel, shapes, words }
+import ./viewer { Seen, film_of, long_after, panel, shapes, words }
 
 test "each view gains a stitch with every step, and has a needle through just the live ones" {
   film = film_of("co 3, turn, p2tog, bo")
@@ -14,6 +14,24 @@ test "each view gains a stitch with every step, and has a needle through just th
 
 test "the legend has just the colors that are used" {
   expect words(film_of("co 2, turn, ssk"), "fabric", 0).ends_with("|back and forth|decreases")
+}
+
+// The stitches at the end of a lesson, from back to front, as you hold it and from the side.
+fn views(source: Str) -> [List<Seen>; 2] {
+  frame = panel(film_of(source), "fabric").at(F64(long_after))
+  stitches = frame.filter(seen => seen.class.starts_with("far "))
+  [stitches[..stitches.size / 2], stitches[stitches.size / 2..]]
+}
+
+// A V is drawn with more curves than a bump.
+fn Seen.is_smooth(self) -> Bool { @outline.size > 15 }
+
+test "a cuff that's joined after a flat row has its smooth side outward" {
+  for view in views("co 24, turn, (k24, next) x9") {
+    rounds = view.filter(stitch => stitch.class.contains(" round "))
+    expect rounds.last_items(40).all(stitch => stitch.is_smooth())
+    expect rounds.first_items(40).all(stitch => not stitch.is_smooth())
+  }
 }
 
 const heel: Str = embed "../examples/heel.knit"
