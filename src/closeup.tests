@@ -181,6 +181,20 @@ test "after every step of any lesson, each hand has the model's loops and gaps, 
   expect_the_models_hands(teacher.directions(seed, 30))
 }
 
+test "only working across from one edge to the other joins a round, and only the first time" {
+  (source, side) = each(
+    ("co 2, spare, co 2, turn, k2, next, k2", "Wrong"),
+    ("co 4, turn, k4, next, turn, next, p4", "Right"),
+    ("co 4, turn, bo 2, k2, next, k1", "Right"),
+    ("co 4, turn, k4, next, k4, turn, p4, next, p4", "Wrong"),
+    ("co 2, spare, co 2, turn, k2, turn, p2, next, p2, turn, (k2, next) x6", "Wrong"),
+    ("co 2, spare, co 2, turn, k2, next, k1, turn, p1, turn, k1, spare, k1, next, k1", "Right"),
+  )
+
+  expect words(film_of(source), "hands", long_after).contains("{side} side facing you")
+  expect_the_models_hands(source)
+}
+
 test "a gap that a round comes to from behind is marked on the far side of its loop" {
   expect_the_models_hands("co 5, next, k4, turn, p2, turn, k to end, next, k1, turn")
 }

@@ -36,6 +36,8 @@ pub data Model {
   between: List<Piece> = [],
   right: Needle = Needle { id: 1 },
   is_right_side: Bool = true,
+  is_joined: Bool = false,
+  passed: Set<LoopId> = Set(),  // In a flat piece, these are between the yarn and its row's start.
   gaps: List<Gap> = [],
   made: List<Made> = [],
   moments: List<Moment> = [],
@@ -138,6 +140,7 @@ fn Model.check_room(self, needed: Int, cue: Cue, kept: Int) {
 
 fn Model.stitch(edit self, maneuver: Maneuver, cue: Cue) {
   used = List.filled_by(loops_used(maneuver), _ => @left.loops.remove(0))
+  if used.any(id => @passed.has(id)) { @join() }
   @gaps.retain(gap => not used.has(gap.beside))
   id = if maneuver == :slip { used[0] } else { @made.size }
   if maneuver != :slip {
@@ -148,9 +151,21 @@ fn Model.stitch(edit self, maneuver: Maneuver, cue: Cue) {
   @record(maneuver, cue, id)
 }
 
+// The side that's showing has been the right side all along.
+fn Model.join(edit self) {
+  if not @is_joined and not @is_right_side {
+    @is_right_side = true
+    for edit made in @made { made.is_right_side = not made.is_right_side }
+    for edit moment in @moments { moment.is_right_side = not moment.is_right_side }
+  }
+
+  @is_joined = true
+}
+
 // A needle's first loop tops the edge that rises to its far end.
 fn Model.put_on_right(edit self, id: LoopId) {
   @right.loops.push(id)
+  @passed.add(id)
   if @right.loops.size > 1 { return }
   if @between.last() is not some(:edge(Edge { is_rising: true, .. })) {
     @between.push(:edge(Edge {
@@ -255,6 +270,7 @@ fn Model.turn(edit self) {
 
   for edit gap in @gaps { gap.comes_first = not gap.comes_first }
   @is_right_side = not @is_right_side
+  @passed = Set.of(@needles().flat_map(needle => needle.loops).filter(id => not @passed.has(id)))
 }
 
 // The row's last loop tops the edge that falls away ahead of the yarn.

@@ -34,18 +34,34 @@ test "a cuff that's joined after a flat row has its smooth side outward" {
   }
 }
 
+test "however a knitted tube is begun, it's smooth outside, and the yarn is at its near wall" {
+  set_time_limit(120s)
+  size = each(12, 32)
+  flat_rows = ", turn, k to end".repeat(each(0, 1, 2, 3, 8))
+  short_row = each("", ", turn, k3, turn, k3")
+  source = "co {size}{flat_rows}{short_row}, (next, k to end) x8, next, k1, k2tog"
+  [held, side] = views(source)
+  for view in [held, side] {
+    rounds = view.filter(stitch => stitch.class.contains(" round "))
+    expect rounds.last_items(size).all(stitch => stitch.is_smooth())
+  }
+
+  // The decrease is the last stitch, and it only gets full light if it faces the viewer.
+  expect held.any(stitch => stitch.class is "far decrease light3" | "far decrease light4")
+}
+
 const heel: Str = embed "../examples/heel.knit"
 
-test "the first view faces the heel, whichever side the rounds are worked from" {
+test "the first view faces the heel, and its knitted side, however the cuff is begun" {
   set_time_limit(120s)
   cuff = each("co 32, turn", "co 32, turn, p32, turn") + ", k8, spare, k8, spare, k16"
   source = heel.replace("co 8, spare, co 8, spare, co 16", cuff)
-  stitches =
-    shapes(film_of(source), "fabric", long_after).filter(shape => shape.starts_with("path.far"))
 
   // The flap has 256 stitches, and any that face away get no light.
-  lit = stitches[..stitches.size / 2].count(
-    shape => shape.contains(" flat ") and not shape.ends_with("light0")
+  lit = views(source)[0].count(
+    stitch => stitch.class.contains(" flat ")
+      and not stitch.class.ends_with("light0")
+      and stitch.is_smooth()
   )
   expect lit >= 200
 }
