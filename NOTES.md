@@ -14,6 +14,7 @@ None.
 5. The picture shows what the directions did: the same loops, on the same needles, in that order.
 6. No lesson has more than 50,000 steps or 26 needles, and none within those limits is refused as
    too large.
+7. A tube is drawn with the side that faced me at the join outward.
 
 ## Other rules
 - The stitches that "remain" are those on the left needle. A row never spills onto the next needle
@@ -45,7 +46,10 @@ None.
 - A label is refused if any digit follows its `repeat`, even in `Repeat 2nd row:`. One that begins
   with what couldn't be read as an instruction, as `k0, Row 2:` does, is just a label.
 - Counts are at least 1. Brackets or repeats nested more than about 1,000 deep are refused.
-- The right side is the one that faces you as you cast on, and the overview draws a tube with that
-  side out. So a cuff that's joined after an odd number of turns is drawn inside out.
+- In a lesson that joins a round, the right side is the one that faces you at the join, from the
+  first step on. Otherwise it's the one that faces you as you begin to cast on.
+- The join is the first stitch, even a slipped one, that reaches from one edge of the piece around
+  to the other. A `next` with no such stitch after it joins nothing.
+- The overview's first view faces the heel, or the join if a tube has no heel.
 - The overview draws each stitch where it will lie in the finished fabric, so its needles bend.
 - `--out` may not name the file of directions, even if standard input is redirected from it.

@@ -112,6 +112,8 @@ Only tested:
   overview has each live loop on its own needle. In made-up lessons, each step lights its own
   instruction. The first use of each of the fifteen maneuvers is acted out and explained. These
   tests play the SVG in a small viewer of their own, and not in a browser.
+- **Which side is the right side,** in the close-up's words at every step of made-up lessons, and on
+  the outside of tubes that are joined after flat or short rows.
 - That the fabric settles into a tube or a heel, even if it's begun flat, that a row has one color,
   and that an adult's sock is drawn as well-formed XML. A wide cuff of only two or three rounds may
   be drawn buckled.

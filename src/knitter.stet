@@ -13,11 +13,11 @@ pub type Trouble =
 
 // A short row's gap, as the loop that it left unworked and the side that was showing. While that
 // side shows, the yarn reaches the gap just before the loop, and otherwise just after it.
-pub data Gap { unworked: LoopId, is_right_side: Bool }
+pub data Gap { unworked: LoopId, is_front: Bool }
 
 // A loop can have a gap on each side of it.
 pub fn gaps_beside(unworked: LoopId) -> [Gap; 2] {
-  [Gap { unworked, is_right_side: true }, Gap { unworked, is_right_side: false }]
+  [Gap { unworked, is_front: true }, Gap { unworked, is_front: false }]
 }
 
 pub type Knitter {
@@ -26,7 +26,7 @@ pub type Knitter {
   pub readonly right: NeedleId,
   // These are in the order that the yarn will reach them, each with its tip toward the yarn.
   pub readonly resting: List<NeedleId> = [],
-  pub readonly is_right_side: Bool = true,
+  pub readonly is_front: Bool = true,   // The front is the side that shows as the cast-on begins.
   pub readonly gaps: Set<Gap> = Set(),  // These are the ones that are still open.
   edges: Edges = Edges(),
 }
@@ -61,7 +61,7 @@ pub fn Knitter.stitches_past_gap(self) -> Int? {
 
   held = @fabric.needles[@left]
   at = try held.find_last_where(id => gaps_beside(id).any(gap => @gaps.has(gap)))
-  if @gaps.has(Gap { unworked: held[at], is_right_side: @is_right_side }) { at + 1 } else { at }
+  if @gaps.has(Gap { unworked: held[at], is_front: @is_front }) { at + 1 } else { at }
 }
 
 // Of several gaps, the nearest has the most stitches beyond it.
@@ -81,10 +81,10 @@ pub spec fn Knitter.nearest_gap(self) -> Int? {
 // Whether there's an open gap on the left needle with just this many stitches beyond it.
 pub spec fn Knitter.has_gap_at(self, beyond: Int) -> Bool {
   held = @fabric.needles[@left]
-  is_before_a_loop = 0 < beyond <= held.size
-    and @gaps.has(Gap { unworked: held[beyond - 1], is_right_side: @is_right_side })
-  is_after_a_loop = 0 <= beyond < held.size
-    and @gaps.has(Gap { unworked: held[beyond], is_right_side: not @is_right_side })
+  is_before_a_loop =
+    0 < beyond <= held.size and @gaps.has(Gap { unworked: held[beyond - 1], is_front: @is_front })
+  is_after_a_loop =
+    0 <= beyond < held.size and @gaps.has(Gap { unworked: held[beyond], is_front: not @is_front })
   is_before_a_loop or is_after_a_loop
 }
 
@@ -266,7 +266,7 @@ fn Knitter.turn(edit self) -> Maneuver {
   if @fabric.needles[@right].last() is some(last) {
     if @fabric.needles[@left].last() is some(unworked) {
       kind = :short_turn
-      @gaps.add(Gap { unworked, is_right_side: @is_right_side })
+      @gaps.add(Gap { unworked, is_front: @is_front })
     } else {
       @edges.end_row(last)
     }
@@ -274,7 +274,7 @@ fn Knitter.turn(edit self) -> Maneuver {
 
   @edges.turn(@resting.size)
   swap(edit @left, edit @right)
-  @is_right_side = not @is_right_side
+  @is_front = not @is_front
   @resting.reverse()
   for needle in @resting { @fabric.change_ends(needle) }
   kind

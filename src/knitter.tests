@@ -26,7 +26,7 @@ test "a turn partway leaves the unworked loops waiting on the right needle" {
   expect knitter.turn() == :short_turn
   expect knitter.coming() == [6, 5, 4]
   expect knitter.fabric.needles[knitter.right] == [0]
-  expect knitter.is_right_side
+  expect knitter.is_front
 }
 
 test "a round comes back to its first loop" {

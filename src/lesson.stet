@@ -45,14 +45,8 @@ fn Held.look_past(edit self, worked: Int, knitter: Knitter) {
     // A gap is to the right of its loop from the side that it was made on, on either needle.
     @loops.push(HeldLoop {
       id,
-      has_gap_on_left: knitter.gaps.has(Gap {
-        unworked: id,
-        is_right_side: not knitter.is_right_side,
-      }),
-      has_gap_on_right: knitter.gaps.has(Gap {
-        unworked: id,
-        is_right_side: knitter.is_right_side,
-      }),
+      has_gap_on_left: knitter.gaps.has(Gap { unworked: id, is_front: not knitter.is_front }),
+      has_gap_on_right: knitter.gaps.has(Gap { unworked: id, is_front: knitter.is_front }),
     })
   }
 }
@@ -127,7 +121,32 @@ pub fn play(pattern: Pattern) -> Lesson {
   lesson.open_scene()
   lesson.play_blocks(pattern, pattern.blocks, none) catch Stop(stop) { lesson.stop = stop }
   lesson.close_scene()
+
+  // The front was taken for the right side, until it could be known whether a join says otherwise.
+  if lesson.join() is some(at)
+      and lesson.steps[..at].count(step => step.maneuver.is_turn()) % 2 == 1 {
+    for edit scene in lesson.scenes { scene.is_right_side = not scene.is_right_side }
+  }
+
   lesson
+}
+
+// The step that joins the round, if any does. Until then, each live loop is ahead of the yarn or
+// behind it, so a stitch that needs more than are ahead has reached around to the other edge.
+pub fn Lesson.join(self) -> Size? {
+  var ahead = 0, behind = 0
+  for at, step in @steps {
+    maneuver = step.maneuver
+    if maneuver.is_turn() {
+      swap(edit ahead, edit behind)
+    } else if maneuver.kind == :stitch {
+      if maneuver.takes > ahead { return at }
+      ahead -= maneuver.takes
+      behind += Int(maneuver != :bind_off)
+    }
+  }
+
+  none
 }
 
 // The stages are a reading of the orders, and the last of them is how the lesson stands.
@@ -218,7 +237,7 @@ fn Lesson.open_scene(edit self) {
     has_gap_ahead: @knitter.gaps.any(
       gap => fabric.loops[gap.unworked].fate == :on_needle(@knitter.left)
     ),
-    is_right_side: @knitter.is_right_side,
+    is_right_side: @knitter.is_front,
   })
 }
 

@@ -23,3 +23,5 @@ pub table Maneuver | kind: Kind | takes: Size | title: Str {
 }
 
 pub fn Maneuver.is_purled(self) -> Bool { self is :purl | :p2tog | :ssp }
+
+pub fn Maneuver.is_turn(self) -> Bool { self is :turn | :short_turn }

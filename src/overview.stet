@@ -2,7 +2,7 @@
 import vectors { Vec3, vec3 }
 import ./lesson { Lesson }
 import ./looks { Look, Tint }
-import ./mesh { Knot }
+import ./mesh { Knot, Round }
 import ./pacing { Beat, change_time }
 import ./rack { needle_class }
 import ./shape { Patch, Point }
@@ -36,8 +36,7 @@ pub fn draw(lesson: Lesson, beats: [Beat], looks: [Look]) -> Text {
 
   patches = shape.settle(knots)
   marks = marks_of(lesson, beats, looks, knots, patches)
-  rounds_side = mesh.first_round(knots).map(round => knots[round.until].is_right_side) else true
-  (held, worn) = cameras(marks, rounds_side)
+  (held, worn) = cameras(marks, heel_or_join(lesson, marks, mesh.first_round(knots)))
   (first, second) = (extent(held, patches), extent(worn, patches))
 
   // Both views have one scale, and share the panel's width.
@@ -87,13 +86,11 @@ fn marks_of(
   marks
 }
 
-// The first looks at the heel from behind and above the work, and the second at its profile. The
-// heel is where rows were worked from the other side than the rounds.
-fn cameras(marks: [Mark], rounds_side: Bool) -> (Camera, Camera) {
-  var growth = Vec3<F64>.zero(), back = Vec3<F64>.zero()
+// The first looks at the heel from behind and above the work, and the second at its profile.
+fn cameras(marks: [Mark], back: Point) -> (Camera, Camera) {
+  var growth = Vec3<F64>.zero()
   for mark in marks {
     if mark.knot.below.is_empty() { growth = growth + mark.patch.up }
-    if mark.knot.is_right_side != rounds_side { back = back + mark.patch.normal() }
   }
 
   up = growth.normalize() else vec3(0.0, 1.0, 0.0)
@@ -101,6 +98,35 @@ fn cameras(marks: [Mark], rounds_side: Bool) -> (Camera, Camera) {
     at_right_angles(back, up) else at_right_angles(vec3(0.0, 0.0, 1.0), up) else vec3(1.0, 0.0, 0.0)
   side = up.cross(facing)
   (Camera(facing + up * 0.75, up * -1.0), Camera(side + facing * 0.25 - up * 0.12, up))
+}
+
+// The way that the heel faces, or in a tube with no heel, the join. The heel is where rows were
+// worked from the other side than the rounds.
+fn heel_or_join(lesson: Lesson, marks: [Mark], first_round: Round?) -> Point {
+  round = first_round else return way_faced(marks, false).0
+  other_side = not marks[round.until].knot.is_right_side
+  (heel, count) = way_faced(marks[round.from..], other_side)
+  if count > 0 { return heel }
+
+  // Rows before the join may be a heel too, but not if they go all around and face every way.
+  (rows, row_knots) = way_faced(marks[..round.from], other_side)
+  if rows.length() > F64(row_knots) / 3.0 { return rows }
+
+  step = lesson.join()
+  join = marks.first_where(mark => mark.knot.step == step) else panic("a round has been joined")
+  join.patch.normal()
+}
+
+// Adds up the normals of the knots that were worked from one side, and counts them.
+fn way_faced(marks: [Mark], is_right_side: Bool) -> (Point, Int) {
+  var total = Vec3<F64>.zero(), count = 0
+  for mark in marks {
+    if mark.knot.is_right_side != is_right_side { continue }
+    total = total + mark.patch.normal()
+    count += 1
+  }
+
+  (total, count)
 }
 
 fn at_right_angles(direction: Point, axis: Point) -> Point? {

@@ -39,14 +39,14 @@ test "however a knitted tube is begun, it's smooth outside, and the yarn is at i
   size = each(12, 32)
   flat_rows = ", turn, k to end".repeat(each(0, 1, 2, 3, 8))
   short_row = each("", ", turn, k3, turn, k3")
-  source = "co {size}{flat_rows}{short_row}, (next, k to end) x8, next, k1, k2tog"
+  source = "co {size}{flat_rows}{short_row}, (next, k to end) x8, next, k2tog"
   [held, side] = views(source)
   for view in [held, side] {
     rounds = view.filter(stitch => stitch.class.contains(" round "))
     expect rounds.last_items(size).all(stitch => stitch.is_smooth())
   }
 
-  // The decrease is the last stitch, and it only gets full light if it faces the viewer.
+  // The decrease begins a round, and it only gets this much light if it faces the viewer.
   expect held.any(stitch => stitch.class is "far decrease light3" | "far decrease light4")
 }
 
@@ -64,6 +64,14 @@ test "the first view faces the heel, and its knitted side, however the cuff is b
       and stitch.is_smooth()
   )
   expect lit >= 200
+}
+
+const flat_heel: Str = embed "../examples/flat-heel.knit"
+
+test "the first view faces a heel that comes before the join" {
+  source = "{flat_heel}co 14, spare, co 5, next, (k to end, next) x16"
+  turned = views(source)[0].filter(stitch => stitch.class.contains(" short "))
+  expect turned.count(stitch => stitch.class.ends_with("light0")) < turned.size / 4
 }
 
 // A loop is known by the pieces of needle that appeared with its latest stitch, one in each view.
