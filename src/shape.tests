@@ -73,3 +73,23 @@ test "however a tube is begun, each of its rounds is open and has its right side
     expect 0.7 < least and most < 1.3
   }
 }
+
+// Each round is open, with every stitch upright, and rises no more than a spiral has to.
+fn expect_a_level_ring(source: Str, size: Int) {
+  patches = patches_of(source)
+  var growth = Vec3<F64>.zero()
+  for patch in patches[..size] { growth = growth + patch.up }
+  up = growth.normalize_or_zero()
+  expect patches.all(patch => patch.up.normalize_or_zero().dot(up) > 0.7)
+
+  for round in patches[..patches.size / size * size].chunks(size) {
+    (least, most) = roundness(round)
+    expect 0.6 < least and most < 1.4
+    heights = round.map(patch => patch.center.dot(up)).sorted_by(height => height)
+    expect heights[size - 1] - heights[0] < 2.0 * row_height
+  }
+}
+
+test "a short, wide cuff is an open, level ring" {
+  expect_a_level_ring("co 16, spare, co 16, spare, co 32, next, [(k2, p2) to end, next] x6", 64)
+}
