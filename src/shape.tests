@@ -93,3 +93,37 @@ fn expect_a_level_ring(source: Str, size: Int) {
 test "a short, wide cuff is an open, level ring" {
   expect_a_level_ring("co 16, spare, co 16, spare, co 32, next, [(k2, p2) to end, next] x6", 64)
 }
+
+type Around = Int where 4 <= it <= 80
+type FlatRows = Int where 0 <= it <= 2
+
+table Texture | stitches: Str {
+  plain       | "k1"
+  purled      | "p1"
+  ribbed      | "k1, p1"
+  slipped     | "sl1, k1"
+}
+
+// The last round may be unfinished.
+test "any cuff of one to three rounds is an open, level ring" (
+  size: Around,
+  flat_rows: FlatRows,
+  texture: Texture,
+  more: u8,
+) {
+  set_time_limit(120s)
+  words = texture.stitches.split_text(", ").list()
+  var source = "co {size}" + ", turn, k to end".repeat(flat_rows)
+  for at in 0..size + Int(more) % (2 * size + 1) {
+    if at % size == 0 { source.add(", next") }
+    source.add(", {words[at % size % words.size]}")
+  }
+
+  expect_a_level_ring(source, size)
+}
+
+test "the widest cuffs are level rings too" {
+  set_time_limit(120s)
+  start = each("co 80", "co 20, spare, co 20, spare, co 40, turn, k40, gather, k20, gather, k20")
+  expect_a_level_ring("{start}, (next, k to end) x{each(1..=3)}", 80)
+}
