@@ -115,8 +115,8 @@ Only tested:
 - **Which side is the right side,** in the close-up's words at every step of made-up lessons, and on
   the outside of tubes that are joined after flat or short rows.
 - That the fabric settles into a tube or a heel, even if it's begun flat, that a row has one color,
-  and that an adult's sock is drawn as well-formed XML. A wide cuff of only two or three rounds may
-  be drawn buckled.
+  and that an adult's sock is drawn as well-formed XML.
+- That a cuff of one to three rounds, and of four to 80 stitches, is an open, level ring.
 - The command's files and exit codes, with faults in reading and writing.
 
 How the picture looks, and its controls, were checked by hand, in Chromium only.

@@ -4,7 +4,7 @@
 // Lengths are in stitch widths.
 import math { tau }
 import vectors { Vec3, vec3 }
-import ./mesh { Knot }
+import ./mesh { Knot, Round }
 
 pub type Point = Vec3<F64>
 
@@ -24,7 +24,11 @@ const stages = 120
 const steps_per_stage = 16
 const final_steps = 400
 
-const pressure = 0.012
+const full_pressure = 0.012
+
+// A tube with no more rows than a cast-on, three rounds and a bind-off is only a band. That has too
+// little depth to resist twisting, so it's held level, as its needles would hold it.
+const band_rows = 5.0
 
 // A flat piece curls away from its right side by this many radians, as real knitting does. That
 // decides which way a practice heel will cup.
@@ -41,6 +45,9 @@ data Neighbors { before: Size, after: Size, below: Size, above: Size }
 data Cloth {
   tube_start: Size?,  // The knots before this one are a flat piece, which isn't inflated.
   radius: F64,        // This is the radius of the cast-on.
+  pressure: F64 = 0.0,
+  rises: List<F64> = [],  // How far each of a band's knots is held above its first, if it's a band.
+  floor: F64 = 0.0,       // This is the height of the tube's first knot, as it was made.
   points: List<Point> = [],
   previous: List<Point> = [],
   neighbors: List<Neighbors> = [],
@@ -51,8 +58,7 @@ pub fn settle(knots: [Knot]) -> List<Patch> {
   cast_on = knots.find_where(knot => knot.maneuver != :cast_on) else knots.size
   var cloth = Cloth { tube_start: none, radius: F64(max(cast_on, 3)) / flat_curl }
   if mesh.first_round(knots) is some(round) and round.until - round.from > 2 {
-    around = max(round.until - round.from, cast_on)
-    cloth = Cloth { tube_start: round.from, radius: F64(around) / tau }
+    cloth = Cloth.tube(knots, round, max(round.until - round.from, cast_on))
   }
 
   stage_size = max(knots.size.ceil_div(stages), 1)
@@ -70,6 +76,40 @@ pub fn settle(knots: [Knot]) -> List<Patch> {
 
   cloth.relax(final_steps)
   List.filled_by(knots.size, at => cloth.patch(at))
+}
+
+// Pressure buckles a short tube, so it only comes in fully once the tube is as long as it's wide.
+fn Cloth.tube(knots: [Knot], round: Round, around: Int) -> Cloth {
+  radius = F64(around) / tau
+
+  // However short it is, a tube with a gusset is no cuff, and needs pressure to hold its heel open.
+  if knots.any(knot => knot.maneuver == :pick_up) {
+    return Cloth { tube_start: round.from, radius, pressure: full_pressure }
+  }
+
+  rises = rises_of(knots, round)
+  if rises.all(rise => rise < band_rows * row_height) {
+    return Cloth { tube_start: round.from, radius, rises }
+  }
+
+  length = (F64(rises.size) / F64(around) - band_rows) * row_height
+  pressure = full_pressure * (length / (2.0 * radius)).clamp(0.0, 1.0)
+  Cloth { tube_start: round.from, radius, pressure }
+}
+
+// The first round climbs by one row, and each later knot is a row above the one that it came from.
+fn rises_of(knots: [Knot], round: Round) -> List<F64> {
+  size = round.until - round.from
+  var rises = List.filled_by(size, at => row_height * F64(at) / F64(size))
+  for knot in knots[round.until..] {
+    if knot.below.min() is some(parent) and parent >= round.from {
+      rises.push(rises[parent - round.from] + row_height)
+    } else {
+      rises.push(rises[rises.size - 1])
+    }
+  }
+
+  rises
 }
 
 // The fabric grows along y, and its first stitch faces z. A tube is really a spiral.
@@ -105,6 +145,7 @@ fn Cloth.add(edit self, knot: Knot, point: Point) {
   at = @points.size
   @points.push(point)
   @previous.push(point)
+  if at == @tube_start { @floor = point.y }
   @neighbors.push(Neighbors { before: at, after: at, below: at, above: at })
 
   height = if knot.maneuver == :slip { slipped_height } else { row_height }
@@ -162,6 +203,15 @@ fn Cloth.relax(edit self, steps: Int) {
       @points[spring.a] = @points[spring.a] + pull
       @points[spring.b] = @points[spring.b] - pull
     }
+
+    @hold_level()
+  }
+}
+
+fn Cloth.hold_level(edit self) {
+  start = @tube_start else return
+  for at in start..min(start + @rises.size, @points.size) {
+    @points[at].y = @floor + @rises[at - start]
   }
 }
 
@@ -190,7 +240,7 @@ fn Cloth.inflation(self, at: Size, bottom: Int, top: Int) -> Point {
 
   // A knot at the end of a row has nothing to hold it in, so pressure would flare it.
   is_surrounded = near.before != at and near.after != at
-  (patch.normal() * F64(Int(is_surrounded)) + patch.up.normalize_or_zero() * lid) * pressure
+  (patch.normal() * F64(Int(is_surrounded)) + patch.up.normalize_or_zero() * lid) * @pressure
 }
 
 fn Cloth.patch(self, at: Size) -> Patch {

@@ -77,17 +77,26 @@ test "however a tube is begun, each of its rounds is open and has its right side
 // Each round is open, with every stitch upright, and rises no more than a spiral has to.
 fn expect_a_level_ring(source: Str, size: Int) {
   patches = patches_of(source)
-  var growth = Vec3<F64>.zero()
-  for patch in patches[..size] { growth = growth + patch.up }
-  up = growth.normalize_or_zero()
+  up = growth(patches[..size])
   expect patches.all(patch => patch.up.normalize_or_zero().dot(up) > 0.7)
 
   for round in patches[..patches.size / size * size].chunks(size) {
-    (least, most) = roundness(round)
-    expect 0.6 < least and most < 1.4
-    heights = round.map(patch => patch.center.dot(up)).sorted_by(height => height)
-    expect heights[size - 1] - heights[0] < 2.0 * row_height
+    expect_a_level_round(round, up)
   }
+}
+
+fn expect_a_level_round(round: [Patch], up: Point) {
+  // A row's last knot faces the way that its one link does, which passes nearer to the middle.
+  (least, most) = roundness(round)
+  expect 0.7 * (tau / F64(2 * round.size)).cos() < least and most < 1.4
+  heights = round.map(patch => patch.center.dot(up)).sorted_by(height => height)
+  expect heights[round.size - 1] - heights[0] < 2.0 * row_height
+}
+
+fn growth(cast_on: [Patch]) -> Point {
+  var total = Vec3<F64>.zero()
+  for patch in cast_on { total = total + patch.up }
+  total.normalize_or_zero()
 }
 
 test "a short, wide cuff is an open, level ring" {
@@ -126,4 +135,18 @@ test "the widest cuffs are level rings too" {
   set_time_limit(120s)
   start = each("co 80", "co 20, spare, co 20, spare, co 40, turn, k40, gather, k20, gather, k20")
   expect_a_level_ring("{start}, (next, k to end) x{each(1..=3)}", 80)
+}
+
+test "a short cuff stays level if it loses or gains stitches, or is bound off" {
+  set_time_limit(120s)
+  (cast_on, rows, size) = each(
+    (80, "next, (k2, k2tog) to end, (next, k to end) x2", 60),
+    (64, "turn, (k14, k2tog) to end, (next, k to end) x3", 60),
+    (60, "turn, k60, co 20, (next, k to end) x2", 80),
+    (80, "(next, k80) x3, next, bo 80", 80),
+    (35, "turn, k35, (next, (sl1, k1) to last 1, sl1) x3", 35),
+  )
+
+  patches = patches_of("co {cast_on}, {rows}")
+  expect_a_level_round(patches.last_items(size), growth(patches[..cast_on]))
 }
