@@ -52,6 +52,5 @@ None.
   to the other. A `next` with no such stitch after it joins nothing.
 - The overview's first view faces the heel, or the join if a tube has no heel.
 - The overview draws each stitch where it will lie in the finished fabric, so its needles bend.
-- A cuff of one to three rounds, of up to 80 stitches, is drawn as an open, level ring. If its
-  rounds have different numbers of stitches, the ring is still level, but may be ruffled.
+- A cuff of one to three rounds, of up to 80 stitches, is drawn as an open, level ring.
 - `--out` may not name the file of directions, even if standard input is redirected from it.

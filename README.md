@@ -116,7 +116,8 @@ Only tested:
   the outside of tubes that are joined after flat or short rows.
 - That the fabric settles into a tube or a heel, even if it's begun flat, that a row has one color,
   and that an adult's sock is drawn as well-formed XML.
-- That a cuff of one to three rounds, and of four to 80 stitches, is an open, level ring.
+- That a cuff of one to three rounds, and of four to 80 stitches, is an open, level ring. One that
+  gains or loses stitches may be ruffled, and only its last round is measured.
 - The command's files and exit codes, with faults in reading and writing.
 
 How the picture looks, and its controls, were checked by hand, in Chromium only.

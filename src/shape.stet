@@ -63,14 +63,8 @@ pub fn settle(knots: [Knot]) -> List<Patch> {
 
   stage_size = max(knots.size.ceil_div(stages), 1)
   for at, knot in knots {
-    cloth.add(
-      knot,
-      if at < cast_on {
-        cloth.cast_on_point(at, knots[0].is_right_side)
-      } else {
-        cloth.guess(knot)
-      },
-    )
+    point = if at < cast_on { cloth.cast_on_point(at, knots[0]) } else { cloth.guess(knot) }
+    cloth.add(knot, point)
     if at >= cast_on and at % stage_size == 0 { cloth.relax(steps_per_stage) }
   }
 
@@ -112,11 +106,12 @@ fn rises_of(knots: [Knot], round: Round) -> List<F64> {
   rises
 }
 
-// The fabric grows along y, and its first stitch faces z. A tube is really a spiral.
-fn Cloth.cast_on_point(self, at: Int, is_right_side: Bool) -> Point {
+// The fabric grows along y, and the right side of its first stitch faces z. A tube is really a
+// spiral.
+fn Cloth.cast_on_point(self, at: Int, first: Knot) -> Point {
   angle = F64(at) / @radius
   vec3(
-    @radius * angle.sin() * if is_right_side { -1.0 } else { 1.0 },
+    @radius * angle.sin() * if first.is_right_side { -1.0 } else { 1.0 },
     if @tube_start == 0 { row_height * angle / tau } else { 0.0 },
     @radius * angle.cos(),
   )
