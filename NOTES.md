@@ -1,7 +1,8 @@
 # Notes
 
 ## Open questions
-None.
+- Should a label such as `W&T, row 1:` or `PW, row 1:` still be a label? It now begins with a whole
+  instruction and a comma, so it's refused, as `Turn, row 1:` is. It used to be accepted.
 
 ## Rules that must always hold
 1. Every loop is on exactly one needle, or was worked into one later stitch, or was bound off. It's
@@ -11,10 +12,14 @@ None.
 3. The first time I meet a maneuver, it's shown slowly, even in the middle of a repeat.
 4. A row that needs more stitches than remain stops the lesson at that instruction. I see all that
    came before it, and nothing after. A row that has enough is never said to be short.
-5. The picture shows what the directions did: the same loops, on the same needles, in that order.
+5. The picture shows what the directions did: the same loops, on the same needles, in that order,
+   and the same wraps, on the same stitches.
 6. No lesson has more than 50,000 steps or 26 needles, and none within those limits is refused as
    too large.
 7. A tube is drawn with the side that faced me at the join outward.
+8. Every wrap is around just one loop, and is waiting, lifted or left. It waits exactly as long as
+   that loop is on a needle, and its fate then never changes.
+9. `to wrap` never works or passes a wrapped stitch.
 
 ## Other rules
 - The stitches that "remain" are those on the left needle. A row never spills onto the next needle
@@ -22,7 +27,7 @@ None.
 - An instruction that runs short isn't begun: `k12` with ten stitches left works none of them. In a
   bracketed repeat, the stop is at the instruction inside the brackets that runs short.
 - A turn partway through a row is a maneuver of its own, apart from a turn at the end. So are each
-  of the four decreases and each of the three needle changes.
+  of the four decreases, each of the three needle changes, and `w&t`, `kw` and `pw`.
 - `next`, `gather` and `pu` need an empty left needle, and `to gap` needs an open gap on it.
   Otherwise they stop the lesson, just as a row that runs short does.
 - `to` may repeat only stitches from the left needle, with fixed counts. If it's already at its
@@ -38,6 +43,19 @@ None.
   `to gap` goes to the nearest open one. A gap counts from either side, so `to gap` also stops at
   one that a round comes back to from behind.
 - A turn between two needles is the end of a row and leaves no gap, even straight after `spare`.
+- `w&t` is one step. It makes no gap and closes none, and it leaves a flap's edges as `turn` would.
+  It's written with no spaces. A wrap isn't a stitch, so one that reaches around joins no round.
+- A loop may carry two wraps, and a third stops the lesson. `kw` and `pw` lift all of a loop's
+  wraps, and any other stitch that works the loop leaves them. A slip or a `pu` does neither.
+- A `kw` or `pw` that runs short is said to be short, even if it lacks a wrap too. One that lacks a
+  wrap isn't begun, but in brackets, as in `(kw) x2`, each time is an instruction of its own.
+- `to wrap` looks only at the left needle, and ignores gaps. `to gap` ignores wraps.
+- A row is tinted as short if it begins or ends with `w&t`, even across a needle change. So is a
+  whole flat row that works a wrapped stitch, but not a round that does.
+- A wrap holds the end of its row, and the start of the next, to the wrapped stitch in the overview,
+  even while it's waiting.
+- The needles' panel shows each needle as it's seen from the right side, with a mark for each
+  waiting wrap.
 - Binding off a stitch knits it and takes the new loop off the needle. No last loop is left over.
 - Needles are lettered as they're first needed, and `spare` reuses an empty one if it can. The two
   that a lesson starts with count toward its 26, and so does an empty one in a hand.
