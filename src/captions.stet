@@ -100,7 +100,7 @@ fn ending(pattern: Pattern, lesson: Lesson) -> Text {
   if lesson.stop is some(stop) {
     heading =
       label("heading failed", 20, 38, "The lesson stops at line {pattern.rows[stop.cue.row].line}")
-    return heading + paragraph(wrapped(stop.message(pattern)))
+    return heading + paragraph(wrapped(stop.message(pattern).replace("`", "")))
   }
 
   loops = lesson.knitter.fabric.loops

@@ -20,7 +20,7 @@ test "a lesson that stops ends on that instruction, and says why" {
   film = film_of("co 2, turn\nk1, k2tog, p1")
   expect words(film, "directions", long_after) == "k1, |k2tog|, p1|line 2"
   expect words(film, "commentary", long_after)
-    == "The lesson stops at line 2|`k2tog` needs 2 stitches, but only 1 remains"
+    == "The lesson stops at line 2|k2tog needs 2 stitches, but only 1 remains"
   expect words(film_of("k1"), "directions", 0) == "k1|line 1"
 }
 
