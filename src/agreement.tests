@@ -42,6 +42,12 @@ fn Model.listing(self, pattern: Pattern) -> Text {
     lines.push("loop {id + 1}: {made.maneuver.name}{through} (line {line}), {fate}")
   }
 
+  for at, wrap in @wraps {
+    fate = wrap.into.map(later => "left under {later + 1}") else "waiting"
+    line = pattern.rows[wrap.cue.row].line
+    lines.push("wrap {at + 1}: around {wrap.around + 1} (line {line}), {fate}")
+  }
+
   for needle in @needles().sorted_by(needle => needle.id) {
     to_tip = if needle.id == @right.id { needle.loops } else { needle.loops.reversed() }
     if not to_tip.is_empty() {
@@ -99,6 +105,7 @@ test "the made-up lessons have every maneuver and every kind of stop" {
   }
 
   expect used.size == Maneuver.all.size
-  expect troubles.keys().sorted()
-    == ["edge_too_short", "left_needle_in_use", "no_gap", "no_other_needle", "too_few"]
+  expect troubles.keys().sorted() == [
+    "edge_too_short", "left_needle_in_use", "no_gap", "no_other_needle", "third_wrap", "too_few",
+  ]
 }

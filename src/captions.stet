@@ -19,6 +19,7 @@ table how_to(maneuver: Maneuver) -> [Str; 4] {
   :bind_off    => ["Go into the next loop.", "Wrap the yarn around the tip.", "Pull a new loop through.", "Chain it to its neighbor, off the needle for good."]
   :turn        => ["You've reached the end of the row.", "Turn the work around, so the needles change hands.", "The other side of the fabric faces you.", "The stitch that you made last comes first."]
   :short_turn  => ["Stop here, with stitches still on the left needle.", "Turn anyway. It feels wrong, but it's right.", "The unworked stitches wait on the right needle.", "The turn leaves a small gap, for a later row to close."]
+  :wrap_turn   => ["Lift the next stitch on the right tip, but don't work it.", "Pass the yarn around its neck, and put it back.", "Turn the work, so the needles change hands.", "The wrap waits like a collar, and there's no gap."]
   :next_needle => ["The left needle is empty.", "Let the right needle rest, and take the empty one instead.", "Take the next needle around in your left hand.", "Carry on with the same yarn."]
   :gather      => ["The left needle is empty, so put it aside.", "Keep hold of the right needle.", "Take the next needle around in your left hand.", "Its stitches will join those that you've just worked."]
   :spare       => ["The right needle has all that it needs.", "Let it rest in the work.", "Take an empty needle in your right hand.", "Carry on with the same yarn."]

@@ -53,7 +53,7 @@ fn Shot.draw(self) -> Text {
   right = @transition([:next_needle, :spare], "0", "360").around("translate", @right_hand())
   both =
     "<g transform='rotate(-10)'>{left}</g><g transform='rotate(10)'>{right}</g>" + @front_strands()
-  @transition([:turn, :short_turn], "1 1", "0 1").around("scale", both)
+  @transition([:turn, :short_turn, :wrap_turn], "1 1", "0 1").around("scale", both)
 }
 
 fn Shot.front_strands(self) -> Text {

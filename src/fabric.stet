@@ -10,12 +10,17 @@ pub type Fate = on_needle(NeedleId) | worked_into(LoopId) | bound_off
 pub data Loop {
   through: List<LoopId>,  // The earlier loops that this one was pulled through.
   fate: Fate,
+  wraps: Size = 0,  // How many times it was wrapped. This stays the same once it's worked.
 }
+
+// A wrap that has stopped waiting names the loop that the wrapped one was worked into.
+pub type WrapFate = waiting | left(LoopId)
 
 // Each needle lists its loops from the far end to the working tip.
 pub type Fabric {
   pub readonly loops: List<Loop> = [],
   pub readonly needles: List<List<LoopId>> = [],
+  pub readonly wraps: List<LoopId> = [],  // The loop that each wrap is around, in the order made.
 }
   // Whatever a needle holds is a live loop that belongs on that needle, and so on no other.
   claim every needle, held in @needles {
@@ -34,6 +39,22 @@ pub type Fabric {
   // A loop is only pulled through loops that were there before it.
   claim every id, each_loop in @loops {
     every earlier in each_loop.through { earlier < id }
+  }
+
+  // Each wrap is around one loop. No loop has more than two, or is bound off with any.
+  claim every around in @wraps { around < @loops.size }
+  claim every id, each_loop in @loops {
+    each_loop.wraps == @wraps.count_of(id)
+      and each_loop.wraps <= 2
+      and (each_loop.wraps == 0 or each_loop.fate != :bound_off)
+  }
+
+  // No wrap is forgotten or moved to another loop, and once it stops waiting its fate is settled.
+  claim every method {
+    (old @wraps).is_prefix_of(@wraps) and every around in old @wraps {
+      (old self).fate_of_wraps(around) == :waiting
+        or @fate_of_wraps(around) == (old self).fate_of_wraps(around)
+    }
   }
 
   // What's knitted stays knitted. No loop is forgotten or pulled through anything else, and one
@@ -124,12 +145,37 @@ pub fn Fabric.slip(edit self, from: NeedleId, to: NeedleId) -> LoopId {
 // Takes the loop at a needle's tip off it for good.
 pub fn Fabric.bind_off(edit self, needle: NeedleId) {
   require needle < @needles.size, @needles[needle].size > 0
+  require @loops[@needles[needle][@needles[needle].size - 1]].wraps == 0
   spec held = (old @needles)[needle]
   claim @needles == (old @needles).with_item_at(needle, held[..held.size - 1])
   claim @loops[held[held.size - 1]].fate == :bound_off
 
   id = @needles[needle].pop() else panic("the needle has a loop")
   @loops[id].fate = :bound_off
+}
+
+// Takes the yarn around the loop at a needle's tip.
+pub fn Fabric.wrap(edit self, needle: NeedleId) {
+  require needle < @needles.size, @needles[needle].size > 0
+  require @loops[@needles[needle][@needles[needle].size - 1]].wraps < 2
+
+  id = @needles[needle][@needles[needle].size - 1]
+  @loops[id].wraps += 1
+  @wraps.push(id)
+}
+
+// A loop's wraps all share one fate.
+pub fn Fabric.fate_of_wraps(self, around: LoopId) -> WrapFate {
+  require around < @loops.size
+  claim if @wraps.has(around) {
+    match result {
+      :waiting => @loops[around].fate is :on_needle(_)
+      :left(later) => @loops[around].fate == :worked_into(later)
+    }
+  }
+
+  :worked_into(later) = @loops[around].fate else return :waiting
+  :left(later)
 }
 
 // Makes the other end of a double-pointed needle its working tip.

@@ -32,3 +32,12 @@ test "a loop can be bound off from either end of its needle" {
 }
 
 expect [0, 25].map(needle => needle_name(needle)) == ["A", "Z"]
+
+test "a wrap waits through a slip, and is left when its loop is worked" {
+  var fabric = three_loops()
+  fabric.wrap(0)
+  _ = fabric.slip(0, 1)
+  expect fabric.wraps == [2] and fabric.fate_of_wraps(2) == :waiting
+  _ = fabric.work(1, 0, 1)
+  expect fabric.wraps == [2] and fabric.fate_of_wraps(2) == :left(3)
+}

@@ -10,6 +10,7 @@ pub type Trouble =
   | left_needle_in_use(remaining: Int)
   | no_other_needle
   | no_gap
+  | third_wrap
 
 // A short row's gap, as the loop that it left unworked and the side that was showing. While that
 // side shows, the yarn reaches the gap just before the loop, and otherwise just after it.
@@ -49,6 +50,13 @@ pub fn Knitter.new() -> Knitter {
 
 // The number of stitches that are still to be worked in this row.
 pub fn Knitter.remaining(self) -> Size { @fabric.needles[@left].size }
+
+// How many wraps wait on a stitch of the left needle, which has `ahead` others before it.
+pub fn Knitter.wraps_on(self, ahead: Int) -> Size {
+  require 0 <= ahead < @remaining()
+
+  @fabric.loops[@fabric.needles[@left][@remaining() - 1 - ahead]].wraps
+}
 
 // The number of stitches on the left needle that are beyond its nearest gap, if it has one.
 pub fn Knitter.stitches_past_gap(self) -> Int? {
@@ -220,12 +228,10 @@ pub fn Knitter.move(edit self, maneuver: Maneuver) -> Maneuver {
   require maneuver.kind == :move
   claim succeeds == (old self).can_move(maneuver)
   claim if succeeds { result == (old self).kind_of_move(maneuver) }
-  claim if fails Trouble(trouble) {
-    trouble is not :too_few(_, _, _) and identical(self, old self)
-  }
+  claim if fails Trouble(trouble) { @is_why_not(maneuver, trouble) and identical(self, old self) }
 
-  // No loop is made or worked, or changes its needle.
-  claim @fabric.loops == old @fabric.loops
+  // No loop is made or worked, or changes its needle. Only `w&t` wraps one, and that's the next.
+  claim if succeeds { @has_moved_from(old self, maneuver) }
 
   // A needle is only added when a spare is wanted, and there's none.
   claim @fabric.needles.size
@@ -233,6 +239,7 @@ pub fn Knitter.move(edit self, maneuver: Maneuver) -> Maneuver {
 
   match maneuver {
     :turn | :short_turn => return @turn()
+    :wrap_turn => @wrap_and_turn()
     :next_needle => @next_needle()
     :gather => @gather()
     :spare => @take_spare()
@@ -242,13 +249,34 @@ pub fn Knitter.move(edit self, maneuver: Maneuver) -> Maneuver {
   maneuver
 }
 
-// Going on to another needle needs an empty left one, and some stitches to go on to.
+// Going on to another needle needs an empty left one, and some stitches to go on to. Wrapping needs
+// a stitch with room for a wrap.
 pub spec fn Knitter.can_move(self, maneuver: Maneuver) -> Bool {
   match maneuver {
     :next_needle => @remaining() == 0 and (@resting.size > 0 or @fabric.needles[@right].size > 0)
     :gather => @remaining() == 0 and @resting.size > 0
+    :wrap_turn => @remaining() > 0 and @wraps_on(0) < 2
     else => true
   }
+}
+
+// Only `w&t` can run short, or meet a stitch that has two wraps.
+pub spec fn Knitter.is_why_not(self, maneuver: Maneuver, trouble: Trouble) -> Bool {
+  if maneuver != :wrap_turn { return trouble is :left_needle_in_use(_) | :no_other_needle }
+  trouble == if @remaining() == 0 { :too_few(1, 0, 0) } else { :third_wrap }
+}
+
+// The loops and their wraps are as they were before the move, but for the wrap that `w&t` makes.
+pub spec fn Knitter.has_moved_from(self, before: Knitter, maneuver: Maneuver) -> Bool {
+  (loops, wraps) = (before.fabric.loops, before.fabric.wraps)
+  if maneuver != :wrap_turn { return @fabric.loops == loops and @fabric.wraps == wraps }
+
+  next = before.fabric.needles[before.left].last() else return false
+  @fabric.wraps == wraps + [next]
+    and @fabric.loops.size == loops.size
+    and every id, earlier in loops {
+      @fabric.loops[id].through == earlier.through and @fabric.loops[id].fate == earlier.fate
+    }
 }
 
 pub spec fn Knitter.has_no_spare(self) -> Bool {
@@ -272,12 +300,25 @@ fn Knitter.turn(edit self) -> Maneuver {
     }
   }
 
+  @turn_over()
+  kind
+}
+
+// The wrap bridges the place where a plain turn would leave a gap.
+fn Knitter.wrap_and_turn(edit self) {
+  if @remaining() == 0 { fail Trouble.too_few(1, 0, 0) }
+  if @wraps_on(0) == 2 { fail Trouble.third_wrap }
+
+  @fabric.wrap(@left)
+  @turn_over()
+}
+
+fn Knitter.turn_over(edit self) {
   @edges.turn(@resting.size)
   swap(edit @left, edit @right)
   @is_front = not @is_front
   @resting.reverse()
   for needle in @resting { @fabric.change_ends(needle) }
-  kind
 }
 
 // Puts the right needle down, and uses the empty left one to work the next needle's stitches.

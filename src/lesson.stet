@@ -507,6 +507,7 @@ pub fn Stop.message(self, pattern: Pattern) -> Text {
     :left_needle_in_use(remaining) =>
       "needs an empty left needle, but it still has {remaining.with_noun("stitch", "stitches")}"
     :no_gap => "needs the gap from a short row, but the left needle has none"
+    :third_wrap => "can't wrap the next stitch, which already has two wraps"
     :no_other_needle => "needs another needle with stitches on it, but there isn't one"
   }
 

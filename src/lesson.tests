@@ -162,6 +162,16 @@ test "a second gap beside a loop doesn't close the first" {
   expect lesson.stop is none and lesson.knitter.remaining() == 2
 }
 
+expect ending(2, "k2, w&t") == "2: `w&t` needs 1 stitch, but none remain"
+
+expect ending(2, "k1, w&t x5")
+  == "5: `w&t x5` can't wrap the next stitch, which already has two wraps"
+
+test "`w&t` makes no gap, and closes none" {
+  expect played("co 4, turn, k2, w&t").knitter.gaps.is_empty()
+  expect ending(4, "k2, turn, p2, turn, k2, w&t, p2, turn, k to gap") == "14: finished"
+}
+
 test "what a lesson keeps grows with its steps, and not with how full its needles are" {
   again = each("turn", "k1, turn", "spare", "k2, turn, p1, turn")
   lesson = played("co 500, turn, ({again}) x400")

@@ -3,8 +3,8 @@ import ./fabric { LoopId, needle_name }
 import ./lesson { Lesson }
 import ./notation { Pattern }
 
-// Writes a line for each loop, and then one for each needle that holds any. Loops are numbered
-// from 1.
+// Writes a line for each loop, then for each wrap, and then for each needle that holds any loops.
+// Loops and wraps are numbered from 1.
 pub fn describe(pattern: Pattern, lesson: Lesson) -> Text {
   fabric = lesson.knitter.fabric
   var text = ""
@@ -22,6 +22,17 @@ pub fn describe(pattern: Pattern, lesson: Lesson) -> Text {
 
     line = pattern.rows[step.cue.row].line
     text.add("loop {id + 1}: {step.maneuver.name}{origin} (line {line}), {fate}\n")
+  }
+
+  for at, step in lesson.steps.filter(step => step.maneuver == :wrap_turn) {
+    around = fabric.wraps[at]
+    fate = match fabric.fate_of_wraps(around) {
+      :waiting => "waiting"
+      :left(later) => "left under {later + 1}"
+    }
+
+    line = pattern.rows[step.cue.row].line
+    text.add("wrap {at + 1}: around {around + 1} (line {line}), {fate}\n")
   }
 
   for needle, held in fabric.needles {

@@ -49,7 +49,7 @@ fn scene_tints(lesson: Lesson) -> List<Tint> {
   round_steps = knots.filter(knot => knot.round_from is not none).map(knot => knot.step)
   var tints = List<Tint>()
   for at, last in lesson.scenes {
-    is_turned = lesson.move_after(last) is some(:turn | :short_turn)
+    is_turned = lesson.move_after(last) is some(move) and move.is_turn()
     if not is_turned and at < lesson.scenes.size - 1 { continue }
 
     scenes = lesson.scenes[tints.size..at + 1]
@@ -66,7 +66,7 @@ fn scene_tints(lesson: Lesson) -> List<Tint> {
 
 fn row_tint(lesson: Lesson, scenes: [Scene]) -> Tint {
   moves = [lesson.move_before(scenes[0]), lesson.move_after(scenes[scenes.size - 1])]
-  if moves.has(:short_turn) { return :short }
+  if moves.has(:short_turn) or moves.has(:wrap_turn) { return :short }
   if not moves.has(:turn) { return :round }
 
   // The last short row runs from end to end, but it still closes a gap.

@@ -211,3 +211,62 @@ test "output that can't be written is reported" with scenarios {
 test "whatever fails, a lesson is saved whole or not at all" with scenarios {
   with_tool(() => check_all_or_nothing("in -o out"))
 }
+
+// `stop` is where and why the lesson stops, if it does.
+fn expect_listing(input: Str, listed: Str, stop: Str?) {
+  ending = stop.map(why => refusal(1, "the lesson stops at {why}")) else CommandResult {}
+  with_tool(() => {
+    expect run_command("--loops", input) == CommandResult { ..ending, stdout: listed }
+  })
+}
+
+test "a third wrap stops the lesson" with scenarios {
+  input = """
+    co 2, turn
+    k1, w&t
+    w&t x3
+    w&t
+    """
+  listed = """
+    loop 1: cast_on (line 1), on needle B
+    loop 2: cast_on (line 1), worked into 3
+    loop 3: knit through 2 (line 2), on needle A
+    wrap 1: around 1 (line 2), waiting
+    wrap 2: around 3 (line 3), waiting
+    wrap 3: around 1 (line 3), waiting
+    wrap 4: around 3 (line 3), waiting
+    needle A: 3
+    needle B: 1
+
+    """
+  expect_listing(
+    input,
+    listed,
+    "line 4: `w&t` can't wrap the next stitch, which already has two wraps",
+  )
+}
+
+test "`w&t` runs short at the end of a row" with scenarios {
+  input = """
+    co 2, turn
+    k to end, w&t
+    """
+  listed = """
+    loop 1: cast_on (line 1), worked into 4
+    loop 2: cast_on (line 1), worked into 3
+    loop 3: knit through 2 (line 2), on needle A
+    loop 4: knit through 1 (line 2), on needle A
+    needle A: 3 4
+
+    """
+  expect_listing(input, listed, "line 2: `w&t` needs 1 stitch, but none remain")
+}
+
+test "`to` can't repeat `w&t`" with scenarios {
+  with_tool(() => {
+    expect run_command("--loops", input: "co 4, turn\n(k1, w&t) to end\n") == refusal(
+      2,
+      "line 2, column 1: only stitches from the left needle can be repeated with `to`",
+    )
+  })
+}

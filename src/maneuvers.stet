@@ -17,6 +17,7 @@ pub table Maneuver | kind: Kind | takes: Size | title: Str {
   bind_off         | :stitch    | 1           | "Bind off"
   turn             | :move      | 0           | "Turn"
   short_turn       | :move      | 0           | "Turn partway: a short row"
+  wrap_turn        | :move      | 0           | "Wrap and turn"
   next_needle      | :move      | 0           | "Go on to the next needle"
   gather           | :move      | 0           | "Gather onto one needle"
   spare            | :move      | 0           | "Take a spare needle"
@@ -24,4 +25,4 @@ pub table Maneuver | kind: Kind | takes: Size | title: Str {
 
 pub fn Maneuver.is_purled(self) -> Bool { self is :purl | :p2tog | :ssp }
 
-pub fn Maneuver.is_turn(self) -> Bool { self is :turn | :short_turn }
+pub fn Maneuver.is_turn(self) -> Bool { self is :turn | :short_turn | :wrap_turn }

@@ -18,7 +18,7 @@ pub data Knot {
 pub fn of_lesson(lesson: Lesson) -> List<Knot> {
   var knots = List<Knot>(), latest = List<Size>(), beside: Size? = none, row_start = 0
   for scene in lesson.scenes {
-    if lesson.move_before(scene) is some(:turn | :short_turn) {
+    if lesson.move_before(scene) is some(move) and move.is_turn() {
       beside = none
       row_start = knots.size
     }

@@ -14,6 +14,9 @@ pub data Made { maneuver: Maneuver, through: List<LoopId>, is_right_side: Bool }
 // that loop, or just after it.
 pub data Gap { beside: LoopId, comes_first: Bool }
 
+// `into` is the loop that the wrapped one was worked into, once it has been.
+pub data Wrap { around: LoopId, cue: Cue, into: LoopId? = none }
+
 // A step, and how it left the needles.
 pub data Moment {
   maneuver: Maneuver,
@@ -21,6 +24,7 @@ pub data Moment {
   loop_id: LoopId?,
   needles: List<Needle>,
   gaps: List<Gap>,
+  waiting: List<LoopId>,  // A loop is here once for each wrap that waits on it.
   is_right_side: Bool,
 }
 
@@ -39,6 +43,7 @@ pub data Model {
   is_joined: Bool = false,
   passed: Set<LoopId> = Set(),  // In a flat piece, these are between the yarn and its row's start.
   gaps: List<Gap> = [],
+  wraps: List<Wrap> = [],
   made: List<Made> = [],
   moments: List<Moment> = [],
   counted: List<Cue> = [],  // There's one for each step, and for each `to` that worked nothing.
@@ -111,7 +116,7 @@ fn Model.repeat(edit self, action: Action, count: Int, cue: Cue, kept: Int) {
 }
 
 pub fn is_move(maneuver: Maneuver) -> Bool {
-  maneuver is :turn | :short_turn | :next_needle | :gather | :spare
+  maneuver is :turn | :short_turn | :wrap_turn | :next_needle | :gather | :spare
 }
 
 pub table loops_used(maneuver: Maneuver) -> Int {
@@ -121,6 +126,10 @@ pub table loops_used(maneuver: Maneuver) -> Int {
 }
 
 fn Model.on_left(self) -> Int { @left.loops.size }
+
+fn Model.waiting(self) -> List<LoopId> {
+  @wraps.filter(wrap => wrap.into is none).map(wrap => wrap.around)
+}
 
 fn Model.beyond_first_gap(self, cue: Cue) -> Int {
   var beyond = @on_left()
@@ -145,6 +154,9 @@ fn Model.stitch(edit self, maneuver: Maneuver, cue: Cue) {
   id = if maneuver == :slip { used[0] } else { @made.size }
   if maneuver != :slip {
     @made.push(Made { maneuver, through: used, is_right_side: @is_right_side })
+    for edit wrap in @wraps {
+      if used.has(wrap.around) { wrap.into = id }
+    }
   }
 
   if maneuver != :bind_off { @put_on_right(id) }
@@ -210,7 +222,14 @@ fn Model.check_left_is_empty(self, cue: Cue) {
 fn Model.move(edit self, maneuver: Maneuver, cue: Cue) {
   is_partway = not @left.loops.is_empty() and not @right.loops.is_empty()
   match maneuver {
-    :turn => @turn()
+    :turn => @turn(leaves_gap: true)
+    :wrap_turn => {
+      @check_room(1, cue, 0)
+      around = @left.loops[0]
+      if @waiting().count(id => id == around) >= 2 { fail Stop { cue, trouble: :third_wrap } }
+      @wraps.push(Wrap { around, cue })
+      @turn(leaves_gap: false)
+    }
     :spare => {
       @put_down()
       var id = 0
@@ -242,11 +261,11 @@ fn Model.put_down(edit self) {
   if not @right.loops.is_empty() { @between.push(:needle(@right)) }
 }
 
-fn Model.turn(edit self) {
+fn Model.turn(edit self, leaves_gap: Bool) {
   if not @right.loops.is_empty() {
     if @left.loops.is_empty() {
       @end_row()
-    } else {
+    } else if leaves_gap {
       @gaps.push_unique(Gap { beside: @left.loops[0], comes_first: true })
     }
   }
@@ -291,6 +310,7 @@ fn Model.record(edit self, maneuver: Maneuver, cue: Cue, loop_id: LoopId?) {
     loop_id,
     needles: @needles(),
     gaps: @gaps,
+    waiting: @waiting(),
     is_right_side: @is_right_side,
   })
 }

@@ -103,7 +103,7 @@ fn Clip.expect_a_slow_stitch(self) {
 
 // The needles leave in the first half of a move, and the next ones arrive in the second.
 fn Clip.expect_a_move(self) {
-  is_turn = @maneuver is :turn | :short_turn
+  is_turn = @maneuver is :turn | :short_turn | :wrap_turn
   for (name, is_changed) in [
     ("left-needle", @maneuver is :next_needle | :gather),
     ("right-needle", @maneuver is :next_needle | :spare),

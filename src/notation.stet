@@ -29,6 +29,7 @@ pub data Mistake { line: Int, column: Int, message: Text }
 const letters = ascii_set_where(c => c.is_letter())
 const digits = ascii_set("0123456789")
 const word_bytes = ascii_set_where(c => c.is_letter() or c.is_digit())
+const joined_bytes = ascii_set_where(c => c.is_letter() or c.is_digit() or c == '&')
 
 // These words take a number, as in `k5` or `co 24`.
 table counted_word(word: Str) -> Maneuver? {
@@ -179,6 +180,9 @@ fn parse_action(edit input: scan.Scanner) -> (Action, Count?) {
   }
 
   start = input
+  if input.eat_word(joined_bytes).equals_no_case_ascii("w&t") { return (:one(:wrap_turn), none) }
+
+  input = start
   word = input.eat_word(word_bytes)
   if plain_word(word.lower_ascii()) is some(maneuver) { return (:one(maneuver), none) }
   if word.is_empty() { fail input.error("expected an instruction") }

@@ -29,6 +29,7 @@ expect outline("co 24, K5, p, sl1, bo 2") == "cast_on*24 knit*5 purl*1 slip*1 bi
 expect outline("k2, k2tog, SSK x2, p2tog, ssp") == "knit*2 k2tog*1 ssk*2 p2tog*1 ssp*1"
 expect outline("k to gap, p to 1 before gap") == "knit|0 purl|1"
 expect outline("turn, next, gather, spare") == "turn*1 next_needle*1 gather*1 spare*1"
+expect outline("w&t, W&T x3, (k1,w&t)") == "wrap_turn*1 wrap_turn*3 (knit*1 wrap_turn*1)*1"
 expect outline("Row 1: k to last 3, p to end  # why: because") == "knit-3 purl-0"
 expect outline("[(k1, p1) to end, next] x 3") == "((knit*1 purl*1)-0 next_needle*1)*3"
 
@@ -47,6 +48,8 @@ test "repeats of rows nest" {
 
 expect mistake("co 2\nRow: k1, k3tog") == "2:10: `k3tog` isn't an instruction"
 expect mistake("k1 p1") == "1:4: expected a comma"
+expect mistake("k1&p1") == "1:3: expected a comma"
+expect mistake("w&t2") == "1:1: `w` isn't an instruction"
 expect mistake("k1,") == "1:4: expected an instruction"
 expect mistake("(k1, p1]") == "1:8: expected a comma or `)`"
 expect mistake("k0") == "1:2: a count has to be at least 1"
@@ -62,7 +65,7 @@ expect mistake("(".repeat(100_000)) == "1:1: the brackets are nested too deeply"
 expect mistake("repeat 1\n".repeat(100_000)) == "1001:1: the repeats are nested too deeply"
 
 test "a repeat that might never reach the end of the needle is refused" {
-  expect mistake("{each("co", "turn", "(k1, turn)", "(k to last 2)")} to end")
+  expect mistake("{each("co", "turn", "(k1, turn)", "w&t", "(k1, w&t)", "(k to last 2)")} to end")
     == "1:1: only stitches from the left needle can be repeated with `to`"
 }
 
@@ -78,6 +81,7 @@ table spelling(maneuver: Maneuver) -> Str {
   :pick_up             => "pu"
   :bind_off            => "bo"
   :turn or :short_turn => "turn"
+  :wrap_turn           => "w&t"
   :next_needle         => "next"
   :gather              => "gather"
   :spare               => "spare"
@@ -91,7 +95,7 @@ fn written(instruction: Instruction, row: Row) -> Text {
   }
 
   text = match instruction.extent {
-    :times(1) if action is "turn" | "next" | "gather" | "spare" => action
+    :times(1) if action is "turn" | "w&t" | "next" | "gather" | "spare" => action
     :times(count) => if action.size <= 2 { "{action} {count}" } else { "{action} x{count}" }
     :until(:end, 0) => "{action} to end"
     :until(:end, count) => "{action} to last {count}"

@@ -181,7 +181,7 @@ pub spec fn is_done(task: Task, before: Knitter, steps: [Step], after: Knitter) 
       and after.remaining() == 0
     :move(maneuver) => steps.size == 1
       and steps[0].maneuver == before.kind_of_move(maneuver)
-      and after.fabric.loops == before.fabric.loops
+      and after.has_moved_from(before, maneuver)
     :until(_, _, _) | :down_to(_, _) => steps.size == 0 and identical(after, before)
   }
 }
@@ -196,8 +196,10 @@ pub spec fn is_fair(stop: Stop, order: Order, knitter: Knitter) -> Bool {
         :work(maneuver, count, reserved) => needed == count * maneuver.takes and kept == reserved
         :until(_, landmark, short_by) =>
           needed == short_by and stitches_beyond(landmark, knitter) == kept
+        :move(maneuver) => knitter.is_why_not(maneuver, stop.trouble)
         else => false
       }
+    :third_wrap => order.task is :move(:wrap_turn) and knitter.remaining() > 0
     else => order.task is not :work(_, _, _)
   }
 }

@@ -19,11 +19,20 @@ pub fn directions(seed: u64, steps: Int) -> Text {
   }
 
   if teacher.rng.chance(0.5) { return source }
-  loop {
+
+  // Each kind of stop that turns up gets an equal chance, so that the rare ones are tried too.
+  var endings = Map<Text, Text>(), tries = 0
+  while tries < 20 or endings.is_empty() {
     rows = teacher.block(2)
     var further = copy model
-    if not further.can_follow(rows) { return "{source}{rows}co 1\n" }
+    if not further.can_follow(rows) and further.stop is some(stop) {
+      endings["{stop.trouble}".cut('(').0] = rows
+    }
+
+    tries += 1
   }
+
+  "{source}{endings.values()[teacher.rng.below(endings.size)]}co 1\n"
 }
 
 fn Model.can_follow(edit self, rows: Str) -> Bool {
@@ -49,7 +58,7 @@ fn Teacher.instructions(edit self, depth: Int) -> Text {
 }
 
 fn Teacher.instruction(edit self, depth: Int) -> Text {
-  match @rng.below(17) {
+  match @rng.below(19) {
     0 | 1 => @stitches(depth)
     2 => "co {@count(3)}"
     3 | 4 => "{@repeatable(depth)} to {@goal()}"
@@ -60,6 +69,8 @@ fn Teacher.instruction(edit self, depth: Int) -> Text {
     11 => "pu {@count(2)}"
     12 => "k to end, pu {@count(4)}"
     13 => "({@one_of(["sl 1", "k 1", "bo 1"])}, k to end, turn) x{@count(4)}"
+    14 => "{@stitches(0)}, w&t"
+    15 => @one_of(["w&t", "w&t x2", "w&t x3", "w&t x5", "sl to end, next, w&t"])
     else => "{@one_of(["k", "p", "sl"])} to end, {@move()}"
   }
 }
