@@ -43,7 +43,8 @@ fn Model.listing(self, pattern: Pattern) -> Text {
   }
 
   for at, wrap in @wraps {
-    fate = wrap.into.map(later => "left under {later + 1}") else "waiting"
+    how = if @is_lifted(wrap) { "lifted into" } else { "left under" }
+    fate = wrap.into.map(later => "{how} {later + 1}") else "waiting"
     line = pattern.rows[wrap.cue.row].line
     lines.push("wrap {at + 1}: around {wrap.around + 1} (line {line}), {fate}")
   }
@@ -104,8 +105,9 @@ test "the made-up lessons have every maneuver and every kind of stop" {
     if expected.stop is some(stop) { troubles.add("{stop.trouble}".cut('(').0) }
   }
 
-  expect used.size == Maneuver.all.size
+  expect Maneuver.all.filter(maneuver => not used.has(maneuver)) == []
   expect troubles.keys().sorted() == [
-    "edge_too_short", "left_needle_in_use", "no_gap", "no_other_needle", "third_wrap", "too_few",
+    "edge_too_short", "left_needle_in_use", "no_gap", "no_other_needle", "nothing_to_lift",
+    "third_wrap", "too_few",
   ]
 }

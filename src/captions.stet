@@ -10,6 +10,8 @@ table how_to(maneuver: Maneuver) -> [Str; 4] {
   :cast_on     => ["Hold the yarn out from the right needle.", "Twist it into a loop.", "Put the loop on the needle.", "Snug it up: that's one live stitch."]
   :knit        => ["Go into the next loop, from front to back.", "Wrap the yarn around the tip, behind the work.", "Pull a new loop through, toward you.", "Let the old loop slide off. It makes a V."]
   :purl        => ["Go into the next loop, from back to front.", "Wrap the yarn around the tip, in front of the work.", "Push a new loop through, away from you.", "Let the old loop slide off. It makes a bump."]
+  :knit_wrap   => ["Lift each wrap from the front, and go into its stitch.", "Wrap the yarn around the tip, behind the work.", "Pull a new loop through the stitch and its wraps.", "Slide them off together. The collar is gone."]
+  :purl_wrap   => ["Lift each wrap from behind, and go into its stitch.", "Wrap the yarn around the tip, in front of the work.", "Push a new loop through the stitch and its wraps.", "Slide them off together. The collar is gone."]
   :slip        => ["Go into the next loop, as if to purl.", "Leave the yarn alone.", "No new loop is made.", "Move the same loop to the right needle."]
   :k2tog       => ["Go into the next two loops at once, as if to knit.", "Wrap the yarn around the tip.", "Pull one new loop through both.", "Slide both off: one stitch fewer, leaning right."]
   :ssk         => ["Slip two as if to knit, return them, and go into their backs.", "Wrap the yarn around the tip.", "Pull one new loop through both.", "Slide both off: one stitch fewer, leaning left."]

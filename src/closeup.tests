@@ -85,7 +85,8 @@ fn Model.stitches_under(self, id: LoopId, is_right_side: Bool) -> List<Text> {
   made = @made[id]
   if made.maneuver == :cast_on { return ["knot"] }
   if made.maneuver == :pick_up { return List.filled(4, "sideways") }
-  is_bump = (made.maneuver is :purl | :p2tog | :ssp) == (made.is_right_side == is_right_side)
+  is_bump =
+    (made.maneuver is :purl | :purl_wrap | :p2tog | :ssp) == (made.is_right_side == is_right_side)
   made.through.map(_ => Text(if is_bump { "purl" } else { "knit" }))
     + @stitches_under(made.through[made.through.size - 1], is_right_side)
 }

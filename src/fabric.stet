@@ -11,10 +11,11 @@ pub data Loop {
   through: List<LoopId>,  // The earlier loops that this one was pulled through.
   fate: Fate,
   wraps: Size = 0,  // How many times it was wrapped. This stays the same once it's worked.
+  lifts_wraps: Bool = false,  // Whether it was also pulled through those earlier loops' wraps.
 }
 
 // A wrap that has stopped waiting names the loop that the wrapped one was worked into.
-pub type WrapFate = waiting | left(LoopId)
+pub type WrapFate = waiting | lifted(LoopId) | left(LoopId)
 
 // Each needle lists its loops from the far end to the working tip.
 pub type Fabric {
@@ -78,32 +79,44 @@ pub fn Fabric.add_needle(edit self) -> NeedleId {
 }
 
 // Puts a new loop on a needle without using up a live one, as casting on and picking up do.
-pub fn Fabric.add_loop(edit self, needle: NeedleId, through: [LoopId]) -> LoopId {
+pub fn Fabric.add_loop(
+  edit self,
+  needle: NeedleId,
+  through: [LoopId],
+  lifts_wraps: Bool = false,
+) -> LoopId {
   require needle < @needles.size
   proved require every id in through { id < @loops.size }
   claim result == (old @loops).size
-  claim @loops == old @loops + [Loop { through, fate: :on_needle(needle) }]
+  claim @loops == old @loops + [Loop { through, fate: :on_needle(needle), lifts_wraps }]
   claim @needles == (old @needles).with_item_at(needle, (old @needles)[needle] + [result])
 
   id = @loops.size
-  @loops.push(Loop { through, fate: :on_needle(needle) })
+  @loops.push(Loop { through, fate: :on_needle(needle), lifts_wraps })
   @needles[needle].push(id)
   id
 }
 
 // Pulls a new loop through the `count` loops at the tip of one needle, and onto another.
-pub fn Fabric.work(edit self, from: NeedleId, to: NeedleId, count: Size) -> LoopId {
+pub fn Fabric.work(
+  edit self,
+  from: NeedleId,
+  to: NeedleId,
+  count: Size,
+  lifts_wraps: Bool = false,
+) -> LoopId {
   require from < @needles.size, to < @needles.size, from != to, count <= @needles[from].size
   spec kept = (old @needles)[from].size - count
   claim result == (old @loops).size and @loops.size == result + 1
   claim @loops[result].through == (old @needles)[from][kept..]
+  claim @loops[result].lifts_wraps == lifts_wraps
   claim every id in @loops[result].through { @loops[id].fate == :worked_into(result) }
   claim @needles == (old @needles)
     .with_item_at(from, (old @needles)[from][..kept])
     .with_item_at(to, (old @needles)[to] + [result])
 
   through = copy @needles[from][@needles[from].size - count..]
-  id = @add_loop(to, through)
+  id = @add_loop(to, through, lifts_wraps)
   for done in 0..count {
     invariant @needles
       == (old @needles)
@@ -170,12 +183,12 @@ pub fn Fabric.fate_of_wraps(self, around: LoopId) -> WrapFate {
   claim if @wraps.has(around) {
     match result {
       :waiting => @loops[around].fate is :on_needle(_)
-      :left(later) => @loops[around].fate == :worked_into(later)
+      :lifted(later) | :left(later) => @loops[around].fate == :worked_into(later)
     }
   }
 
   :worked_into(later) = @loops[around].fate else return :waiting
-  :left(later)
+  if @loops[later].lifts_wraps { :lifted(later) } else { :left(later) }
 }
 
 // Makes the other end of a double-pointed needle its working tip.

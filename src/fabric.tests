@@ -41,3 +41,10 @@ test "a wrap waits through a slip, and is left when its loop is worked" {
   _ = fabric.work(1, 0, 1)
   expect fabric.wraps == [2] and fabric.fate_of_wraps(2) == :left(3)
 }
+
+test "both of a loop's wraps are lifted at once" {
+  var fabric = three_loops()
+  for _ in 0..2 { fabric.wrap(0) }
+  _ = fabric.work(0, 1, 1, lifts_wraps: true)
+  expect fabric.wraps.map(around => fabric.fate_of_wraps(around)) == [:lifted(3), :lifted(3)]
+}

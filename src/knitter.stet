@@ -11,6 +11,7 @@ pub type Trouble =
   | no_other_needle
   | no_gap
   | third_wrap
+  | nothing_to_lift(ahead: Int)  // This many stitches come before the one that has no wrap.
 
 // A short row's gap, as the loop that it left unworked and the side that was showing. While that
 // side shows, the yarn reaches the gap just before the loop, and otherwise just after it.
@@ -56,6 +57,25 @@ pub fn Knitter.wraps_on(self, ahead: Int) -> Size {
   require 0 <= ahead < @remaining()
 
   @fabric.loops[@fabric.needles[@left][@remaining() - 1 - ahead]].wraps
+}
+
+// The first of the next `count` stitches that has no wrap, as the number that come before it.
+pub fn Knitter.first_unwrapped(self, count: Int) -> Int? {
+  require 0 <= count <= @remaining()
+  claim (result is none) == @has_wraps_on_next(count)
+  claim if result is some(ahead) {
+    0 <= ahead < count and @wraps_on(ahead) == 0 and @has_wraps_on_next(ahead)
+  }
+
+  for ahead in 0..count {
+    if @wraps_on(ahead) == 0 { return ahead }
+  }
+
+  none
+}
+
+pub spec fn Knitter.has_wraps_on_next(self, count: Int) -> Bool {
+  count <= @remaining() and every ahead in 0..count { @wraps_on(ahead) > 0 }
 }
 
 // The number of stitches on the left needle that are beyond its nearest gap, if it has one.
@@ -118,6 +138,15 @@ pub fn Knitter.stitch(edit self, maneuver: Maneuver) -> LoopId {
       }
   }
 
+  // `kw` and `pw` lift the wraps of the loop that they work, and any other stitch leaves them.
+  claim @fabric.wraps == old @fabric.wraps
+  claim if maneuver != :slip {
+    every id in @fabric.loops[result].through {
+      @fabric.fate_of_wraps(id)
+        == if maneuver is :knit_wrap | :purl_wrap { :lifted(result) } else { :left(result) }
+    }
+  }
+
   // The loop goes to the right needle's tip, unless it's bound off. All the rest stay in order.
   claim @left == old @left and @right == old @right
   claim @fabric.loops[result].fate
@@ -140,7 +169,7 @@ pub fn Knitter.stitch(edit self, maneuver: Maneuver) -> LoopId {
   id = if maneuver == :slip {
     @fabric.slip(@left, @right)
   } else {
-    @fabric.work(@left, @right, maneuver.takes)
+    @fabric.work(@left, @right, maneuver.takes, maneuver.lifts_wraps())
   }
 
   if maneuver == :bind_off {

@@ -65,6 +65,8 @@ pub data Scene {
 
 pub data Stop { cue: Cue, trouble: Trouble }
 
+spec fn Stop.lacks_wrap(self) -> Bool { @trouble is :nothing_to_lift(_) }
+
 pub table Limit | most: Size | noun: Str {
   steps         | 50_000     | "steps"
   needles       | 26         | "needles"
@@ -191,17 +193,19 @@ spec fn Lesson.has_read(self, before: Lesson, orders: [Order]) -> Bool {
   @has_left(before, orders, [])
 }
 
-// The stitches were worked just if that many were there, and the reserved ones weren't touched.
+// The stitches were worked just if that many were there, unless one had no wrap to lift, and the
+// reserved ones weren't touched.
 spec fn Lesson.used_if_there(
   self,
   before: Lesson,
   needed: Int,
   reserved: Int,
   was_worked: Bool,
+  lacks_wrap: Bool,
 ) -> Bool {
   had = before.knitter.remaining()
   if not (0 <= reserved <= had) { return true }
-  was_worked == (needed <= had - reserved)
+  (lacks_wrap or was_worked == (needed <= had - reserved))
     and @knitter.remaining() >= reserved
     and (not was_worked or @knitter.remaining() == had - needed)
 }
@@ -292,7 +296,13 @@ fn Lesson.follow(edit self, instruction: Instruction, cue: Cue, reserved: Int) {
   claim if not fails TooLarge
       and instruction.extent is :times(count)
       and is_fixed(instruction.action) {
-    @used_if_there(old self, count * width(instruction.action), reserved, succeeds)
+    @used_if_there(
+      old self,
+      count * width(instruction.action),
+      reserved,
+      succeeds,
+      fails Stop(stop) and stop.lacks_wrap(),
+    )
   }
 
   match instruction.extent {
@@ -308,15 +318,16 @@ fn Lesson.work_until(edit self, action: Action, landmark: Landmark, short_by: In
   claim if fails Stop(stop) { @goes_on_from(old self) and @is_stuck(stop) }
   claim if fails TooLarge(refusal) { goes_past(refusal, old @orders) }
 
-  // `to` works whenever whole repeats fit before its goal, and then it ends just there. It never
-  // goes past, even if it stops the lesson.
+  // `to` works whenever whole repeats fit before its goal, unless one has no wrap to lift, and then
+  // it ends just there. It never goes past, even if it stops the lesson.
   claim if not fails TooLarge
       and is_fixed(action)
       and width(action) > 0
       and short_by >= 0
       and stitches_beyond(landmark, old @knitter) is some(past) {
     room = (old @knitter).remaining() - past - short_by
-    succeeds == (room >= 0 and room % width(action) == 0)
+    ((fails Stop(stop) and stop.lacks_wrap())
+        or succeeds == (room >= 0 and room % width(action) == 0))
       and (fails or @knitter.remaining() == past + short_by)
       and (room < 0 or @knitter.remaining() >= past + short_by)
   }
@@ -364,7 +375,13 @@ fn Lesson.repeat(edit self, action: Action, count: Count, cue: Cue, reserved: In
   claim if fails Stop(stop) { @goes_on_from(old self) and @is_stuck(stop) }
   claim if fails TooLarge(refusal) { goes_past(refusal, old @orders) }
   claim if not fails TooLarge and is_fixed(action) {
-    @used_if_there(old self, count * width(action), reserved, succeeds)
+    @used_if_there(
+      old self,
+      count * width(action),
+      reserved,
+      succeeds,
+      fails Stop(stop) and stop.lacks_wrap(),
+    )
   }
 
   match action {
@@ -380,7 +397,7 @@ fn Lesson.repeat(edit self, action: Action, count: Count, cue: Cue, reserved: In
     :group(parts) => for done in 0..count {
       invariant @has_left(old self, orders, times_over(action, count - done, cue, reserved))
       invariant if is_fixed(action) {
-        @used_if_there(old self, done * width(action), reserved, true)
+        @used_if_there(old self, done * width(action), reserved, true, false)
       }
 
       @follow_group(parts, cue, reserved)
@@ -396,13 +413,19 @@ fn Lesson.follow_group(edit self, parts: [Instruction], cue: Cue, reserved: Int)
   claim if fails TooLarge(refusal) { goes_past(refusal, old @orders) }
   spec are_fixed = every part in parts { part.extent is :times(_) and is_fixed(part.action) }
   claim if not fails TooLarge and are_fixed {
-    @used_if_there(old self, total_width(parts), reserved, succeeds)
+    @used_if_there(
+      old self,
+      total_width(parts),
+      reserved,
+      succeeds,
+      fails Stop(stop) and stop.lacks_wrap(),
+    )
   }
 
   for at, part in parts {
     invariant @has_left(old self, orders, group_orders(parts[at..], cue, reserved))
     invariant if are_fixed {
-      @used_if_there(old self, total_width(parts[..at]), reserved, true)
+      @used_if_there(old self, total_width(parts[..at]), reserved, true, false)
     }
 
     @follow(part, Cue { ..cue, span: part.span }, reserved)
@@ -418,9 +441,12 @@ fn Lesson.work_stitches(edit self, maneuver: Maneuver, count: Int, cue: Cue, res
   claim if fails Stop(stop) { @goes_on_from(old self) and @is_stuck(stop) }
   claim if fails TooLarge(refusal) { goes_past(refusal, old @orders) }
 
-  // The lesson stops exactly when there are too few stitches, at this instruction, and before any
-  // of it is worked.
-  claim (fails Stop) == (count * maneuver.takes > (old @knitter).remaining() - reserved)
+  // The lesson stops exactly when there are too few stitches, or else one has no wrap to lift, at
+  // this instruction, and before any of it is worked.
+  spec is_short = count * maneuver.takes > (old @knitter).remaining() - reserved
+  claim (fails Stop)
+    == (is_short or (maneuver.lifts_wraps() and not (old @knitter).has_wraps_on_next(count)))
+  claim if fails Stop(stop) { stop.lacks_wrap() == not is_short }
   claim if fails Stop(stop) { stop.cue == cue and identical(self, old self) }
   claim if succeeds {
     @steps.size == (old @steps).size + count
@@ -431,6 +457,10 @@ fn Lesson.work_stitches(edit self, maneuver: Maneuver, count: Int, cue: Cue, res
   available = @knitter.remaining() - reserved
   if needed > available {
     fail Stop { cue, trouble: :too_few(needed, available, reserved) }
+  }
+
+  if maneuver.lifts_wraps() and @knitter.first_unwrapped(count) is some(ahead) {
+    fail Stop { cue, trouble: :nothing_to_lift(ahead) }
   }
 
   @grow(count, cue)
@@ -508,6 +538,8 @@ pub fn Stop.message(self, pattern: Pattern) -> Text {
       "needs an empty left needle, but it still has {remaining.with_noun("stitch", "stitches")}"
     :no_gap => "needs the gap from a short row, but the left needle has none"
     :third_wrap => "can't wrap the next stitch, which already has two wraps"
+    :nothing_to_lift(0) => "needs a wrapped stitch, but the next one has no wrap"
+    :nothing_to_lift(ahead) => "needs wrapped stitches, but there's no wrap after the first {ahead}"
     :no_other_needle => "needs another needle with stitches on it, but there isn't one"
   }
 

@@ -172,6 +172,18 @@ test "`w&t` makes no gap, and closes none" {
   expect ending(4, "k2, turn, p2, turn, k2, w&t, p2, turn, k to gap") == "14: finished"
 }
 
+// Of three stitches, the first two are wrapped.
+const two_wrapped = "w&t, turn, sl1, w&t, sl1, turn, "
+
+expect ending(3, two_wrapped + "pw2, k1") == "9: finished"
+expect ending(3, two_wrapped + "kw4") == "6: `kw4` needs 4 stitches, but only 3 remain"
+
+expect ending(3, two_wrapped + "kw to end")
+  == "6: `kw to end` needs wrapped stitches, but there's no wrap after the first 2"
+
+expect ending(3, two_wrapped + "(kw) x3")
+  == "8: `kw` needs a wrapped stitch, but the next one has no wrap"
+
 test "what a lesson keeps grows with its steps, and not with how full its needles are" {
   again = each("turn", "k1, turn", "spare", "k2, turn, p1, turn")
   lesson = played("co 500, turn, ({again}) x400")

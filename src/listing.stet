@@ -28,6 +28,7 @@ pub fn describe(pattern: Pattern, lesson: Lesson) -> Text {
     around = fabric.wraps[at]
     fate = match fabric.fate_of_wraps(around) {
       :waiting => "waiting"
+      :lifted(later) => "lifted into {later + 1}"
       :left(later) => "left under {later + 1}"
     }
 

@@ -8,6 +8,8 @@ pub table Maneuver | kind: Kind | takes: Size | title: Str {
   cast_on          | :stitch    | 0           | "Cast on"
   knit             | :stitch    | 1           | "Knit"
   purl             | :stitch    | 1           | "Purl"
+  knit_wrap        | :stitch    | 1           | "Knit with its wraps"
+  purl_wrap        | :stitch    | 1           | "Purl with its wraps"
   slip             | :stitch    | 1           | "Slip"
   k2tog            | :stitch    | 2           | "Knit two together"
   ssk              | :stitch    | 2           | "Slip, slip, knit"
@@ -23,6 +25,8 @@ pub table Maneuver | kind: Kind | takes: Size | title: Str {
   spare            | :move      | 0           | "Take a spare needle"
 }
 
-pub fn Maneuver.is_purled(self) -> Bool { self is :purl | :p2tog | :ssp }
+pub fn Maneuver.is_purled(self) -> Bool { self is :purl | :purl_wrap | :p2tog | :ssp }
+
+pub fn Maneuver.lifts_wraps(self) -> Bool { self is :knit_wrap | :purl_wrap }
 
 pub fn Maneuver.is_turn(self) -> Bool { self is :turn | :short_turn | :wrap_turn }

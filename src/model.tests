@@ -110,6 +110,11 @@ fn Model.repeat(edit self, action: Action, count: Int, cue: Cue, kept: Int) {
     :one(maneuver) if is_move(maneuver) => for _ in 0..count { @move(maneuver, cue) }
     :one(maneuver) => {
       @check_room(count * loops_used(maneuver), cue, kept)
+      if maneuver is :knit_wrap | :purl_wrap
+          and @left.loops[..count].find_where(id => not @waiting().has(id)) is some(at) {
+        fail Stop { cue, trouble: :nothing_to_lift(at) }
+      }
+
       for _ in 0..count { @stitch(maneuver, cue) }
     }
   }
@@ -121,6 +126,7 @@ pub fn is_move(maneuver: Maneuver) -> Bool {
 
 pub table loops_used(maneuver: Maneuver) -> Int {
   :knit or :purl or :slip or :bind_off => 1
+  :knit_wrap or :purl_wrap             => 1
   :k2tog or :ssk or :p2tog or :ssp     => 2
   else                                 => 0
 }
@@ -129,6 +135,10 @@ fn Model.on_left(self) -> Int { @left.loops.size }
 
 fn Model.waiting(self) -> List<LoopId> {
   @wraps.filter(wrap => wrap.into is none).map(wrap => wrap.around)
+}
+
+pub fn Model.is_lifted(self, wrap: Wrap) -> Bool {
+  wrap.into is some(later) and @made[later].maneuver is :knit_wrap | :purl_wrap
 }
 
 fn Model.beyond_first_gap(self, cue: Cue) -> Int {

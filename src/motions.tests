@@ -59,9 +59,9 @@ fn Clip.fresh(self, percent: Int) -> List<Seen> {
 
 // The strand of the old loop that lies in front of the right needle, which shows the way in.
 table strand_in_front(maneuver: Maneuver) -> Str? {
-  :knit or :k2tog or :bind_off             => "near-leg"
-  :purl or :slip or :ssk or :p2tog or :ssp => "far-leg"
-  else                                     => none
+  :knit or :knit_wrap or :k2tog or :bind_off => "near-leg"
+  :purl or :purl_wrap or :slip or :ssk or :p2tog or :ssp => "far-leg"
+  else                                       => none
 }
 
 fn Clip.expect_a_slow_stitch(self) {

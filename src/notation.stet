@@ -36,6 +36,8 @@ table counted_word(word: Str) -> Maneuver? {
   "co" => :cast_on
   "k"  => :knit
   "p"  => :purl
+  "kw" => :knit_wrap
+  "pw" => :purl_wrap
   "sl" => :slip
   "pu" => :pick_up
   "bo" => :bind_off

@@ -30,6 +30,7 @@ expect outline("k2, k2tog, SSK x2, p2tog, ssp") == "knit*2 k2tog*1 ssk*2 p2tog*1
 expect outline("k to gap, p to 1 before gap") == "knit|0 purl|1"
 expect outline("turn, next, gather, spare") == "turn*1 next_needle*1 gather*1 spare*1"
 expect outline("w&t, W&T x3, (k1,w&t)") == "wrap_turn*1 wrap_turn*3 (knit*1 wrap_turn*1)*1"
+expect outline("kw, PW2, kw x3, pw to end") == "knit_wrap*1 purl_wrap*2 knit_wrap*3 purl_wrap-0"
 expect outline("Row 1: k to last 3, p to end  # why: because") == "knit-3 purl-0"
 expect outline("[(k1, p1) to end, next] x 3") == "((knit*1 purl*1)-0 next_needle*1)*3"
 
@@ -73,6 +74,8 @@ table spelling(maneuver: Maneuver) -> Str {
   :cast_on             => "co"
   :knit                => "k"
   :purl                => "p"
+  :knit_wrap           => "kw"
+  :purl_wrap           => "pw"
   :slip                => "sl"
   :k2tog               => "k2tog"
   :ssk                 => "ssk"

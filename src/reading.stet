@@ -139,6 +139,7 @@ pub spec fn size_of(task: Task, knitter: Knitter) -> Int {
 pub spec fn is_possible(task: Task, knitter: Knitter) -> Bool {
   match task {
     :work(maneuver, count, reserved) => count * maneuver.takes <= knitter.remaining() - reserved
+      and (maneuver is not :knit_wrap | :purl_wrap or knitter.has_wraps_on_next(count))
     :pick_up(count) => knitter.remaining() == 0 and count <= knitter.edge().size
     :move(maneuver) => knitter.can_move(maneuver)
     :until(_, landmark, short_by) => stitches_beyond(landmark, knitter) is some(beyond)
@@ -187,7 +188,7 @@ pub spec fn is_done(task: Task, before: Knitter, steps: [Step], after: Knitter) 
 }
 
 // The stop names the order, which really can't be followed. If it says that stitches are short,
-// then its numbers are the true ones.
+// then its numbers are the true ones. A run of stitches is only said to lack a wrap if it fits.
 pub spec fn is_fair(stop: Stop, order: Order, knitter: Knitter) -> Bool {
   stop.cue == order.cue and not is_possible(order.task, knitter) and match stop.trouble {
     :too_few(needed, available, kept) => available + kept == knitter.remaining()
@@ -199,6 +200,10 @@ pub spec fn is_fair(stop: Stop, order: Order, knitter: Knitter) -> Bool {
         :move(maneuver) => knitter.is_why_not(maneuver, stop.trouble)
         else => false
       }
+    :nothing_to_lift(ahead) => order.task is :work(:knit_wrap | :purl_wrap, count, reserved)
+      and 0 <= ahead < count <= knitter.remaining() - reserved
+      and knitter.has_wraps_on_next(ahead)
+      and not knitter.has_wraps_on_next(ahead + 1)
     :third_wrap => order.task is :move(:wrap_turn) and knitter.remaining() > 0
     else => order.task is not :work(_, _, _)
   }

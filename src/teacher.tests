@@ -58,7 +58,7 @@ fn Teacher.instructions(edit self, depth: Int) -> Text {
 }
 
 fn Teacher.instruction(edit self, depth: Int) -> Text {
-  match @rng.below(19) {
+  match @rng.below(22) {
     0 | 1 => @stitches(depth)
     2 => "co {@count(3)}"
     3 | 4 => "{@repeatable(depth)} to {@goal()}"
@@ -71,11 +71,19 @@ fn Teacher.instruction(edit self, depth: Int) -> Text {
     13 => "({@one_of(["sl 1", "k 1", "bo 1"])}, k to end, turn) x{@count(4)}"
     14 => "{@stitches(0)}, w&t"
     15 => @one_of(["w&t", "w&t x2", "w&t x3", "w&t x5", "sl to end, next, w&t"])
+    16 => "{@one_of(["w&t, turn", "w&t x4", "w&t, turn, sl 1, w&t, sl 1, turn"])}, {@lift()}"
+    17 => "co {@count(2)}, turn, w&t, {@one_of(["turn", "w&t"])}, {@lift()}"
+    18 => "{@one_of(["", "w&t, turn, "])}{@one_of(["k2tog", "ssk", "p2tog", "ssp"])} x1"
     else => "{@one_of(["k", "p", "sl"])} to end, {@move()}"
   }
 }
 
 fn Teacher.move(edit self) -> Text { @one_of(["turn", "turn", "turn", "next", "gather", "spare"]) }
+
+fn Teacher.lift(edit self) -> Text {
+  stitch = @one_of(["kw", "pw"])
+  @one_of(["{stitch} 1", "{stitch} 1", "{stitch} 2", "{stitch} to end", "({stitch} 1, k 1) to end"])
+}
 
 fn Teacher.goal(edit self) -> Text {
   count = @count(3)
