@@ -107,7 +107,7 @@ test "the made-up lessons have every maneuver and every kind of stop" {
 
   expect Maneuver.all.filter(maneuver => not used.has(maneuver)) == []
   expect troubles.keys().sorted() == [
-    "edge_too_short", "left_needle_in_use", "no_gap", "no_other_needle", "nothing_to_lift",
-    "third_wrap", "too_few",
+    "edge_too_short", "left_needle_in_use", "no_gap", "no_other_needle", "no_wrap",
+    "nothing_to_lift", "third_wrap", "too_few",
   ]
 }

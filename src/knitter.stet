@@ -10,6 +10,7 @@ pub type Trouble =
   | left_needle_in_use(remaining: Int)
   | no_other_needle
   | no_gap
+  | no_wrap
   | third_wrap
   | nothing_to_lift(ahead: Int)  // This many stitches come before the one that has no wrap.
 
@@ -76,6 +77,17 @@ pub fn Knitter.first_unwrapped(self, count: Int) -> Int? {
 
 pub spec fn Knitter.has_wraps_on_next(self, count: Int) -> Bool {
   count <= @remaining() and every ahead in 0..count { @wraps_on(ahead) > 0 }
+}
+
+// The number of stitches on the left needle from its nearest wrapped one on, if it has one.
+pub fn Knitter.stitches_from_wrap(self) -> Int? {
+  claim if result is some(kept) {
+    0 < kept <= @remaining() and @wraps_on(@remaining() - kept) > 0
+  }
+
+  claim every ahead in 0..@remaining() - (result else 0) { @wraps_on(ahead) == 0 }
+
+  1 + try @fabric.needles[@left].find_last_where(id => @fabric.loops[id].wraps > 0)
 }
 
 // The number of stitches on the left needle that are beyond its nearest gap, if it has one.

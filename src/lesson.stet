@@ -335,6 +335,7 @@ fn Lesson.work_until(edit self, action: Action, landmark: Landmark, short_by: In
   beyond = match landmark {
     :end => 0
     :gap => @knitter.stitches_past_gap() else fail Stop { cue, trouble: :no_gap }
+    :wrap => @knitter.stitches_from_wrap() else fail Stop { cue, trouble: :no_wrap }
   }
 
   ahead = @knitter.remaining() - beyond
@@ -537,6 +538,7 @@ pub fn Stop.message(self, pattern: Pattern) -> Text {
     :left_needle_in_use(remaining) =>
       "needs an empty left needle, but it still has {remaining.with_noun("stitch", "stitches")}"
     :no_gap => "needs the gap from a short row, but the left needle has none"
+    :no_wrap => "needs a wrapped stitch, but there's no wrap on the left needle"
     :third_wrap => "can't wrap the next stitch, which already has two wraps"
     :nothing_to_lift(0) => "needs a wrapped stitch, but the next one has no wrap"
     :nothing_to_lift(ahead) => "needs wrapped stitches, but there's no wrap after the first {ahead}"

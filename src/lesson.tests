@@ -184,6 +184,22 @@ expect ending(3, two_wrapped + "kw to end")
 expect ending(3, two_wrapped + "(kw) x3")
   == "8: `kw` needs a wrapped stitch, but the next one has no wrap"
 
+// Of eight stitches, the third has a gap before it, and the fourth and sixth are wrapped.
+const marked = "k5, w&t, p5, turn, k3, w&t, p3, turn, k2, turn, p2, turn, "
+
+expect ending(8, marked + "k to wrap") == "29: finished"
+expect ending(8, marked + "k to wrap, k to wrap, kw, k to wrap, kw") == "32: finished"
+expect ending(8, marked + "k2, k1, k to gap").ends_with("but the left needle has none")
+
+expect ending(8, marked + "k2tog to wrap")
+  == "26: `k2tog to wrap` needs 4 stitches, but only 3 remain before the last 5"
+
+expect ending(8, marked + "k to 4 before wrap")
+  == "26: `k to 4 before wrap` needs 4 stitches, but only 3 remain before the last 5"
+
+expect ending(2, "k1, w&t, p to wrap")
+  == "2: `p to wrap` needs a wrapped stitch, but there's no wrap on the left needle"
+
 test "what a lesson keeps grows with its steps, and not with how full its needles are" {
   again = each("turn", "k1, turn", "spare", "k2, turn, p1, turn")
   lesson = played("co 500, turn, ({again}) x400")

@@ -84,7 +84,12 @@ fn Model.follow(edit self, instruction: Instruction, cue: Cue, kept: Int) {
   match instruction.extent {
     :times(count) => @repeat(instruction.action, count, cue, kept)
     :until(landmark, short_by) => {
-      beyond = if landmark == :end { 0 } else { @beyond_first_gap(cue) }
+      beyond = match landmark {
+        :end => 0
+        :gap => @beyond_first_gap(cue)
+        :wrap => @from_first_wrap(cue)
+      }
+
       @check_room(short_by, cue, beyond)
       goal = beyond + short_by
       if @on_left() == goal { @counted.push(cue) }
@@ -150,6 +155,14 @@ fn Model.beyond_first_gap(self, cue: Cue) -> Int {
   }
 
   fail Stop { cue, trouble: :no_gap }
+}
+
+fn Model.from_first_wrap(self, cue: Cue) -> Int {
+  for at, id in @left.loops {
+    if @waiting().has(id) { return @on_left() - at }
+  }
+
+  fail Stop { cue, trouble: :no_wrap }
 }
 
 fn Model.check_room(self, needed: Int, cue: Cue, kept: Int) {

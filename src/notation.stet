@@ -7,8 +7,9 @@ pub type Count = Int where it >= 1
 // A stretch of a row's text, in bytes.
 pub data Span { from: Size, to: Size }
 
-// What `to` works toward: the end of the left needle, or the gap that a short row left on it.
-pub type Landmark = end | gap
+// What `to` works toward: the end of the left needle, or a gap or a wrap that a short row left
+// there.
+pub type Landmark = end | gap | wrap
 
 // How far to carry on. `to last 3` stops three stitches short of the end.
 pub type Extent = times(Count) | until(Landmark, short_by: Int)
@@ -204,18 +205,24 @@ fn parse_extent(edit input: scan.Scanner) -> Extent {
   if eat_keyword(edit input, "x") { return :times(parse_count(edit input)) }
   if not eat_keyword(edit input, "to") { return :times(1) }
   if eat_keyword(edit input, "end") { return :until(:end, 0) }
-  if eat_keyword(edit input, "gap") { return :until(:gap, 0) }
+  if eat_mark(edit input) is some(mark) { return :until(mark, 0) }
   if eat_keyword(edit input, "last") { return :until(:end, parse_count(edit input)) }
   if input.peek_byte() is some(next) and next.is_digit() {
     count = parse_count(edit input)
-    if eat_keyword(edit input, "before") and eat_keyword(edit input, "gap") {
-      return :until(:gap, count)
+    if eat_keyword(edit input, "before") and eat_mark(edit input) is some(mark) {
+      return :until(mark, count)
     }
 
-    fail input.error("expected `before gap`")
+    fail input.error("expected `before gap` or `before wrap`")
   }
 
-  fail input.error("expected `end`, `last`, `gap` or a number")
+  fail input.error("expected `end`, `last`, `gap`, `wrap` or a number")
+}
+
+// Reads the name of what a short row leaves behind.
+fn eat_mark(edit input: scan.Scanner) -> Landmark? {
+  if eat_keyword(edit input, "gap") { return :gap }
+  if eat_keyword(edit input, "wrap") { :wrap } else { none }
 }
 
 fn parse_count(edit input: scan.Scanner) -> Count {

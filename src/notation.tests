@@ -15,6 +15,7 @@ fn outline_of(instructions: [Instruction]) -> Text {
         :times(count) => "{action}*{count}"
         :until(:end, count) => "{action}-{count}"
         :until(:gap, count) => "{action}|{count}"
+        :until(:wrap, count) => "{action}@{count}"
       }
     })
     .join(" ")
@@ -28,6 +29,7 @@ fn mistake(source: Str) -> Text {
 expect outline("co 24, K5, p, sl1, bo 2") == "cast_on*24 knit*5 purl*1 slip*1 bind_off*2"
 expect outline("k2, k2tog, SSK x2, p2tog, ssp") == "knit*2 k2tog*1 ssk*2 p2tog*1 ssp*1"
 expect outline("k to gap, p to 1 before gap") == "knit|0 purl|1"
+expect outline("k to wrap, p to 2 before WRAP") == "knit@0 purl@2"
 expect outline("turn, next, gather, spare") == "turn*1 next_needle*1 gather*1 spare*1"
 expect outline("w&t, W&T x3, (k1,w&t)") == "wrap_turn*1 wrap_turn*3 (knit*1 wrap_turn*1)*1"
 expect outline("kw, PW2, kw x3, pw to end") == "knit_wrap*1 purl_wrap*2 knit_wrap*3 purl_wrap-0"
@@ -56,8 +58,8 @@ expect mistake("(k1, p1]") == "1:8: expected a comma or `)`"
 expect mistake("k0") == "1:2: a count has to be at least 1"
 expect mistake("k99999999999999999999") == "1:2: this number is too large"
 expect mistake("ssk x") == "1:6: expected a number"
-expect mistake("k to toe") == "1:6: expected `end`, `last`, `gap` or a number"
-expect mistake("k to 1 before end") == "1:15: expected `before gap`"
+expect mistake("k to toe") == "1:6: expected `end`, `last`, `gap`, `wrap` or a number"
+expect mistake("k to 1 before end") == "1:15: expected `before gap` or `before wrap`"
 expect mistake("repeat 2\nk") == "1:1: this repeat has no `end`"
 expect mistake("repeat 2\nend") == "2:1: this repeat has no rows"
 expect mistake("k\nend") == "2:1: this `end` has no repeat"
@@ -104,6 +106,8 @@ fn written(instruction: Instruction, row: Row) -> Text {
     :until(:end, count) => "{action} to last {count}"
     :until(:gap, 0) => "{action} to gap"
     :until(:gap, count) => "{action} to {count} before gap"
+    :until(:wrap, 0) => "{action} to wrap"
+    :until(:wrap, count) => "{action} to {count} before wrap"
   }
 
   expect row.text[instruction.span.from..instruction.span.to] == text

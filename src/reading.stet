@@ -149,7 +149,11 @@ pub spec fn is_possible(task: Task, knitter: Knitter) -> Bool {
 }
 
 pub spec fn stitches_beyond(landmark: Landmark, knitter: Knitter) -> Int? {
-  if landmark == :end { 0 } else { knitter.nearest_gap() }
+  match landmark {
+    :end => 0
+    :gap => knitter.nearest_gap()
+    :wrap => knitter.stitches_from_wrap()
+  }
 }
 
 // A `to` isn't worked itself, but gives way to other orders.

@@ -58,7 +58,7 @@ fn Teacher.instructions(edit self, depth: Int) -> Text {
 }
 
 fn Teacher.instruction(edit self, depth: Int) -> Text {
-  match @rng.below(22) {
+  match @rng.below(23) {
     0 | 1 => @stitches(depth)
     2 => "co {@count(3)}"
     3 | 4 => "{@repeatable(depth)} to {@goal()}"
@@ -70,10 +70,11 @@ fn Teacher.instruction(edit self, depth: Int) -> Text {
     12 => "k to end, pu {@count(4)}"
     13 => "({@one_of(["sl 1", "k 1", "bo 1"])}, k to end, turn) x{@count(4)}"
     14 => "{@stitches(0)}, w&t"
-    15 => @one_of(["w&t", "w&t x2", "w&t x3", "w&t x5", "sl to end, next, w&t"])
+    15 => @one_of(["w&t", "w&t x2", "w&t x3", "co 2, turn, k 1, w&t x5", "sl to end, next, w&t"])
     16 => "{@one_of(["w&t, turn", "w&t x4", "w&t, turn, sl 1, w&t, sl 1, turn"])}, {@lift()}"
     17 => "co {@count(2)}, turn, w&t, {@one_of(["turn", "w&t"])}, {@lift()}"
     18 => "{@one_of(["", "w&t, turn, "])}{@one_of(["k2tog", "ssk", "p2tog", "ssp"])} x1"
+    19 => "k {@count(3)}, w&t, sl to end, turn, {@repeatable(depth)} to {@one_of(["wrap", "1 before wrap"])}"
     else => "{@one_of(["k", "p", "sl"])} to end, {@move()}"
   }
 }
@@ -87,7 +88,7 @@ fn Teacher.lift(edit self) -> Text {
 
 fn Teacher.goal(edit self) -> Text {
   count = @count(3)
-  @one_of(["end", "last {count}", "gap", "{count} before gap"])
+  @one_of(["end", "last {count}", "gap", "{count} before gap", "wrap", "{count} before wrap"])
 }
 
 // A fixed number of stitches from the left needle.
