@@ -2,7 +2,7 @@
 //
 // The origin is where the needles cross. Each needle carries a strip of columns, which are a live
 // loop and the stitches below it, and both strips slide to the right as stitches are worked.
-import ./columns { Columns, pitch }
+import ./columns { Columns, collar, collars, pitch }
 import ./fabric { NeedleId, needle_name }
 import ./lesson { HeldLoop, Lesson, Scene }
 import ./looks { Look }
@@ -112,6 +112,11 @@ fn Shot.left_hand(self) -> Text {
 
   for slot in passed..loops.size { strip.add(@waiting(loops[slot], -(slot + 1))) }
 
+  if @lesson.move_after(@scene) == :wrap_turn {
+    made = collar(loops[passed].wraps, -pitch * (passed + 1))
+    strip.add(shown(@beats[@scene.end_of_stitches].start, none, made))
+  }
+
   stick = needle(@scene.left.needle, "left", -250)
   shown(0, edge_time, stick) + slide.around("translate", strip)
 }
@@ -129,7 +134,7 @@ fn Shot.until_worked(self, from: Int, at: Int, order: Int, column: Str) -> Text 
 }
 
 fn Shot.right_hand(self) -> Text {
-  var strip = "", slide = Track(@start, "0"), hand = RightHand(@start)
+  var strip = "", slide = Track(@start, "0"), hand = RightHand(@start), taken = 0
   for slot, held in @scene.right.loops { strip.add(@waiting(held, slot + 1)) }
 
   for at in @scene.first_step..@scene.end_of_stitches {
@@ -137,6 +142,11 @@ fn Shot.right_hand(self) -> Text {
     done = at - @scene.first_step
     time = change_time(step.maneuver, @beats[at])
     var column = @columns.draw(step.made(), -pitch * done)
+    if step.maneuver == :slip {
+      column.add(collars(@scene.left.loops[taken].wraps, -pitch * done))
+    }
+
+    taken += step.maneuver.takes
     if @beats[at].pace == :slow {
       hand.act_out(step.maneuver, @beats[at])
       column = motions.new_column(step.maneuver, @beats[at], column)
@@ -154,7 +164,7 @@ fn Shot.right_hand(self) -> Text {
 // on the left.
 fn Shot.waiting(self, held: HeldLoop, slot: Int) -> Text {
   x = pitch * slot
-  var column = @columns.draw(held.id, x)
+  var column = @columns.draw(held.id, x) + collars(held.wraps, x)
   if held.has_gap_on_left { column.add("<use href='#gap' x='{x - pitch / 2}'/>") }
   if held.has_gap_on_right { column.add("<use href='#gap' x='{x + pitch / 2}'/>") }
   column

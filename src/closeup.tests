@@ -1,6 +1,6 @@
 import ./fabric { LoopId }
 import ./model { Model }
-import ./screening { small_sock }
+import ./screening { small_sock, wrapped_heel }
 import ./teacher
 import ./viewer { Place, Seen, film_of, long_after, panel, rounded, shapes, words, words_in }
 
@@ -37,6 +37,21 @@ test "a picked-up loop hangs from the side of the flap, and the left needle is o
   expect not hands("co 1, turn, p1, pu 1").contains("left-needle")
 }
 
+test "a wrap is a collar until it's lifted away, or left as a bar" {
+  (rest, collars, bars) = each(
+    ("turn", 1, 0),
+    ("turn, w&t, turn", 2, 0),
+    ("turn, w&t, turn, sl1", 2, 0),
+    ("turn, w&t, turn, kw", 0, 0),
+    ("turn, k1", 0, 1),
+    ("turn, bo", 0, 1),
+    ("turn, w&t, turn, k1, turn, p1", 0, 2),
+  )
+
+  seen = hands("co 1, turn, w&t, {rest}")
+  expect (seen.count("collar."), seen.count("bar.")) == (collars, bars)
+}
+
 test "a bound-off loop isn't on the needle" {
   expect hands("co 1, next, bo") == "left-needle. right-needle. chain.round knot.round knit.round"
 }
@@ -52,13 +67,18 @@ test "a slow stitch has its old and new loops on screen together, but a slip mak
 }
 
 // A live loop or a bound-off chain, with the stitches below it from the top down. `along` is its
-// distance from the needle's tip, where loops are 46 apart.
-data Column { along: Int, head: Text, below: List<Text> }
+// distance from the needle's tip, where loops are 46 apart. `bars` has the row that each bar is in.
+data Column { along: Int, head: Text, below: List<Text>, collars: Int, bars: List<Int> }
 
 // What's on one needle, as far as the edge of the panel.
 data Hand { columns: List<Column>, gaps: List<Int> }
 
 const farthest = 6 * 46
+
+// How far below a loop each of these shapes is. Rows are 32 apart, and a collar is under 8 thick.
+fn depths(parts: [Seen], name: Str, head: Place) -> List<Int> {
+  parts.filter(part => part.name == name).map(part => rounded(part.place.seen_from(head).1))
+}
 
 // Finds what lies on a needle's shaft. `outward` is the direction that leads away from its tip.
 fn hand_in(frame: [Seen], needle: Place, outward: F64) -> Hand {
@@ -69,12 +89,15 @@ fn hand_in(frame: [Seen], needle: Place, outward: F64) -> Hand {
     if rounded(y) != 0 or not (0 < along <= farthest) { continue }
     if seen.name == "gap" { gaps.add(along) }
     if seen.name is not "loop" | "chain" { continue }
-    below = frame.filter(cell => {
-      cell.name is "knit" | "purl" | "knot" | "sideways"
-        and cell.place.seen_from(seen.place).0.abs() < 20.0
+    parts = frame.filter(part => part.place.seen_from(seen.place).0.abs() < 20.0)
+    below = parts.filter(cell => cell.name is "knit" | "purl" | "knot" | "sideways")
+    columns.push(Column {
+      along,
+      head: seen.name,
+      below: below.reversed().map(cell => cell.name),
+      collars: Set.of(depths(parts, "collar", seen.place).map(depth => depth / 8)).size,
+      bars: depths(parts, "bar", seen.place).map(depth => (depth - 32) / 32).sorted(),
     })
-
-    columns.push(Column { along, head: seen.name, below: below.reversed().map(cell => cell.name) })
   }
 
   Hand { columns: columns.sorted_by(column => column.along), gaps: gaps.keys().sorted() }
@@ -89,6 +112,16 @@ fn Model.stitches_under(self, id: LoopId, is_right_side: Bool) -> List<Text> {
     (made.maneuver is :purl | :purl_wrap | :p2tog | :ssp) == (made.is_right_side == is_right_side)
   made.through.map(_ => Text(if is_bump { "purl" } else { "knit" }))
     + @stitches_under(made.through[made.through.size - 1], is_right_side)
+}
+
+// The row of each wrap that was left under a loop, in the four rows that show. A loop takes up one
+// more row for each time that it was slipped.
+fn Model.bars_under(self, id: LoopId, row: Int) -> List<Int> {
+  made = @made[id]
+  if row >= 4 or made.maneuver is :cast_on | :pick_up { return [] }
+  under = made.through[made.through.size - 1]
+  @wraps.filter(wrap => wrap.into == id and not @is_lifted(wrap)).map(_ => row)
+    + @bars_under(under, row + @moments.count(moment => moment.loop_id == under))
 }
 
 // The loops on the right needle from its tip, and among them the chains bound off since a move.
@@ -112,6 +145,8 @@ fn Model.expect_hand(self, at: Int, seen: Hand, ids: [LoopId], is_left: Bool) {
       along,
       head: if @made[id].maneuver == :bind_off { "chain" } else { "loop" },
       below: @stitches_under(id, moment.is_right_side).first_items(depth),
+      collars: moment.waiting.count(wrapped => wrapped == id),
+      bars: @bars_under(id, 0),
     })
 
     for gap in moment.gaps.filter(gap => gap.beside == id) {
@@ -173,6 +208,10 @@ fn Place.is_near(self, other: Place) -> Bool {
 
 test "after every step of a sock, each hand has the model's loops and gaps, in order" {
   expect_the_models_hands(small_sock)
+}
+
+test "after every step of a wrapped heel, each hand has the model's collars and bars" {
+  expect_the_models_hands(wrapped_heel)
 }
 
 test "after every step of any lesson, each hand has the model's loops and gaps, in order" (

@@ -11,7 +11,7 @@ pub data Columns { loops: [Loop], looks: [Look], is_right_side: Bool }
 
 // The needle runs along y = 0.
 pub fn Columns.draw(self, id: LoopId, x: Int) -> Text {
-  var below = "", upper = id, row = 0
+  var below = "", bars = "", upper = id, row = 0
   while row < rows_shown {
     if @looks[upper].maneuver == :pick_up {
       below = @on_its_side(upper, row) + below
@@ -19,12 +19,34 @@ pub fn Columns.draw(self, id: LoopId, x: Int) -> Text {
     }
 
     below = @cell(upper, row) + below
+    bars.add(@bars(upper, row))
     upper = @loops[upper].through.first() else break
     row += @looks[upper].rows
   }
 
   head = if @looks[id].maneuver == :bind_off { "chain" } else { "loop" }
-  "<g transform='translate({x})'>{@shape(head, id, 0)}{below}</g>"
+  "<g transform='translate({x})'>{@shape(head, id, 0)}{below}{bars}</g>"
+}
+
+// A wrap that waits on a live loop. `order` is 1 for its second, which sits above the first.
+pub fn collar(order: Int, x: Int) -> Text {
+  "<use href='#collar' x='{x}' y='{27 - 11 * order}' class='wrap'/>"
+}
+
+pub fn collars(count: Int, x: Int) -> Text {
+  List.filled_by(count, order => collar(order, x)).join("")
+}
+
+// The wraps that were left on the loops that `upper` was pulled through.
+fn Columns.bars(self, upper: LoopId, row: Int) -> Text {
+  if @loops[upper].lifts_wraps { return "" }
+  count = @loops[upper].through.sum(id => @loops[id].wraps)
+  List
+    .filled_by(
+      count,
+      order => "<use href='#bar' y='{row_height * row + 58 - 7 * order}' class='wrap'/>",
+    )
+    .join("")
 }
 
 // The stretch of a flap's edge that a loop will be picked up through.

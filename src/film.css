@@ -32,6 +32,7 @@ text { font-family: "Helvetica Neue", Arial, sans-serif; fill: #3b3530; }
 .decrease { color: #3f5fae; }
 .picked { color: #b06fd0; }
 .fresh { color: #dc2f5e; }
+.wrap { color: #3d7a1f; }
 .wool { fill: currentColor; stroke: #3b3530; stroke-opacity: .55; stroke-width: 1.3; }
 .yarn { fill: none; stroke: currentColor; stroke-width: 8; stroke-linecap: round; stroke-linejoin: round; }
 .outline { stroke: #3b3530; stroke-opacity: .6; stroke-width: 10.5; }

@@ -25,7 +25,7 @@ pub fn Step.made(self) -> LoopId { @loop_id else panic("a move has no loop") }
 const in_view = 7
 
 // The sides are as the knitter sees them.
-pub data HeldLoop { id: LoopId, has_gap_on_left: Bool, has_gap_on_right: Bool }
+pub data HeldLoop { id: LoopId, has_gap_on_left: Bool, has_gap_on_right: Bool, wraps: Size }
 
 // A needle in a hand, with `count` loops on it. `loops` starts at the tip, and has only those that
 // come into view, since a lesson may turn thousands of times with thousands of loops in hand.
@@ -47,6 +47,7 @@ fn Held.look_past(edit self, worked: Int, knitter: Knitter) {
       id,
       has_gap_on_left: knitter.gaps.has(Gap { unworked: id, is_front: not knitter.is_front }),
       has_gap_on_right: knitter.gaps.has(Gap { unworked: id, is_front: knitter.is_front }),
+      wraps: knitter.fabric.loops[id].wraps,
     })
   }
 }

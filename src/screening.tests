@@ -41,3 +41,20 @@ pub const small_sock = """
   k to last 2, k2tog, turn, p1, k2, turn, k to end, next
   bo to end
   """
+
+// This has wraps that are lifted, left, slipped and still waiting, by ones and twos, and one that's
+// made on the next needle.
+pub const wrapped_heel = """
+  co 9, spare, co 3, next
+  k to end, next, w&t
+  next, p to last 1, w&t
+  repeat 2
+    k to last 2, w&t
+    p to 1 before wrap, w&t
+  end
+  k to wrap, kw, w&t
+  p to wrap, pw, w&t
+  k to last 2, sl1, k1, turn
+  p to wrap, p2tog, p to end, turn
+  k to last 1, w&t
+  """

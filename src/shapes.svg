@@ -26,6 +26,11 @@
 <path id="purl" class="wool" d="M9 48q14 9 28 0q4 8-2 12q-12 6-24 0q-6-4-2-12zM-19 46q-6-10 2-15q17-9 34 0q8 5 2 15q-19-9-38 0z"/>
 <path id="sideways" class="wool" d="M27 44C14 28-14 25-25 29C-16 41 8 46 27 44zM27 44C14 60-14 63-25 59C-16 47 8 42 27 44z"/>
 <path id="float" class="wool" d="M-27 36q27 6 54 0q5 6 0 12q-27 6-54 0q-5-6 0-12z"/>
+<g id="collar" class="yarn" style="stroke-width: 5">
+  <path class="outline" style="stroke-width: 7.5" d="M-16-3Q-19 2 0 3Q19 2 16-3"/>
+  <path d="M-16-3Q-19 2 0 3Q19 2 16-3"/>
+</g>
+<path id="bar" class="wool" d="M-19-3h38q4 3 0 6h-38q-4-3 0-6z"/>
 <linearGradient id="fade" x2="0" y2="1">
   <stop stop-color="#fffcf6" stop-opacity="0"/><stop offset=".85" stop-color="#fffcf6"/>
 </linearGradient>
