@@ -8,7 +8,7 @@ import ./lesson { HeldLoop, Lesson, Scene }
 import ./looks { Look }
 import ./maneuvers { Maneuver }
 import ./motions { RightHand }
-import ./pacing { Beat, change_time, scene_start }
+import ./pacing { Beat, change_time, moving_part, scene_start }
 import ./rack { needle_class }
 import ./svg { Slides, Track, label, shown }
 
@@ -67,7 +67,23 @@ fn Shot.front_strands(self) -> Text {
     text.add("<g transform='rotate(-10)'>{strand}</g>")
   }
 
+  if @wrap_beat() is some(beat) and beat.pace == :slow {
+    strand = motions.front_strand(:wrap_turn, beat, @columns.looks[@next_loop().id].tint)
+    text.add("<g transform='rotate(-10)'>{strand}</g>")
+  }
+
   text
+}
+
+// The beat of the `w&t` that closes the scene, if one does.
+fn Shot.wrap_beat(self) -> Beat? {
+  if @lesson.move_after(@scene) == :wrap_turn { @beats[@scene.end_of_stitches] } else { none }
+}
+
+// The loop that's next on the left needle once the scene's stitches are done.
+fn Shot.next_loop(self) -> HeldLoop {
+  steps = @lesson.steps[@scene.first_step..@scene.end_of_stitches]
+  @scene.left.loops[steps.sum(step => step.maneuver.takes)]
 }
 
 // Goes from `away` to `present` as the scene opens with one of these moves, and back as it closes.
@@ -75,11 +91,11 @@ fn Shot.transition(self, moves: [Maneuver], present: Str, away: Str) -> Track {
   var track = Track(@start, present)
   if @lesson.move_before(@scene) is some(move) and moves.has(move) {
     track = Track(@start, away)
-    track.glide(@start, @beats[@scene.first_step - 1].at(80), present)
+    track.glide(@start, moving_part(move, @beats[@scene.first_step - 1]).at(80), present)
   }
 
   if @lesson.move_after(@scene) is some(move) and moves.has(move) {
-    beat = @beats[@scene.end_of_stitches]
+    beat = moving_part(move, @beats[@scene.end_of_stitches])
     track.glide(beat.at(20), beat.at(50), away)
   }
 
@@ -102,7 +118,12 @@ fn Shot.left_hand(self) -> Text {
     }
 
     for order in 0..step.maneuver.takes {
-      column = @waiting(loops[passed], -(passed + 1))
+      column = if step.maneuver.lifts_wraps() and @beats[at].pace == :slow {
+        @lifting(loops[passed], -(passed + 1), @beats[at])
+      } else {
+        @waiting(loops[passed], -(passed + 1))
+      }
+
       strip.add(@until_worked(@start, at, order, column))
       passed += 1
     }
@@ -112,9 +133,8 @@ fn Shot.left_hand(self) -> Text {
 
   for slot in passed..loops.size { strip.add(@waiting(loops[slot], -(slot + 1))) }
 
-  if @lesson.move_after(@scene) == :wrap_turn {
-    made = collar(loops[passed].wraps, -pitch * (passed + 1))
-    strip.add(shown(@beats[@scene.end_of_stitches].start, none, made))
+  if @wrap_beat() is some(beat) {
+    strip.add(motions.new_collar(beat, collar(loops[passed].wraps, -pitch * (passed + 1))))
   }
 
   stick = needle(@scene.left.needle, "left", -250)
@@ -156,6 +176,8 @@ fn Shot.right_hand(self) -> Text {
     slide.glide(time, @beats[at].end(), "{pitch * (done + 1)}")
   }
 
+  if @wrap_beat() is some(beat) and beat.pace == :slow { hand.act_out_wrap(beat) }
+
   stick = needle(@scene.right.needle, "right", 250)
   hand.draw(stick, slide.around("translate", strip))
 }
@@ -168,6 +190,12 @@ fn Shot.waiting(self, held: HeldLoop, slot: Int) -> Text {
   if held.has_gap_on_left { column.add("<use href='#gap' x='{x - pitch / 2}'/>") }
   if held.has_gap_on_right { column.add("<use href='#gap' x='{x + pitch / 2}'/>") }
   column
+}
+
+// The same, for a column whose wraps are lifted slowly.
+fn Shot.lifting(self, held: HeldLoop, slot: Int, beat: Beat) -> Text {
+  @waiting(HeldLoop { ..held, wraps: 0 }, slot)
+    + motions.lifted_collars(@start, beat, collars(held.wraps, pitch * slot))
 }
 
 fn needle(id: NeedleId, hand: Str, label_x: Int) -> Text {

@@ -1,5 +1,6 @@
 // Acts out a slow stitch in the four quarters of its beat: the needle goes in, the yarn wraps
-// around it, a new loop comes through, and the old one slides off.
+// around it, a new loop comes through, and the old one slides off. A slow `w&t` begins the same
+// way, but takes the yarn around the old loop instead, and then turns.
 import ./columns { pitch }
 import ./looks { Tint }
 import ./maneuvers { Maneuver }
@@ -51,6 +52,18 @@ pub fn RightHand.act_out(edit self, maneuver: Maneuver, beat: Beat) {
   @new_loops.add(shown(beat.at(42), beat.end(), fade(beat, 90, 100, "1", "0", made)))
 }
 
+// The needle holds the next loop while the yarn circles its neck, and is back before the turn.
+pub fn RightHand.act_out_wrap(edit self, beat: Beat) {
+  @hand.glide(beat.at(2), beat.at(12), "0 {dip}")
+  @needle.glide(beat.at(10), beat.at(23), "{-reach}")
+  @yarn.glide(beat.at(26), beat.at(31), yarn_through(-reach + 20, 14))
+  @yarn.glide(beat.at(31), beat.at(36), yarn_through(-reach - 22, 8))
+  @yarn.glide(beat.at(36), beat.at(41), yarn_through(-reach + 8, -12))
+  @needle.glide(beat.at(41), beat.at(48), "0")
+  @hand.glide(beat.at(47), beat.at(54), "0 0")
+  @yarn.glide(beat.at(47), beat.at(54), slack_yarn())
+}
+
 pub fn RightHand.draw(self, needle: Str, strip: Str) -> Text {
   yarn = "<g class='yarn working fresh'>{@yarn.path()}</g>"
   @hand.around("translate", yarn + @needle.around("translate", needle) + strip + @new_loops)
@@ -82,11 +95,33 @@ pub fn new_column(maneuver: Maneuver, beat: Beat, column: Str) -> Text {
   if maneuver == :slip { column } else { fade(beat, 78, 98, "0", "1", column) }
 }
 
+// The collar that `w&t` makes.
+pub fn new_collar(beat: Beat, collar: Str) -> Text {
+  shown(
+    beat.start,
+    none,
+    if beat.pace == :slow { fade(beat, 33, 41, "0", "1", collar) } else { collar },
+  )
+}
+
+// Collars that have waited since `start`, and ride up onto the needle as a slow stitch lifts them.
+pub fn lifted_collars(start: Int, beat: Beat, collars: Str) -> Text {
+  var place = Track(start, "0 0")
+  place.glide(beat.at(12), beat.at(24), "0 -22")
+  place.around("translate", collars)
+}
+
 // The strand that lies in front of the right needle while that's through the old loop. It's drawn
 // over both hands, in the left needle's coordinates.
 pub fn front_strand(maneuver: Maneuver, beat: Beat, tint: Tint) -> Text {
-  strand = if maneuver.is_purled() or maneuver is :slip | :ssk { "far-leg" } else { "near-leg" }
-  shown(beat.at(12), beat.at(62), "<use href='#{strand}' x='{-pitch}' class='{tint.name}'/>")
+  strand = if maneuver.is_purled() or maneuver is :slip | :ssk | :wrap_turn {
+    "far-leg"
+  } else {
+    "near-leg"
+  }
+
+  until = beat.at(if maneuver == :wrap_turn { 46 } else { 62 })
+  shown(beat.at(12), until, "<use href='#{strand}' x='{-pitch}' class='{tint.name}'/>")
 }
 
 fn fade(beat: Beat, from: Int, until: Int, before: Str, after: Str, content: Str) -> Text {

@@ -1,6 +1,6 @@
 // Checks that the picture acts out the first use of each maneuver, and hurries through the rest.
 import ./model { is_move, loops_used }
-import ./screening { small_sock }
+import ./screening { small_sock, wrapped_heel }
 import ./teacher
 import ./viewer { Panel, Place, Seen, panel, rounded, words_in }
 
@@ -101,6 +101,34 @@ fn Clip.expect_a_slow_stitch(self) {
   }
 }
 
+// How solid each collar on the left needle's next loop is, and how far below the needle.
+fn Clip.next_collars(self, percent: Int) -> List<(F64, Int)> {
+  needle = @needle("left-needle", percent) else panic("the left hand has a needle")
+  @frame(percent)
+    .filter(seen => seen.name == "collar" and rounded(seen.place.seen_from(needle).0) == -46)
+    .map(seen => (seen.opacity, rounded(seen.place.seen_from(needle).1)))
+}
+
+// The collars rise from the loop's neck to the needle, and slide off with the loop.
+fn Clip.expect_a_slow_lift(self) {
+  (before, lifted) = (@next_collars(0), @next_collars(50))
+  expect before.size > 0 and before.all(collar => collar.1 > 14)
+  expect lifted.size == before.size and lifted.all(collar => collar.1.abs() < 7)
+  expect @frame(87).count(seen => seen.name == "collar" and seen.opacity < 1.0) == before.size
+}
+
+// The yarn circles the next loop, which gains a collar but isn't worked. The turn comes after that.
+fn Clip.expect_a_slow_wrap(self) {
+  expect [0, 25, 40, 58].map(percent => @loops_entered(percent)) == [0, 1, 1, 0]
+  expect @yarn(25) == @yarn(0) and @yarn(32) != @yarn(25) and @yarn(38) != @yarn(32)
+  expect @next_collars(25).is_empty() and @next_collars(50) == [(1.0, 27)]
+  expect @fresh(50).is_empty()
+  expect @settled(58).map(seen => seen.place) == @settled(0).map(seen => seen.place)
+
+  half = @beat.length / 2
+  Clip { ..self, beat: Beat { ..@beat, start: @beat.start + half, length: half } }.expect_a_move()
+}
+
 // The needles leave in the first half of a move, and the next ones arrive in the second.
 fn Clip.expect_a_move(self) {
   is_turn = @maneuver is :turn | :short_turn | :wrap_turn
@@ -138,10 +166,13 @@ fn expect_first_uses_acted_out(source: Str) -> Set<Maneuver> {
     clip = Clip { hands, maneuver: moment.maneuver, beat: shown.beats[at] }
     is_new = met.add(moment.maneuver)
     expect words_in(clip.frame(40)).ends_with("|Slowly, the first time") == is_new
-    if is_move(moment.maneuver) {
+    if is_new and moment.maneuver == :wrap_turn {
+      clip.expect_a_slow_wrap()
+    } else if is_move(moment.maneuver) {
       clip.expect_a_move()
     } else if is_new {
       clip.expect_a_slow_stitch()
+      if moment.maneuver is :knit_wrap | :purl_wrap { clip.expect_a_slow_lift() }
     } else {
       expect distance(clip.right_needle(40), home) < 0.5
     }
@@ -162,8 +193,9 @@ fn expect_first_uses_acted_out(source: Str) -> Set<Maneuver> {
   met
 }
 
-test "each of the fifteen maneuvers is acted out and explained in its slow beat" {
-  expect expect_first_uses_acted_out(small_sock).size == 15
+test "each of the eighteen maneuvers is acted out and explained in its slow beat" {
+  met = expect_first_uses_acted_out(small_sock)
+  expect met.size == 15 and met.union(expect_first_uses_acted_out(wrapped_heel)).size == 18
 }
 
 test "a first use is acted out wherever it comes, even in the middle of a repeat" (seed: u64) {

@@ -12,10 +12,17 @@ pub fn Beat.end(self) -> Int { @start + @length }
 // The time at which this percentage of the beat has passed.
 pub fn Beat.at(self, percent: Int) -> Int { @start + @length * percent / 100 }
 
+// The part of a move's beat in which the needles change. A slow `w&t` spends the first half on its
+// wrap.
+pub fn moving_part(maneuver: Maneuver, beat: Beat) -> Beat {
+  if maneuver != :wrap_turn or beat.pace != :slow { return beat }
+  Beat { ..beat, start: beat.at(50), length: beat.end() - beat.at(50) }
+}
+
 // When a step's result shows. A slow stitch has three quarters of its beat to be formed first.
 pub fn change_time(maneuver: Maneuver, beat: Beat) -> Int {
   match maneuver.kind {
-    :move => beat.at(50)
+    :move => moving_part(maneuver, beat).at(50)
     :stitch => if beat.pace == :slow { beat.at(75) } else { beat.start }
   }
 }

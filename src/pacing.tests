@@ -15,6 +15,11 @@ test "the first turn partway is new, even if the same instruction has already tu
   expect paces("co 2, turn\nrepeat 2\nk2, co 1, turn\nend").ends_with(" quick slow")
 }
 
+test "wrapping and lifting don't count as having shown a turn, a knit or a purl" {
+  expect paces("co 2, next, w&t, turn, kw, w&t, turn, pw, turn, k1, p1")
+    == "slow quick slow slow slow slow steady slow slow steady slow slow"
+}
+
 test "a repeat gathers speed" {
   expect beats_of("co 10").map(beat => beat.length) == [6000, 240, 160, 120, 96, 80, 68, 60, 60, 60]
 }
