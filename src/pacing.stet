@@ -19,6 +19,11 @@ pub fn moving_part(maneuver: Maneuver, beat: Beat) -> Beat {
   Beat { ..beat, start: beat.at(50), length: beat.end() - beat.at(50) }
 }
 
+// When a `w&t` has made its wrap.
+pub fn wrap_time(beat: Beat) -> Int {
+  if beat.pace == :slow { beat.at(41) } else { beat.start }
+}
+
 // When a step's result shows. A slow stitch has three quarters of its beat to be formed first.
 pub fn change_time(maneuver: Maneuver, beat: Beat) -> Int {
   match maneuver.kind {

@@ -1,8 +1,10 @@
-// The panel that shows every needle, with a stroke for each live loop on it.
+// The panel that shows every needle, with a stroke for each live loop on it, and a tick over that
+// for each of its wraps.
 import ./fabric { NeedleId, needle_name }
 import ./lesson { Lesson }
 import ./pacing { Beat, change_time }
 import ./svg { Slides, label, number }
+import ./ticks
 
 const width = 636
 const height = 124
@@ -27,6 +29,8 @@ pub fn draw(lesson: Lesson, beats: [Beat]) -> Text {
   var needles = lesson.knitter.fabric.needles.map(_ => Slides())
   for state in history { needles[state.needle].show(state.time, loops(state, pitch)) }
 
+  wraps = ticks.draw(lesson, beats)
+
   // The needles stand in two columns, which shrink if there are more than three rows.
   rows = max(needles.size.ceil_div(2), 3)
   var text = "<g transform='scale({3.0 / F64(rows)})'>"
@@ -35,6 +39,10 @@ pub fn draw(lesson: Lesson, beats: [Beat]) -> Text {
       "<g class='{needle_class(needle)}' transform='translate({needle % 2 * width / 2} {26 + needle / 2 * (height - 16) / 3})'>"
     )
     text.add(slides.finish())
+    if not wraps[needle].is_empty() {
+      text.add("<g transform='translate(50) scale({pitch} 1)'>{wraps[needle]}</g>")
+    }
+
     text.add("</g>")
   }
 

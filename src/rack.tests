@@ -1,6 +1,6 @@
-import ./screening { small_sock }
+import ./screening { small_sock, wrapped_heel }
 import ./teacher
-import ./viewer { film_of, long_after, panel, rounded, words }
+import ./viewer { Seen, film_of, long_after, panel, rounded, words }
 
 test "the rack counts each needle's loops as they move" {
   film = film_of("co 2, spare, co 3, next, k1")
@@ -15,6 +15,17 @@ test "a needle that's put aside empty is spare" {
   expect words(film, "rack", long_after) == "A|0 spare|B|0 left hand|C|4 right hand"
 }
 
+// How many ticks can be told apart over each stroke of a needle's dashed line.
+fn ticks_over(frame: [Seen], strokes: Seen) -> List<Int> {
+  [start, _, length, dash, space] = strokes.outline[..] else panic("it's one dashed line")
+  ticks = frame.filter(seen => seen.name == "tick").map(seen => {
+    (x, y) = seen.place.seen_from(strokes.place)
+    (rounded((x - start) / (dash + space)), rounded(y))
+  })
+
+  List.filled_by(rounded(length / (dash + space)), at => [0, -6].count(y => ticks.has((at, y))))
+}
+
 fn expect_the_models_needles(source: Str) {
   shown = screening.of(source)
   rack = panel(shown.film, "rack")
@@ -26,6 +37,8 @@ fn expect_the_models_needles(source: Str) {
     labels = frame.filter(seen => seen.name == "words")
     strokes = frame.filter(seen => seen.class == "strokes")
     expect labels.size == 2 * needles_used and strokes.size == needles_used
+
+    expect frame.count(seen => seen.name == "tick") == shown.model.moments[at].waiting.size
 
     for id in 0..needles_used {
       place = ring.find_where(needle => needle.id == id)
@@ -43,12 +56,23 @@ fn expect_the_models_needles(source: Str) {
       // A dashed line makes a stroke for each loop.
       [_, _, length, dash, space] = strokes[id].outline[..] else panic("it's one dashed line")
       expect rounded(length / (dash + space)) == count
+
+      // From the right side, the yarn reaches a needle's loops from right to left.
+      loops = place.map(index => ring[index].loops) else []
+      moment = shown.model.moments[at]
+      in_order = if moment.is_right_side { loops.reversed() } else { loops }
+      expect ticks_over(frame, strokes[id])
+        == in_order.map(held => moment.waiting.count(wrapped => wrapped == held))
     }
   }
 }
 
 test "after every step of a sock, each lettered needle has the model's count and holder" {
   expect_the_models_needles(small_sock)
+}
+
+test "after every step of a wrapped heel, the model's wraps are marked on their own stitches" {
+  expect_the_models_needles(wrapped_heel)
 }
 
 test "after every step of any lesson, each lettered needle has the model's count and holder" (

@@ -31,6 +31,7 @@
   <path d="M-16-3Q-19 2 0 3Q19 2 16-3"/>
 </g>
 <path id="bar" class="wool" d="M-19-3h38q4 3 0 6h-38q-4-3 0-6z"/>
+<path id="tick" d="M-.1-15h.8v4.5h-.8z" fill="currentColor"/>
 <linearGradient id="fade" x2="0" y2="1">
   <stop stop-color="#fffcf6" stop-opacity="0"/><stop offset=".85" stop-color="#fffcf6"/>
 </linearGradient>

@@ -1,0 +1,96 @@
+// The ticks that mark wrapped stitches in the needles' panel, one for each waiting wrap.
+//
+// A needle is shown as it's seen from the right side, so a turn moves nothing. Its loops have
+// places that count from left to right, and each keeps its place while others come and go at the
+// ends. So a tick is drawn just once for each stay on a needle, and a needle's ticks all slide
+// together.
+import ./fabric { LoopId, NeedleId }
+import ./lesson { Lesson, Scene, Step }
+import ./pacing { Beat, change_time, wrap_time }
+import ./svg { Track, shown }
+
+// A needle's loops are in the places from `first` until `end`.
+data Run { first: Int = 0, end: Int = 0, slide: Track = Track(0, "0") }
+
+// `order` is 1 for a loop's second wrap.
+data Tick { needle: NeedleId, place: Int, order: Int, from: Int, until: Int? = none }
+
+data Ticks {
+  runs: List<Run>,
+  all: List<Tick> = [],
+  waiting: Map<LoopId, List<Size>> = Map(),  // Where in `all` each live loop's ticks are.
+}
+
+// Returns each needle's ticks, in units of one loop from the left end of its strokes.
+pub fn draw(lesson: Lesson, beats: [Beat]) -> List<Text> {
+  fabric = lesson.knitter.fabric
+  var ticks = Ticks { runs: fabric.needles.map(_ => Run {}) }, wraps_made = 0
+  for scene in lesson.scenes {
+    for at in scene.first_step..scene.end_of_stitches {
+      step = lesson.steps[at]
+      taken = if step.maneuver == :slip {
+        [step.made()] + List<LoopId>()
+      } else {
+        fabric.loops[step.made()].through
+      }
+
+      ticks.stitch(scene, step, taken, change_time(step.maneuver, beats[at]))
+    }
+
+    if lesson.move_after(scene) == :wrap_turn {
+      left = ticks.runs[scene.left.needle]
+      place = if scene.is_right_side { left.end - 1 } else { left.first }
+      ticks.add(
+        fabric.wraps[wraps_made],
+        scene.left.needle,
+        place,
+        wrap_time(beats[scene.end_of_stitches]),
+      )
+      wraps_made += 1
+    }
+  }
+
+  List.filled_by(ticks.runs.size, needle => ticks.on(needle))
+}
+
+fn Ticks.add(edit self, id: LoopId, needle: NeedleId, place: Int, from: Int) {
+  edit own = @waiting.get_or_insert(id, [])
+  @all.push(Tick { needle, place, order: own.size, from })
+  own.push(@all.size - 1)
+}
+
+// Moves the ticks of a slipped loop across, and ends those of a worked one.
+fn Ticks.stitch(edit self, scene: Scene, step: Step, taken: [LoopId], time: Int) {
+  @runs[scene.left.needle].grow(-step.maneuver.takes, not scene.is_right_side, time)
+  @runs[scene.right.needle].grow(Int(step.maneuver != :bind_off), scene.is_right_side, time)
+
+  right = @runs[scene.right.needle]
+  place = if scene.is_right_side { right.first } else { right.end - 1 }
+  for id in taken {
+    for at in @waiting.swap_remove(id) else [] {
+      @all[at].until = time
+      if step.maneuver == :slip { @add(id, scene.right.needle, place, time) }
+    }
+  }
+}
+
+// This is less than the shortest beat.
+const slide_length = 30
+
+fn Run.grow(edit self, loops: Int, is_at_left: Bool, time: Int) {
+  if not is_at_left {
+    @end += loops
+  } else if loops != 0 {
+    @first -= loops
+    @slide.glide(time, time + slide_length, "{-@first}")
+  }
+}
+
+fn Ticks.on(self, needle: NeedleId) -> Text {
+  drawn = @all.filter(tick => tick.needle == needle).map(tick => tick.draw())
+  if drawn.is_empty() { "" } else { @runs[needle].slide.around("translate", drawn.join("")) }
+}
+
+fn Tick.draw(self) -> Text {
+  shown(@from, @until, "<use href='#tick' x='{@place}' y='{-6 * @order}' class='wrap'/>")
+}
