@@ -93,7 +93,7 @@ fn explanation(maneuver: Maneuver, beat: Beat) -> Text {
 fn recap(learned: [Maneuver]) -> Text {
   var text = label("heading", 20, 38, "You know these now")
   for at, maneuver in learned {
-    text.add(label("small", 22 + 280 * (at / 8), 66 + 21 * (at % 8), "✓ {maneuver.title}"))
+    text.add(label("small", 22 + 280 * (at / 9), 63 + 19 * (at % 9), "✓ {maneuver.title}"))
   }
 
   text
@@ -106,13 +106,25 @@ fn ending(pattern: Pattern, lesson: Lesson) -> Text {
     return heading + paragraph(wrapped(stop.message(pattern).replace("`", "")))
   }
 
-  loops = lesson.knitter.fabric.loops
-  label("heading", 20, 38, "That's the end of the lesson") + paragraph([
+  fabric = lesson.knitter.fabric
+  loops = fabric.loops
+  var lines: List<Text> = [
     "Loops made: {loops.size}",
     "Worked into later stitches: {loops.count(made => made.fate is :worked_into(_))}",
     "Still on the needles: {loops.count(made => made.fate is :on_needle(_))}",
     "Bound off: {loops.count(made => made.fate is :bound_off)}",
-  ])
+  ]
+
+  if not fabric.wraps.is_empty() {
+    fates = fabric.wraps.map(around => fabric.fate_of_wraps(around))
+    (lifted, left) =
+      (fates.count(fate => fate is :lifted(_)), fates.count(fate => fate is :left(_)))
+    lines.push(
+      "Wraps: {lifted} lifted, {left} left, {fates.count(fate => fate is :waiting)} waiting"
+    )
+  }
+
+  label("heading", 20, 38, "That's the end of the lesson") + paragraph(lines)
 }
 
 fn paragraph(lines: [Text]) -> Text {

@@ -24,6 +24,23 @@ test "a lesson that stops ends on that instruction, and says why" {
   expect words(film_of("k1"), "directions", 0) == "k1|line 1"
 }
 
+test "a finished lesson counts its wraps, if it made any" {
+  expect words(film_of(screening.wrapped_heel), "commentary", long_after)
+    .ends_with("|Bound off: 0|Wraps: 3 lifted, 4 left, 2 waiting")
+  expect not words(film_of("co 1, turn, w&t, k1"), "commentary", long_after).contains("Wraps")
+}
+
+// The panel is 580 by 228, and a letter is about 8 by 15.
+test "all eighteen maneuvers fit in the list of those known, and none is over another" {
+  known = panel("<g id='known'>{recap(Maneuver.all)}</g>", "known").at(0.0)[1..].map(seen => seen)
+  expect known.size == 18
+  for at, one in known {
+    right = one.place.x + 8.0 * F64(one.words.char_count())
+    expect right < 580.0 and 55.0 < one.place.y < 220.0
+    expect known[at + 1..].all(other => other.place.x > right or other.place.y > one.place.y + 15.0)
+  }
+}
+
 test "a teacher's words can't become markup" {
   film = film_of("title: </title><b>\n<b> & co: co 1")
   expect not film.contains("<b>")
