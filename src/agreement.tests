@@ -84,8 +84,11 @@ test "a lesson matches the model, and stops only where the model does" (seed: u6
 
 const heel: Str = embed "../examples/heel.knit"
 const flat_heel: Str = embed "../examples/flat-heel.knit"
+const wrapped_heel: Str = embed "../examples/wrapped-heel.knit"
 
-test "the examples match the model" { expect_to_match_the_model(each(heel, flat_heel)) }
+test "the examples match the model" {
+  expect_to_match_the_model(each(heel, flat_heel, wrapped_heel))
+}
 
 test "a turned heel's gussets match the model, however many stitches are picked up" {
   turned = heel.cut_text("First gusset edge").0

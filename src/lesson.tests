@@ -226,3 +226,13 @@ test "the example heel has the stitch counts that a knitter expects" {
   lesson = played(heel)
   expect lesson.stop is none and lesson.knitter.fabric.needles.all(held => held.is_empty())
 }
+
+const wrapped_heel: Str = embed "../examples/wrapped-heel.knit"
+
+test "the wrapped example wraps eight of its ten side stitches twice, and lifts every wrap" {
+  lesson = played(wrapped_heel)
+  fabric = lesson.knitter.fabric
+  expect lesson.stop is none and fabric.needles.all(held => held.is_empty())
+  expect [1, 2].map(wraps => fabric.loops.count(made => made.wraps == wraps)) == [2, 8]
+  expect fabric.wraps.all(around => fabric.fate_of_wraps(around) is :lifted(_))
+}
