@@ -1,5 +1,5 @@
 // How each loop is drawn. Its color tells which part of the heel it belongs to.
-import ./lesson { Lesson, Scene }
+import ./lesson { Lesson, Scene, Step }
 import ./maneuvers { Maneuver }
 import ./mesh
 
@@ -66,9 +66,27 @@ fn scene_tints(lesson: Lesson) -> List<Tint> {
 
 fn row_tint(lesson: Lesson, scenes: [Scene]) -> Tint {
   moves = [lesson.move_before(scenes[0]), lesson.move_after(scenes[scenes.size - 1])]
-  if moves.has(:short_turn) or moves.has(:wrap_turn) { return :short }
+  (from, until) = (scenes[0].first_step, scenes[scenes.size - 1].end_of_stitches)
+  if moves.has(:short_turn) or (from < until and is_beside_a_wrap(lesson, from, until)) {
+    return :short
+  }
+
   if not moves.has(:turn) { return :round }
 
-  // The last short row runs from end to end, but it still closes a gap.
-  if scenes.any(scene => scene.has_gap_ahead) { :short } else { :flat }
+  // The last short row runs from end to end, but it still closes a gap or works a wrapped stitch.
+  works_a_wrap = lesson.steps[from..until].any(step => works_a_wrapped_loop(lesson, step))
+  if works_a_wrap or scenes.any(scene => scene.has_gap_ahead) { :short } else { :flat }
+}
+
+// Whether `w&t` comes just before or just after these steps, apart from any needle changes.
+fn is_beside_a_wrap(lesson: Lesson, from: Size, until: Size) -> Bool {
+  before = lesson.steps[..from].last_where(step => not step.maneuver.changes_needles())
+  after = lesson.steps[until..].first_where(step => not step.maneuver.changes_needles())
+  before?.maneuver == :wrap_turn or after?.maneuver == :wrap_turn
+}
+
+fn works_a_wrapped_loop(lesson: Lesson, step: Step) -> Bool {
+  if step.maneuver.takes == 0 or step.maneuver == :slip { return false }
+  loops = lesson.knitter.fabric.loops
+  loops[step.made()].through.any(id => loops[id].wraps > 0)
 }

@@ -34,3 +34,18 @@ test "a row has one tint from turn to turn, however many needles it crosses" {
   expect sock[0] == [Tint.round] and sock[sock.size - 1] == [Tint.round]
   expect sock[2..5] == [[Tint.flat], [Tint.short], [Tint.short]]
 }
+
+test "a flat heel's rows are short from its first wrap until its last is worked" {
+  last = each("pw", "p1")
+  rows = "k4, turn\nk3, w&t\np2, w&t\nk to wrap, kw, turn\np to wrap, {last}, turn\nk4, turn"
+  expect tints("co 4, turn\n{rows}").map(row => row.map(tint => tint.name).join("+")).join(" ")
+    == "flat flat short short short short flat"
+}
+
+test "in a sock, a row is short even if its wrap is on the next needle, but a round isn't" {
+  rows = "k3, next, w&t\nnext, p3, next, w&t\nnext, k3, next\nkw, k1, kw, next\nk3"
+  expect tints("co 3, spare, co 3, next\n{rows}")
+      .map(row => row.map(tint => tint.name).join("+"))
+      .join(" ")
+    == "round short short short round round"
+}

@@ -30,3 +30,5 @@ pub fn Maneuver.is_purled(self) -> Bool { self is :purl | :purl_wrap | :p2tog | 
 pub fn Maneuver.lifts_wraps(self) -> Bool { self is :knit_wrap | :purl_wrap }
 
 pub fn Maneuver.is_turn(self) -> Bool { self is :turn | :short_turn | :wrap_turn }
+
+pub fn Maneuver.changes_needles(self) -> Bool { self is :next_needle | :gather | :spare }
