@@ -52,8 +52,8 @@
 - `to wrap` looks only at the left needle, and ignores gaps. `to gap` ignores wraps.
 - A row is tinted as short if it begins or ends with `w&t`, even across a needle change. So is a
   whole flat row that works a wrapped stitch, but not a round that does.
-- A wrap holds the end of its row, and the start of the next, to the wrapped stitch in the overview,
-  even while it's waiting.
+- In the overview, a wrap holds its row's last stitch to the wrapped one, even while it's waiting.
+  The slit beside them is filled in once a later row has closed it.
 - The needles' panel shows each needle as it's seen from the right side, with a mark for each
   waiting wrap.
 - Binding off a stitch knits it and takes the new loop off the needle. No last loop is left over.

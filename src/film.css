@@ -38,6 +38,7 @@ text { font-family: "Helvetica Neue", Arial, sans-serif; fill: #3b3530; }
 .outline { stroke: #3b3530; stroke-opacity: .6; stroke-width: 10.5; }
 .working { stroke-width: 6; }
 .far { fill: currentColor; stroke: #2a2420; stroke-opacity: .5; stroke-width: .07; }
+.bridge { fill: currentColor; }
 .light0 { fill: color-mix(in srgb, currentColor 68%, black); }
 .light1 { fill: color-mix(in srgb, currentColor 84%, black); }
 .light2 { fill: color-mix(in srgb, currentColor 93%, black); }

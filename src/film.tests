@@ -22,6 +22,9 @@ table Phrase  | text: Str {
   pick_up     | "k to end, pu 1"
   bind_off    | "bo"
   turn        | "turn"
+  wrap        | "w&t"
+  wrap_next   | "k to end, next, w&t"
+  lift        | "k to wrap, kw"
   full_turn   | "k to end, turn"
   next        | "k to end, next"
   gather      | "sl to end, gather"

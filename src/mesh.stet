@@ -10,14 +10,22 @@ pub data Knot {
   maneuver: Maneuver,
   is_right_side: Bool,
   below: List<Size>,  // The knots of the loops that this one was pulled through or slipped from.
-  beside: Size?,      // The knot that came just before this one in its row.
+  beside: Size?,  // The knot that came just before this one in its row.
   round_from: Size?,  // The knot below, if the yarn has come around to it with no turn.
+  wrapped: Size? = none,  // The knot that was wrapped, if this one's row ended here with `w&t`.
 }
 
 // The knots are in the order that they were worked, and only refer to earlier ones.
 pub fn of_lesson(lesson: Lesson) -> List<Knot> {
   var knots = List<Knot>(), latest = List<Size>(), beside: Size? = none, row_start = 0
+  var wraps_made = 0
   for scene in lesson.scenes {
+    if lesson.move_before(scene) == :wrap_turn {
+      around = lesson.knitter.fabric.wraps[wraps_made]
+      if beside is some(row_end) { knots[row_end].wrapped = latest[around] }
+      wraps_made += 1
+    }
+
     if lesson.move_before(scene) is some(move) and move.is_turn() {
       beside = none
       row_start = knots.size

@@ -27,8 +27,16 @@ fn Camera.new(toward: Point, down: Point) -> Camera {
 // A camera's view of the fabric, placed in the panel.
 data View { camera: Camera, scale: F64, x: F64, y: F64 }
 
-// A knot with its place, and the times when it's on a needle.
-data Mark { knot: read Knot, patch: Patch, look: Look, needle: Size?, from: Int, until: Int? }
+// A knot with its place, the times when it's on a needle, and the knot that takes it off.
+data Mark {
+  knot: read Knot,
+  patch: Patch,
+  look: Look,
+  needle: Size?,
+  from: Int,
+  until: Int?,
+  above: Size? = none,
+}
 
 pub fn draw(lesson: Lesson, beats: [Beat], looks: [Look]) -> Text {
   knots = mesh.of_lesson(lesson)
@@ -79,7 +87,10 @@ fn marks_of(
     })
 
     if knot.maneuver != :pick_up {
-      for parent in knot.below { marks[parent].until = from }
+      for parent in knot.below {
+        marks[parent].until = from
+        marks[parent].above = at
+      }
     }
   }
 
@@ -160,7 +171,9 @@ fn Extent.view(self, camera: Camera, scale: F64, middle: F64) -> View {
 // Draws from back to front, so that near stitches hide far ones.
 fn View.draw(self, marks: [Mark]) -> Text {
   var pieces = List<(F64, Text)>()
-  for mark in marks {
+  for at, mark in marks {
+    if slit_beside(marks, at) is some(corners) { pieces.push(@bridge(marks, mark, corners)) }
+
     depth = mark.patch.center.dot(@camera.toward)
     lift = if mark.knot.maneuver == :slip { 0.3 } else { 0.0 }
     pieces.push((depth + lift, shown(mark.from, none, @stitch(mark))))
@@ -177,6 +190,33 @@ fn View.draw(self, marks: [Mark]) -> Text {
   batches.join("") + @pointer(marks)
 }
 
+// The knots around the slit between a row's end and the stitch that it wrapped, once a later row
+// has closed it. They go up the column of the row's end, and back down the wrapped one.
+fn slit_beside(marks: [Mark], row_end: Size) -> List<Size>? {
+  wrapped = try marks[row_end].knot.wrapped
+  closing = try marks[wrapped].above
+  var corners = marks[row_end].knot.below + [row_end], top = row_end
+  for _ in 0..2 {
+    top = marks[top].above else break
+    corners.push(top)
+  }
+
+  corners + [closing, wrapped]
+}
+
+// The wrap's yarn fills that slit, from just behind the stitches around it. Returns its depth too.
+fn View.bridge(self, marks: [Mark], row_end: Mark, corners: [Size]) -> (F64, Text) {
+  var depth = F64.infinity(), from = 0
+  for at in corners {
+    depth = min(depth, marks[at].patch.center.dot(@camera.toward))
+    from = max(from, marks[at].from)
+  }
+
+  outline = corners.map(at => @position(marks[at].patch)).join("L")
+  class = "bridge {row_end.look.tint.name} light{@light(row_end.patch)}"
+  (depth - 0.1, shown(from, none, "<path class='{class}' d='M{outline}z'/>"))
+}
+
 // A ring that follows the newest stitch, even where that's out of sight.
 fn View.pointer(self, marks: [Mark]) -> Text {
   var track = Track(0, @position(marks[0].patch)), since = 0
@@ -189,8 +229,8 @@ fn View.pointer(self, marks: [Mark]) -> Text {
 }
 
 fn View.stitch(self, mark: Mark) -> Text {
-  facing = mark.patch.normal().dot(@camera.toward)
-  is_outside = facing >= 0.0
+  light = @light(mark.patch)
+  is_outside = light > 0
   outline = if mark.look.is_smooth == is_outside { knit_outline } else { purl_outline }
 
   // A slipped loop is drawn again over the row below, as one long stitch.
@@ -199,9 +239,13 @@ fn View.stitch(self, mark: Mark) -> Text {
     patch = Patch { ..patch, center: patch.center - patch.up * 0.5, up: patch.up * 1.8 }
   }
 
-  // Fabric catches more light as it faces the viewer, and none inside.
-  light = if is_outside { 1 + (facing * 4.0).to_int_clamped(0, 3) } else { 0 }
   "<path class='far {mark.look.tint.name} light{light}' d='{outline}' transform='{@matrix(patch)}'/>"
+}
+
+// Fabric catches more light as it faces the viewer, and none inside.
+fn View.light(self, patch: Patch) -> Int {
+  facing = patch.normal().dot(@camera.toward)
+  if facing >= 0.0 { 1 + (facing * 4.0).to_int_clamped(0, 3) } else { 0 }
 }
 
 // Maps a unit square around the origin onto the patch, with y pointing up the fabric.

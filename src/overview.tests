@@ -74,6 +74,23 @@ test "the first view faces a heel that comes before the join" {
   expect turned.count(stitch => stitch.class.ends_with("light0")) < turned.size / 4
 }
 
+test "the slit beside a wrap is filled in once it's closed, but a plain turn's is left open" {
+  (turn, closing, slits) = each(("w&t", "kw", 1), ("w&t", "k1", 1), ("turn", "k1", 0))
+  open = "co 4, turn, k4, turn, p3, {turn}, k3, turn, p3"
+  expect not shapes(film_of(open), "fabric", long_after).any(shape => shape.contains("bridge"))
+
+  // In each view, it has a corner at each of the six stitches around the slit.
+  frame = panel(film_of("{open}, {closing}"), "fabric").at(F64(long_after))
+  centers =
+    frame.filter(seen => seen.class.starts_with("far ")).map(seen => (seen.place.x, seen.place.y))
+  bridges = frame.filter(seen => seen.class.starts_with("bridge short "))
+  expect bridges.size == 2 * slits
+  for bridge in bridges {
+    expect bridge.outline.size == 12
+    expect bridge.outline.chunks(2).all(corner => centers.has((corner[0], corner[1])))
+  }
+}
+
 // A loop is known by the pieces of needle that appeared with its latest stitch, one in each view.
 fn expect_the_models_fabric(source: Str) {
   shown = screening.of(source)

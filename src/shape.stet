@@ -150,6 +150,10 @@ fn Cloth.add(edit self, knot: Knot, point: Point) {
     if knot.maneuver != :pick_up { @neighbors[parent].above = at }
   }
 
+  // A wrapped stitch is one along from the row's end, and one row down.
+  diagonal = (1.0 + height * height).sqrt()
+  if knot.wrapped is some(wrapped) { @join(at, wrapped, diagonal, 1.0) }
+
   beside = knot.beside else return
   @join(at, beside, 1.0, 1.0)
   (first, second) = if knot.is_right_side { (beside, at) } else { (at, beside) }
@@ -157,7 +161,6 @@ fn Cloth.add(edit self, knot: Knot, point: Point) {
   @neighbors[second].before = first
 
   // These keep the stitches from leaning.
-  diagonal = (1.0 + height * height).sqrt()
   for (one, other) in [(at, beside), (beside, at)] {
     if @neighbors[other].below != other { @join(one, @neighbors[other].below, diagonal, 0.15) }
   }

@@ -47,6 +47,43 @@ test "the example's heel turns a corner, so that its foot points away from its l
   expect 50.0 < angle < 100.0
 }
 
+const wrapped_heel: Str = embed "../examples/wrapped-heel.knit"
+
+// Each wrap's row ends with the stitch before it, and the wrapped loop was made in an earlier row.
+fn widest_wrap(played: lesson.Lesson, patches: [Patch]) -> F64 {
+  var stitches = List<Size>(), widest = 0.0, wraps = 0
+  for step in played.steps {
+    if step.loop_id is some(id) { stitches.push(id) }
+    if step.maneuver != :wrap_turn { continue }
+    wrapped = stitches.find(played.knitter.fabric.wraps[wraps]) else panic("it was made")
+    widest = max(widest, (patches[stitches.size - 1].center - patches[wrapped].center).length())
+    wraps += 1
+  }
+
+  widest
+}
+
+test "a wrapped heel is a cup that's held shut, whether its wraps are lifted or left" {
+  set_time_limit(120s)
+  sock = wrapped_heel.cut_text("repeat 3\n  Toe").0
+  source = each("{sock}", sock.replace("kw", "k1").replace("pw", "p1"))
+  patches = patches_of(source)
+
+  // A wrap is 1.2 long before it's stretched. With nothing to hold them, the ends gape to 2.4.
+  expect widest_wrap(lesson.play(notation.parse(source)), patches) < 1.5
+
+  // With no flap or gusset, the foot turns less sharply than the other example's.
+  ankle = middle(patches[384..416])
+  leg = ankle - middle(patches[..32])
+  foot = middle(patches.last_items(32)) - middle(patches.last_items(256)[..32])
+  expect 30.0 < leg.normalize_or_zero().dot(foot.normalize_or_zero()).acos().to_degrees() < 100.0
+
+  // The heel's 200 stitches all face away from its inside.
+  heel_rows = patches[432..632]
+  inside = (middle(heel_rows) + ankle) * 0.5
+  expect heel_rows.all(patch => (patch.center - inside).dot(patch.normal()) > 0.0)
+}
+
 // How far the knots of a round are from its middle, at least and at most, as a share of the radius
 // that a circle of them would have. That's measured along their right sides, so it's negative for a
 // knot that faces inward.

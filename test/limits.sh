@@ -23,3 +23,8 @@ test ! -e lesson.svg
 expect_exit 0 'co 50000'
 expect_exit 0 'co 10000, turn x40000'
 expect_exit 0 '(co 1, spare) x24, co 1, turn x49951'
+
+# Thousands of wraps wait at once, while their needle is turned or their loops are slipped.
+expect_exit 0 'co 4000, turn, (w&t, turn, sl1) x4000, turn x33999'
+expect_exit 0 'co 2000, turn, (w&t, turn, w&t, turn, sl1) x2000, (turn, sl to end) x3'
+expect_exit 2 'co 25000, turn, (w&t, turn, kw) x25000'
