@@ -53,9 +53,15 @@ pub fn Knitter.new() -> Knitter {
 // The number of stitches that are still to be worked in this row.
 pub fn Knitter.remaining(self) -> Size { @fabric.needles[@left].size }
 
+// The same needle is in the left hand, and it has only lost loops from its tip.
+pub spec fn Knitter.is_further_along(self, before: Knitter) -> Bool {
+  @left == before.left and @fabric.needles[@left].is_prefix_of(before.fabric.needles[before.left])
+}
+
 // How many wraps wait on a stitch of the left needle, which has `ahead` others before it.
 pub fn Knitter.wraps_on(self, ahead: Int) -> Size {
   require 0 <= ahead < @remaining()
+  claim result == @fabric.wraps.count_of(@fabric.needles[@left].reversed()[ahead])
 
   @fabric.loops[@fabric.needles[@left][@remaining() - 1 - ahead]].wraps
 }
@@ -273,6 +279,9 @@ pub fn Knitter.move(edit self, maneuver: Maneuver) -> Maneuver {
 
   // No loop is made or worked, or changes its needle. Only `w&t` wraps one, and that's the next.
   claim if succeeds { @has_moved_from(old self, maneuver) }
+
+  // `w&t` makes no gap, and closes none.
+  claim if maneuver == :wrap_turn { identical(@gaps, old @gaps) }
 
   // A needle is only added when a spare is wanted, and there's none.
   claim @fabric.needles.size

@@ -208,6 +208,7 @@ spec fn Lesson.used_if_there(
   if not (0 <= reserved <= had) { return true }
   (lacks_wrap or was_worked == (needed <= had - reserved))
     and @knitter.remaining() >= reserved
+    and @knitter.is_further_along(before.knitter)
     and (not was_worked or @knitter.remaining() == had - needed)
 }
 
@@ -333,6 +334,19 @@ fn Lesson.work_until(edit self, action: Action, landmark: Landmark, short_by: In
       and (room < 0 or @knitter.remaining() >= past + short_by)
   }
 
+  // `to wrap` never works or passes a wrapped stitch. Each is still where it was on the left
+  // needle.
+  claim if not fails TooLarge
+      and is_fixed(action)
+      and width(action) > 0
+      and short_by >= 0
+      and landmark == :wrap {
+    every at, id in (old @knitter).fabric.needles[(old @knitter).left] {
+      (old @knitter).fabric.loops[id].wraps == 0
+        or @knitter.fabric.needles[@knitter.left].get(at) == id
+    }
+  }
+
   beyond = match landmark {
     :end => 0
     :gap => @knitter.stitches_past_gap() else fail Stop { cue, trouble: :no_gap }
@@ -357,6 +371,7 @@ fn Lesson.work_until(edit self, action: Action, landmark: Landmark, short_by: In
         invariant @has_left(old self, orders, [Order { task: :down_to(action, reserved), cue }])
         invariant if is_fixed(action) and width(action) > 0 and short_by >= 0 {
           @knitter.remaining() >= reserved
+            and @knitter.is_further_along(old @knitter)
             and (ahead - short_by) - (@knitter.remaining() - reserved) == repeats * width(action)
         }
 
@@ -452,6 +467,7 @@ fn Lesson.work_stitches(edit self, maneuver: Maneuver, count: Int, cue: Cue, res
   claim if fails Stop(stop) { stop.cue == cue and identical(self, old self) }
   claim if succeeds {
     @steps.size == (old @steps).size + count
+      and @knitter.is_further_along(old @knitter)
       and @knitter.remaining() == (old @knitter).remaining() - count * maneuver.takes
   }
 
@@ -474,6 +490,7 @@ fn Lesson.work_stitches(edit self, maneuver: Maneuver, count: Int, cue: Cue, res
     }
 
     invariant @knitter.remaining() == (old @knitter).remaining() - done * maneuver.takes
+    invariant @knitter.is_further_along(old @knitter)
 
     @steps.push(Step { maneuver, loop_id: @knitter.stitch(maneuver), cue })
   }
