@@ -8,6 +8,7 @@ by.
     stet release -o out/sock-heel
     out/sock-heel examples/heel.knit -o out/heel.svg        # a whole small sock
     out/sock-heel examples/flat-heel.knit > out/flat.svg    # just the flap and the turn
+    out/sock-heel examples/wrapped-heel.knit > out/w.svg    # a sock with a wrap-and-turn heel
     echo 'co 2, turn, k2tog' | out/sock-heel --loops        # what became of each loop, as text
 
 Open the picture in a browser. Click or press space to pause, and use the arrow keys or the bar to
@@ -47,16 +48,38 @@ label is just a label, such as `Turn:`, `Repeat row:` or `Heel turn, row 1:`. **
 | `k2tog` `ssk` `p2tog` `ssp` | decrease |
 | `pu 9` | pick up and knit, evenly along the flap's edge that the yarn has reached |
 | `turn` | turn the work, at the end of a row or partway through it |
+| `w&t` | wrap the next stitch, without working it, and turn |
+| `kw` `pw2` | knit or purl a wrapped stitch together with its wraps, which lifts them |
 | `next` | rest the right needle, and go on to the next one around. After casting on, this joins the round |
 | `gather` | go on to the next needle, but keep working onto the same right needle |
 | `spare` | rest the right needle, and carry on with an empty one |
 | `ssk x2` `(k1, p1) x4` `[…] x3` | repeat |
 | `k to end` `(k1, p1) to last 2` | repeat to the end of the left needle, or short of it |
 | `k to gap` `p to 1 before gap` | repeat to the gap that a short row left, or short of it |
+| `k to wrap` `p to 1 before wrap` | repeat to just before the nearest wrapped stitch, or short of that |
 | `repeat 3` … `end` | repeat the lines between |
 
 One `pu` uses up its edge, however few stitches it takes. So `pu 4, spare, pu 4` stops the lesson,
 and on a flat piece `pu 2, pu 2` goes on to the far edge.
+
+### Wraps
+
+`w&t` needs a stitch on the left needle, and leaves no gap. The wrap isn't a loop. It waits on its
+stitch through slips, turns and needle changes, and a stitch may carry two. A third stops the
+lesson, and `to` can't repeat `w&t`.
+
+`kw` and `pw` take counts and repeats as `k` does, and lift all of a stitch's wraps. If any stitch
+that one would work has no wrap, it works none, and the lesson stops. So does `to wrap`, if the left
+needle has no wrapped stitch. Any other way of working a wrapped stitch leaves its wraps in the
+fabric for good, as a garter-stitch heel does.
+
+In the close-up, each waiting wrap is a green collar, and one that's left is a bar. The needles'
+panel has a green tick over a stitch for each waiting wrap. `--loops` lists the wraps after the
+loops, each with the loop that it's around, and the one that this was worked into:
+
+    wrap 1: around 1 (line 2), lifted into 12
+    wrap 2: around 6 (line 3), left under 14
+    wrap 3: around 9 (line 4), waiting
 
 ## What's proved, and what's only tested
 
@@ -79,11 +102,20 @@ Proved:
   only at an instruction that's really reached and could be followed, and that would go past the
   limit that's named. That the command then writes nothing, and answers quickly, is only tested.
 - **Running short.** A run of stitches, such as `k12`, stops the lesson exactly when it needs more
-  than the left needle has, leaving out any that a `to` keeps back. Then none of it is worked. The
+  than the left needle has, leaving out any that a `to` keeps back. The one other cause is a `kw` or
+  `pw` that fits, but would work a stitch with no wrap. Either way, none of it is worked. The
   numbers of stitches that it's said to need and to have are the true ones. Putting them into words,
-  and the reason that's given for any other stop, is only tested.
-- **`to`.** It works exactly when whole repeats fit before its goal, and then it ends just there. It
-  never goes past. `to gap` aims for the nearest open gap. Which gaps are open is only tested.
+  and the reason that's given when `pu`, a needle change or the search for a gap or a wrap stops the
+  lesson, is only tested.
+- **`to`.** It works exactly when whole repeats fit before its goal, unless a `kw` or `pw` in it
+  finds no wrap, and then it ends just there. It never goes past. `to wrap` aims for the nearest
+  wrapped stitch, and never works or passes one. `to gap` aims for the nearest open gap. Which gaps
+  are open is only tested.
+- **Wraps.** Every wrap is around just one loop, and no loop has more than two. A wrap waits exactly
+  as long as its loop is on a needle, and its fate then never changes. `kw` and `pw` lift the wraps
+  of the loop that they work, and any other stitch that works it leaves them. `w&t` wraps the next
+  loop on the left needle, and makes and closes no gap. It's refused exactly when there's no such
+  loop, or that has two wraps. The line that's listed for each wrap is only tested.
 - **`pu`.** It's refused exactly when the left needle has stitches, or the edge is too short. Each
   stitch goes through a different loop of the edge, evenly spaced and in order, and never through
   one that's on a needle. Which loops make up the edge, and so how long it is, is only tested.
@@ -108,14 +140,17 @@ Only tested:
 - **Reading the notation,** including damaged directions, which labels are refused, and the words of
   each message.
 - **The picture,** against the same model. After every step of a small sock and of made-up lessons,
-  the close-up has the right loops and gaps in order, the rack has each needle's count, and the
-  overview has each live loop on its own needle. In made-up lessons, each step lights its own
-  instruction. The first use of each of the fifteen maneuvers is acted out and explained. These
-  tests play the SVG in a small viewer of their own, and not in a browser.
+  the close-up has the right loops, gaps, collars and bars in order, the rack has each needle's
+  count and its wraps on the right stitches, and the overview has each live loop on its own needle.
+  In made-up lessons, each step lights its own instruction. The first use of each of the eighteen
+  maneuvers is acted out and explained. These tests play the SVG in a small viewer of their own, and
+  not in a browser.
 - **Which side is the right side,** in the close-up's words at every step of made-up lessons, and on
   the outside of tubes that are joined after flat or short rows.
 - That the fabric settles into a tube or a heel, even if it's begun flat, that a row has one color,
   and that an adult's sock is drawn as well-formed XML.
+- That the example's wrapped heel is a cup, with each row's end held to the stitch that it wrapped,
+  and that the slit beside a wrap is filled in.
 - That a cuff of one to three rounds, and of four to 80 stitches, is an open, level ring. One that
   gains or loses stitches may be ruffled, and only its last round is measured.
 - The command's files and exit codes, with faults in reading and writing.
