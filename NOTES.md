@@ -1,15 +1,17 @@
 # Notes
 
 ## Open questions
-- Should a label such as `W&T, row 1:` or `PW, row 1:` still be a label? It now begins with a whole
-  instruction and a comma, so it's refused, as `Turn, row 1:` is. It used to be accepted.
+- With `--from`, should a maneuver be slow if the skipped steps have already used it? The ticket
+  doesn't say. By rule 3 it is, since the class hasn't met it, so a picture that opens at the heel
+  still explains the knit stitch, for six seconds.
 
 ## Rules that must always hold
 1. Every loop is on exactly one needle, or was worked into one later stitch, or was bound off. It's
    never two of those, and never none.
 2. A stitch is pulled through the loops that were next on the left needle, and through no others. A
    picked-up stitch is pulled through one loop of a flap's edge.
-3. The first time I meet a maneuver, it's shown slowly, even in the middle of a repeat.
+3. The first time I meet a maneuver, it's shown slowly, even in the middle of a repeat. A step
+   that `--from` skips isn't a meeting.
 4. A row that needs more stitches than remain stops the lesson at that instruction. I see all that
    came before it, and nothing after. A row that has enough is never said to be short.
 5. The picture shows what the directions did: the same loops, on the same needles, in that order,
@@ -20,6 +22,9 @@
 8. Every wrap is around just one loop, and is waiting, lifted or left. It waits exactly as long as
    that loop is on a needle, and its fate then never changes.
 9. `to wrap` never works or passes a wrapped stitch.
+10. `--from` never changes what is knitted, or where the lesson stops.
+11. With `--from`, the picture opens with the loops and wraps that the earlier steps left, on the
+    same needles and in the same order.
 
 ## Other rules
 - The stitches that "remain" are those on the left needle. A row never spills onto the next needle
@@ -63,6 +68,7 @@
 - Case doesn't matter in the notation. A `title:` line has no comment, so a title may hold a #.
 - A label is refused if any digit follows its `repeat`, even in `Repeat 2nd row:`. One that begins
   with what couldn't be read as an instruction, as `k0, Row 2:` does, is just a label.
+- `W&T, row 1:` and `PW, row 1:` are refused as labels, as `Turn, row 1:` is.
 - Counts are at least 1. Brackets or repeats nested more than about 1,000 deep are refused.
 - In a lesson that joins a round, the right side is the one that faces you at the join, from the
   first step on. Otherwise it's the one that faces you as you begin to cast on.
@@ -72,3 +78,8 @@
 - The overview draws each stitch where it will lie in the finished fabric, so its needles bend.
 - A cuff of one to three rounds, of up to 80 stitches, is drawn as an open, level ring.
 - `--out` may not name the file of directions, even if standard input is redirected from it.
+- For `--from`, a `to` that works nothing counts as a step, as it does for the limit. So its line
+  starts on a repeat's first pass, even if it only has stitches to work on a later one.
+- `--from` a repeat's `end`, or a comment just above that, starts after the repeat's last pass.
+- With `--from`, repeats gather speed from the new start, and the recap and the bar's marks have
+  only the maneuvers that were shown. A picture with no step left to play has no bar.
