@@ -24,6 +24,10 @@ fn expect_to_match_the_model(source: Str) {
   expect knitter.fabric.loops.map(made => (made.through.reversed(), made.fate))
     == List.filled_by(expected.made.size, id => (expected.made[id].through, expected.fate(id)))
   expect listing.describe(pattern, played) == expected.listing(pattern)
+
+  for line in 1..=source.lines().size {
+    expect played.steps_before(pattern, line) == expected.done_before(pattern, line)
+  }
 }
 
 // What `--loops` should say.

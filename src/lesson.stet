@@ -64,6 +64,9 @@ pub data Scene {
   is_right_side: Bool,
 }
 
+// A `to` that worked nothing, and how many steps came before it.
+data Idle { row: Size, steps_before: Size }
+
 pub data Stop { cue: Cue, trouble: Trouble }
 
 spec fn Stop.lacks_wrap(self) -> Bool { @trouble is :nothing_to_lift(_) }
@@ -81,6 +84,7 @@ pub type Lesson {
   pub readonly steps: List<Step> = [],
   pub readonly scenes: List<Scene> = [],
   pub readonly stop: Stop? = none,
+  idle: List<Idle> = [],
   size: Size = 0,  // This counts the steps, and each `to` that worked nothing.
   // These are only for the claims: the directions written out, and each stage in reading them.
   orders: ProofOnly<List<Order>>,
@@ -150,6 +154,14 @@ pub fn Lesson.join(self) -> Size? {
   }
 
   none
+}
+
+// How many steps come before the first that's from this line or a later one, which is all of them
+// if there's none. A `to` that worked nothing counts, or its line could miss a repeat's first pass.
+pub fn Lesson.steps_before(self, pattern: Pattern, line: Int) -> Size {
+  step = @steps.find_where(step => pattern.rows[step.cue.row].line >= line) else @steps.size
+  idle = @idle.first_where(idle => pattern.rows[idle.row].line >= line)
+  min(step, idle?.steps_before else step)
 }
 
 // The stages are a reading of the orders, and the last of them is how the lesson stands.
@@ -358,7 +370,11 @@ fn Lesson.work_until(edit self, action: Action, landmark: Landmark, short_by: In
     fail Stop { cue, trouble: :too_few(short_by, ahead, beyond) }
   }
 
-  if ahead == short_by { @grow(1, cue) }
+  if ahead == short_by {
+    @grow(1, cue)
+    @idle.push(Idle { row: cue.row, steps_before: @steps.size })
+  }
+
   @tick_off()
   reserved = beyond + short_by
   match action {

@@ -47,6 +47,7 @@ pub data Model {
   made: List<Made> = [],
   moments: List<Moment> = [],
   counted: List<Cue> = [],  // There's one for each step, and for each `to` that worked nothing.
+  reached: Map<Size, Int> = Map(),  // How many steps had been done when each row was first read.
   stop: Stop? = none,
 }
 
@@ -57,6 +58,15 @@ pub fn of(pattern: Pattern) -> Model {
 }
 
 pub fn Model.needles(self) -> List<Needle> { [@left] + @resting() + [@right] }
+
+// How many steps are done before the knitter first reads this line or a later one.
+pub fn Model.done_before(self, pattern: Pattern, line: Int) -> Int {
+  for row, done in @reached {
+    if pattern.rows[row].line >= line { return done }
+  }
+
+  @moments.size
+}
 
 fn Model.resting(self) -> List<Needle> {
   @between.filter_map(piece => if piece is :needle(needle) { needle } else { none })
@@ -69,8 +79,11 @@ pub fn Model.play(edit self, pattern: Pattern) {
 fn Model.read(edit self, pattern: Pattern, blocks: [Block], pass: Pass?) {
   for block in blocks {
     match block {
-      :row(row) => for instruction in pattern.rows[row].instructions {
-        @follow(instruction, Cue { row, span: instruction.span, pass }, 0)
+      :row(row) => {
+        if not @reached.has(row) { @reached[row] = @moments.size }
+        for instruction in pattern.rows[row].instructions {
+          @follow(instruction, Cue { row, span: instruction.span, pass }, 0)
+        }
       }
       :repeat(count, inner) => for done in 0..count {
         @read(pattern, inner, Pass { number: done + 1, of: count })
