@@ -39,7 +39,7 @@ fn pace_badge(beats: [Beat]) -> Text {
   for beat in beats {
     slides.show(beat.start, match beat.pace {
       :slow => label("note end", 564, 26, "Slowly, the first time")
-      :steady => ""
+      :steady | :skipped => ""
       :quick => label("note end", 564, 26, "Repeating »")
     })
   }

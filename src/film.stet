@@ -13,8 +13,9 @@ const style: Str = embed "film.css"
 const shapes: Str = embed "shapes.svg"
 const controls: Str = embed "controls.js"
 
-pub fn draw(pattern: Pattern, lesson: Lesson) -> Text {
-  beats = pacing.schedule(lesson.steps)
+// The picture opens at `from_line` of the directions, with the steps before that already done.
+pub fn draw(pattern: Pattern, lesson: Lesson, from_line: Int = 1) -> Text {
+  beats = pacing.schedule(lesson.steps, lesson.steps_before(pattern, from_line))
   loop_looks = looks.of_loops(lesson)
   end = if beats.last() is some(beat) { beat.end() } else { 0 }
   [
@@ -43,7 +44,7 @@ fn heading(title: Str) -> Text {
 
 // A progress bar, with a mark where each new maneuver begins.
 fn timeline(beats: [Beat], end: Int) -> Text {
-  if beats.is_empty() { return "<g id='seek' data-seconds='0'/><g id='hint'/>" }
+  if end == 0 { return "<g id='seek' data-seconds='0'/><g id='hint'/>" }
 
   var text = "<rect class='track' x='24' y='777' width='1232' height='6' rx='3'/>"
     + "<rect class='progress' x='24' y='777' width='1232' height='6' rx='3'>"

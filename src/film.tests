@@ -1,15 +1,48 @@
 import ./lesson
 import ./listing
 import ./notation
-import ./viewer { film_of }
+import ./viewer { film_of, long_after, words }
 
 test "the timeline is as long as the lesson, and marks each new maneuver" {
   film = film_of("co 1, turn, k1, turn")
   expect film.contains("data-seconds='18.9'") and film.contains("dur='18900ms'")
-  expect film.split_text("<circle class='new-mark' cx='")
-      .list()[1..]
-      .map(rest => "{rest.cut('\'').0}")
-    == ["24", "415", "806"]
+  expect new_marks(film) == ["24", "415", "806"]
+}
+
+fn new_marks(film: Str) -> List<Text> {
+  film.split_text("<circle class='new-mark' cx='").list()[1..].map(rest => "{rest.cut('\'').0}")
+}
+
+test "the timeline counts from the line that the picture starts at" {
+  film = film_of("co 1, turn, p1\nturn, k1, turn", 2)
+  expect film.contains("data-seconds='12.9'") and film.contains("dur='12900ms'")
+  expect new_marks(film) == ["24", "597"]
+}
+
+test "with no step left to play, the picture is just its last frame" {
+  source = "co 3, turn, k2, w&t, sl1\n{each("k5\np3", "k to last 1\nk to last 1")}"
+  (whole, still) = (film_of(source), film_of(source, each(2, 3)))
+  expect not still.contains("<set") and not still.contains("<animate")
+  expect still.contains("data-seconds='0'")
+  for id in ["directions", "hands", "commentary", "fabric", "rack"] {
+    expect looks_at(still, id, 0) == looks_at(whole, id, long_after)
+  }
+}
+
+// Each thing in a panel that isn't hidden, whichever element draws it.
+fn looks_at(film: Str, id: Str, time: Int) -> List<viewer.Seen> {
+  viewer.panel(film, id).at(F64(time)).map(seen => viewer.Seen { ..seen, serial: 0 })
+}
+
+test "a later start says what it has shown, but counts the whole lesson" {
+  source = "co 3, turn\nrepeat 2\nk1, w&t\np1, turn\nend"
+  film = film_of(source, 4)
+  expect words(film, "directions", 0) == "p1|, turn|line 4, repeat 1 of 2"
+  expect words(film, "commentary", 0).starts_with("New: Purl|")
+  expect words(film, "directions", 12_000) == "k1|, w&t|line 3, repeat 2 of 2"
+  expect words(film, "commentary", 24_000)
+    == "You know these now|✓ Purl|✓ Turn|✓ Knit|✓ Wrap and turn"
+  expect words(film, "commentary", long_after) == words(film_of(source), "commentary", long_after)
 }
 
 table Phrase  | text: Str {
@@ -54,7 +87,7 @@ test "damaged directions are refused or played, with no panic" (position: u16, n
   pattern = notation.parse(input.utf8_lossy()) catch _ { return }
   played = lesson.play(pattern)
   _ = listing.describe(pattern, played)
-  _ = captions.directions(pattern, played, pacing.schedule(played.steps), 0)
+  _ = captions.directions(pattern, played, pacing.schedule(played.steps, 0), 0)
   _ = played.stop.map(stop => stop.message(pattern))
 }
 

@@ -2,8 +2,9 @@
 import ./lesson { Scene, Step }
 import ./maneuvers { Maneuver }
 
-// `slow` introduces a maneuver, `steady` is an instruction's first step, and `quick` is a repeat.
-pub type Pace = slow | steady | quick
+// `slow` introduces a maneuver, `steady` is an instruction's first step, and `quick` is a repeat. A
+// `skipped` step is already done when the picture opens, and nothing else changes at time 0.
+pub type Pace = slow | steady | quick | skipped
 
 pub data Beat { pace: Pace, start: Int, length: Int }
 
@@ -40,15 +41,28 @@ pub fn scene_start(scene: Scene, steps: [Step], beats: [Beat]) -> Int {
 
 const slow_length = 6000
 
-pub fn schedule(steps: [Step]) -> List<Beat> {
+// The picture opens at the step `first`, and goes by only what it has shown since then.
+pub fn schedule(steps: [Step], first: Size) -> List<Beat> {
   claim result.size == steps.size
 
-  // The first use of each maneuver is slow, and nothing else is.
-  claim every at, beat in result { (beat.pace == :slow) == is_first_use(steps, at) }
-
-  // There's time to follow a new maneuver, nobody waits for an old one, and no step is skipped.
+  // The earlier steps take no time, and the picture opens as the next one starts.
+  claim every at, beat in result { (beat.pace == :skipped) == (at < first) }
   claim every at, beat in result {
-    if is_first_use(steps, at) { beat.length >= 5000 } else { 50 <= beat.length <= 1000 }
+    (at >= first or beat.length == 0) and (at > first or beat.start == 0)
+  }
+
+  // The first use that's shown of each maneuver is slow, and nothing else is.
+  claim every at, beat in result { (beat.pace == :slow) == is_first_use(steps, first, at) }
+
+  // From there on, there's time to follow a new maneuver, nobody waits for an old one, and no step
+  // is skipped.
+  claim every at, beat in result {
+    at < first
+      or if is_first_use(steps, first, at) {
+        beat.length >= 5000
+      } else {
+        50 <= beat.length <= 1000
+      }
   }
 
   // Each step starts as the one before it ends, so none is cut short.
@@ -59,7 +73,12 @@ pub fn schedule(steps: [Step]) -> List<Beat> {
   var beats = List<Beat>(), known = Set<Maneuver>(), plays = Map<(Size, Size), Size>()
   for at, step in steps {
     invariant every maneuver: Maneuver {
-      known.has(maneuver) == any earlier in 0..at { steps[earlier].maneuver == maneuver }
+      known.has(maneuver) == any earlier in first..at { steps[earlier].maneuver == maneuver }
+    }
+
+    if at < first {
+      beats.push(Beat { pace: :skipped, start: 0, length: 0 })
+      continue
     }
 
     instruction = (step.cue.row, step.cue.span.from)
@@ -82,8 +101,9 @@ pub fn schedule(steps: [Step]) -> List<Beat> {
   beats
 }
 
-spec fn is_first_use(steps: [Step], at: Int) -> Bool {
-  0 <= at < steps.size and every earlier in 0..at { steps[earlier].maneuver != steps[at].maneuver }
+spec fn is_first_use(steps: [Step], first: Size, at: Int) -> Bool {
+  first <= at < steps.size
+    and every earlier in first..at { steps[earlier].maneuver != steps[at].maneuver }
 }
 
 // An instruction speeds up as it repeats. Moves and decreases stay slow enough to be noticed.

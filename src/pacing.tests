@@ -1,9 +1,13 @@
 import ./lesson
 import ./notation
 
-fn beats_of(source: Str) -> List<Beat> { schedule(lesson.play(notation.parse(source)).steps) }
+fn beats_of(source: Str, first: Size = 0) -> List<Beat> {
+  schedule(lesson.play(notation.parse(source)).steps, first)
+}
 
-fn paces(source: Str) -> Text { beats_of(source).map(beat => beat.pace.name).join(" ") }
+fn paces(source: Str, first: Size = 0) -> Text {
+  beats_of(source, first).map(beat => beat.pace.name).join(" ")
+}
 
 expect paces("co 3, turn, k2, k1") == "slow quick quick slow slow quick steady"
 
@@ -25,3 +29,9 @@ test "a repeat gathers speed" {
 }
 
 expect beats_of("k1") == []
+
+test "skipped steps take no time, and don't count as having shown a maneuver or an instruction" {
+  source = "co 1\nrepeat 2\nturn, k1\nturn, k1\nend"
+  expect paces(source, 3) == "skipped skipped skipped slow slow steady steady quick quick"
+  expect beats_of(source, 3)[..5].map(beat => beat.end()) == [0, 0, 0, 6000, 12_000]
+}

@@ -13,7 +13,7 @@ pub fn of(source: Str) -> Screening {
   Screening {
     pattern,
     film: film_of(source),
-    beats: pacing.schedule(lesson.play(pattern).steps),
+    beats: pacing.schedule(lesson.play(pattern).steps, 0),
     model: model.of(pattern),
   }
 }

@@ -60,11 +60,12 @@ pub type Track { keys: List<(Int, Text)> }
 
 pub fn Track.new(time: Int, value: Str) -> Track { Track { keys: [(time, value)] } }
 
-// Glides have to be added in order.
+// Glides have to be added in order. One that's over by time 0 just sets the value to open with.
 pub fn Track.glide(edit self, from: Int, until: Int, value: Str) {
   (last_time, last_value) = @keys[@keys.size - 1]
   if from < last_time or until < from { panic("a track's glides are in order") }
   if from > last_time { @keys.push((from, last_value)) }
+  if until == 0 { @keys.clear() }
   @keys.push((until, value))
 }
 
@@ -114,4 +115,13 @@ test "a track holds still between its glides, and rests at its last value" {
   expect track.around("translate", "x")
     == "<g transform='translate(7)'><animateTransform attributeName='transform' type='translate' "
       + "begin='100ms' dur='200ms' keyTimes='0.000000;0.250000;1.000000' values='0;0;7'/>x</g>"
+}
+
+test "glides that are over when the picture opens aren't played" {
+  var track = Track(0, "1")
+  track.glide(0, 0, "2")
+  track.glide(0, 0, "3")
+  expect track.fading("x") == "<g opacity='3'>x</g>"
+  track.glide(0, 100, "4")
+  expect track.fading("x").contains("keyTimes='0.000000;1.000000' values='3;4'")
 }

@@ -82,7 +82,8 @@ fn Run.grow(edit self, loops: Int, is_at_left: Bool, time: Int) {
     @end += loops
   } else if loops != 0 {
     @first -= loops
-    @slide.glide(time, time + slide_length, "{-@first}")
+    until = if time == 0 { 0 } else { time + slide_length }  // A skipped step takes no time.
+    @slide.glide(time, until, "{-@first}")
   }
 }
 

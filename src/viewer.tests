@@ -5,9 +5,9 @@ import ./film
 import ./lesson
 import ./notation
 
-pub fn film_of(source: Str) -> Text {
+pub fn film_of(source: Str, from_line: Int = 1) -> Text {
   pattern = notation.parse(source)
-  film.draw(pattern, lesson.play(pattern))
+  film.draw(pattern, lesson.play(pattern), from_line)
 }
 
 pub const long_after = 1_000_000_000
