@@ -56,9 +56,11 @@ test "each step lights its own instruction, and a stop marks its own once they'r
   seed: u64,
 ) {
   set_time_limit(120s)
-  shown = screening.of(teacher.directions(seed, 20))
+  source = teacher.directions(seed, 20)
+  shown = screening.of(source, each(1, screening.later_line(source, seed)))
   rows = panel(shown.film, "directions")
   for (at, time) in shown.pauses() {
+    if time == 0.0 { continue }  // By the opening, the next step's instruction is lit.
     stop = if time < F64(long_after) { none } else { shown.model.stop }
     cue = stop?.cue else shown.model.moments[at].cue
     row = shown.pattern.rows[cue.row]

@@ -163,8 +163,8 @@ fn needle_place(degrees: F64) -> Place {
   Place { a: cos, b: sin, c: -sin, d: cos, x: 290.0, y: 160.0 }
 }
 
-fn expect_the_models_hands(source: Str) {
-  shown = screening.of(source)
+fn expect_the_models_hands(source: Str, from_line: Int = 1) {
+  shown = screening.of(source, from_line)
   hands = panel(shown.film, "hands")
   (left, right) = (needle_place(-10.0), needle_place(10.0))
   for (at, time) in shown.pauses() {
@@ -181,10 +181,13 @@ fn expect_the_models_hands(source: Str) {
         or (rounded(on_right.1) == 0 and on_right.0 > 1.0)
     }
 
-    // A flap's edge takes the empty left needle's place until the next move.
-    is_picking_up = shown.model.moments[..at + 1].last_where(
-      earlier => earlier.maneuver == :pick_up or earlier.loop_id is none
-    )?.maneuver == :pick_up
+    // A flap's edge takes the empty left needle's place until the next move. At the opening, the
+    // first step to be played has just begun.
+    opens_picking_up = time == 0.0 and shown.model.moments.get(at + 1)?.maneuver == :pick_up
+    is_picking_up = opens_picking_up
+      or shown.model.moments[..at + 1].last_where(
+        earlier => earlier.maneuver == :pick_up or earlier.loop_id is none
+      )?.maneuver == :pick_up
     var needles = [("right-needle", held[1].id, right)] + List<(Str, Size, Place)>()
     if not is_picking_up { needles.insert(0, ("left-needle", held[0].id, left)) }
     drawn = frame.filter(seen => seen.name.ends_with("-needle"))
@@ -219,6 +222,18 @@ test "after every step of any lesson, each hand has the model's loops and gaps, 
 ) {
   set_time_limit(120s)
   expect_the_models_hands(teacher.directions(seed, 30))
+}
+
+test "from any line of a heel, each hand opens as the model left it, and goes on as it does" {
+  set_time_limit(120s)
+  source = each(small_sock, wrapped_heel)
+  expect_the_models_hands(source, each(2..=source.lines().size))
+}
+
+test "from a later line of any lesson, each hand opens as the model left it" (seed: u64) {
+  set_time_limit(120s)
+  source = teacher.directions(seed, 30)
+  expect_the_models_hands(source, screening.later_line(source, seed))
 }
 
 test "only working across from one edge to the other joins a round, and only the first time" {

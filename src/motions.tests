@@ -158,11 +158,12 @@ fn Clip.expect_a_move(self) {
 }
 
 // Returns the maneuvers that were acted out.
-fn expect_first_uses_acted_out(source: Str) -> Set<Maneuver> {
-  shown = screening.of(source)
+fn expect_first_uses_acted_out(source: Str, from_line: Int = 1) -> Set<Maneuver> {
+  shown = screening.of(source, from_line)
   (hands, commentary) = (panel(shown.film, "hands"), panel(shown.film, "commentary"))
   var met = Set<Maneuver>()
-  for at, moment in shown.model.moments {
+  for at in shown.first..shown.beats.size {
+    moment = shown.model.moments[at]
     clip = Clip { hands, maneuver: moment.maneuver, beat: shown.beats[at] }
     is_new = met.add(moment.maneuver)
     expect words_in(clip.frame(40)).ends_with("|Slowly, the first time") == is_new
@@ -201,4 +202,12 @@ test "each of the eighteen maneuvers is acted out and explained in its slow beat
 test "a first use is acted out wherever it comes, even in the middle of a repeat" (seed: u64) {
   set_time_limit(120s)
   _ = expect_first_uses_acted_out(teacher.directions(seed, 20))
+}
+
+test "from a later line, the first use that's shown is acted out, whatever was skipped" (
+  seed: u64,
+) {
+  set_time_limit(120s)
+  source = teacher.directions(seed, 20)
+  _ = expect_first_uses_acted_out(source, screening.later_line(source, seed))
 }

@@ -137,3 +137,30 @@ test "after every step of any lesson, each live loop has its own needle through 
   set_time_limit(120s)
   expect_the_models_fabric(teacher.directions(seed, 30))
 }
+
+// The ring sets off toward a quick stitch early, so it depends on the pace, and is left out.
+fn fabric_at(fabric: viewer.Panel, time: F64) -> List<Seen> {
+  fabric.at(time).filter(seen => seen.class != "pointer").map(seen => Seen { ..seen, serial: 0 })
+}
+
+fn expect_the_whole_films_fabric(source: Str, from_line: Int) {
+  (whole, later) = (screening.of(source), screening.of(source, from_line))
+  (expected, fabric) = (panel(whole.film, "fabric"), panel(later.film, "fabric"))
+  for (at, time) in later.pauses() {
+    expect fabric_at(fabric, time) == fabric_at(expected, F64(whole.beats[at].end()) - 0.01)
+  }
+}
+
+test "from any line of a heel, the fabric is what the whole picture has after the same step" {
+  set_time_limit(120s)
+  source = each(small_sock, screening.wrapped_heel)
+  expect_the_whole_films_fabric(source, each(2..=source.lines().size))
+}
+
+test "from a later line of any lesson, the fabric is what the whole picture has after the same step" (
+  seed: u64,
+) {
+  set_time_limit(120s)
+  source = teacher.directions(seed, 30)
+  expect_the_whole_films_fabric(source, screening.later_line(source, seed))
+}

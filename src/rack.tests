@@ -26,13 +26,16 @@ fn ticks_over(frame: [Seen], strokes: Seen) -> List<Int> {
   List.filled_by(rounded(length / (dash + space)), at => [0, -6].count(y => ticks.has((at, y))))
 }
 
-fn expect_the_models_needles(source: Str) {
-  shown = screening.of(source)
+fn expect_the_models_needles(source: Str, from_line: Int = 1) {
+  shown = screening.of(source, from_line)
   rack = panel(shown.film, "rack")
-  var needles_used = 2
   for (at, time) in shown.pauses() {
     ring = shown.model.moments[at].needles
-    for needle in ring { needles_used = max(needles_used, needle.id + 1) }
+    var needles_used = 2
+    for moment in shown.model.moments[..at + 1] {
+      for needle in moment.needles { needles_used = max(needles_used, needle.id + 1) }
+    }
+
     frame = rack.at(time)
     labels = frame.filter(seen => seen.name == "words")
     strokes = frame.filter(seen => seen.class == "strokes")
@@ -80,4 +83,18 @@ test "after every step of any lesson, each lettered needle has the model's count
 ) {
   set_time_limit(120s)
   expect_the_models_needles(teacher.directions(seed, 30))
+}
+
+test "from any line of a heel, the needles open with the model's counts and wraps" {
+  set_time_limit(120s)
+  source = each(small_sock, wrapped_heel)
+  expect_the_models_needles(source, each(2..=source.lines().size))
+}
+
+test "from a later line of any lesson, the needles open with the model's counts and wraps" (
+  seed: u64,
+) {
+  set_time_limit(120s)
+  source = teacher.directions(seed, 30)
+  expect_the_models_needles(source, screening.later_line(source, seed))
 }
