@@ -1,4 +1,4 @@
-// sock-heel [FILE] [-o OUT] [--loops]
+// sock-heel [FILE] [-o OUT] [--from LINE] [--loops]
 import cli
 import io
 import system
@@ -11,10 +11,13 @@ import ./notation
 data Options {
   file: cli.File?,  // the directions, or standard input if there's no file
   out: cli.File?,   // save to this file instead of printing
+  from: Line = 1,   // start the picture at this line, with the earlier steps already done
   loops: Bool,      // list what became of each loop, in place of the picture
 }
 
-Options is cli.Cli { file as "FILE", out as "-o --out" }
+type Line = Int where it >= 1
+
+Options is cli.Cli { file as "FILE", out as "-o --out", from as "--from LINE" }
 
 // The ways that a run can fail. Each one holds the message for the user.
 type Failure = stopped(Text) | bad_input(Text) | write_failed(Text)
@@ -48,6 +51,11 @@ fn run(options: Options) {
     fail Failure.bad_input("line {mistake.line}, column {mistake.column}: {mistake.message}")
   }
 
+  last_line = pattern.rows[pattern.rows.size - 1].line
+  if options.from > last_line {
+    fail Failure.bad_input("--from can't be past line {last_line}, the last with an instruction")
+  }
+
   // A lesson that stops is still written, as far as it got.
   played = lesson.play(pattern) catch refusal {
     line = pattern.rows[refusal.cue.row].line
@@ -57,7 +65,7 @@ fn run(options: Options) {
   output = if options.loops {
     listing.describe(pattern, played)
   } else {
-    film.draw(pattern, played)
+    film.draw(pattern, played, options.from)
   }
 
   io.save_or_print(options.out?.path(), add => add(output)) catch e { fail unwritable(e) }

@@ -1,5 +1,6 @@
 #!/bin/sh
-# Draws an adult's sock, with over 9,000 stitches, and checks that the picture is well-formed XML.
+# Draws an adult's sock, with over 9,000 stitches, whole and from its heel, and checks that the
+# pictures are well-formed XML.
 set -eu
 
 cat > sock.knit <<'END'
@@ -48,4 +49,9 @@ if grep -q NaN sock.svg; then
   exit 1
 fi
 
-python3 -c 'import xml.parsers.expat as e; e.ParserCreate().ParseFile(open("sock.svg", "rb"))'
+"$PROGRAM" sock.knit --from 9 -o heel.svg
+grep -q 'Still on the needles: 20' heel.svg
+
+for picture in sock.svg heel.svg; do
+  python3 -c 'import sys, xml.parsers.expat as e; e.ParserCreate().ParseFile(sys.stdin.buffer)' < $picture
+done

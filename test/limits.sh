@@ -5,7 +5,7 @@ set -eu
 # Each takes two seconds at most, but the time limit allows for a busy machine.
 expect_exit() {
   code=0
-  echo "$2" | timeout 30 "$PROGRAM" -o lesson.svg 2> err || code=$?
+  printf '%b\n' "$2" | timeout 30 "$PROGRAM" ${3-} -o lesson.svg 2> err || code=$?
   if [ "$code" != "$1" ]; then
     echo "$2: expected exit code $1, but got $code: $(cat err)"
     exit 1
@@ -28,3 +28,7 @@ expect_exit 0 '(co 1, spare) x24, co 1, turn x49951'
 expect_exit 0 'co 4000, turn, (w&t, turn, sl1) x4000, turn x33999'
 expect_exit 0 'co 2000, turn, (w&t, turn, w&t, turn, sl1) x2000, (turn, sl to end) x3'
 expect_exit 2 'co 25000, turn, (w&t, turn, kw) x25000'
+
+# Nearly all of the steps are skipped.
+expect_exit 0 'co 49999\nco 1' --from=2
+expect_exit 0 'co 4000, turn, (w&t, turn, sl1) x4000, turn x33998\nturn' --from=2

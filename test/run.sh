@@ -22,6 +22,10 @@ printf 'co 2, turn\nk2tog\n' > in
 expect_exit 0 "$PROGRAM" in --loops -o saved
 expect_text saved 'loop 3: k2tog through 1 2'
 
+# The value of --from isn't taken for the file, wherever it comes.
+expect_exit 0 "$PROGRAM" --from 2 in -o saved
+expect_text saved "data-seconds='6'"
+
 # The directions aren't overwritten, however they're given and whatever --out calls them.
 cp in original
 ln -s in link
@@ -56,3 +60,4 @@ expect_text err 'no such file or folder'
 
 expect_exit 0 "$PROGRAM" --help
 expect_text out usage
+expect_text out '--from LINE'
