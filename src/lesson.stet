@@ -159,6 +159,17 @@ pub fn Lesson.join(self) -> Size? {
 // How many steps come before the first that's from this line or a later one, which is all of them
 // if there's none. A `to` that worked nothing counts, or its line could miss a repeat's first pass.
 pub fn Lesson.steps_before(self, pattern: Pattern, line: Int) -> Size {
+  // No step from that line or a later one is ever skipped.
+  claim result <= @steps.size
+  claim every step in @steps[..result] { pattern.rows[step.cue.row].line < line }
+
+  // The start is at such a step, or where such a `to` was noted, unless no step is left.
+  claim result == @steps.size
+    or pattern.rows[@steps[result].cue.row].line >= line
+    or any idle in @idle {
+      idle.steps_before == result and pattern.rows.get(idle.row) is some(row) and row.line >= line
+    }
+
   step = @steps.find_where(step => pattern.rows[step.cue.row].line >= line) else @steps.size
   idle = @idle.first_where(idle => pattern.rows[idle.row].line >= line)
   min(step, idle?.steps_before else step)

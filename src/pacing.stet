@@ -65,6 +65,13 @@ pub fn schedule(steps: [Step], first: Size) -> List<Beat> {
       }
   }
 
+  // I never see a maneuver hurried before I've seen it slowly.
+  claim every at, beat in result {
+    beat.length == 0 or any shown in 0..at + 1 {
+      steps[shown].maneuver == steps[at].maneuver and result[shown].length >= 5000
+    }
+  }
+
   // Each step starts as the one before it ends, so none is cut short.
   claim every at in 1..result.size {
     result[at].start == result[at - 1].start + result[at - 1].length
