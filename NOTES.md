@@ -83,3 +83,5 @@
 - `--from` a repeat's `end`, or a comment just above that, starts after the repeat's last pass.
 - With `--from`, repeats gather speed from the new start, and the recap and the bar's marks have
   only the maneuvers that were shown. A picture with no step left to play has no bar.
+- If `--from` starts at a `pu`, the close-up opens with the flap's edge in the empty left needle's
+  place, as the whole picture has it at that step.

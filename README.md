@@ -9,6 +9,7 @@ by.
     out/sock-heel examples/heel.knit -o out/heel.svg        # a whole small sock
     out/sock-heel examples/flat-heel.knit > out/flat.svg    # just the flap and the turn
     out/sock-heel examples/wrapped-heel.knit > out/w.svg    # a sock with a wrap-and-turn heel
+    out/sock-heel examples/heel.knit --from 13 > out/h.svg  # the first sock, from its heel flap on
     echo 'co 2, turn, k2tog' | out/sock-heel --loops        # what became of each loop, as text
 
 Open the picture in a browser. Click or press space to pause, and use the arrow keys or the bar to
@@ -17,13 +18,27 @@ with no controls. A lesson-sized sock plays best. An adult's, of 9,000 stitches,
 that's slow to open and plays jerkily.
 
 It exits with 0 if the lesson finishes. If an instruction can't be followed, it still writes the
-lesson as far as that, says why, and exits with 1. It exits with 2 if the directions can't be read,
-and 3 if the output can't be written.
+lesson as far as that, says why, and exits with 1. It exits with 2 if the directions can't be read
+or an option is wrong, and 3 if the output can't be written.
 
 A lesson may have **50,000 steps and 26 needles.** Each stitch, turn and needle change is a step,
 and a `to` that works nothing counts as one. Directions that would go past either limit are refused
 with exit code 2, and nothing is written. Only what would be played counts, so `k99999` with ten
 stitches left just stops the lesson.
+
+## Starting at a given line
+
+`--from LINE` opens the picture at the first step that comes from that line or a later one. Lines
+are numbered from 1, as in a stop's message, so LINE may be a comment, a blank line or a `repeat`. A
+line inside a repeat starts on its first pass, and later passes play in full.
+
+The earlier steps are already done and take no time, so the bar and `#at=` count from the new start.
+Each maneuver is acted out slowly the first time that it's shown, even if a skipped step used it. If
+no step is left to play, as when the lesson stops sooner, the picture is just its last frame.
+
+The closing counts, the limits, a stop's message and exit code, and `--loops` all still cover the
+whole lesson. LINE must be a whole number, from 1 to the last line that holds an instruction, which
+a closing `end` doesn't. Anything else is refused with exit code 2, and nothing is written.
 
 ## The notation
 
@@ -122,9 +137,13 @@ Proved:
 - **Turns and needle changes.** None makes or works a loop, or moves one to another needle. Which
   needles are in the hands afterward, and the order of the needles and of the loops on them, is only
   tested.
-- **Pace.** In the schedule of steps, the first use of each maneuver lasts at least five seconds,
-  every other step lasts from a twentieth of a second to one second, and each starts as the last one
-  ends. That the picture keeps to the schedule is only tested.
+- **The start.** The start that's found for a line skips no step from that line or a later one.
+  It's at such a step, or at a `to` there that was noted as working nothing, unless no step is left.
+  Noting those, and that `--from` hands this start to the schedule, is only tested.
+- **Pace.** In the schedule of steps, those before the start take no time. From there on, the first
+  use of each maneuver lasts at least five seconds, every other step lasts from a twentieth of a
+  second to one second, and each starts as the last one ends. That the picture keeps to the schedule
+  is only tested.
 
 These hold whenever the program gets to the end. That it never panics, or runs out of time or
 memory, isn't proved. Its `require` lines, such as that a stitch has loops to take, are checked at
@@ -145,6 +164,10 @@ Only tested:
   In made-up lessons, each step lights its own instruction. The first use of each of the eighteen
   maneuvers is acted out and explained. These tests play the SVG in a small viewer of their own, and
   not in a browser.
+- **`--from`,** on every line of two small heels and on made-up lessons. At the opening and after
+  each later step, the close-up and the rack match the model, and the overview matches the whole
+  lesson's. On made-up lessons, the first use that's shown of each maneuver is acted out, and the
+  listing, the ending, the message and the exit code are as without the option.
 - **Which side is the right side,** in the close-up's words at every step of made-up lessons, and on
   the outside of tubes that are joined after flat or short rows.
 - That the fabric settles into a tube or a heel, even if it's begun flat, that a row has one color,
