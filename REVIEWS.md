@@ -1,0 +1,54 @@
+# Reviews
+
+## 2027-01-07, at 61438b5
+
+Two small bugs, and none in `--from`.
+
+Tried:
+- `--from` with odd values, and from about 250 lines of the examples and of random lessons. In
+  Chromium, the opening and last frames matched the whole picture's, apart from the edge that
+  NOTES.md allows at a `pu`. The keys and the bar work.
+- 3,000 random lessons from up to four starts each, and 1,500 with odd text in titles and labels.
+  None gave a panic or bad XML, and `--from` changed no message or exit code.
+- Flap and wrapped heels of up to 64 stitches, on one to three needles, begun flat or in the round.
+  In 336 tubes of 24 to 80 stitches, no stitch of a round faced inward.
+- Flap edges across needle changes, lessons at both limits (7 s at most), `--out` through a hard
+  link or to a full disk, and the program's output as its input.
+
+### Bugs
+
+**1. A flap's edge lacks the loop of a row that ends with `spare, turn`, or that's bound off.**
+
+    co 4, turn
+    p4, turn
+    k4, spare, turn
+    next, p4, turn
+    k4, pu 4
+
+This should pick up through loops 13, 12, 5 and 4, as it does without the `spare` and the `next`.
+NOTES.md gives an edge a loop for each row that starts or ends at it, and says that a turn straight
+after `spare` is the end of a row. Instead the lesson stops with exit code 1: "`pu 4` needs 4 loops
+along a flap's edge, but only 3 remain". With `pu 3` there's no warning, and loop 12 is left out of
+the edge.
+
+Likewise, `co 4, turn, p4, turn, k4, turn, p4, turn, bo 4, pu 5` has five rows at that edge, with
+none on a needle, so it should finish. It stops with "only 4 remain".
+
+**2. Adding `#at=` to the address of a picture that's already open does nothing.**
+
+Open the picture of examples/heel.knit in Chromium, add `#at=107` to its address, and go there. It
+should be paused at second 107, as README.md says. Instead it plays on from where it was, until the
+page is reloaded. Changing one `#at=` to another does nothing either.
+
+### For the owner to decide
+
+- **Should a `#` in a label start a comment?** `Turn #1: k2, turn` plays its label as one `turn`,
+  drops the row and exits with 0. `Row #1: k2` is refused, since "`Row` isn't an instruction".
+  README.md says that all before the first colon is a label, and doesn't say that a comment wins.
+- **Should more labels be refused?** `Repeat x2: k2`, `Repeat twice: k2` and `Repeat rows 1-2: k2`
+  each play once, with no warning. So does `repeat 2: k2` with a no-break space before the 2, as
+  pasted text may have. `k2 Row 2: k2` loses its first `k2`. README.md allows most of these, but
+  NOTES.md's "if any digit follows its `repeat`" reads as if the first and third were refused.
+- **Is a flat practice heel drawn well enough at an adult's size?** With the flap and turn of
+  examples/flat-heel.knit on 24 or 32 stitches, the overview is lopsided. After a `pu`, the flap
+  puckers and hides most of the picked-up stitches. The same heels in a tube look right.
