@@ -99,7 +99,11 @@ loops, each with the loop that it's around, and the one that this was worked int
 ## What's proved, and what's only tested
 
 The proofs hold for any directions once they've been read, and are about the lesson that's worked
-out from them, unless it's refused as too large. None is about the picture.
+out from them, unless it's refused as too large. None is about the picture or the `--loops` listing.
+
+What each kind of stitch does to the fabric is proved, and so is the list of steps that a lesson
+plays. That each step does its own kind of stitch to the fabric, so that a `bo` really binds off and
+a `kw` really lifts, is only tested. So is which loop is drawn for each step.
 
 Proved:
 - **Loops.** Every loop is on exactly one needle, just once, or else is on none and was either
@@ -111,21 +115,20 @@ Proved:
   one is only tested.
 - **Following the directions.** With their brackets and repeats written out, the instructions are
   played in order, and each has just the steps that it asks for. The lesson plays them all, or else
-  stops at the first that can't be followed, names that one, and plays nothing after it. That each
-  step is tied to the right loop, for drawing, is only tested.
+  stops at the first that can't be followed, names that one, and plays nothing after it.
 - **Size.** No lesson has more than 50,000 steps or 26 needles. Directions are refused as too large
   only at an instruction that's really reached and could be followed, and that would go past the
   limit that's named. That the command then writes nothing, and answers quickly, is only tested.
 - **Running short.** A run of stitches, such as `k12`, stops the lesson exactly when it needs more
   than the left needle has, leaving out any that a `to` keeps back. The one other cause is a `kw` or
   `pw` that fits, but would work a stitch with no wrap. Either way, none of it is worked. The
-  numbers of stitches that it's said to need and to have are the true ones. Putting them into words,
-  and the reason that's given when `pu`, a needle change or the search for a gap or a wrap stops the
-  lesson, is only tested.
-- **`to`.** It works exactly when whole repeats fit before its goal, unless a `kw` or `pw` in it
-  finds no wrap, and then it ends just there. It never goes past. `to wrap` aims for the nearest
-  wrapped stitch, and never works or passes one. `to gap` aims for the nearest open gap. Which gaps
-  are open is only tested.
+  numbers of stitches that it's said to need and to have are the true ones. The message's words are
+  only tested. So is the reason that's given when `pu`, a needle change, or a missing gap or wrap
+  stops the lesson.
+- **`to`.** If whole repeats fit before its goal, it ends exactly at the goal, unless a `kw` or `pw`
+  in it finds no wrap. Otherwise it stops the lesson. It never goes past the goal. `to wrap` aims
+  for the nearest wrapped stitch, and never works or passes one. `to gap` aims for the nearest open
+  gap. Which gaps are open is only tested.
 - **Wraps.** Every wrap is around just one loop, and no loop has more than two. A wrap waits exactly
   as long as its loop is on a needle, and its fate then never changes. `kw` and `pw` lift the wraps
   of the loop that they work, and any other stitch that works it leaves them. `w&t` wraps the next
@@ -137,17 +140,17 @@ Proved:
 - **Turns and needle changes.** None makes or works a loop, or moves one to another needle. Which
   needles are in the hands afterward, and the order of the needles and of the loops on them, is only
   tested.
-- **The start.** The start that's found for a line skips no step from that line or a later one.
-  It's at such a step, or at a `to` there that was noted as working nothing, unless no step is left.
-  Noting those, and that `--from` hands this start to the schedule, is only tested.
-- **Pace.** In the schedule of steps, those before the start take no time. From there on, the first
-  use of each maneuver lasts at least five seconds, every other step lasts from a twentieth of a
-  second to one second, and each starts as the last one ends. That the picture keeps to the schedule
-  is only tested.
+- **Where `--from` starts.** The start that's worked out for a line skips no step from that line or
+  a later one, and is at the first such step. The exception is a `to` that works nothing, which can
+  bring the start earlier, and that case is only tested. So is that the picture opens at this start.
+- **Pace.** Steps before the start are given no time. From there on, each maneuver is given at least
+  five seconds the first time that it's shown. Every other step gets from a twentieth of a second to
+  one second, and each begins as the last one ends. That the picture keeps to these times is only
+  tested.
 
-These hold whenever the program gets to the end. That it never panics, or runs out of time or
-memory, isn't proved. Its `require` lines, such as that a stitch has loops to take, are checked at
-run time.
+These hold whenever the program gets to the end. That it never crashes, or runs out of time or
+memory, isn't proved. Some of what the proofs assume, such as that a stitch has loops to take, is
+checked as it runs.
 
 Only tested:
 - **Whole lessons,** against a plain model of a ring of needles, on the examples and on made-up
