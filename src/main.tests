@@ -581,3 +581,58 @@ test "a label that begins with `w&t` or `pw` and a comma is refused" with scenar
     )
   })
 }
+
+test "a row that ends with `spare, turn` has its loop in the flap's edge" with scenarios {
+  input = """
+    co 2, turn
+    p2, turn
+    k2, spare, turn
+    next, p2, turn
+    k2, pu 4
+    """
+  listed = """
+    loop 1: cast_on (line 1), worked into 4
+    loop 2: cast_on (line 1), worked into 3
+    loop 3: purl through 2 (line 2), worked into 6
+    loop 4: purl through 1 (line 2), worked into 5
+    loop 5: knit through 4 (line 3), worked into 8
+    loop 6: knit through 3 (line 3), worked into 7
+    loop 7: purl through 6 (line 4), worked into 10
+    loop 8: purl through 5 (line 4), worked into 9
+    loop 9: knit through 8 (line 5), on needle B
+    loop 10: knit through 7 (line 5), on needle B
+    loop 11: pick_up through 7 (line 5), on needle B
+    loop 12: pick_up through 6 (line 5), on needle B
+    loop 13: pick_up through 3 (line 5), on needle B
+    loop 14: pick_up through 2 (line 5), on needle B
+    needle B: 9 10 11 12 13 14
+
+    """
+  expect_listing(input, listed, none)
+}
+
+test "a row that's bound off has just one loop in the flap's edge" with scenarios {
+  flap = "co 2, turn\np2, turn\nbo 2"
+  bound_off = """
+    loop 1: cast_on (line 1), worked into 4
+    loop 2: cast_on (line 1), worked into 3
+    loop 3: purl through 2 (line 2), worked into 6
+    loop 4: purl through 1 (line 2), worked into 5
+    loop 5: bind_off through 4 (line 3), bound off
+    loop 6: bind_off through 3 (line 3), bound off
+
+    """
+  picked_up = """
+    loop 7: pick_up through 6 (line 3), on needle B
+    loop 8: pick_up through 3 (line 3), on needle B
+    loop 9: pick_up through 2 (line 3), on needle B
+    needle B: 7 8 9
+
+    """
+  if each(true, false) {
+    expect_listing("{flap}, pu 3\n", bound_off + picked_up, none)
+  } else {
+    stop = "line 3: `pu 4` needs 4 loops along a flap's edge, but only 3 remain"
+    expect_listing("{flap}, pu 4\n", bound_off, stop)
+  }
+}
