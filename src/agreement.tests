@@ -106,7 +106,7 @@ test "a turned heel's gussets match the model, however many stitches are picked 
 test "the made-up lessons have every maneuver and every kind of stop" {
   set_time_limit(120s)
   var used = Set<Maneuver>(), troubles = Set<Text>()
-  for seed in 0..60 {
+  for seed in 0..120 {
     expected = model.of(notation.parse(teacher.directions(u64(seed), 20)))
     for moment in expected.moments { used.add(moment.maneuver) }
     if expected.stop is some(stop) { troubles.add("{stop.trouble}".cut('(').0) }

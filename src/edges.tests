@@ -10,7 +10,8 @@ fn Side.other(self) -> Side {
   if self == :first { :second } else { :first }
 }
 
-data Row { text: Text, from: Side?, to: Side? }
+// `turn` is how the next row is reached, if there is one.
+data Row { text: Text, turn: Text, from: Side?, to: Side? }
 
 data Flap { cast_on: Text, rows: List<Row> }
 
@@ -19,38 +20,59 @@ fn made_up_flap(seed: u64, needles: Int, is_in_sock: Bool) -> Flap {
   var rng = random.new(seed), rows = List<Row>(), side = Side.first
   heel = "co 3" + ", spare, co 3".repeat(needles - 1)
   if not is_in_sock {
-    rows.push(Row { text: heel, from: side, to: side.other() })
+    rows.push(Row { text: heel, turn: turning(edit rng), from: side, to: side.other() })
     side = side.other()
   }
 
-  for _ in 0..1 + rng.below(6) {
+  for rows_left in reverse 0..1 + rng.below(6) {
     if rng.chance(0.3) {
       crossings = rng.below(needles)
-      rows.push(Row { text: "{setting_out(edit rng, crossings)}, k1", from: side, to: none })
-      rows.push(Row { text: "k to end" + ", next, k3".repeat(crossings), from: none, to: side })
+      out = "{setting_out(edit rng, crossings)}, k1"
+      back = "k to end, next, ".repeat(crossings) + arriving(edit rng)
+      rows.push(Row { text: out, turn: "turn", from: side, to: none })
+      rows.push(Row { text: back, turn: turning(edit rng), from: none, to: side })
     }
 
-    text = "{setting_out(edit rng, needles - 1)}, k to end"
-    rows.push(Row { text, from: side, to: side.other() })
+    text = if rows_left == 0 and rng.chance(0.3) {
+      "bo 3" + ", next, bo 3".repeat(needles - 1)
+    } else {
+      "{setting_out(edit rng, needles - 1)}, {arriving(edit rng)}"
+    }
+
+    rows.push(Row { text, turn: turning(edit rng), from: side, to: side.other() })
     side = side.other()
   }
 
   Flap { cast_on: if is_in_sock { "{heel}, spare, co 3, next" } else { "" }, rows }
 }
 
+fn one_of(edit rng: Rng, choices: [Str]) -> Text { choices[rng.below(choices.size)] }
+
+// Each way takes one stitch from the left needle, and leaves one on the right.
+fn edge_stitch(edit rng: Rng) -> Text {
+  one_of(edit rng, ["k1", "sl1", "sl1", "bo 1, co 1", "co 1, bo 1"])
+}
+
 fn setting_out(edit rng: Rng, crossings: Int) -> Text {
-  edge_stitch = if rng.chance(0.5) { "sl1" } else { "k1" }
-  edge_stitch + ", k to end, next".repeat(crossings)
+  edge_stitch(edit rng) + ", k to end, next".repeat(crossings)
+}
+
+fn arriving(edit rng: Rng) -> Text { "k to last 1, {edge_stitch(edit rng)}" }
+
+fn turning(edit rng: Rng) -> Text {
+  one_of(edit rng, ["turn", "turn", "turn x3", "spare, turn, next", "spare x2, turn, gather"])
 }
 
 // The rows are on lines 2 and up, and the last of them has no turn.
 fn Flap.played(self, ending: Str) -> Lesson {
-  rows = @rows.map(row => row.text).join(", turn\n")
-  lesson.play(notation.parse("{@cast_on}\n{rows}\n{ending}"))
+  turned = @rows[..@rows.size - 1].map(row => "{row.text}, {row.turn}\n").join("")
+  lesson.play(notation.parse("{@cast_on}\n{turned}{@rows[@rows.size - 1].text}\n{ending}"))
 }
 
 // The loops that began or ended a row at this side and have left the needles, oldest first.
 fn Flap.loops_along(self, side: Side) -> List<LoopId> {
+  if @rows.size == 1 { return [] }  // It's no flap until it has been turned.
+
   played = @played("")
   first_row = Int(not @cast_on.is_empty())
   var ends = List<LoopId>()
@@ -84,6 +106,10 @@ test "any flap can be picked up through the end of every row, down one side and 
   near = flap.rows.last()?.to else panic("the last row is a whole one")
   flap.expect_edge("", flap.loops_along(near).reversed())
   if is_in_sock {
-    flap.expect_edge("next, k3, ", flap.loops_along(near.other()))
+    flap.expect_edge("next, {each("k3", "bo 3")}, ", flap.loops_along(near.other()))
+  } else {
+    far = flap.loops_along(near.other())
+    near_size = flap.loops_along(near).size
+    if near_size > 0 { flap.expect_edge("pu {near_size}, ", far) }
   }
 }

@@ -42,6 +42,7 @@ pub data Model {
   is_right_side: Bool = true,
   is_joined: Bool = false,
   passed: Set<LoopId> = Set(),  // In a flat piece, these are between the yarn and its row's start.
+  row: List<LoopId> = [],       // These have been made or slipped since the last turn.
   gaps: List<Gap> = [],
   wraps: List<Wrap> = [],
   made: List<Made> = [],
@@ -195,6 +196,7 @@ fn Model.stitch(edit self, maneuver: Maneuver, cue: Cue) {
     }
   }
 
+  @add_to_row(id)
   if maneuver != :bind_off { @put_on_right(id) }
   @record(maneuver, cue, id)
 }
@@ -210,11 +212,16 @@ fn Model.join(edit self) {
   @is_joined = true
 }
 
-// A needle's first loop tops the edge that rises to its far end.
 fn Model.put_on_right(edit self, id: LoopId) {
   @right.loops.push(id)
   @passed.add(id)
-  if @right.loops.size > 1 { return }
+}
+
+// An edge rises to each needle's far end, and is topped by the row's nearest loop, even if that's
+// bound off.
+fn Model.add_to_row(edit self, id: LoopId) {
+  @row.push(id)
+  if not @right.loops.is_empty() { return }
   if @between.last() is not some(:edge(Edge { is_rising: true, .. })) {
     @between.push(:edge(Edge {
       is_rising: true,
@@ -222,7 +229,9 @@ fn Model.put_on_right(edit self, id: LoopId) {
     }))
   }
 
-  if edit @between[@between.size - 1] is :edge(edge) { edge.loops.push_unique(id) }
+  if edit @between[@between.size - 1] is :edge(edge) and not edge.loops.any(end => @row.has(end)) {
+    edge.loops.push(id)
+  }
 }
 
 fn Model.pick_up(edit self, count: Int, cue: Cue) {
@@ -232,8 +241,11 @@ fn Model.pick_up(edit self, count: Int, cue: Cue) {
     place = 1
   }
 
-  if @between.get(place) is some(:edge(found)) {
-    edge = found.loops.filter(id => not @needles().any(needle => needle.loops.has(id)))
+  // The row has come to the top of a falling edge. It's no flap's if a round only set out from it.
+  if @between.get(place) is some(:edge(found)) and (found.is_sure or not found.is_rising) {
+    if not found.is_rising { edge.extend(@row.last_items(1)) }
+    for id in found.loops { edge.push_unique(id) }
+    edge.retain(id => not @needles().any(needle => needle.loops.has(id)))
   }
 
   if count > edge.size {
@@ -246,6 +258,7 @@ fn Model.pick_up(edit self, count: Int, cue: Cue) {
     var at = 0
     while F64(at + 1) <= (F64(share) + 0.5) * F64(edge.size) / F64(count) { at += 1 }
     @made.push(Made { maneuver: :pick_up, through: [edge[at]], is_right_side: @is_right_side })
+    @add_to_row(@made.size - 1)
     @put_on_right(@made.size - 1)
     @record(:pick_up, cue, @made.size - 1)
   }
@@ -278,6 +291,12 @@ fn Model.move(edit self, maneuver: Maneuver, cue: Cue) {
         fail Stop { cue, trouble: :no_other_needle }
       }
 
+      // A round that has bound off a whole needle leaves no edge where that began.
+      if @right.loops.is_empty()
+          and @between.last() is some(:edge(Edge { is_rising: true, is_sure: false, .. })) {
+        _ = @between.pop()
+      }
+
       if maneuver == :next_needle {
         @put_down()
         @right = @left
@@ -298,12 +317,10 @@ fn Model.put_down(edit self) {
 }
 
 fn Model.turn(edit self, leaves_gap: Bool) {
-  if not @right.loops.is_empty() {
-    if @left.loops.is_empty() {
-      @end_row()
-    } else if leaves_gap {
-      @gaps.push_unique(Gap { beside: @left.loops[0], comes_first: true })
-    }
+  if @left.loops.is_empty() {
+    @end_row()
+  } else if leaves_gap and not @right.loops.is_empty() {
+    @gaps.push_unique(Gap { beside: @left.loops[0], comes_first: true })
   }
 
   // The edges on each side of the hands are a flap's.
@@ -324,17 +341,26 @@ fn Model.turn(edit self, leaves_gap: Bool) {
   }
 
   for edit gap in @gaps { gap.comes_first = not gap.comes_first }
+  @row = []
   @is_right_side = not @is_right_side
   @passed = Set.of(@needles().flat_map(needle => needle.loops).filter(id => not @passed.has(id)))
 }
 
 // The row's last loop tops the edge that falls away ahead of the yarn.
 fn Model.end_row(edit self) {
+  last = @row.last() else return
+
+  // Taking a spare doesn't make the edge at the other end of the row's needle any less a flap's.
+  if @right.loops.is_empty()
+      and @between[..] is [.., :edge(Edge { is_rising: true, .. }), :needle(_)]
+      and edit @between[@between.size - 2] is :edge(behind) {
+    behind.is_sure = true
+  }
+
   if @between.first() is not some(:edge(Edge { is_rising: false, .. })) {
     @between.insert(0, :edge(Edge { is_rising: false, is_sure: true }))
   }
 
-  last = @right.loops[@right.loops.size - 1]
   if edit @between[0] is :edge(edge) and not edge.loops.has(last) { edge.loops.insert(0, last) }
 }
 

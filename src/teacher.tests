@@ -67,8 +67,8 @@ fn Teacher.instruction(edit self, depth: Int) -> Text {
     8 if depth > 0 => "({@instructions(depth - 1)}) x{@count(3)}"
     9 | 10 => "{@stitches(0)}, turn"
     11 => "pu {@count(2)}"
-    12 => "k to end, pu {@count(4)}"
-    13 => "({@one_of(["sl 1", "k 1", "bo 1"])}, k to end, turn) x{@count(4)}"
+    12 => "{@one_of(["k", "k", "bo"])} to end, pu {@count(4)}"
+    13 => "({@one_of(["sl 1", "k 1", "bo 1"])}, {@rest_of_row()}) x{@count(4)}"
     14 => "{@stitches(0)}, w&t"
     15 => @one_of(["w&t", "w&t x2", "w&t x3", "co 2, turn, k 1, w&t x5", "sl to end, next, w&t"])
     16 => "{@one_of(["w&t, turn", "w&t x4", "w&t, turn, sl 1, w&t, sl 1, turn"])}, {@lift()}"
@@ -80,6 +80,11 @@ fn Teacher.instruction(edit self, depth: Int) -> Text {
 }
 
 fn Teacher.move(edit self) -> Text { @one_of(["turn", "turn", "turn", "next", "gather", "spare"]) }
+
+fn Teacher.rest_of_row(edit self) -> Text {
+  stitches = @one_of(["k to end", "k to end", "k to last 1, bo 1"])
+  "{stitches}, {@one_of(["turn", "turn", "spare, turn, next"])}"
+}
 
 fn Teacher.lift(edit self) -> Text {
   stitch = @one_of(["kw", "pw"])
