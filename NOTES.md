@@ -4,6 +4,8 @@
 - With `--from`, should a maneuver be slow if the skipped steps have already used it? The ticket
   doesn't say. By rule 3 it is, since the class hasn't met it, so a picture that opens at the heel
   still explains the knit stitch, for six seconds.
+- Should a flap keep its edge if a row ends with `next, turn`? It doesn't, since `next` has passed
+  the edge, as it has in `next, w&t`. Rule 12 could be read as asking for it to be kept.
 
 ## Rules that must always hold
 1. Every loop is on exactly one needle, or was worked into one later stitch, or was bound off. It's
@@ -25,6 +27,8 @@
 10. `--from` never changes what is knitted, or where the lesson stops.
 11. With `--from`, the picture opens with the loops and wraps that the earlier steps left, on the
     same needles and in the same order.
+12. A flap's edge has a loop for each row at it, however that row starts or ends. A slipped edge
+    stitch serves two rows.
 
 ## Other rules
 - The stitches that "remain" are those on the left needle. A row never spills onto the next needle
@@ -37,11 +41,12 @@
   Otherwise they stop the lesson, just as a row that runs short does.
 - `to` may repeat only stitches from the left needle, with fixed counts. If it's already at its
   goal, it works nothing. If a repeat doesn't fit its goal exactly, the lesson stops.
-- A flap's edge has a loop for each row that starts or ends at it, or one for two rows where the
-  edge stitch is slipped. That counts short rows, and rows that cross several needles. `pu` takes at
-  most one stitch from each, even if slipping has brought a loop to the edge again. An edge is gone
-  once it's picked up, or passed by `next` or `gather`. Picking up doesn't change which stitch the
-  edge's loop was worked into.
+- A row's loop in a flap's edge is the one nearest the edge, even if it's bound off. That counts
+  short rows, and rows that cross several needles. `pu` takes at most one stitch from each loop,
+  even if slipping has brought it to the edge again. An edge is gone once it's picked up, or passed
+  by `next` or `gather`. Picking up doesn't change which stitch the edge's loop was worked into.
+- Binding off in a round makes no flap. If a round binds off a whole needle and a flap is worked on
+  the next one, the flap's first row starts on that next needle.
 - `pu` takes no more stitches than the edge has loops. Asking for an extra one in a gusset's corner
   stops the lesson.
 - A gap stays open until the stitch that its short row left unworked beside it is worked or slipped.

@@ -158,7 +158,8 @@ Only tested:
   loop, the needles, the stop and the `--loops` listing, so it covers gaps, edges, turns and needle
   changes.
 - **A flap's edges,** also on made-up flaps whose sides are known from how they were written, over
-  one to three needles and with slipped and short rows.
+  one to three needles. Their rows may be short, start or end by slipping, casting on or binding
+  off, or end with `spare, turn`.
 - **Reading the notation,** including damaged directions, which labels are refused, and the words of
   each message.
 - **The picture,** against the same model. After every step of a small sock and of made-up lessons,

@@ -11,23 +11,42 @@ data Edge {
   is_sure: Bool,
 }
 
-pub type Edges { open: List<Edge> = [] }
+// The loop that a row has most lately made or slipped, which is its last if it ends here, and how
+// many needles were resting then. It may be bound off, or its needle may have been put down.
+data Latest { id: LoopId, resting_needles: Int }
+
+pub type Edges { open: List<Edge> = [], latest: Latest? = none }
 
 pub fn Edges.new() -> Edges { Edges {} }
 
 pub spec fn Edges.has_only_loops_before(self, limit: Int) -> Bool {
-  every edge in @open {
+  (@latest is not some(latest) or latest.id < limit) and every edge in @open {
     every id in edge.loops { id < limit }
   }
 }
 
-// Records the first loop to go onto an empty right needle.
-pub fn Edges.begin_row(edit self, first: LoopId, resting_needles: Int, is_first_stitch: Bool) {
-  @extend(resting_needles, true, first, is_sure: is_first_stitch)
+// Records a loop that was made or slipped, whether or not it stays on the right needle.
+pub fn Edges.add_to_row(
+  edit self,
+  id: LoopId,
+  resting_needles: Int,
+  was_right_empty: Bool,
+  is_first_stitch: Bool,
+) {
+  // Binding off leaves the needle empty, but the edge behind it already has this row's loop.
+  if was_right_empty and (@latest is none or @find(resting_needles, true) is none) {
+    @extend(resting_needles, true, id, is_sure: is_first_stitch)
+  }
+
+  @latest = Latest { id, resting_needles }
 }
 
-// Records the last loop of a row that turns at the end of its needle.
-pub fn Edges.end_row(edit self, last: LoopId) { @extend(0, false, last, is_sure: true) }
+// Ends a row that turns with nothing on the left needle. Its last needle has an edge at each end.
+pub fn Edges.end_row(edit self) {
+  last = @latest else return
+  if @find(last.resting_needles, true) is some(at) { @open[at].is_sure = true }
+  @extend(0, false, last.id, is_sure: true)
+}
 
 fn Edges.extend(edit self, needles_before: Int, is_rising: Bool, id: LoopId, is_sure: Bool) {
   if @find(needles_before, is_rising) is some(at) {
@@ -43,6 +62,7 @@ fn Edges.find(self, needles_before: Int, is_rising: Bool) -> Int? {
 }
 
 pub fn Edges.turn(edit self, resting_needles: Int) {
+  @latest = none
   for edit edge in @open {
     is_in_hand = edge.needles_before == if edge.is_rising { resting_needles } else { 0 }
     edge.is_sure = edge.is_sure or is_in_hand
@@ -52,17 +72,25 @@ pub fn Edges.turn(edit self, resting_needles: Int) {
 }
 
 // Going on to another needle closes any edge that the yarn has skipped.
-pub fn Edges.pass_needle(edit self) {
+pub fn Edges.pass_needle(edit self, resting_needles: Int, is_right_empty: Bool) {
   @open.retain(edge => edge.needles_before > 0)
   for edit edge in @open { edge.needles_before -= 1 }
+
+  // A round that has bound off a whole needle leaves no edge where that began.
+  if is_right_empty and @find(resting_needles, true) is some(at) and not @open[at].is_sure {
+    _ = @open.remove(at)
+  }
 }
 
-// Between two needles, the yarn goes down one edge before it goes up the other. But it doesn't stop
-// for one that may be no flap's, if the other is sure.
+// Between two needles, the yarn goes down one edge before it goes up the other. But it never goes
+// up one that may be no flap's, or stops for one if the other is sure.
 fn Edges.find_next(self) -> Int? {
-  falling = @find(0, false) else return @find(0, true)
-  rising = @find(0, true) else return falling
-  if @open[rising].is_sure and not @open[falling].is_sure { rising } else { falling }
+  falling = @find(0, false)
+  if @find(0, true) is some(rising) and @open[rising].is_sure {
+    if falling is not some(at) or not @open[at].is_sure { return rising }
+  }
+
+  falling
 }
 
 // The loops of the edge that's just beyond the left needle, in the order that the yarn meets them.
@@ -70,7 +98,11 @@ pub fn Edges.next(self) -> List<LoopId> {
   claim every id in result { result.count_of(id) == 1 }
 
   edge = @open[@find_next() else return []]
-  if edge.is_rising { edge.loops.keys() } else { edge.loops.keys().reversed() }
+  if edge.is_rising { return edge.loops.keys() }
+
+  // The row that's being worked has come to the top of it.
+  falling = edge.loops.keys().reversed()
+  if @latest is some(last) and not edge.loops.has(last.id) { [last.id] + falling } else { falling }
 }
 
 pub fn Edges.close_next(edit self) {

@@ -184,18 +184,16 @@ pub fn Knitter.stitch(edit self, maneuver: Maneuver) -> LoopId {
     for gap in gaps_beside(id) { @gaps.swap_remove(gap) }
   }
 
+  was_right_empty = @fabric.needles[@right].is_empty()
   id = if maneuver == :slip {
     @fabric.slip(@left, @right)
   } else {
     @fabric.work(@left, @right, maneuver.takes, maneuver.lifts_wraps())
   }
 
-  if maneuver == :bind_off {
-    @fabric.bind_off(@right)
-  } else if @fabric.needles[@right].size == 1 {
-    @edges.begin_row(id, @resting.size, is_first_stitch: maneuver == :cast_on and id == 0)
-  }
-
+  if maneuver == :bind_off { @fabric.bind_off(@right) }
+  is_first_stitch = maneuver == :cast_on and id == 0
+  @edges.add_to_row(id, @resting.size, was_right_empty, is_first_stitch)
   id
 }
 
@@ -262,9 +260,11 @@ pub fn Knitter.pick_up(edit self, count: Int) -> List<LoopId> {
 
   @edges.close_next()
   var made = List<LoopId>()
-  for id in spread_evenly(edge, count) { made.push(@fabric.add_loop(@right, [id])) }
-  if @fabric.needles[@right].size == count {
-    @edges.begin_row(made[0], @resting.size, is_first_stitch: false)
+  for through in spread_evenly(edge, count) {
+    was_right_empty = @fabric.needles[@right].is_empty()
+    id = @fabric.add_loop(@right, [through])
+    @edges.add_to_row(id, @resting.size, was_right_empty, is_first_stitch: false)
+    made.push(id)
   }
 
   made
@@ -341,13 +341,13 @@ pub spec fn Knitter.kind_of_move(self, maneuver: Maneuver) -> Maneuver {
 
 fn Knitter.turn(edit self) -> Maneuver {
   var kind = Maneuver.turn
-  if @fabric.needles[@right].last() is some(last) {
-    if @fabric.needles[@left].last() is some(unworked) {
+  if @fabric.needles[@left].last() is some(unworked) {
+    if not @fabric.needles[@right].is_empty() {
       kind = :short_turn
       @gaps.add(Gap { unworked, is_front: @is_front })
-    } else {
-      @edges.end_row(last)
     }
+  } else {
+    @edges.end_row()
   }
 
   @turn_over()
@@ -379,7 +379,7 @@ fn Knitter.next_needle(edit self) {
   put_down(edit @fabric, edit @resting, @right)
   @right = @left
   @left = @resting.remove(0)
-  @edges.pass_needle()
+  @edges.pass_needle(@resting.size, is_right_empty: true)
 }
 
 // Keeps the right needle in hand, so that the next needle's stitches will join those on it.
@@ -388,7 +388,7 @@ fn Knitter.gather(edit self) {
   if @resting.is_empty() { fail Trouble.no_other_needle }
 
   @left = @resting.remove(0)
-  @edges.pass_needle()
+  @edges.pass_needle(@resting.size, @fabric.needles[@right].is_empty())
 }
 
 // Puts the right needle down, and carries on with an empty one.

@@ -71,8 +71,8 @@ test "a gusset is picked up down one side of the flap, and up the other" {
 
 // Loop 0 is an edge stitch, then has loop 1 beyond it, and is slipped at the edge again.
 test "a loop that comes back to the edge is still only picked up once" {
-  odd_flap = "co 1, turn, sl1, co 1, turn, bo, sl1, turn, k1, turn, k1, turn, k1, "
-  expect picked_up_through(odd_flap + "pu 4") == [4, 3, 1, 0]
+  odd_flap = "co 1, turn, sl1, co 1, turn, bo, sl1, turn, sl1, turn, k1, turn, k1, "
+  expect picked_up_through(odd_flap + "pu 4") == [3, 2, 1, 0]
   expect played(odd_flap + "pu 5").stop?.trouble == :edge_too_short(5, 4)
 }
 
@@ -94,6 +94,29 @@ test "a turned heel's gussets go through the edge stitches, and not where a shor
     """
   expect picked_up_through(turned + "pu 3, next, k2, spare, pu 3") == [48, 30, 16, 0, 23, 37]
   expect played(turned + "pu 4").stop?.trouble == :edge_too_short(4, 3)
+}
+
+test "a row that begins by binding off has that loop at the edge, and not the next one too" {
+  stepped = "co 1, turn, sl1, co 1, turn, bo, sl1, turn, k1, turn, k1, turn, k1, "
+  expect picked_up_through(stepped + "pu 5") == [4, 3, 2, 1, 0]
+  expect picked_up_through("co 3, turn, bo 2, k1, turn, p1, pu 1") == [2]
+  expect played("co 3, turn, bo 2, k1, turn, p1, pu 3").stop?.trouble == :edge_too_short(3, 2)
+}
+
+test "a round that's bound off is no flap, and no part of one that comes after it" {
+  expect played("co 2, next, bo 2, pu 1").stop?.trouble == :edge_too_short(1, 0)
+  expect picked_up_through("co 2, spare, co 2, next, bo 2, next, k2, turn, p2, pu 1") == [6]
+}
+
+// Loop 6 begins the second flap, and loop 2 begins the first, on the other side of the same corner.
+test "`spare, turn` makes a flap of a needle, as `turn` does" {
+  turn = each("turn", "spare, turn, next")
+  flaps = "co 2, spare, co 2, next, k2, turn, p2, turn, k2, next, k2, {turn}, p2, pu 1"
+  expect picked_up_through(flaps) == [10]
+}
+
+test "a row that works nothing adds no loop to an edge" {
+  expect picked_up_through("co 3, turn, bo 1, turn, turn, k2, turn, p2, pu 3") == [4, 3, 2]
 }
 
 test "each row of a flap with no slipped stitches can be picked up" {
