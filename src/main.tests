@@ -636,3 +636,42 @@ test "a row that's bound off has just one loop in the flap's edge" with scenario
     expect_listing("{flap}, pu 4\n", bound_off, stop)
   }
 }
+
+test "a row is played if its label has a number after a #" with scenarios {
+  input = "co 2, turn\nTurn #1: p2, turn # Back again\nRow #2 (right side): k2tog\n"
+  listed = """
+    loop 1: cast_on (line 1), worked into 4
+    loop 2: cast_on (line 1), worked into 3
+    loop 3: purl through 2 (line 2), worked into 5
+    loop 4: purl through 1 (line 2), worked into 5
+    loop 5: k2tog through 3 4 (line 3), on needle B
+    needle B: 5
+
+    """
+  expect_listing(input, listed, none)
+}
+
+test "any other # starts a comment" with scenarios {
+  input = "co 3, turn\n#1: k3\nk1 # Then: k2\nRow 2: k1 #2: turn\nk1 #3\n"
+  listed = """
+    loop 1: cast_on (line 1), worked into 6
+    loop 2: cast_on (line 1), worked into 5
+    loop 3: cast_on (line 1), worked into 4
+    loop 4: knit through 3 (line 3), on needle A
+    loop 5: knit through 2 (line 4), on needle A
+    loop 6: knit through 1 (line 5), on needle A
+    needle A: 4 5 6
+
+    """
+  expect_listing(input, listed, none)
+}
+
+test "a numbered label is refused if it begins with directions" with scenarios {
+  with_tool(() => {
+    expect run_command("--loops", input: "co 2, turn\nk2, turn #2: p2\n") == refusal(
+      2,
+      "line 2, column 1: the instructions before the colon would be taken as a label. Start a new "
+        + "line where the label begins, or reword the label if they're part of it",
+    )
+  })
+}
