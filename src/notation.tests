@@ -1,3 +1,4 @@
+import random { Rng }
 import ./teacher
 
 // Writes the first row's instructions out in full, as in "knit*2 (slip*1)-0".
@@ -150,9 +151,9 @@ test "no line of any directions is lost by running it into the next" (seed: u64)
   for at, line in lines {
     if line.equals_no_case_ascii("end") { continue }
     joints = if line.lower_ascii().starts_with("repeat") {
-      [": ", " times: "]
+      [": ", " times: ", " #1: "]
     } else {
-      [", Row 2: ", " ,: "]
+      [", Row 2: ", " ,: ", ", Row #2: "]
     }
 
     for joint in joints {
@@ -194,3 +195,40 @@ test "every other label is still a label" {
 
 expect outline("k4, turn  # Row 2: p4") == "knit*4 turn*1"
 expect parse("Title: k4, turn: repeat 3\nk").title == "k4, turn: repeat 3"
+
+fn one_of(edit rng: Rng, choices: [Str]) -> Text { choices[rng.below(choices.size)] }
+
+// Some of these would be instructions, or a `repeat` or its `end`, if they were cut short.
+fn made_up_label(edit rng: Rng) -> Text {
+  var label =
+    one_of(edit rng, ["Row", "Turn", "Next", "k2", "Repeat", "End", "Title A", "Ряд", "3."])
+  for _ in 0..rng.below(4) {
+    label.add(one_of(edit rng, [" #1", "#20", " (#3)", " #4b", " row", " #5, right side"]))
+  }
+
+  label
+}
+
+// A comment may begin with a number, unless that would make it part of a label.
+fn made_up_comment(edit rng: Rng, may_be_numbered: Bool) -> Text {
+  if may_be_numbered and rng.chance(0.5) { return one_of(edit rng, ["#1: k2", " #2 #3: turn"]) }
+  one_of(edit rng, ["", "#", " #3", " # Then: k2", " #a1: k2", " # 1: k2", " # Row #1: k2", "##1:"])
+}
+
+test "no label or comment changes what's read from any directions" (seed: u64) {
+  set_time_limit(120s)
+  source = teacher.directions(seed, 20)
+  var rng = random.new(seed), lines = List<Text>(), texts = List<Text>()
+  for line in source.lines() {
+    is_row = line != "end" and not line.starts_with("repeat")
+    has_label = is_row and rng.chance(0.7)
+    text = if has_label { "{made_up_label(edit rng)}: {line}" } else { "{line}" }
+    if is_row { texts.push(text) }
+    lines.push(text + made_up_comment(edit rng, has_label))
+    lines.push(one_of(edit rng, ["", "  ", "\t"]) + made_up_comment(edit rng, true))
+  }
+
+  pattern = parse(lines.join("\n"))
+  expect pattern.written_lines(pattern.blocks) == source
+  expect pattern.rows.map(row => row.text) == texts
+}
