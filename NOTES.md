@@ -71,8 +71,11 @@
   that a lesson starts with count toward its 26, and so does an empty one in a hand.
 - `--loops` numbers loops from 1, and lists each needle's from its far end to its working tip.
 - Case doesn't matter in the notation. A `title:` line has no comment, so a title may hold a #.
-- A label is refused if any digit follows its `repeat`, even in `Repeat 2nd row:`. One that begins
-  with what couldn't be read as an instruction, as `k0, Row 2:` does, is just a label.
+- A label is refused if a digit is the next thing after its opening `repeat`, even in
+  `Repeat 2nd row:`. `Repeat x2:`, `Repeat #2:` and `Repeat rows 1-2:` are just labels, and play
+  once. So is one that begins with what couldn't be read as an instruction, as `k0, Row 2:` does.
+- For a `#` to be part of a label, any letter or digit before it counts as words. If a comment then
+  hides the colon, as in `Turn #1 # note: p2`, the line is refused.
 - `W&T, row 1:` and `PW, row 1:` are refused as labels, as `Turn, row 1:` is.
 - Counts are at least 1. Brackets or repeats nested more than about 1,000 deep are refused.
 - In a lesson that joins a round, the right side is the one that faces you at the join, from the

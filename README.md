@@ -54,7 +54,11 @@ All that comes before a line's first colon is its label, and isn't played. So th
 vanish that way, a label is refused if it begins with the word `repeat` and a number, as in
 `Repeat 3 times:`, or with a whole instruction and then a comma, as in `k4, turn, Row 2:`. Any other
 label is just a label, such as `Turn:`, `Repeat row:` or `Heel turn, row 1:`. **A row that's labeled
-`Rows 1-4:` still plays once.** To play it four times, put it between `repeat 4` and `end`.
+`Rows 1-4:`, `Repeat x2:` or `Repeat rows 1-2:` still plays once.** To play it four times, put it
+between `repeat 4` and `end`.
+
+A `#` starts a comment. The exception is one in a label such as `Row #2:`, which has words before
+it, a digit straight after it, and the line's first colon later on.
 
 | Write | To |
 |-|-|
@@ -160,8 +164,8 @@ Only tested:
 - **A flap's edges,** also on made-up flaps whose sides are known from how they were written, over
   one to three needles. Their rows may be short, start or end by slipping, casting on or binding
   off, or end with `spare, turn`.
-- **Reading the notation,** including damaged directions, which labels are refused, and the words of
-  each message.
+- **Reading the notation,** including damaged directions, where a comment starts, which labels are
+  refused, and the words of each message.
 - **The picture,** against the same model. After every step of a small sock and of made-up lessons,
   the close-up has the right loops, gaps, collars and bars in order, the rack has each needle's
   count and its wraps on the right stitches, and the overview has each live loop on its own needle.

@@ -1,5 +1,6 @@
 // Reads a teacher's directions. README.md describes the notation.
 import scan
+import unicode
 import ./maneuvers { Maneuver }
 
 pub type Count = Int where it >= 1
@@ -94,7 +95,7 @@ fn parse_line(edit pattern: Pattern, edit open: List<OpenRepeat>, line: Int, who
     return
   }
 
-  text = whole_line.cut('#').0.trim_end()
+  text = without_comment(whole_line).trim_end()
   if text.is_empty() { return }
 
   var input = scan.new(text)
@@ -120,6 +121,21 @@ fn parse_line(edit pattern: Pattern, edit open: List<OpenRepeat>, line: Int, who
   if input.skip_to_token() is not none { fail input.error("expected a comma") }
   pattern.blocks.push(:row(pattern.rows.size))
   pattern.rows.push(Row { line, text, instructions })
+}
+
+// A # starts a comment, unless it numbers a label, as in `Row #2: k4`.
+fn without_comment(line: Str) -> Str {
+  label_size = line.find(':') else 0
+  var has_words = false
+  for (at, c) in unicode.char_indices(line) {
+    if c == '#' and not (has_words and at < label_size and line[at + 1].is_digit()) {
+      return line[..at]
+    }
+
+    has_words = has_words or unicode.is_letter(c) or c.is_digit()
+  }
+
+  line
 }
 
 // A label isn't played, so one that begins like directions is refused.

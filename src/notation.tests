@@ -184,6 +184,9 @@ test "every other label is still a label" {
     "Repeat row",
     "Repeat row 3",
     "Repeats 3",
+    "Repeat x2",
+    "Repeat rows 1-2",
+    "Repeat #2",
     "Rows 1-4",
     "Heel turn, row 1",
     "End",
@@ -194,6 +197,8 @@ test "every other label is still a label" {
 }
 
 expect outline("k4, turn  # Row 2: p4") == "knit*4 turn*1"
+expect mistake("Turn #1 # Row 2: p4") == "1:6: expected a comma"
+expect mistake("- #1: k2") == "1:1: expected an instruction"
 expect parse("Title: k4, turn: repeat 3\nk").title == "k4, turn: repeat 3"
 
 fn one_of(edit rng: Rng, choices: [Str]) -> Text { choices[rng.below(choices.size)] }
