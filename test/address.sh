@@ -10,16 +10,19 @@ fi
 echo 'co 4, turn, p4, turn, k2, w&t, sl1' | "$PROGRAM" -o lesson.svg
 
 cat > page.html <<'END'
-<iframe></iframe>
 <pre id="seen"></pre>
 <script type="module">
-const frame = document.querySelector("iframe");
+let frame;
 const film = () => frame.contentDocument.querySelector("svg");
 const next = (target, event) => new Promise(done => target.addEventListener(event, done, { once: true }));
 
 async function open(hash) {
+  frame?.remove();
+  frame = document.createElement("iframe");
   frame.src = "lesson.svg" + hash;
+  document.body.append(frame);
   await next(frame, "load");
+  await new Promise(done => setTimeout(done, 50));  // The picture's clock starts just after it loads.
 }
 
 async function go(hash) {
@@ -32,10 +35,32 @@ function expect(what, state) {
   if (found !== state) throw `${what}: expected it to be ${state}, but it's ${found}`;
 }
 
+const pressSpace = () => frame.contentWindow.dispatchEvent(new KeyboardEvent("keydown", { key: " " }));
+
+// However the address comes to name a second, the picture is paused there. Any other leaves it be.
+const asks = { "": null, "#heel": null, "#at=0": 0, "#at=2.5": 2.5, "#at=17": 17, "#at=107": 107 };
+const after = (hash, before) => asks[hash] === null ? before : `paused at ${asks[hash]}`;
+
 try {
-  await open("");
-  await go("#at=17");
-  expect("adding #at=17", "paused at 17");
+  for (const first in asks) {
+    for (const second in asks) {
+      if (second === first) continue;
+      await open(first);
+      let state = after(first, "playing");
+      expect(`opening "${first}"`, state);
+
+      await go(second);
+      state = after(second, state);
+      expect(`going from "${first}" to "${second}"`, state);
+
+      if (state !== "playing") pressSpace();
+      expect(`playing on from "${second}"`, "playing");
+
+      await go(first);
+      expect(`going back from "${second}" to "${first}"`, after(first, "playing"));
+    }
+  }
+
   seen.textContent = "all is well";
 } catch (error) {
   seen.textContent = error;
