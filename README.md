@@ -13,9 +13,9 @@ by.
     echo 'co 2, turn, k2tog' | out/sock-heel --loops        # what became of each loop, as text
 
 Open the picture in a browser. Click or press space to pause, and use the arrow keys or the bar to
-skip. Adding `#at=107` to its address opens it paused at that second. In an `<img>` it plays once,
-with no controls. A lesson-sized sock plays best. An adult's, of 9,000 stitches, is a 16 MB file
-that's slow to open and plays jerkily.
+skip. Adding `#at=107` to its address, or changing that, pauses it at that second. In an `<img>` it
+plays once, with no controls. A lesson-sized sock plays best. An adult's, of 9,000 stitches, is a
+16 MB file that's slow to open and plays jerkily.
 
 It exits with 0 if the lesson finishes. If an instruction can't be followed, it still writes the
 lesson as far as that, says why, and exits with 1. It exits with 2 if the directions can't be read
@@ -185,5 +185,6 @@ Only tested:
 - That a cuff of one to three rounds, and of four to 80 stitches, is an open, level ring. One that
   gains or loses stitches may be ruffled, and only its last round is measured.
 - The command's files and exit codes, with faults in reading and writing.
+- That `#at=` pauses the picture, whether it's opened with that or given it later, in Chromium.
 
-How the picture looks, and its controls, were checked by hand, in Chromium only.
+How the picture looks, and its other controls, were checked by hand, in Chromium only.

@@ -18,9 +18,11 @@ addEventListener("keydown", event => {
   if (event.key === "ArrowRight") skip(6);
 });
 
-// An address that ends with #at=90 opens paused at that second.
-addEventListener("load", () => {
+// An address that ends with #at=90 pauses the picture at that second, even if it's already open.
+const followAddress = () => {
   if (!location.hash.startsWith("#at=")) return;
   film.pauseAnimations();
   film.setCurrentTime(Number(location.hash.slice(4)));
-});
+};
+addEventListener("load", followAddress);
+addEventListener("hashchange", followAddress);
