@@ -164,3 +164,16 @@ test "from a later line of any lesson, the fabric is what the whole picture has 
   source = teacher.directions(seed, 30)
   expect_the_whole_films_fabric(source, screening.later_line(source, seed))
 }
+
+test "a frilled cuff doesn't hide a sock's heel turn" {
+  set_time_limit(120s)
+  frill = "co 16, spare, co 16, spare, co 32, next, (k to end, next) x9, (k2tog to end, next) x3"
+  frilled = heel.replace("co 8, spare, co 8, spare, co 16, next", frill)
+  expect heel_turn_in_view(frilled) == heel_turn_in_view(heel)
+}
+
+// How the short rows are lit in each view, which says which way each of their stitches faces.
+fn heel_turn_in_view(source: Str) -> List<List<Text>> {
+  views(source)
+    .map(view => view.map(stitch => stitch.class).filter(class => class.contains(" short ")))
+}

@@ -187,3 +187,17 @@ test "a short cuff stays level if it loses or gains stitches, or is bound off" {
   patches = patches_of("co {cast_on}, {rows}")
   expect_a_level_round(patches.last_items(size), growth(patches[..cast_on]))
 }
+
+fn expect_open_rounds(patches: [Patch], size: Int) {
+  for round in patches.chunks(size) {
+    (least, most) = roundness(round)
+    expect 0.7 < least and most < 1.3
+  }
+}
+
+test "a frilled cuff leaves the tube below it open" {
+  set_time_limit(120s)
+  (cuff, decrease, leg) = each((64, "k2tog", 32), (96, "(k1, k2tog)", 64))
+  source = "co {cuff}, next, (k to end, next) x3, {decrease} to end, next, (k to end, next) x24"
+  expect_open_rounds(patches_of(source).last_items(25 * leg), leg)
+}
