@@ -73,3 +73,29 @@ pub fn first_round(knots: [Knot]) -> Round? {
 
   none
 }
+
+// The knots of one row or one round. `gained` is how many more it has than it was worked into.
+pub data Course { from: Size, until: Size, gained: Int = 0 }
+
+pub fn Course.size(self) -> Int { @until - @from }
+
+// How many earlier knots it was worked into.
+pub fn Course.worked(self) -> Int { @size() - @gained }
+
+pub fn Course.has(self, at: Size) -> Bool { @from <= at < @until }
+
+pub fn Course.of(self, knots: [Knot]) -> [Knot] { knots[@from..@until] }
+
+// A round ends where the yarn comes back to it, wherever the directions take it to end.
+pub fn courses(knots: [Knot]) -> List<Course> {
+  var found = List<Course>()
+  for at, knot in knots {
+    has_come_around = knot.round_from is some(below) and found[found.size - 1].has(below)
+    if knot.beside is none or has_come_around { found.push(Course { from: at, until: at }) }
+    edit course = found[found.size - 1]
+    course.until += 1
+    course.gained += 1 - knot.below.size
+  }
+
+  found
+}
