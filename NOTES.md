@@ -29,6 +29,7 @@
     same needles and in the same order.
 12. A flap's edge has a loop for each row at it, however that row starts or ends. A slipped edge
     stitch serves two rows.
+13. A frill doesn't close the tube below it.
 
 ## Other rules
 - The stitches that "remain" are those on the left needle. A row never spills onto the next needle
@@ -84,6 +85,10 @@
   to the other. A `next` with no such stitch after it joins nothing.
 - The overview's first view faces the heel, or the join if a tube has no heel.
 - The overview draws each stitch where it will lie in the finished fabric, so its needles bend.
+- A frill is drawn as an even flare, with its stitches squeezed together near the leg. The rest of
+  the tube lies as it would with no frill, and is seen from the same direction.
+- A frill is an end of a tube that's wider than the leg, by three stitches or more within two
+  rounds. It may be at either end, but has no short rows, pick-ups or holes in it.
 - A cuff of one to three rounds, of up to 80 stitches, is drawn as an open, level ring.
 - `--out` may not name the file of directions, even if standard input is redirected from it.
 - For `--from`, a `to` that works nothing counts as a step, as it does for the limit. So its line

@@ -1,5 +1,6 @@
 // The panel that shows the whole fabric as it grows, from two sides.
 import vectors { Vec3, vec3 }
+import ./frills
 import ./lesson { Lesson }
 import ./looks { Look, Tint }
 import ./mesh { Knot, Round }
@@ -44,7 +45,8 @@ pub fn draw(lesson: Lesson, beats: [Beat], looks: [Look]) -> Text {
 
   patches = shape.settle(knots)
   marks = marks_of(lesson, beats, looks, knots, patches)
-  (held, worn) = cameras(marks, heel_or_join(lesson, marks, mesh.first_round(knots)))
+  (held, worn) =
+    cameras(growth(knots, patches), heel_or_join(lesson, marks, mesh.first_round(knots)))
   (first, second) = (extent(held, patches), extent(worn, patches))
 
   // Both views have one scale, and share the panel's width.
@@ -97,14 +99,19 @@ fn marks_of(
   marks
 }
 
-// The first looks at the heel from behind and above the work, and the second at its profile.
-fn cameras(marks: [Mark], back: Point) -> (Camera, Camera) {
-  var growth = Vec3<F64>.zero()
-  for mark in marks {
-    if mark.knot.below.is_empty() { growth = growth + mark.patch.up }
+// The way that the fabric grows from its cast-on. A frill may lean, so it's left out.
+fn growth(knots: [Knot], patches: [Patch]) -> Point {
+  found = frills.find(knots)
+  var total = Vec3<F64>.zero()
+  for at, knot in found.leg(knots) {
+    if knot.below.is_empty() { total = total + patches[found.leg_from() + at].up }
   }
 
-  up = growth.normalize() else vec3(0.0, 1.0, 0.0)
+  total.normalize() else vec3(0.0, 1.0, 0.0)
+}
+
+// The first looks at the heel from behind and above the work, and the second at its profile.
+fn cameras(up: Point, back: Point) -> (Camera, Camera) {
   facing =
     at_right_angles(back, up) else at_right_angles(vec3(0.0, 0.0, 1.0), up) else vec3(1.0, 0.0, 0.0)
   side = up.cross(facing)

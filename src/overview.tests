@@ -177,3 +177,10 @@ fn heel_turn_in_view(source: Str) -> List<List<Text>> {
   views(source)
     .map(view => view.map(stitch => stitch.class).filter(class => class.contains(" short ")))
 }
+
+test "a frill that's all on one side doesn't tip the view of the sock" {
+  set_time_limit(120s)
+  frill = "co 48, (next, k to end) x9, next, k2tog x8, spare, k2tog x8, spare, k16, next"
+  frilled = heel.replace("co 8, spare, co 8, spare, co 16, next", frill)
+  expect heel_turn_in_view(frilled) == heel_turn_in_view(heel)
+}

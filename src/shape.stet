@@ -4,6 +4,7 @@
 // Lengths are in stitch widths.
 import math { tau }
 import vectors { Vec3, vec3 }
+import ./frills
 import ./mesh { Knot, Round }
 
 pub type Point = Vec3<F64>
@@ -15,7 +16,7 @@ pub data Patch { center: Point, across: Point, up: Point }
 // This points out of the fabric's right side.
 pub fn Patch.normal(self) -> Point { @up.cross(@across).normalize_or_zero() }
 
-const row_height = 0.7
+pub const row_height = 0.7
 const slipped_height = 0.5
 
 // The fabric grows in at most this many stages and settles after each, so that it can't tangle. The
@@ -55,9 +56,24 @@ data Cloth {
 }
 
 pub fn settle(knots: [Knot]) -> List<Patch> {
+  found = frills.find(knots)
+  if found.mouth is none and found.hem is none { return grow(knots, mesh.first_round(knots)) }
+
+  // This cloth never relaxes. It only finds which way the frills' knots face.
+  leg = grow(found.leg(knots), found.first_round(knots))
+  var cloth = Cloth { tube_start: none, radius: 1.0 }
+  for at, point in found.hang(knots, leg) { cloth.add(knots[at], point) }
+
+  // The hem leans out to meet its frill.
+  upright = leg[..(found.hem?.from else knots.size) - found.leg_from()]
+  List.filled_by(knots.size, at => upright.get(at - found.leg_from()) else cloth.patch(at))
+}
+
+// Settles the knots as they are, with no frill taken off.
+fn grow(knots: [Knot], first_round: Round?) -> List<Patch> {
   cast_on = knots.find_where(knot => knot.maneuver != :cast_on) else knots.size
   var cloth = Cloth { tube_start: none, radius: F64(max(cast_on, 3)) / flat_curl }
-  if mesh.first_round(knots) is some(round) and round.until - round.from > 2 {
+  if first_round is some(round) and round.until - round.from > 2 {
     cloth = Cloth.tube(knots, round, max(round.until - round.from, cast_on))
   }
 
