@@ -201,3 +201,16 @@ test "a frilled cuff leaves the tube below it open" {
   source = "co {cuff}, next, (k to end, next) x3, {decrease} to end, next, (k to end, next) x24"
   expect_open_rounds(patches_of(source).last_items(25 * leg), leg)
 }
+
+// The needle runs from one side to the other, and never turns back.
+test "a flat piece that widens is an open sheet" {
+  (source, size) = each(
+    ("co 4, turn, p4, co 12, turn\n(k to end, turn, p to end, turn) x8", 16),
+    ("co 4, turn, p4, turn\n(k1, co 1, k to last 1, co 1, k1, turn, p to end, turn) x10", 24),
+  )
+
+  needle = patches_of(source).last_items(size).map(patch => patch.center)
+  chord = needle[size - 1] - needle[0]
+  expect chord.length() > 0.7 * F64(size)
+  for at in 1..size { expect (needle[at] - needle[at - 1]).dot(chord) > 0.0 }
+}
