@@ -1,0 +1,83 @@
+// Checks that made-up flat pieces stay open, however they widen.
+import vectors { Vec3 }
+import ./lesson
+import ./mesh
+import ./notation
+import ./shape { Patch }
+
+// Each is a row or a few, and can be worked on four stitches or more without leaving fewer.
+table Rows     | text: Str {
+  plain        | "k to end, turn, p to end"
+  at_the_end   | "k to end, co 12"
+  at_the_start | "co 9, k to end"
+  at_each_edge | "co 1, k to end, co 1"
+  inside_edges | "(k1, co 1, k to last 1, co 1, k1, turn, p to end, turn) x3, k to end"
+  in_one_place | "k2, co 10, k to end"
+  all_along    | "k1, (co 1, k1) x3, k to end"
+  sideways     | "bo 3, k to end, co 3"
+  on_the_bias  | "k2tog, k to end, co 1"
+  slipped_edge | "sl1, k to end, co 2"
+  short_pair   | "k to last 1, w&t, p to end, turn, k to end, turn, p to end"
+}
+
+type Piece = List<Rows> where it.size <= 12
+type CastOn = Int where 4 <= it <= 12
+
+// Returns the patches, and then those of the last row.
+fn settled(source: Str) -> (List<Patch>, List<Patch>) {
+  played = lesson.play(notation.parse("{source}, turn, k to end"))
+  expect played.stop is none
+  patches = shape.settle(mesh.of_lesson(played))
+  (patches, patches.last_items(played.knitter.fabric.needles[played.knitter.right].size))
+}
+
+// The needle's ends are well apart, and it never turns back on its way from one to the other. A
+// very long row may still be gathered.
+fn expect_an_open_needle(row: [Patch]) {
+  var length = 0.0
+  chord = row[row.size - 1].center - row[0].center
+  for at in 1..row.size {
+    step = row[at].center - row[at - 1].center
+    expect step.dot(chord) > 0.0
+    length += step.length()
+  }
+
+  expect chord.length() > 0.7 * length and length > 0.7 * F64(min(row.size - 1, 24))
+}
+
+test "any flat piece is an open sheet, and faces one way" (cast_on: CastOn, piece: Piece) {
+  set_time_limit(120s)
+  rows = piece.map(part => ", turn, {part.text}").join("")
+  (patches, last_row) = settled("co {cast_on}{rows}, (turn, k to end) x8")
+  expect_an_open_needle(last_row)
+
+  // Part of a tube or a scroll would face away from the rest.
+  var front = Vec3<F64>.zero()
+  for patch in patches { front = front + patch.normal() }
+  expect patches.all(patch => patch.normal().dot(front) > 0.0)
+}
+
+test "a piece is as open if it's cast on in two parts as if it's cast on at once" {
+  rows = "(turn, k to end) x15"
+  (_, expected) = settled("co 16, turn, p16, {rows}")
+  (_, last_row) = settled("co 4, turn, {each("p4, co 12", "co 12, p4")}, {rows}")
+  expect (span(last_row) - span(expected)).abs() < 0.5
+}
+
+fn span(row: [Patch]) -> F64 { (row[row.size - 1].center - row[0].center).length() }
+
+const heel: Str = embed "../examples/flat-heel.knit"
+
+test "a piece stays open if it widens after a heel, or by picking up" {
+  turned = heel.cut_text("Gusset edge").0
+  source = each("{turned}k to end, co 14", "{turned}co 14, k to end", "co 4, (turn, k4) x30, pu 24")
+
+  expect_an_open_needle(settled("{source}, (turn, k to end) x12").1)
+}
+
+test "a heel that widens first still cups" {
+  turned = heel.cut_text("Gusset edge").0.replace("co 14, turn, p to end", "co 4, turn, p4, co 10")
+  (patches, last_row) = settled("{turned}k to end")
+  flap = patches[4..18][7].up.normalize_or_zero()
+  expect last_row[4].up.normalize_or_zero().dot(flap) < 0.7
+}
