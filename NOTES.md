@@ -29,7 +29,7 @@
     same needles and in the same order.
 12. A flap's edge has a loop for each row at it, however that row starts or ends. A slipped edge
     stitch serves two rows.
-13. A frill doesn't close the tube below it.
+13. A frill doesn't close the tube below it, and widening doesn't roll a flat piece into one.
 
 ## Other rules
 - The stitches that "remain" are those on the left needle. A row never spills onto the next needle
@@ -89,6 +89,9 @@
   the tube lies as it would with no frill, and is seen from the same direction.
 - A frill is an end of a tube that's wider than the leg, by three stitches or more within two
   rounds. It may be at either end, but has no short rows, pick-ups or holes in it.
+- A flat piece that widens curls as gently as one that's cast on at its full width, and its rows are
+  level. Stitches that are added partway along a row are squeezed in, and flare over the next rows.
+  If it has a heel or a pick-up, it's left to cup.
 - A cuff of one to three rounds, of up to 80 stitches, is drawn as an open, level ring.
 - `--out` may not name the file of directions, even if standard input is redirected from it.
 - For `--from`, a `to` that works nothing counts as a step, as it does for the limit. So its line

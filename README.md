@@ -184,6 +184,7 @@ Only tested:
   and that the slit beside a wrap is filled in.
 - That a frill of up to twice as many stitches, at either end of a leg of 24 to 64, is open and
   leaves the leg as it would be without it. So does one at the cuff of either example sock.
+- That a flat piece stays an open sheet, whether it widens at once or by degrees.
 - That a cuff of one to three rounds, and of four to 80 stitches, is an open, level ring. One that
   gains or loses stitches may be ruffled, and only its last round is measured.
 - The command's files and exit codes, with faults in reading and writing.

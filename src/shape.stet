@@ -6,6 +6,7 @@ import math { tau }
 import vectors { Vec3, vec3 }
 import ./frills
 import ./mesh { Knot, Round }
+import ./sheet { Sheet }
 
 pub type Point = Vec3<F64>
 
@@ -44,8 +45,10 @@ data Spring { a: Size, b: Size, length: F64, stiffness: F64 }
 data Neighbors { before: Size, after: Size, below: Size, above: Size }
 
 data Cloth {
-  tube_start: Size?,  // The knots before this one are a flat piece, which isn't inflated.
-  radius: F64,        // This is the radius of the cast-on.
+  tube_start: Size?,         // The knots before this one are a flat piece, which isn't inflated.
+  radius: F64,               // This is the radius of a tube's cast-on, or of a flat piece's curl.
+  layout: List<Point> = [],  // Where each knot is laid out, if it's a flat piece that widens.
+  pinned: Size = 0,          // This many knots are held there, until there are more.
   pressure: F64 = 0.0,
   rises: List<F64> = [],  // How far each of a band's knots is held above its first, if it's a band.
   floor: F64 = 0.0,       // This is the height of the tube's first knot, as it was made.
@@ -75,17 +78,37 @@ fn grow(knots: [Knot], first_round: Round?) -> List<Patch> {
   var cloth = Cloth { tube_start: none, radius: F64(max(cast_on, 3)) / flat_curl }
   if first_round is some(round) and round.until - round.from > 2 {
     cloth = Cloth.tube(knots, round, max(round.until - round.from, cast_on))
+  } else if first_round is none and sheet.of(knots) is some(widened) {
+    cloth = Cloth.sheet(widened)
   }
 
   stage_size = max(knots.size.ceil_div(stages), 1)
   for at, knot in knots {
-    point = if at < cast_on { cloth.cast_on_point(at, knots[0]) } else { cloth.guess(knot) }
+    point = if at < cloth.pinned {
+      cloth.layout[at]
+    } else if at < cast_on {
+      cloth.cast_on_point(at, knots[0])
+    } else {
+      cloth.guess(knot)
+    }
+
     cloth.add(knot, point)
     if at >= cast_on and at % stage_size == 0 { cloth.relax(steps_per_stage) }
   }
 
   cloth.relax(final_steps)
   List.filled_by(knots.size, at => cloth.patch(at))
+}
+
+// However narrowly it's begun, a flat piece curls by the same angle over its whole width.
+fn Cloth.sheet(widened: Sheet) -> Cloth {
+  radius = max(widened.width, 3.0) / flat_curl
+  layout = widened.places.map(place => {
+    angle = place.along / radius
+    vec3(-radius * angle.sin(), row_height * F64(place.row), radius * angle.cos())
+  })
+
+  Cloth { tube_start: none, radius, layout, pinned: widened.pinned }
 }
 
 // Pressure buckles a short tube, so it only comes in fully once the tube is as long as it's wide.
@@ -148,7 +171,11 @@ fn Cloth.guess(self, knot: Knot) -> Point {
       + patch.across.normalize_or_zero() * if is_row_start { -row_height } else { row_height }
   }
 
-  last = @patch(@points.size - 1)
+  // A row may begin by casting on, and only the layout knows how far out that starts.
+  at = @points.size
+  if not @layout.is_empty() { return @points[at - 1] + @layout[at] - @layout[at - 1] }
+
+  last = @patch(at - 1)
   last.center + last.across * if knot.is_right_side { 1.0 } else { -1.0 }
 }
 
@@ -219,6 +246,7 @@ fn Cloth.relax(edit self, steps: Int) {
     }
 
     @hold_level()
+    @hold_pinned()
   }
 }
 
@@ -227,6 +255,11 @@ fn Cloth.hold_level(edit self) {
   for at in start..min(start + @rises.size, @points.size) {
     @points[at].y = @floor + @rises[at - start]
   }
+}
+
+fn Cloth.hold_pinned(edit self) {
+  if @points.size > @pinned { return }
+  for at in 0..@points.size { @points[at] = @layout[at] }
 }
 
 fn Cloth.is_in_tube(self, at: Size) -> Bool { @tube_start is some(start) and at >= start }

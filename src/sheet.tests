@@ -81,3 +81,9 @@ test "a heel that widens first still cups" {
   flap = patches[4..18][7].up.normalize_or_zero()
   expect last_row[4].up.normalize_or_zero().dot(flap) < 0.7
 }
+
+test "a piece that widens may end with a decrease that reaches around to its own row" {
+  played = lesson.play(notation.parse("co 3, turn, k2, turn, k2, co 1, next, k2tog"))
+  expect played.stop is none
+  expect shape.settle(mesh.of_lesson(played)).all(patch => patch.center.is_finite())
+}
