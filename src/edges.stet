@@ -97,12 +97,18 @@ fn Edges.find_next(self) -> Int? {
 pub fn Edges.next(self) -> List<LoopId> {
   claim every id in result { result.count_of(id) == 1 }
 
-  edge = @open[@find_next() else return []]
+  edge = @open[@find_next() else return @first_at_new_edge()]
   if edge.is_rising { return edge.loops.keys() }
 
   // The row that's being worked has come to the top of it.
   falling = edge.loops.keys().reversed()
   if @latest is some(last) and not edge.loops.has(last.id) { [last.id] + falling } else { falling }
+}
+
+// If only short rows have come before it, a flap's row is the first to reach this side.
+fn Edges.first_at_new_edge(self) -> List<LoopId> {
+  is_in_flap = @open.any(edge => edge.is_sure and edge.is_rising)
+  if is_in_flap and @latest is some(last) { [last.id] } else { [] }
 }
 
 pub fn Edges.close_next(edit self) {

@@ -103,6 +103,10 @@ test "a row that begins by binding off has that loop at the edge, and not the ne
   expect played("co 3, turn, bo 2, k1, turn, p1, pu 3").stop?.trouble == :edge_too_short(3, 2)
 }
 
+test "a bound-off row has its loop at an edge that no other row has reached" {
+  expect picked_up_through("co 2, spare, co 2, next, k1, turn, p1, turn, bo 2, pu 1") == [7]
+}
+
 test "a round that's bound off is no flap, and no part of one that comes after it" {
   expect played("co 2, next, bo 2, pu 1").stop?.trouble == :edge_too_short(1, 0)
   expect picked_up_through("co 2, spare, co 2, next, bo 2, next, k2, turn, p2, pu 1") == [6]

@@ -236,7 +236,7 @@ fn Model.add_to_row(edit self, id: LoopId) {
 
 fn Model.pick_up(edit self, count: Int, cue: Cue) {
   @check_left_is_empty(cue)
-  var edge = List<LoopId>(), place = 0
+  var edge = List<LoopId>(), place = 0, has_edge = false
   if @between[..] is [:edge(Edge { is_sure: false, .. }), :edge(Edge { is_sure: true, .. }), ..] {
     place = 1
   }
@@ -245,15 +245,20 @@ fn Model.pick_up(edit self, count: Int, cue: Cue) {
   if @between.get(place) is some(:edge(found)) and (found.is_sure or not found.is_rising) {
     if not found.is_rising { edge.extend(@row.last_items(1)) }
     for id in found.loops { edge.push_unique(id) }
-    edge.retain(id => not @needles().any(needle => needle.loops.has(id)))
+    has_edge = true
+  } else if @between.any(piece => piece is :edge(Edge { is_rising: true, is_sure: true, .. })) {
+    // The row set out from a flap's other side, and is the first to come to this one.
+    edge.extend(@row.last_items(1))
   }
+
+  edge.retain(id => not @needles().any(needle => needle.loops.has(id)))
 
   if count > edge.size {
     fail Stop { cue, trouble: :edge_too_short(count, edge.size) }
   }
 
   // Each stitch has an equal share of the edge, and goes through the loop in the middle of that.
-  _ = @between.remove(place)
+  if has_edge { _ = @between.remove(place) }
   for share in 0..count {
     var at = 0
     while F64(at + 1) <= (F64(share) + 0.5) * F64(edge.size) / F64(count) { at += 1 }
