@@ -118,10 +118,13 @@ fn Clip.expect_a_slow_lift(self) {
 }
 
 // The yarn circles the next loop, which gains a collar but isn't worked. The turn comes after that.
-fn Clip.expect_a_slow_wrap(self) {
+// The loop may have one already, from a step that was skipped.
+fn Clip.expect_a_slow_wrap(self, earlier_wraps: Int) {
   expect [0, 25, 40, 58].map(percent => @loops_entered(percent)) == [0, 1, 1, 0]
   expect @yarn(25) == @yarn(0) and @yarn(32) != @yarn(25) and @yarn(38) != @yarn(32)
-  expect @next_collars(25).is_empty() and @next_collars(50) == [(1.0, 27)]
+  collars = [(1.0, 27), (1.0, 16)]
+  expect @next_collars(25) == collars[..earlier_wraps]
+  expect @next_collars(50) == collars[..=earlier_wraps]
   expect @fresh(50).is_empty()
   expect @settled(58).map(seen => seen.place) == @settled(0).map(seen => seen.place)
 
@@ -168,7 +171,8 @@ fn expect_first_uses_acted_out(source: Str, from_line: Int = 1) -> Set<Maneuver>
     is_new = met.add(moment.maneuver)
     expect words_in(clip.frame(40)).ends_with("|Slowly, the first time") == is_new
     if is_new and moment.maneuver == :wrap_turn {
-      clip.expect_a_slow_wrap()
+      wrapped = moment.waiting[moment.waiting.size - 1]
+      clip.expect_a_slow_wrap(moment.waiting.count(id => id == wrapped) - 1)
     } else if is_move(moment.maneuver) {
       clip.expect_a_move()
     } else if is_new {
@@ -197,6 +201,10 @@ fn expect_first_uses_acted_out(source: Str, from_line: Int = 1) -> Set<Maneuver>
 test "each of the eighteen maneuvers is acted out and explained in its slow beat" {
   met = expect_first_uses_acted_out(small_sock)
   expect met.size == 15 and met.union(expect_first_uses_acted_out(wrapped_heel)).size == 18
+}
+
+test "the first wrap that's shown may be its stitch's second" {
+  _ = expect_first_uses_acted_out("co 2, turn, w&t, turn\nw&t", 2)
 }
 
 test "a first use is acted out wherever it comes, even in the middle of a repeat" (seed: u64) {
