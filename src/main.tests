@@ -666,6 +666,19 @@ test "any other # starts a comment" with scenarios {
   expect_listing(input, listed, none)
 }
 
+test "a frilled tube and a sheet that widens are both drawn" with scenarios {
+  set_time_limit(120s)
+  input = each(
+    "co 64, next\n(k to end, next) x3\nk2tog to end, next\n(k to end, next) x24\n",
+    "co 4, turn, p4, turn\n(k1, co 1, k to last 1, co 1, k1, turn, p to end, turn) x10\n",
+  )
+
+  with_tool(() => {
+    expect run_command("-o shape.svg", input) == CommandResult {}
+    expect read_file("shape.svg") == film_of(input)
+  })
+}
+
 test "a numbered label is refused if it begins with directions" with scenarios {
   with_tool(() => {
     expect run_command("--loops", input: "co 2, turn\nk2, turn #2: p2\n") == refusal(

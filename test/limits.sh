@@ -29,6 +29,11 @@ expect_exit 0 'co 4000, turn, (w&t, turn, sl1) x4000, turn x33999'
 expect_exit 0 'co 2000, turn, (w&t, turn, w&t, turn, sl1) x2000, (turn, sl to end) x3'
 expect_exit 2 'co 25000, turn, (w&t, turn, kw) x25000'
 
+# The largest frill at each end, and the largest flat piece that widens.
+expect_exit 0 'co 128, next, (k to end, next) x370, k2tog to end, next, (k to end, next) x30'
+expect_exit 0 'co 64, next, (k to end, next) x30, (k1, co 1) x64, (next, k to end) x370'
+expect_exit 0 'co 4, turn, (k1, co 1, k to last 1, co 1, k1, turn, p to end, turn) x155'
+
 # Nearly all of the steps are skipped.
 expect_exit 0 'co 49999\nco 1' --from=2
 expect_exit 0 'co 4000, turn, (w&t, turn, sl1) x4000, turn x33998\nturn' --from=2
