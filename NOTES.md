@@ -1,9 +1,6 @@
 # Notes
 
 ## Open questions
-- With `--from`, should a maneuver be slow if the skipped steps have already used it? The ticket
-  doesn't say. By rule 3 it is, since the class hasn't met it, so a picture that opens at the heel
-  still explains the knit stitch, for six seconds.
 - Should a flap keep its edge if a row ends with `next, turn`? It doesn't, since `next` has passed
   the edge, as it has in `next, w&t`. Rule 12 could be read as asking for it to be kept.
 

@@ -15,7 +15,9 @@ by.
 Open the picture in a browser. Click or press space to pause, and use the arrow keys or the bar to
 skip. Adding `#at=107` to its address, or changing that, pauses it at that second. In an `<img>` it
 plays once, with no controls. A lesson-sized sock plays best. An adult's, of 9,000 stitches, is a
-16 MB file that's slow to open and plays jerkily.
+16 MB file that's slow to open and plays jerkily. Its clock runs while it opens, so use the left
+arrow key to go back. A flat practice heel of 24 stitches or more may be drawn lopsided, and pucker
+after `pu`.
 
 It exits with 0 if the lesson finishes. If an instruction can't be followed, it still writes the
 lesson as far as that, says why, and exits with 1. It exits with 2 if the directions can't be read
@@ -56,6 +58,9 @@ vanish that way, a label is refused if it begins with the word `repeat` and a nu
 label is just a label, such as `Turn:`, `Repeat row:` or `Heel turn, row 1:`. **A row that's labeled
 `Rows 1-4:`, `Repeat x2:` or `Repeat rows 1-2:` still plays once.** To play it four times, put it
 between `repeat 4` and `end`.
+
+A line ends with a line feed, with or without a carriage return before it. A bare carriage return
+doesn't end one.
 
 A `#` starts a comment. The exception is one in a label such as `Row #2:`, which has words before
 it, a digit straight after it, and the line's first colon later on.
