@@ -48,7 +48,7 @@ data Cloth {
   tube_start: Size?,         // The knots before this one are a flat piece, which isn't inflated.
   radius: F64,               // This is the radius of a tube's cast-on, or of a flat piece's curl.
   layout: List<Point> = [],  // Where each knot is laid out, if it's a flat piece that widens.
-  pinned: Size = 0,          // This many knots are held there, until there are more.
+  pinned: Size = 0,          // Nothing moves from there until it has more knots than this.
   pressure: F64 = 0.0,
   rises: List<F64> = [],  // How far each of a band's knots is held above its first, if it's a band.
   floor: F64 = 0.0,       // This is the height of the tube's first knot, as it was made.
@@ -214,6 +214,8 @@ fn Cloth.join(edit self, a: Size, b: Size, length: F64, stiffness: F64) {
 }
 
 fn Cloth.relax(edit self, steps: Int) {
+  if @points.size <= @pinned { return }
+
   var bottom = 0, top = 0
   for at, near in @neighbors {
     if not @is_in_tube(at) { continue }
@@ -246,7 +248,6 @@ fn Cloth.relax(edit self, steps: Int) {
     }
 
     @hold_level()
-    @hold_pinned()
   }
 }
 
@@ -255,11 +256,6 @@ fn Cloth.hold_level(edit self) {
   for at in start..min(start + @rises.size, @points.size) {
     @points[at].y = @floor + @rises[at - start]
   }
-}
-
-fn Cloth.hold_pinned(edit self) {
-  if @points.size > @pinned { return }
-  for at in 0..@points.size { @points[at] = @layout[at] }
 }
 
 fn Cloth.is_in_tube(self, at: Size) -> Bool { @tube_start is some(start) and at >= start }

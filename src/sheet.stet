@@ -5,8 +5,8 @@ import ./mesh { Course, Knot }
 // A knot's row, and how far along it is, in the direction that the right side is worked.
 pub data Place { row: Int, along: F64 }
 
-// Each knot has a place. Springs buckle the fabric where new stitches are wedged in, so the first
-// `pinned` knots are held there, as a knitter would block them.
+// Each knot has a place. Springs buckle the fabric where new stitches are wedged in, so it's pinned
+// out, as a knitter would block it. That's for the first `pinned` knots, and then it's let go.
 pub data Sheet { width: F64, places: List<Place>, pinned: Size }
 
 // There's none if the piece never widens. A last row of picked-up stitches is only a practice
