@@ -45,10 +45,11 @@ fn expect_an_open_needle(row: [Patch]) {
   expect chord.length() > 0.7 * length and length > 0.7 * F64(min(row.size - 1, 24))
 }
 
-test "any flat piece is an open sheet, and faces one way" (cast_on: CastOn, piece: Piece) {
+// Each ends by gaining a stitch, since a piece that never widens is left to cup at its short rows.
+test "any flat piece that widens is open, and faces one way" (cast_on: CastOn, piece: Piece) {
   set_time_limit(120s)
   rows = piece.map(part => ", turn, {part.text}").join("")
-  (patches, last_row) = settled("co {cast_on}{rows}, (turn, k to end) x8")
+  (patches, last_row) = settled("co {cast_on}{rows}, co 1, (turn, k to end) x8")
   expect_an_open_needle(last_row)
 
   // Part of a tube or a scroll would face away from the rest.
