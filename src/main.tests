@@ -52,6 +52,53 @@ test "a lesson that stops is written as far as it got" with scenarios {
   })
 }
 
+test "a stop inside a repeat says which pass it was" with scenarios {
+  input = """
+    co 3, turn
+    repeat 5
+      Decrease: ssk, k to end, turn
+    end
+    """
+  listed = """
+    loop 1: cast_on (line 1), worked into 5
+    loop 2: cast_on (line 1), worked into 4
+    loop 3: cast_on (line 1), worked into 4
+    loop 4: ssk through 2 3 (line 3), worked into 6
+    loop 5: knit through 1 (line 3), worked into 6
+    loop 6: ssk through 4 5 (line 3), on needle B
+    needle B: 6
+
+    """
+  expect_listing(
+    input,
+    listed,
+    "line 3: `ssk` needs 2 stitches, but only 1 remains (repeat 3 of 5)",
+  )
+}
+
+test "`gather` stops the lesson if the left needle still has stitches" with scenarios {
+  input = """
+    co 2, spare, co 2, next
+    k1, gather
+    """
+  listed = """
+    loop 1: cast_on (line 1), worked into 5
+    loop 2: cast_on (line 1), on needle B
+    loop 3: cast_on (line 1), on needle C
+    loop 4: cast_on (line 1), on needle C
+    loop 5: knit through 1 (line 2), on needle A
+    needle A: 5
+    needle B: 2
+    needle C: 4 3
+
+    """
+  expect_listing(
+    input,
+    listed,
+    "line 2: `gather` needs an empty left needle, but it still has 1 stitch",
+  )
+}
+
 test "directions that can't be read write nothing" with scenarios {
   with_tool(() => {
     expect run_command("x -o out") == refusal(2, "\"x\": no such file or folder")
@@ -60,6 +107,13 @@ test "directions that can't be read write nothing" with scenarios {
     write_file("binary", [u8(255)])
     expect run_command("binary -o out") == refusal(2, "the directions aren't UTF-8 text")
     expect read_file("out") is none
+  })
+}
+
+test "a mistake's column counts the indent and the label" with scenarios {
+  with_tool(() => {
+    expect run_command("--loops", input: "co 2\nrepeat 2\n  Row 1: turn, k1, yo\nend\n")
+      == refusal(2, "line 3, column 20: `yo` isn't an instruction")
   })
 }
 
@@ -201,11 +255,20 @@ test "the directions are never overwritten" with scenarios {
   with_tool(() => {
     expect run_command("in -o ./in") == refusal(2, "--out would overwrite the directions")
     expect read_file("in") == directions
+
+    write_file("heel.knit", "co 2, turn\nk2\n")
+    expect run_command("heel.knit -o ./heel.knit")
+      == refusal(2, "--out would overwrite the directions")
+    expect read_file("heel.knit") == "co 2, turn\nk2\n"
   })
 }
 
 test "output that can't be written is reported" with scenarios {
-  with_tool(() => { expect run_command("in -o missing/out").exit_code == 3 })
+  with_tool(() => {
+    expect run_command("in -o missing/out").exit_code == 3
+    expect run_command("-o missing/heel.svg", input: "co 2, turn\nk2\n")
+      == refusal(3, "couldn't write the lesson: \"missing/heel.svg\": no such file or folder")
+  })
 }
 
 test "whatever fails, a lesson is saved whole or not at all" with scenarios {
@@ -635,6 +698,131 @@ test "a row that's bound off has just one loop in the flap's edge" with scenario
     stop = "line 3: `pu 4` needs 4 loops along a flap's edge, but only 3 remain"
     expect_listing("{flap}, pu 4\n", bound_off, stop)
   }
+}
+
+test "a heel is turned with `ssk` and `ssp`, and both of its gussets are picked up" with scenarios {
+  input = """
+    co 6, spare, co 2, next
+    repeat 2
+      sl1, k to end, turn
+      sl1, p to end, turn
+    end
+    sl1, k2, ssk, turn
+    sl1, p1, ssp, turn
+    sl1, k to 1 before gap, k2tog, pu 2, next
+    k to end, spare, pu 2, gather, k1
+    """
+  listed = """
+    loop 1: cast_on (line 1), worked into 18
+    loop 2: cast_on (line 1), worked into 9
+    loop 3: cast_on (line 1), worked into 10
+    loop 4: cast_on (line 1), worked into 11
+    loop 5: cast_on (line 1), worked into 12
+    loop 6: cast_on (line 1), worked into 13
+    loop 7: cast_on (line 1), worked into 38
+    loop 8: cast_on (line 1), worked into 39
+    loop 9: knit through 2 (line 3), worked into 17
+    loop 10: knit through 3 (line 3), worked into 16
+    loop 11: knit through 4 (line 3), worked into 15
+    loop 12: knit through 5 (line 3), worked into 14
+    loop 13: knit through 6 (line 3), worked into 23
+    loop 14: purl through 12 (line 4), worked into 22
+    loop 15: purl through 11 (line 4), worked into 21
+    loop 16: purl through 10 (line 4), worked into 20
+    loop 17: purl through 9 (line 4), worked into 19
+    loop 18: purl through 1 (line 4), worked into 28
+    loop 19: knit through 17 (line 3), worked into 27
+    loop 20: knit through 16 (line 3), worked into 26
+    loop 21: knit through 15 (line 3), worked into 25
+    loop 22: knit through 14 (line 3), worked into 24
+    loop 23: knit through 13 (line 3), worked into 35
+    loop 24: purl through 22 (line 4), worked into 31
+    loop 25: purl through 21 (line 4), worked into 31
+    loop 26: purl through 20 (line 4), worked into 30
+    loop 27: purl through 19 (line 4), worked into 29
+    loop 28: purl through 18 (line 4), worked into 33
+    loop 29: knit through 27 (line 6), worked into 33
+    loop 30: knit through 26 (line 6), worked into 32
+    loop 31: ssk through 24 25 (line 6), worked into 35
+    loop 32: purl through 30 (line 7), worked into 34
+    loop 33: ssp through 28 29 (line 7), worked into 42
+    loop 34: knit through 32 (line 8), on needle A
+    loop 35: k2tog through 23 31 (line 8), on needle A
+    loop 36: pick_up through 23 (line 8), on needle A
+    loop 37: pick_up through 13 (line 8), on needle A
+    loop 38: knit through 7 (line 9), on needle B
+    loop 39: knit through 8 (line 9), on needle B
+    loop 40: pick_up through 1 (line 9), on needle D
+    loop 41: pick_up through 28 (line 9), on needle D
+    loop 42: knit through 33 (line 9), on needle D
+    needle A: 37 36 35 34
+    needle B: 39 38
+    needle D: 40 41 42
+
+    """
+  expect_listing(input, listed, none)
+}
+
+test "on a flat piece, a second `pu` goes on to the far edge" with scenarios {
+  input = """
+    co 2, turn
+    (k2, turn) x5
+    k2, pu 2
+    pu 3
+    """
+  listed = """
+    loop 1: cast_on (line 1), worked into 4
+    loop 2: cast_on (line 1), worked into 3
+    loop 3: knit through 2 (line 2), worked into 6
+    loop 4: knit through 1 (line 2), worked into 5
+    loop 5: knit through 4 (line 2), worked into 8
+    loop 6: knit through 3 (line 2), worked into 7
+    loop 7: knit through 6 (line 2), worked into 10
+    loop 8: knit through 5 (line 2), worked into 9
+    loop 9: knit through 8 (line 2), worked into 12
+    loop 10: knit through 7 (line 2), worked into 11
+    loop 11: knit through 10 (line 2), worked into 14
+    loop 12: knit through 9 (line 2), worked into 13
+    loop 13: knit through 12 (line 3), on needle B
+    loop 14: knit through 11 (line 3), on needle B
+    loop 15: pick_up through 10 (line 3), on needle B
+    loop 16: pick_up through 3 (line 3), on needle B
+    loop 17: pick_up through 4 (line 4), on needle B
+    loop 18: pick_up through 8 (line 4), on needle B
+    loop 19: pick_up through 12 (line 4), on needle B
+    needle B: 13 14 15 16 17 18 19
+
+    """
+  expect_listing(input, listed, none)
+}
+
+test "a row that ends with `next, turn` has passed the edge, and loses it" with scenarios {
+  input = """
+    co 2, turn
+    p2, turn
+    k2, next, turn
+    next, p2, turn
+    k2, pu 2
+    """
+  listed = """
+    loop 1: cast_on (line 1), worked into 4
+    loop 2: cast_on (line 1), worked into 3
+    loop 3: purl through 2 (line 2), worked into 6
+    loop 4: purl through 1 (line 2), worked into 5
+    loop 5: knit through 4 (line 3), worked into 8
+    loop 6: knit through 3 (line 3), worked into 7
+    loop 7: purl through 6 (line 4), worked into 10
+    loop 8: purl through 5 (line 4), worked into 9
+    loop 9: knit through 8 (line 5), on needle B
+    loop 10: knit through 7 (line 5), on needle B
+    needle B: 9 10
+
+    """
+  expect_listing(
+    input,
+    listed,
+    "line 5: `pu 2` needs 2 loops along a flap's edge, but only 1 remains",
+  )
 }
 
 test "a row is played if its label has a number after a #" with scenarios {
