@@ -3,7 +3,7 @@
 import math { tau }
 import vectors { Vec3 }
 import ./gathers
-import ./mesh { Course, Knot, Round }
+import ./mesh { Course, Knot }
 import ./shape { Patch, Point, row_height }
 
 // The rounds that the frills hang from. One frill comes before `mouth`, and the other after `hem`.
@@ -111,9 +111,9 @@ pub fn Frills.leg(self, knots: [Knot]) -> List<Knot> {
 }
 
 // The first round of those knots, which may be all of them.
-pub fn Frills.first_round(self, knots: [Knot]) -> Round? {
+pub fn Frills.first_round(self, knots: [Knot]) -> Course? {
   if @mouth is some(mouth) {
-    Round { from: 0, until: mouth.size() }
+    Course { from: 0, until: mouth.size(), gained: mouth.size() }
   } else {
     mesh.first_round(knots)
   }

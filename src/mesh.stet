@@ -62,20 +62,12 @@ pub fn of_lesson(lesson: Lesson) -> List<Knot> {
   knots
 }
 
-// The knots from `from` until `until` are the first that the yarn went all the way around.
-pub data Round { from: Size, until: Size }
-
-// There's none if the fabric is flat, but some flat rows may come before it.
-pub fn first_round(knots: [Knot]) -> Round? {
-  for until, knot in knots {
-    if knot.round_from is some(from) { return Round { from, until } }
-  }
-
-  none
-}
-
 // The knots of one row or one round. `gained` is how many more it has than it was worked into.
-pub data Course { from: Size, until: Size, gained: Int = 0 }
+pub data Course { from: Size, until: Size, gained: Int }
+
+pub fn Course.new(knots: [Knot], from: Size, until: Size) -> Course {
+  Course { from, until, gained: knots[from..until].sum(knot => 1 - knot.below.size) }
+}
 
 pub fn Course.size(self) -> Int { @until - @from }
 
@@ -88,14 +80,25 @@ pub fn Course.of(self, knots: [Knot]) -> [Knot] { knots[@from..@until] }
 
 // A round ends where the yarn comes back to it, wherever the directions take it to end.
 pub fn courses(knots: [Knot]) -> List<Course> {
-  var found = List<Course>()
-  for at, knot in knots {
-    has_come_around = knot.round_from is some(below) and found[found.size - 1].has(below)
-    if knot.beside is none or has_come_around { found.push(Course { from: at, until: at }) }
-    edit course = found[found.size - 1]
-    course.until += 1
-    course.gained += 1 - knot.below.size
+  var found = List<Course>(), from = 0
+  for until in 1..=knots.size {
+    goes_on = knots.get(until) is some(next)
+      and next.beside is not none
+      and (next.round_from is not some(below) or below < from)
+    if goes_on { continue }
+    found.push(Course(knots, from, until))
+    from = until
   }
 
   found
+}
+
+// The first knots that the yarn went all the way around. There are none if the fabric is flat, but
+// some flat rows may come before them.
+pub fn first_round(knots: [Knot]) -> Course? {
+  for until, knot in knots {
+    if knot.round_from is some(from) { return Course(knots, from, until) }
+  }
+
+  none
 }

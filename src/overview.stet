@@ -3,7 +3,7 @@ import vectors { Vec3, vec3 }
 import ./frills
 import ./lesson { Lesson }
 import ./looks { Look, Tint }
-import ./mesh { Knot, Round }
+import ./mesh { Course, Knot }
 import ./pacing { Beat, change_time }
 import ./rack { needle_class }
 import ./shape { Patch, Point }
@@ -120,7 +120,7 @@ fn cameras(up: Point, back: Point) -> (Camera, Camera) {
 
 // The way that the heel faces, or in a tube with no heel, the join. The heel is where rows were
 // worked from the other side than the rounds.
-fn heel_or_join(lesson: Lesson, marks: [Mark], first_round: Round?) -> Point {
+fn heel_or_join(lesson: Lesson, marks: [Mark], first_round: Course?) -> Point {
   round = first_round else return way_faced(marks, false).0
   other_side = not marks[round.until].knot.is_right_side
   (heel, count) = way_faced(marks[round.from..], other_side)

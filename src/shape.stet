@@ -5,7 +5,7 @@
 import math { tau }
 import vectors { Vec3, vec3 }
 import ./frills
-import ./mesh { Knot, Round }
+import ./mesh { Course, Knot }
 import ./sheet { Sheet }
 
 pub type Point = Vec3<F64>
@@ -73,11 +73,11 @@ pub fn settle(knots: [Knot]) -> List<Patch> {
 }
 
 // Settles the knots as they are, with no frill taken off.
-fn grow(knots: [Knot], first_round: Round?) -> List<Patch> {
+fn grow(knots: [Knot], first_round: Course?) -> List<Patch> {
   cast_on = knots.find_where(knot => knot.maneuver != :cast_on) else knots.size
   var cloth = Cloth { tube_start: none, radius: F64(max(cast_on, 3)) / flat_curl }
-  if first_round is some(round) and round.until - round.from > 2 {
-    cloth = Cloth.tube(knots, round, max(round.until - round.from, cast_on))
+  if first_round is some(round) and round.size() > 2 {
+    cloth = Cloth.tube(knots, round, max(round.size(), cast_on))
   } else if first_round is none and sheet.of(knots) is some(widened) {
     cloth = Cloth.sheet(widened)
   }
@@ -112,7 +112,7 @@ fn Cloth.sheet(widened: Sheet) -> Cloth {
 }
 
 // Pressure buckles a short tube, so it only comes in fully once the tube is as long as it's wide.
-fn Cloth.tube(knots: [Knot], round: Round, around: Int) -> Cloth {
+fn Cloth.tube(knots: [Knot], round: Course, around: Int) -> Cloth {
   radius = F64(around) / tau
 
   // However short it is, a tube with a gusset is no cuff, and needs pressure to hold its heel open.
@@ -131,8 +131,8 @@ fn Cloth.tube(knots: [Knot], round: Round, around: Int) -> Cloth {
 }
 
 // The first round climbs by one row, and each later knot is a row above the one that it came from.
-fn rises_of(knots: [Knot], round: Round) -> List<F64> {
-  size = round.until - round.from
+fn rises_of(knots: [Knot], round: Course) -> List<F64> {
+  size = round.size()
   var rises = List.filled_by(size, at => row_height * F64(at) / F64(size))
   for knot in knots[round.until..] {
     if knot.below.min() is some(parent) and parent >= round.from {
