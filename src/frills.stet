@@ -2,7 +2,7 @@
 // leg afterward, so that the leg and the heel lie just as they would without it.
 import math { tau }
 import vectors { Vec3 }
-import ./gathers
+import ./squeeze
 import ./mesh { Course, Knot }
 import ./shape { Patch, Point, row_height }
 
@@ -123,7 +123,7 @@ pub fn Frills.first_round(self, knots: [Knot]) -> Course? {
 // the round that it hangs from, as much further out as its length asks for.
 pub fn Frills.hang(self, knots: [Knot], leg: [Patch]) -> List<Point> {
   courses = mesh.courses(knots)
-  widths = gathers.widths(knots, courses)
+  widths = squeeze.widths(knots, courses)
   var points = List<Point>(), out = 0.0
   for index, course in courses {
     if @holder_of(course) is not some(holder) {
@@ -140,7 +140,7 @@ pub fn Frills.hang(self, knots: [Knot], leg: [Patch]) -> List<Point> {
     // An unfinished course goes only part of the way around, and no further out than the last.
     part = if index == 0 { 1.0 } else { F64(course.worked()) / F64(courses[index - 1].size()) }
     if part == 1.0 { out = (length - F64(holder.size())) / tau }
-    for offset in gathers.offsets(own) {
+    for offset in squeeze.offsets(own) {
       share = part * offset / length
       points.push(ring.point(if is_same_way { share } else { 1.0 - share }, out, rise))
     }

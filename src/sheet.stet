@@ -1,5 +1,5 @@
 // Lays out a flat piece that grows wider than it's begun.
-import ./gathers
+import ./squeeze
 import ./mesh { Course, Knot }
 
 // A knot's row, and how far along it is, in the direction that the right side is worked.
@@ -19,11 +19,11 @@ pub fn of(knots: [Knot]) -> Sheet? {
     courses.any(course => course.of(knots).count(knot => knot.maneuver != :pick_up) > first.size())
   if not is_added_to and not has_longer_row { return none }
 
-  widths = gathers.widths(knots, courses)
+  widths = squeeze.widths(knots, courses)
   var places = List<Place>(), low = 0.0, high = 0.0
   for row, course in courses {
     way = if knots[course.from].is_right_side { 1.0 } else { -1.0 }
-    offsets = gathers.offsets(widths[course.from..course.until]).map(offset => way * offset)
+    offsets = squeeze.offsets(widths[course.from..course.until]).map(offset => way * offset)
     start = start_of(course.of(knots), offsets, places)
     for offset in offsets {
       places.push(Place { row, along: start + offset })

@@ -32,7 +32,7 @@ fn settled(source: Str) -> (List<Patch>, List<Patch>) {
 }
 
 // The needle's ends are well apart, and it never turns back on its way from one to the other. A
-// very long row may still be gathered.
+// very long row may still be squeezed.
 fn expect_an_open_needle(row: [Patch]) {
   var length = 0.0
   chord = row[row.size - 1].center - row[0].center

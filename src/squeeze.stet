@@ -1,11 +1,11 @@
 // Fabric can only widen so fast. Where the directions gain or lose stitches faster than that, the
-// wider part is gathered: its stitches are squeezed together, and less with each row.
+// wider part's stitches are squeezed together, and less with each row.
 import ./mesh { Course, Knot }
 
 // How much longer a course may be than the one that it's worked into or from, in stitches.
 const flare = 2.5
 
-// How wide each knot is, which is 1 unless it's gathered.
+// How wide each knot is, which is 1 unless it's squeezed.
 pub fn widths(knots: [Knot], courses: [Course]) -> List<F64> {
   added = increases(knots)
 
