@@ -4,7 +4,7 @@ import math { tau }
 import vectors { Vec3 }
 import ./squeeze
 import ./mesh { Course, Knot }
-import ./shape { Patch, Point, row_height }
+import ./surface { Patch, Point, Surface, row_height }
 
 // The rounds that the frills hang from. One frill comes before `mouth`, and the other after `hem`.
 pub data Frills { mouth: Course?, hem: Course? }
@@ -119,9 +119,19 @@ pub fn Frills.first_round(self, knots: [Knot]) -> Course? {
   }
 }
 
-// Places every knot, given how the leg has settled. Each course of a frill follows the outline of
-// the round that it hangs from, as much further out as its length asks for.
-pub fn Frills.hang(self, knots: [Knot], leg: [Patch]) -> List<Point> {
+// Gives every knot its patch, given how the leg has settled.
+pub fn Frills.hang(self, knots: [Knot], leg: [Patch]) -> List<Patch> {
+  var whole = Surface {}
+  for at, point in @points(knots, leg) { whole.add(knots[at], point) }
+
+  // The hem leans out to meet its frill.
+  upright = leg[..(@hem?.from else knots.size) - @leg_from()]
+  List.filled_by(knots.size, at => upright.get(at - @leg_from()) else whole.patch(at))
+}
+
+// Each course of a frill follows the outline of the round that it hangs from, as much further out
+// as its length asks for.
+fn Frills.points(self, knots: [Knot], leg: [Patch]) -> List<Point> {
   courses = mesh.courses(knots)
   widths = squeeze.widths(knots, courses)
   var points = List<Point>(), out = 0.0

@@ -4,7 +4,8 @@ import vectors { Vec3 }
 import ./lesson
 import ./mesh
 import ./notation
-import ./shape { Patch, Point }
+import ./shape
+import ./surface { Patch, Point }
 import ./teacher
 
 fn patches_of(source: Str) -> List<Patch> {

@@ -6,7 +6,8 @@ import ./looks { Look, Tint }
 import ./mesh { Course, Knot }
 import ./pacing { Beat, change_time }
 import ./rack { needle_class }
-import ./shape { Patch, Point }
+import ./shape
+import ./surface { Patch, Point }
 import ./svg { Track, label, number, shown }
 
 // Thousands of stitches show at once, so each is a single path. With <use>, playback stutters.

@@ -7,17 +7,8 @@ import vectors { Vec3, vec3 }
 import ./frills
 import ./mesh { Course, Knot }
 import ./sheet { Sheet }
+import ./surface { Patch, Point, Surface, row_height }
 
-pub type Point = Vec3<F64>
-
-// Where a knot lies. `across` is one stitch along its row, in the direction that the right side is
-// worked, and `up` is one row.
-pub data Patch { center: Point, across: Point, up: Point }
-
-// This points out of the fabric's right side.
-pub fn Patch.normal(self) -> Point { @up.cross(@across).normalize_or_zero() }
-
-pub const row_height = 0.7
 const slipped_height = 0.5
 
 // The fabric grows in at most this many stages and settles after each, so that it can't tangle. The
@@ -41,9 +32,6 @@ const momentum = 0.9
 
 data Spring { a: Size, b: Size, length: F64, stiffness: F64 }
 
-// The knots on each side of one. Where there's none, it's the knot itself.
-data Neighbors { before: Size, after: Size, below: Size, above: Size }
-
 data Cloth {
   tube_start: Size?,         // The knots before this one are a flat piece, which isn't inflated.
   radius: F64,               // This is the radius of a tube's cast-on, or of a flat piece's curl.
@@ -52,9 +40,8 @@ data Cloth {
   pressure: F64 = 0.0,
   rises: List<F64> = [],  // How far each of a band's knots is held above its first, if it's a band.
   floor: F64 = 0.0,       // This is the height of the tube's first knot, as it was made.
-  points: List<Point> = [],
+  surface: Surface = Surface {},
   previous: List<Point> = [],
-  neighbors: List<Neighbors> = [],
   springs: List<Spring> = [],
 }
 
@@ -62,14 +49,7 @@ pub fn settle(knots: [Knot]) -> List<Patch> {
   found = frills.find(knots)
   if found.mouth is none and found.hem is none { return grow(knots, mesh.first_round(knots)) }
 
-  // This cloth never relaxes. It only finds which way the frills' knots face.
-  leg = grow(found.leg(knots), found.first_round(knots))
-  var cloth = Cloth { tube_start: none, radius: 1.0 }
-  for at, point in found.hang(knots, leg) { cloth.add(knots[at], point) }
-
-  // The hem leans out to meet its frill.
-  upright = leg[..(found.hem?.from else knots.size) - found.leg_from()]
-  List.filled_by(knots.size, at => upright.get(at - found.leg_from()) else cloth.patch(at))
+  found.hang(knots, grow(found.leg(knots), found.first_round(knots)))
 }
 
 // Settles the knots as they are, with no frill taken off.
@@ -97,7 +77,7 @@ fn grow(knots: [Knot], first_round: Course?) -> List<Patch> {
   }
 
   cloth.relax(final_steps)
-  List.filled_by(knots.size, at => cloth.patch(at))
+  List.filled_by(knots.size, at => cloth.surface.patch(at))
 }
 
 // However narrowly it's begun, a flat piece curls by the same angle over its whole width.
@@ -159,38 +139,37 @@ fn Cloth.cast_on_point(self, at: Int, first: Knot) -> Point {
 // A first place for a new knot, which carries on the way that the fabric was going.
 fn Cloth.guess(self, knot: Knot) -> Point {
   if knot.below.first() is some(parent) {
-    patch = @patch(parent)
+    patch = @surface.patch(parent)
 
     if knot.maneuver != :pick_up {
       return patch.center + patch.up.normalize_or_zero() * row_height
     }
 
     // A picked-up stitch goes on whichever side of the edge has no fabric.
-    is_row_start = @neighbors[parent].before == parent
+    is_row_start = @surface.neighbors[parent].before == parent
     return patch.center
       + patch.across.normalize_or_zero() * if is_row_start { -row_height } else { row_height }
   }
 
   // A row may begin by casting on, and only the layout knows how far out that starts.
-  at = @points.size
-  if not @layout.is_empty() { return @points[at - 1] + @layout[at] - @layout[at - 1] }
+  at = @surface.points.size
+  if not @layout.is_empty() {
+    return @surface.points[at - 1] + @layout[at] - @layout[at - 1]
+  }
 
-  last = @patch(at - 1)
+  last = @surface.patch(at - 1)
   last.center + last.across * if knot.is_right_side { 1.0 } else { -1.0 }
 }
 
 fn Cloth.add(edit self, knot: Knot, point: Point) {
-  at = @points.size
-  @points.push(point)
+  at = @surface.points.size
+  @surface.add(knot, point)
   @previous.push(point)
   if at == @tube_start { @floor = point.y }
-  @neighbors.push(Neighbors { before: at, after: at, below: at, above: at })
 
   height = if knot.maneuver == :slip { slipped_height } else { row_height }
   for parent in knot.below {
     @join(at, parent, if knot.below.size > 1 { 0.8 } else { height }, 1.0)
-    @neighbors[at].below = parent
-    if knot.maneuver != :pick_up { @neighbors[parent].above = at }
   }
 
   // A wrapped stitch is one along from the row's end, and one row down.
@@ -199,13 +178,11 @@ fn Cloth.add(edit self, knot: Knot, point: Point) {
 
   beside = knot.beside else return
   @join(at, beside, 1.0, 1.0)
-  (first, second) = if knot.is_right_side { (beside, at) } else { (at, beside) }
-  @neighbors[first].after = second
-  @neighbors[second].before = first
 
   // These keep the stitches from leaning.
   for (one, other) in [(at, beside), (beside, at)] {
-    if @neighbors[other].below != other { @join(one, @neighbors[other].below, diagonal, 0.15) }
+    below = @surface.neighbors[other].below
+    if below != other { @join(one, below, diagonal, 0.15) }
   }
 }
 
@@ -214,37 +191,37 @@ fn Cloth.join(edit self, a: Size, b: Size, length: F64, stiffness: F64) {
 }
 
 fn Cloth.relax(edit self, steps: Int) {
-  if @points.size <= @pinned { return }
+  if @surface.points.size <= @pinned { return }
 
   var bottom = 0, top = 0
-  for at, near in @neighbors {
+  for at, near in @surface.neighbors {
     if not @is_in_tube(at) { continue }
     bottom += Int(@is_at_bottom(at))
     top += Int(near.above == at)
   }
 
   for _ in 0..steps {
-    for at in 0..@points.size {
-      point = @points[at]
+    for at in 0..@surface.points.size {
+      point = @surface.points[at]
       push = if @is_in_tube(at) { @inflation(at, bottom, top) } else { Vec3.zero() }
       @previous[at] = point + (point - @previous[at]) * momentum + push
     }
 
-    swap(edit @points, edit @previous)
-    for at in 0..@points.size {
-      near = @neighbors[at]
-      curl = @patch(at).normal() * (1.0 / @radius)
+    swap(edit @surface.points, edit @previous)
+    for at in 0..@surface.points.size {
+      near = @surface.neighbors[at]
+      curl = @surface.patch(at).normal() * (1.0 / @radius)
       @straighten(near.before, at, near.after, curl)
       @straighten(near.below, at, near.above, Vec3.zero())
     }
 
     for spring in @springs {
-      offset = @points[spring.b] - @points[spring.a]
+      offset = @surface.points[spring.b] - @surface.points[spring.a]
       length = offset.length()
       if length == 0.0 { continue }
       pull = offset * (0.5 * spring.stiffness * (length - spring.length) / length)
-      @points[spring.a] = @points[spring.a] + pull
-      @points[spring.b] = @points[spring.b] - pull
+      @surface.points[spring.a] = @surface.points[spring.a] + pull
+      @surface.points[spring.b] = @surface.points[spring.b] - pull
     }
 
     @hold_level()
@@ -253,50 +230,36 @@ fn Cloth.relax(edit self, steps: Int) {
 
 fn Cloth.hold_level(edit self) {
   start = @tube_start else return
-  for at in start..min(start + @rises.size, @points.size) {
-    @points[at].y = @floor + @rises[at - start]
+  for at in start..min(start + @rises.size, @surface.points.size) {
+    @surface.points[at].y = @floor + @rises[at - start]
   }
 }
 
 fn Cloth.is_in_tube(self, at: Size) -> Bool { @tube_start is some(start) and at >= start }
 
 fn Cloth.is_at_bottom(self, at: Size) -> Bool {
-  @neighbors[at].below == at or not @is_in_tube(@neighbors[at].below)
+  @surface.neighbors[at].below == at or not @is_in_tube(@surface.neighbors[at].below)
 }
 
 // Resists a fold at the middle one of three knots, apart from the curve that `curl` asks for.
 fn Cloth.straighten(edit self, from: Size, at: Size, to: Size, curl: Point) {
   if from == at or to == at { return }
-  pull = (@points[from] + @points[to] - @points[at] * 2.0 + curl) * bend_stiffness
-  @points[at] = @points[at] + pull * 2.0
-  @points[from] = @points[from] - pull
-  @points[to] = @points[to] - pull
+  pull = (@surface.points[from] + @surface.points[to] - @surface.points[at] * 2.0 + curl)
+    * bend_stiffness
+  @surface.points[at] = @surface.points[at] + pull * 2.0
+  @surface.points[from] = @surface.points[from] - pull
+  @surface.points[to] = @surface.points[to] - pull
 }
 
 // The push on a knot, given how many knots are around each open end. The ends are pulled as if they
 // had lids, since a long tube would buckle without that.
 fn Cloth.inflation(self, at: Size, bottom: Int, top: Int) -> Point {
-  patch = @patch(at)
-  near = @neighbors[at]
+  patch = @surface.patch(at)
+  near = @surface.neighbors[at]
   rim = Int(near.above == at) * top - Int(@is_at_bottom(at)) * bottom
   lid = F64(rim) / (2.0 * tau * row_height)
 
   // A knot at the end of a row has nothing to hold it in, so pressure would flare it.
   is_surrounded = near.before != at and near.after != at
   (patch.normal() * F64(Int(is_surrounded)) + patch.up.normalize_or_zero() * lid) * @pressure
-}
-
-fn Cloth.patch(self, at: Size) -> Patch {
-  near = @neighbors[at]
-  Patch {
-    center: @points[at],
-    across: @slope(near.before, at, near.after) else vec3(-1.0, 0.0, 0.0),
-    up: @slope(near.below, at, near.above) else vec3(0.0, row_height, 0.0),
-  }
-}
-
-// The average step along a line of up to three knots, or none if it's only the one.
-fn Cloth.slope(self, from: Size, at: Size, to: Size) -> Point? {
-  links = Int(from != at) + Int(to != at)
-  if links == 0 { none } else { (@points[to] - @points[from]) * (1.0 / F64(links)) }
 }

@@ -3,7 +3,8 @@ import vectors { Vec3 }
 import ./lesson
 import ./mesh
 import ./notation
-import ./shape { Patch }
+import ./shape
+import ./surface { Patch }
 
 // Each is a row or a few, and can be worked on four stitches or more without leaving fewer.
 table Rows     | text: Str {
