@@ -9,10 +9,13 @@ import ./surface { Patch, Point, Surface, row_height }
 // The rounds that the frills hang from. One frill comes before `mouth`, and the other after `hem`.
 pub data Frills { mouth: Course?, hem: Course? }
 
-pub fn find(knots: [Knot]) -> Frills {
+// There are none unless one end or both has a frill.
+pub fn find(knots: [Knot]) -> Frills? {
   courses = mesh.courses(knots)
   mouth = find_mouth(knots, courses)
-  Frills { mouth: mouth.map(at => courses[at]), hem: find_hem(knots, courses[mouth else 0..]) }
+  hem = find_hem(knots, courses[mouth else 0..])
+  if mouth is none and hem is none { return none }
+  Frills { mouth: mouth.map(at => courses[at]), hem }
 }
 
 // The last round that the tube narrows to quickly, before any heel or opening.

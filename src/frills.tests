@@ -11,7 +11,7 @@ import ./teacher
 fn patches_of(source: Str) -> List<Patch> {
   played = lesson.play(notation.parse(source))
   expect played.stop is none
-  shape.settle(mesh.of_lesson(played))
+  shape.settle(mesh.of_lesson(played)).patches
 }
 
 fn middle(patches: [Patch]) -> Point {
@@ -123,7 +123,7 @@ test "a frill can be drawn whatever is done after it" (seed: u64) {
   frill = each("co 40, next, k2tog to end", "co 20, next, (k1, co 1) x20")
   move = each("next", "turn")
   played = lesson.play(notation.parse("{frill}, {move}\n{teacher.directions(seed, 30)}"))
-  for patch in shape.settle(mesh.of_lesson(played)) {
+  for patch in shape.settle(mesh.of_lesson(played)).patches {
     expect patch.center.is_finite() and patch.across.is_finite() and patch.up.is_finite()
   }
 }

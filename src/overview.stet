@@ -1,12 +1,11 @@
 // The panel that shows the whole fabric as it grows, from two sides.
 import vectors { Vec3, vec3 }
-import ./frills
 import ./lesson { Lesson }
 import ./looks { Look, Tint }
 import ./mesh { Course, Knot }
 import ./pacing { Beat, change_time }
 import ./rack { needle_class }
-import ./shape
+import ./shape { Shape }
 import ./surface { Patch, Point }
 import ./svg { Track, label, number, shown }
 
@@ -44,10 +43,9 @@ pub fn draw(lesson: Lesson, beats: [Beat], looks: [Look]) -> Text {
   knots = mesh.of_lesson(lesson)
   if knots.is_empty() { return "" }
 
-  patches = shape.settle(knots)
+  Shape { patches, growth } = shape.settle(knots)
   marks = marks_of(lesson, beats, looks, knots, patches)
-  (held, worn) =
-    cameras(growth(knots, patches), heel_or_join(lesson, marks, mesh.first_round(knots)))
+  (held, worn) = cameras(growth, heel_or_join(lesson, marks, mesh.first_round(knots)))
   (first, second) = (extent(held, patches), extent(worn, patches))
 
   // Both views have one scale, and share the panel's width.
@@ -98,17 +96,6 @@ fn marks_of(
   }
 
   marks
-}
-
-// The way that the fabric grows from its cast-on. A frill may lean, so it's left out.
-fn growth(knots: [Knot], patches: [Patch]) -> Point {
-  found = frills.find(knots)
-  var total = Vec3<F64>.zero()
-  for at, knot in found.leg(knots) {
-    if knot.below.is_empty() { total = total + patches[found.leg_from() + at].up }
-  }
-
-  total.normalize() else vec3(0.0, 1.0, 0.0)
 }
 
 // The first looks at the heel from behind and above the work, and the second at its profile.

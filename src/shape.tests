@@ -1,9 +1,11 @@
+import math { tau }
 import ./lesson
 import ./mesh
 import ./notation
+import ./surface { row_height }
 
 fn patches_of(source: Str) -> List<Patch> {
-  settle(mesh.of_lesson(lesson.play(notation.parse(source))))
+  settle(mesh.of_lesson(lesson.play(notation.parse(source)))).patches
 }
 
 fn middle(patches: [Patch]) -> Point {

@@ -28,7 +28,7 @@ type CastOn = Int where 4 <= it <= 12
 fn settled(source: Str) -> (List<Patch>, List<Patch>) {
   played = lesson.play(notation.parse("{source}, turn, k to end"))
   expect played.stop is none
-  patches = shape.settle(mesh.of_lesson(played))
+  patches = shape.settle(mesh.of_lesson(played)).patches
   (patches, patches.last_items(played.knitter.fabric.needles[played.knitter.right].size))
 }
 
@@ -87,5 +87,5 @@ test "a heel that widens first still cups" {
 test "a piece that widens may end with a decrease that reaches around to its own row" {
   played = lesson.play(notation.parse("co 3, turn, k2, turn, k2, co 1, next, k2tog"))
   expect played.stop is none
-  expect shape.settle(mesh.of_lesson(played)).all(patch => patch.center.is_finite())
+  expect shape.settle(mesh.of_lesson(played)).patches.all(patch => patch.center.is_finite())
 }
