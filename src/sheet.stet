@@ -1,13 +1,22 @@
 // Lays out a flat piece that grows wider than it's begun.
-import ./squeeze
+import vectors { vec3 }
 import ./mesh { Course, Knot }
+import ./squeeze
+import ./surface { Point, row_height }
+
+// `layout` has a point for each knot. Springs buckle the fabric where new stitches are wedged in,
+// so it's pinned out, as a knitter would block it. That's for the first `pinned` knots, and then
+// it's let go.
+pub data Sheet { radius: F64, layout: List<Point>, pinned: Size }
 
 // A knot's row, and how far along it is, in the direction that the right side is worked.
-pub data Place { row: Int, along: F64 }
+data Place { row: Int, along: F64 }
 
-// Each knot has a place. Springs buckle the fabric where new stitches are wedged in, so it's pinned
-// out, as a knitter would block it. That's for the first `pinned` knots, and then it's let go.
-pub data Sheet { width: F64, places: List<Place>, pinned: Size }
+// A flat piece curls away from its right side by this many radians, as real knitting does. That
+// decides which way a practice heel will cup.
+const flat_curl = 2.0
+
+pub fn curl_radius(width: F64) -> F64 { max(width, 3.0) / flat_curl }
 
 // There's none if the piece never widens. A last row of picked-up stitches is only a practice
 // heel's gusset, and doesn't count.
@@ -31,7 +40,15 @@ pub fn of(knots: [Knot]) -> Sheet? {
     }
   }
 
-  Sheet { width: high - low + 1.0, places, pinned: before_heel(knots, places) }
+  // However narrowly it's begun, it curls by the same angle over its whole width.
+  radius = curl_radius(high - low + 1.0)
+  layout = places.map(place => place.curled(radius))
+  Sheet { radius, layout, pinned: before_heel(knots, places) }
+}
+
+fn Place.curled(self, radius: F64) -> Point {
+  angle = @along / radius
+  vec3(-radius * angle.sin(), row_height * F64(@row), radius * angle.cos())
 }
 
 // A stitch can stretch over one pair of short rows, but more than that have to cup the fabric.
