@@ -1,6 +1,7 @@
 // The words on the screen: the row that's being read, and how to work each new maneuver.
 import ./lesson { Cue, Lesson }
 import ./maneuvers { Maneuver }
+import ./messages
 import ./notation { Pattern }
 import ./pacing { Beat }
 import ./svg { Slides, escape, label, shown }
@@ -103,7 +104,7 @@ fn ending(pattern: Pattern, lesson: Lesson) -> Text {
   if lesson.stop is some(stop) {
     heading =
       label("heading failed", 20, 38, "The lesson stops at line {pattern.rows[stop.cue.row].line}")
-    return heading + paragraph(wrapped(stop.message(pattern).replace("`", "")))
+    return heading + paragraph(wrapped(messages.of_stop(stop, pattern).replace("`", "")))
   }
 
   fabric = lesson.knitter.fabric

@@ -1,5 +1,6 @@
 import ./lesson
 import ./listing
+import ./messages
 import ./notation
 import ./viewer { film_of, long_after, words }
 
@@ -88,7 +89,7 @@ test "damaged directions are refused or played, with no panic" (position: u16, n
   played = lesson.play(pattern)
   _ = listing.describe(pattern, played)
   _ = captions.directions(pattern, played, pacing.schedule(played.steps, 0), 0)
-  _ = played.stop.map(stop => stop.message(pattern))
+  _ = played.stop.map(stop => messages.of_stop(stop, pattern))
 }
 
 expect heading("Heel").contains("font-size='30'")

@@ -562,42 +562,3 @@ fn Lesson.grow(edit self, count: Int, cue: Cue) {
   if count > Limit.steps.most - @size { fail TooLarge { cue, limit: :steps, stages: @stages } }
   @size += count
 }
-
-fn Cue.written(self, pattern: Pattern) -> Str { pattern.rows[@row].text[@span.from..@span.to] }
-
-pub fn TooLarge.message(self, pattern: Pattern) -> Text {
-  limit = "{@limit.most.with_commas()} {@limit.noun}"
-  "`{@cue.written(pattern)}` would take the lesson past its limit of {limit}"
-}
-
-// Says what went wrong, as in "`k12` needs 12 stitches, but only 10 remain".
-pub fn Stop.message(self, pattern: Pattern) -> Text {
-  reason = match @trouble {
-    :too_few(needed, remaining, reserved) => {
-      noun = if needed == 1 { "stitch" } else { "stitches" }
-      limit = if reserved > 0 { " before the last {reserved}" } else { "" }
-      "needs {needed} {noun}, but {what_remains(remaining)}{limit}"
-    }
-    :edge_too_short(needed, remaining) =>
-      "needs {needed.with_noun("loop", "loops")} along a flap's edge, but {what_remains(remaining)}"
-    :left_needle_in_use(remaining) =>
-      "needs an empty left needle, but it still has {remaining.with_noun("stitch", "stitches")}"
-    :no_gap => "needs the gap from a short row, but the left needle has none"
-    :no_wrap => "needs a wrapped stitch, but there's no wrap on the left needle"
-    :third_wrap => "can't wrap the next stitch, which already has two wraps"
-    :nothing_to_lift(0) => "needs a wrapped stitch, but the next one has no wrap"
-    :nothing_to_lift(ahead) => "needs wrapped stitches, but there's no wrap after the first {ahead}"
-    :no_other_needle => "needs another needle with stitches on it, but there isn't one"
-  }
-
-  pass = if @cue.pass is some(pass) { " (repeat {pass.number} of {pass.of})" } else { "" }
-  "`{@cue.written(pattern)}` {reason}{pass}"
-}
-
-fn what_remains(count: Int) -> Text {
-  match count {
-    0 => "none remain"
-    1 => "only 1 remains"
-    else => "only {count} remain"
-  }
-}

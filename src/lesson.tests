@@ -1,3 +1,4 @@
+import ./messages
 import ./notation
 
 fn played(source: Str) -> Lesson { play(notation.parse(source)) }
@@ -11,7 +12,7 @@ fn maneuvers_after(cast_on: Int, source: Str) -> Text {
 fn ending(cast_on: Int, source: Str) -> Text {
   pattern = notation.parse("co {cast_on}, turn\n{source}")
   lesson = play(pattern)
-  message = lesson.stop.map(stop => stop.message(pattern)) else "finished"
+  message = lesson.stop.map(stop => messages.of_stop(stop, pattern)) else "finished"
   "{lesson.steps.size - cast_on - 1}: {message}"
 }
 

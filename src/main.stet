@@ -5,6 +5,7 @@ import system
 import ./film
 import ./lesson
 import ./listing
+import ./messages
 import ./notation
 
 // Plays knitting directions stitch by stitch, as an animated SVG.
@@ -59,7 +60,7 @@ fn run(options: Options) {
   // A lesson that stops is still written, as far as it got.
   played = lesson.play(pattern) catch refusal {
     line = pattern.rows[refusal.cue.row].line
-    fail Failure.bad_input("line {line}: {refusal.message(pattern)}")
+    fail Failure.bad_input("line {line}: {messages.of_refusal(refusal, pattern)}")
   }
 
   output = if options.loops {
@@ -72,7 +73,7 @@ fn run(options: Options) {
 
   if played.stop is some(stop) {
     line = pattern.rows[stop.cue.row].line
-    fail Failure.stopped("the lesson stops at line {line}: {stop.message(pattern)}")
+    fail Failure.stopped("the lesson stops at line {line}: {messages.of_stop(stop, pattern)}")
   }
 }
 
