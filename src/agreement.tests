@@ -5,6 +5,7 @@ import ./listing
 import ./maneuvers { Maneuver }
 import ./model { Model, Needle }
 import ./notation { Pattern }
+import ./start
 import ./teacher
 
 fn expect_to_match_the_model(source: Str) {
@@ -26,7 +27,7 @@ fn expect_to_match_the_model(source: Str) {
   expect listing.describe(pattern, played) == expected.listing(pattern)
 
   for line in 1..=source.lines().size {
-    expect played.steps_before(pattern, line) == expected.done_before(pattern, line)
+    expect start.steps_before(played, pattern, line) == expected.done_before(pattern, line)
   }
 }
 

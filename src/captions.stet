@@ -1,9 +1,10 @@
 // The words on the screen: the row that's being read, and how to work each new maneuver.
-import ./lesson { Cue, Lesson }
+import ./lesson { Lesson }
 import ./maneuvers { Maneuver }
 import ./messages
 import ./notation { Pattern }
 import ./pacing { Beat }
+import ./steps { Cue }
 import ./svg { Slides, escape, label, shown }
 
 // Each line is lit for a quarter of the maneuver's slow beat.

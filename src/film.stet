@@ -7,6 +7,7 @@ import ./notation { Pattern }
 import ./overview
 import ./pacing { Beat }
 import ./rack
+import ./start
 import ./svg { escape, label }
 
 const style: Str = embed "film.css"
@@ -15,7 +16,7 @@ const controls: Str = embed "controls.js"
 
 // The picture opens at `from_line` of the directions, with the steps before that already done.
 pub fn draw(pattern: Pattern, lesson: Lesson, from_line: Int = 1) -> Text {
-  beats = pacing.schedule(lesson.steps, lesson.steps_before(pattern, from_line))
+  beats = pacing.schedule(lesson.steps, start.steps_before(lesson, pattern, from_line))
   loop_looks = looks.of_loops(lesson)
   end = if beats.last() is some(beat) { beat.end() } else { 0 }
   [

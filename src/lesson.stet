@@ -3,23 +3,13 @@ import ./fabric { LoopId, NeedleId }
 import ./knitter { Gap, Knitter, Trouble }
 import ./maneuvers { Maneuver }
 import ./notation {
-  Action, Block, Count, Instruction, Landmark, Pattern, Span, is_fixed, total_width, width,
+  Action, Block, Count, Instruction, Landmark, Pattern, is_fixed, total_width, width,
 }
 import ./reading {
   Order, Stage, block_orders, is_carried_out, is_fair, is_reading, orders_of, reads_on, times_over,
   written_out, row_orders, stitches_beyond, passes_from, group_orders, goes_past,
 }
-
-// Which time through the innermost `repeat` block this is, counted from 1.
-pub data Pass { number: Int, of: Int }
-
-// A place in the directions.
-pub data Cue { row: Size, span: Span, pass: Pass? }
-
-// One stitch or one move. A stitch has the loop that it made or slipped.
-pub data Step { maneuver: Maneuver, loop_id: LoopId?, cue: Cue }
-
-pub fn Step.made(self) -> LoopId { @loop_id else panic("a move has no loop") }
+import ./steps { Cue, Pass, Step }
 
 // This many loops can be seen on each side of the needles' tips.
 const in_view = 7
@@ -65,7 +55,7 @@ pub data Scene {
 }
 
 // A `to` that worked nothing, and how many steps came before it.
-data Idle { row: Size, steps_before: Size }
+pub data Idle { row: Size, steps_before: Size }
 
 pub data Stop { cue: Cue, trouble: Trouble }
 
@@ -84,7 +74,7 @@ pub type Lesson {
   pub readonly steps: List<Step> = [],
   pub readonly scenes: List<Scene> = [],
   pub readonly stop: Stop? = none,
-  idle: List<Idle> = [],
+  pub readonly idle: List<Idle> = [],
   size: Size = 0,  // This counts the steps, and each `to` that worked nothing.
   // These are only for the claims: the directions written out, and each stage in reading them.
   orders: ProofOnly<List<Order>>,
@@ -154,25 +144,6 @@ pub fn Lesson.join(self) -> Size? {
   }
 
   none
-}
-
-// How many steps come before the first that's from this line or a later one, which is all of them
-// if there's none. A `to` that worked nothing counts, or its line could miss a repeat's first pass.
-pub fn Lesson.steps_before(self, pattern: Pattern, line: Int) -> Size {
-  // No step from that line or a later one is ever skipped.
-  claim result <= @steps.size
-  claim every step in @steps[..result] { pattern.rows[step.cue.row].line < line }
-
-  // The start is at such a step, or where such a `to` was noted, unless no step is left.
-  claim result == @steps.size
-    or pattern.rows[@steps[result].cue.row].line >= line
-    or any idle in @idle {
-      idle.steps_before == result and pattern.rows.get(idle.row) is some(row) and row.line >= line
-    }
-
-  step = @steps.find_where(step => pattern.rows[step.cue.row].line >= line) else @steps.size
-  idle = @idle.first_where(idle => pattern.rows[idle.row].line >= line)
-  min(step, idle?.steps_before else step)
 }
 
 // The stages are a reading of the orders, and the last of them is how the lesson stands.

@@ -1,7 +1,8 @@
 // How each loop is drawn. Its color tells which part of the heel it belongs to.
-import ./lesson { Lesson, Scene, Step }
+import ./lesson { Lesson, Scene }
 import ./maneuvers { Maneuver }
 import ./mesh
+import ./steps { Step }
 
 pub table Tint | meaning: Str {
   round        | "in the round"

@@ -1,7 +1,7 @@
 // These tests run the real main on a simulated machine.
 import server/scenarios { CommandResult, check_all_or_nothing, read_file, run_command, write_file }
-import ./lesson { Cue }
 import ./model
+import ./steps { Cue }
 import ./teacher
 import ./viewer { film_of, long_after, words }
 

@@ -1,6 +1,7 @@
 // The words for why a lesson stops, or is refused as too large.
-import ./lesson { Cue, Stop, TooLarge }
+import ./lesson { Stop, TooLarge }
 import ./notation { Pattern }
+import ./steps { Cue }
 
 pub fn of_refusal(refusal: TooLarge, pattern: Pattern) -> Text {
   limit = "{refusal.limit.most.with_commas()} {refusal.limit.noun}"

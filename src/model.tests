@@ -1,9 +1,10 @@
 // A plain model of a knitter, written from README.md and NOTES.md, which keeps all the live loops
 // in one ring. It shares the program's types, but none of its logic.
 import ./fabric { LoopId, NeedleId }
-import ./lesson { Cue, Pass, Stop }
+import ./lesson { Stop }
 import ./maneuvers { Maneuver }
 import ./notation { Action, Block, Instruction, Pattern }
+import ./steps { Cue, Pass }
 
 // A needle's loops are in the order that the yarn will reach them.
 pub data Needle { id: NeedleId, loops: List<LoopId> = [] }

@@ -1,6 +1,7 @@
 // Decides when each step is shown, and for how long. All times are in milliseconds.
-import ./lesson { Scene, Step }
+import ./lesson { Scene }
 import ./maneuvers { Maneuver }
+import ./steps { Step }
 
 // `slow` introduces a maneuver, `steady` is an instruction's first step, and `quick` is a repeat. A
 // `skipped` step is already done when the picture opens, and nothing else changes at time 0.

@@ -4,9 +4,10 @@
 // The directions are written out as one list of orders, with no brackets or repeats. A reading then
 // takes them from the front, one at a time.
 import ./knitter { Knitter, Trouble }
-import ./lesson { Cue, Pass, Step, Stop, TooLarge }
+import ./lesson { Stop, TooLarge }
 import ./maneuvers { Maneuver }
 import ./notation { Action, Block, Count, Instruction, Landmark, Pattern }
+import ./steps { Cue, Pass, Step }
 
 // `reserved` is how many stitches a `to` keeps back at the far end of the left needle.
 pub spec type Task =

@@ -5,8 +5,9 @@
 // ends. So a tick is drawn just once for each stay on a needle, and a needle's ticks all slide
 // together.
 import ./fabric { LoopId, NeedleId }
-import ./lesson { Lesson, Scene, Step }
+import ./lesson { Lesson, Scene }
 import ./pacing { Beat, change_time, wrap_time }
+import ./steps { Step }
 import ./svg { Track, shown }
 
 // A needle's loops are in the places from `first` until `end`.
