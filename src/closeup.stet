@@ -4,12 +4,13 @@
 // loop and the stitches below it, and both strips slide to the right as stitches are worked.
 import ./columns { Columns, collar, collars, pitch }
 import ./fabric { NeedleId, needle_name }
-import ./lesson { HeldLoop, Lesson, Scene }
+import ./lesson { Lesson }
 import ./looks { Look }
 import ./maneuvers { Maneuver }
 import ./motions { RightHand }
 import ./pacing { Beat, change_time, moving_part, scene_start }
 import ./rack { needle_class }
+import ./scenes { HeldLoop, Scene }
 import ./svg { Slides, Track, label, shown }
 
 // One scene, with all that's needed to draw it.
@@ -18,7 +19,7 @@ data Shot { lesson: read Lesson, beats: [Beat], scene: read Scene, columns: Colu
 pub fn draw(lesson: Lesson, beats: [Beat], looks: [Look]) -> Text {
   var scenes = Slides(), sides = Slides()
   for scene in lesson.scenes {
-    start = scene_start(scene, lesson.steps, beats)
+    start = scene_start(scene, beats)
     columns = Columns {
       loops: lesson.knitter.fabric.loops,
       looks,
@@ -77,7 +78,7 @@ fn Shot.front_strands(self) -> Text {
 
 // The beat of the `w&t` that closes the scene, if one does.
 fn Shot.wrap_beat(self) -> Beat? {
-  if @lesson.move_after(@scene) == :wrap_turn { @beats[@scene.end_of_stitches] } else { none }
+  if @scene.move_after == :wrap_turn { @beats[@scene.end_of_stitches] } else { none }
 }
 
 // The loop that's next on the left needle once the scene's stitches are done.
@@ -89,12 +90,12 @@ fn Shot.next_loop(self) -> HeldLoop {
 // Goes from `away` to `present` as the scene opens with one of these moves, and back as it closes.
 fn Shot.transition(self, moves: [Maneuver], present: Str, away: Str) -> Track {
   var track = Track(@start, present)
-  if @lesson.move_before(@scene) is some(move) and moves.has(move) {
+  if @scene.move_before is some(move) and moves.has(move) {
     track = Track(@start, away)
     track.glide(@start, moving_part(move, @beats[@scene.first_step - 1]).at(80), present)
   }
 
-  if @lesson.move_after(@scene) is some(move) and moves.has(move) {
+  if @scene.move_after is some(move) and moves.has(move) {
     beat = moving_part(move, @beats[@scene.end_of_stitches])
     track.glide(beat.at(20), beat.at(50), away)
   }

@@ -1,6 +1,6 @@
 // Follows the directions one stitch at a time, and records each step.
-import ./fabric { LoopId, NeedleId }
-import ./knitter { Gap, Knitter, Trouble }
+import ./fabric { LoopId }
+import ./knitter { Knitter, Trouble }
 import ./maneuvers { Maneuver }
 import ./notation {
   Action, Block, Count, Instruction, Landmark, Pattern, is_fixed, total_width, width,
@@ -9,50 +9,8 @@ import ./reading {
   Order, Stage, block_orders, is_carried_out, is_fair, is_reading, orders_of, reads_on, times_over,
   written_out, row_orders, stitches_beyond, passes_from, group_orders, goes_past,
 }
+import ./scenes { Scene }
 import ./steps { Cue, Pass, Step }
-
-// This many loops can be seen on each side of the needles' tips.
-const in_view = 7
-
-// The sides are as the knitter sees them.
-pub data HeldLoop { id: LoopId, has_gap_on_left: Bool, has_gap_on_right: Bool, wraps: Size }
-
-// A needle in a hand, with `count` loops on it. `loops` starts at the tip, and has only those that
-// come into view, since a lesson may turn thousands of times with thousands of loops in hand.
-pub data Held { needle: NeedleId, count: Size, loops: List<HeldLoop> = [] }
-
-fn Held.new(knitter: Knitter, needle: NeedleId) -> Held {
-  var held = Held { needle, count: knitter.fabric.needles[needle].size }
-  held.look_past(0, knitter)
-  held
-}
-
-// Adds the loops that will be in view once `worked` of them have been worked.
-fn Held.look_past(edit self, worked: Int, knitter: Knitter) {
-  for slot in @loops.size..min(worked + in_view, @count) {
-    id = knitter.fabric.needles[@needle][@count - 1 - slot]
-
-    // A gap is to the right of its loop from the side that it was made on, on either needle.
-    @loops.push(HeldLoop {
-      id,
-      has_gap_on_left: knitter.gaps.has(Gap { unworked: id, is_front: not knitter.is_front }),
-      has_gap_on_right: knitter.gaps.has(Gap { unworked: id, is_front: knitter.is_front }),
-      wraps: knitter.fabric.loops[id].wraps,
-    })
-  }
-}
-
-// A stretch of stitches that are worked with the same two needles, and how things stood before it.
-// The step at `end_of_stitches`, if there is one, is the move that leads to the next scene.
-pub data Scene {
-  first_step: Size,
-  end_of_stitches: Size,
-  left: Held,
-  right: Held,
-  resting: List<(NeedleId, Size)>,  // Each needle comes with its number of loops.
-  has_gap_ahead: Bool,              // Whether the left needle has an open gap anywhere.
-  is_right_side: Bool,
-}
 
 // A `to` that worked nothing, and how many steps came before it.
 pub data Idle { row: Size, steps_before: Size }
@@ -72,7 +30,7 @@ pub data TooLarge { cue: Cue, limit: Limit, stages: ProofOnly<List<Stage>> }
 pub type Lesson {
   pub readonly knitter: Knitter,
   pub readonly steps: List<Step> = [],
-  pub readonly scenes: List<Scene> = [],
+  pub readonly scenes: List<Scene>,
   pub readonly stop: Stop? = none,
   pub readonly idle: List<Idle> = [],
   size: Size = 0,  // This counts the steps, and each `to` that worked nothing.
@@ -111,13 +69,12 @@ pub fn play(pattern: Pattern) -> Lesson {
   knitter = Knitter()
   var lesson = Lesson {
     knitter,
+    scenes: [Scene(knitter, 0, none)],
     orders: proof_only(orders),
     stages: proof_only([Stage { to_do: orders, knitter, steps: [], size: 0 }]),
   }
 
-  lesson.open_scene()
   lesson.play_blocks(pattern, pattern.blocks, none) catch Stop(stop) { lesson.stop = stop }
-  lesson.close_scene()
 
   // The front was taken for the right side, until it could be known whether a join says otherwise.
   if lesson.join() is some(at)
@@ -217,31 +174,6 @@ fn Lesson.tick_off(edit self) {
   proof reads_on(@orders, @stages, after)
   @stages = proof_only(@stages + [after])
 }
-
-pub fn Lesson.move_before(self, scene: Scene) -> Maneuver? {
-  @steps.get(scene.first_step - 1)?.maneuver
-}
-
-pub fn Lesson.move_after(self, scene: Scene) -> Maneuver? {
-  @steps.get(scene.end_of_stitches)?.maneuver
-}
-
-fn Lesson.open_scene(edit self) {
-  fabric = @knitter.fabric
-  @scenes.push(Scene {
-    first_step: @steps.size,
-    end_of_stitches: @steps.size,
-    left: Held(@knitter, @knitter.left),
-    right: Held(@knitter, @knitter.right),
-    resting: @knitter.resting.map(needle => (needle, fabric.needles[needle].size)),
-    has_gap_ahead: @knitter.gaps.any(
-      gap => fabric.loops[gap.unworked].fate == :on_needle(@knitter.left)
-    ),
-    is_right_side: @knitter.is_front,
-  })
-}
-
-fn Lesson.close_scene(edit self) { @scenes[@scenes.size - 1].end_of_stitches = @steps.size }
 
 fn Lesson.play_blocks(edit self, pattern: Pattern, blocks: [Block], pass: Pass?) {
   spec orders = written_out(pattern, blocks, pass)
@@ -480,8 +412,7 @@ fn Lesson.work_stitches(edit self, maneuver: Maneuver, count: Int, cue: Cue, res
   }
 
   @grow(count, cue)
-  edit left = @scenes[@scenes.size - 1].left
-  left.look_past(left.count - @knitter.remaining() + count * maneuver.takes, @knitter)
+  @scenes[@scenes.size - 1].add_stitches(maneuver, count, @knitter)
   for done in 0..count {
     invariant every step in @steps[(old @steps).size..] {
       step.maneuver == maneuver and step.cue == cue
@@ -505,6 +436,7 @@ fn Lesson.pick_up(edit self, count: Count, cue: Cue) {
 
   made = @knitter.pick_up(count) catch trouble { fail Stop { cue, trouble } }
   @grow(count, cue)
+  @scenes[@scenes.size - 1].add_stitches(:pick_up, count, @knitter)
   for id in made { @steps.push(Step { maneuver: :pick_up, loop_id: id, cue }) }
   @tick_off()
 }
@@ -522,9 +454,9 @@ fn Lesson.move(edit self, maneuver: Maneuver, cue: Cue) {
     fail TooLarge { cue, limit: :needles, stages: @stages }
   }
 
-  @close_scene()
   @steps.push(Step { maneuver: made, loop_id: none, cue })
-  @open_scene()
+  @scenes[@scenes.size - 1].move_after = made
+  @scenes.push(Scene(@knitter, @steps.size, made))
   @tick_off()
 }
 

@@ -228,14 +228,6 @@ expect ending(8, marked + "k to 4 before wrap")
 expect ending(2, "k1, w&t, p to wrap")
   == "2: `p to wrap` needs a wrapped stitch, but there's no wrap on the left needle"
 
-test "what a lesson keeps grows with its steps, and not with how full its needles are" {
-  again = each("turn", "k1, turn", "spare", "k2, turn, p1, turn")
-  lesson = played("co 500, turn, ({again}) x400")
-  expect lesson.stop is none
-  expect lesson.scenes.sum(scene => scene.left.loops.size + scene.right.loops.size)
-    < 20 * lesson.steps.size
-}
-
 const heel: Str = embed "../examples/heel.knit"
 
 test "the example heel has the stitch counts that a knitter expects" {

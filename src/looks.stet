@@ -1,7 +1,8 @@
 // How each loop is drawn. Its color tells which part of the heel it belongs to.
-import ./lesson { Lesson, Scene }
+import ./lesson { Lesson }
 import ./maneuvers { Maneuver }
 import ./mesh
+import ./scenes { Scene }
 import ./steps { Step }
 
 pub table Tint | meaning: Str {
@@ -50,7 +51,7 @@ fn scene_tints(lesson: Lesson) -> List<Tint> {
   round_steps = knots.filter(knot => knot.round_from is not none).map(knot => knot.step)
   var tints = List<Tint>()
   for at, last in lesson.scenes {
-    is_turned = lesson.move_after(last) is some(move) and move.is_turn()
+    is_turned = last.move_after is some(move) and move.is_turn()
     if not is_turned and at < lesson.scenes.size - 1 { continue }
 
     scenes = lesson.scenes[tints.size..at + 1]
@@ -66,7 +67,7 @@ fn scene_tints(lesson: Lesson) -> List<Tint> {
 }
 
 fn row_tint(lesson: Lesson, scenes: [Scene]) -> Tint {
-  moves = [lesson.move_before(scenes[0]), lesson.move_after(scenes[scenes.size - 1])]
+  moves = [scenes[0].move_before, scenes[scenes.size - 1].move_after]
   (from, until) = (scenes[0].first_step, scenes[scenes.size - 1].end_of_stitches)
   if moves.has(:short_turn) or (from < until and is_beside_a_wrap(lesson, from, until)) {
     return :short

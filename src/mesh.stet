@@ -20,13 +20,13 @@ pub fn of_lesson(lesson: Lesson) -> List<Knot> {
   var knots = List<Knot>(), latest = List<Size>(), beside: Size? = none, row_start = 0
   var wraps_made = 0
   for scene in lesson.scenes {
-    if lesson.move_before(scene) == :wrap_turn {
+    if scene.move_before == :wrap_turn {
       around = lesson.knitter.fabric.wraps[wraps_made]
       if beside is some(row_end) { knots[row_end].wrapped = latest[around] }
       wraps_made += 1
     }
 
-    if lesson.move_before(scene) is some(move) and move.is_turn() {
+    if scene.move_before is some(move) and move.is_turn() {
       beside = none
       row_start = knots.size
     }

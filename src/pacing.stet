@@ -1,6 +1,6 @@
 // Decides when each step is shown, and for how long. All times are in milliseconds.
-import ./lesson { Scene }
 import ./maneuvers { Maneuver }
+import ./scenes { Scene }
 import ./steps { Step }
 
 // `slow` introduces a maneuver, `steady` is an instruction's first step, and `quick` is a repeat. A
@@ -35,9 +35,9 @@ pub fn change_time(maneuver: Maneuver, beat: Beat) -> Int {
 }
 
 // A scene takes over in the middle of the move that leads to it.
-pub fn scene_start(scene: Scene, steps: [Step], beats: [Beat]) -> Int {
-  if scene.first_step == 0 { return 0 }
-  change_time(steps[scene.first_step - 1].maneuver, beats[scene.first_step - 1])
+pub fn scene_start(scene: Scene, beats: [Beat]) -> Int {
+  move = scene.move_before else return 0
+  change_time(move, beats[scene.first_step - 1])
 }
 
 const slow_length = 6000

@@ -52,7 +52,7 @@ pub fn draw(lesson: Lesson, beats: [Beat]) -> Text {
 fn states(lesson: Lesson, beats: [Beat]) -> List<State> {
   var history = List<State>(), before = List<NeedleId>()
   for scene in lesson.scenes {
-    time = pacing.scene_start(scene, lesson.steps, beats)
+    time = pacing.scene_start(scene, beats)
     var left = State {
       time,
       needle: scene.left.needle,

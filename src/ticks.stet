@@ -5,8 +5,9 @@
 // ends. So a tick is drawn just once for each stay on a needle, and a needle's ticks all slide
 // together.
 import ./fabric { LoopId, NeedleId }
-import ./lesson { Lesson, Scene }
+import ./lesson { Lesson }
 import ./pacing { Beat, change_time, wrap_time }
+import ./scenes { Scene }
 import ./steps { Step }
 import ./svg { Track, shown }
 
@@ -38,7 +39,7 @@ pub fn draw(lesson: Lesson, beats: [Beat]) -> List<Text> {
       ticks.stitch(scene, step, taken, change_time(step.maneuver, beats[at]))
     }
 
-    if lesson.move_after(scene) == :wrap_turn {
+    if scene.move_after == :wrap_turn {
       left = ticks.runs[scene.left.needle]
       place = if scene.is_right_side { left.end - 1 } else { left.first }
       ticks.add(
