@@ -20,14 +20,10 @@ pub fn draw(lesson: Lesson, beats: [Beat], looks: [Look]) -> Text {
   var scenes = Slides(), sides = Slides()
   for scene in lesson.scenes {
     start = scene_start(scene, beats)
-    columns = Columns {
-      loops: lesson.knitter.fabric.loops,
-      looks,
-      is_right_side: scene.is_right_side,
-    }
-
+    is_right_side = scene.is_right_side(lesson.join)
+    columns = Columns { loops: lesson.knitter.fabric.loops, looks, is_right_side }
     scenes.show(start, Shot { lesson, beats, scene, columns, start }.draw())
-    side = if scene.is_right_side { "Right side facing you" } else { "Wrong side facing you" }
+    side = if is_right_side { "Right side facing you" } else { "Wrong side facing you" }
     sides.show(start, label("note", 16, 26, side))
   }
 

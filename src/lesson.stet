@@ -1,5 +1,7 @@
-// Follows the directions one stitch at a time, and records each step.
+// Follows the directions one stitch at a time, and records each step. Its claims say that this is
+// done as reading.stet defines it.
 import ./fabric { LoopId }
+import ./joins { Join }
 import ./knitter { Knitter, Trouble }
 import ./maneuvers { Maneuver }
 import ./notation {
@@ -31,6 +33,7 @@ pub type Lesson {
   pub readonly knitter: Knitter,
   pub readonly steps: List<Step> = [],
   pub readonly scenes: List<Scene>,
+  pub readonly join: Join? = none,
   pub readonly stop: Stop? = none,
   pub readonly idle: List<Idle> = [],
   size: Size = 0,  // This counts the steps, and each `to` that worked nothing.
@@ -75,32 +78,8 @@ pub fn play(pattern: Pattern) -> Lesson {
   }
 
   lesson.play_blocks(pattern, pattern.blocks, none) catch Stop(stop) { lesson.stop = stop }
-
-  // The front was taken for the right side, until it could be known whether a join says otherwise.
-  if lesson.join() is some(at)
-      and lesson.steps[..at].count(step => step.maneuver.is_turn()) % 2 == 1 {
-    for edit scene in lesson.scenes { scene.is_right_side = not scene.is_right_side }
-  }
-
+  lesson.join = joins.find(lesson.steps)
   lesson
-}
-
-// The step that joins the round, if any does. Until then, each live loop is ahead of the yarn or
-// behind it, so a stitch that needs more than are ahead has reached around to the other edge.
-pub fn Lesson.join(self) -> Size? {
-  var ahead = 0, behind = 0
-  for at, step in @steps {
-    maneuver = step.maneuver
-    if maneuver.is_turn() {
-      swap(edit ahead, edit behind)
-    } else if maneuver.kind == :stitch {
-      if maneuver.takes > ahead { return at }
-      ahead -= maneuver.takes
-      behind += Int(maneuver != :bind_off)
-    }
-  }
-
-  none
 }
 
 // The stages are a reading of the orders, and the last of them is how the lesson stands.

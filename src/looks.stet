@@ -22,6 +22,7 @@ pub fn of_loops(lesson: Lesson) -> List<Look> {
   var looks = List<Look>()
   for at, plain in scene_tints(lesson) {
     scene = lesson.scenes[at]
+    is_right_side = scene.is_right_side(lesson.join)
     for step in lesson.steps[scene.first_step..scene.end_of_stitches] {
       maneuver = step.maneuver
       if maneuver == :slip {
@@ -37,7 +38,7 @@ pub fn of_loops(lesson: Lesson) -> List<Look> {
         plain
       }
 
-      looks.push(Look { maneuver, tint, is_smooth: maneuver.is_purled() != scene.is_right_side })
+      looks.push(Look { maneuver, tint, is_smooth: maneuver.is_purled() != is_right_side })
     }
   }
 

@@ -31,6 +31,7 @@ pub fn of_lesson(lesson: Lesson) -> List<Knot> {
       row_start = knots.size
     }
 
+    is_right_side = scene.is_right_side(lesson.join)
     for step in scene.first_step..scene.end_of_stitches {
       maneuver = lesson.steps[step].maneuver
       loop_id = lesson.steps[step].made()
@@ -45,15 +46,7 @@ pub fn of_lesson(lesson: Lesson) -> List<Knot> {
 
       parent = if maneuver == :pick_up { none } else { below.min() }
       round_from = if parent is some(at) and at >= row_start { at } else { none }
-      knots.push(Knot {
-        step,
-        loop_id,
-        maneuver,
-        is_right_side: scene.is_right_side,
-        below,
-        beside,
-        round_from,
-      })
+      knots.push(Knot { step, loop_id, maneuver, is_right_side, below, beside, round_from })
 
       beside = knots.size - 1
     }

@@ -118,7 +118,7 @@ fn heel_or_join(lesson: Lesson, marks: [Mark], first_round: Course?) -> Point {
   (rows, row_knots) = way_faced(marks[..round.from], other_side)
   if rows.length() > F64(row_knots) / 3.0 { return rows }
 
-  step = lesson.join()
+  step = lesson.join?.step
   join = marks.first_where(mark => mark.knot.step == step) else panic("a round has been joined")
   join.patch.normal()
 }

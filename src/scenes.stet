@@ -1,5 +1,6 @@
 // What the picture needs to know of the needles, which is noted as a lesson is played.
 import ./fabric { LoopId, NeedleId }
+import ./joins { Join }
 import ./knitter { Gap, Knitter }
 import ./maneuvers { Maneuver }
 
@@ -14,7 +15,7 @@ pub data Scene {
   right: Held,
   resting: List<(NeedleId, Size)>,  // Each needle comes with its number of loops.
   has_gap_ahead: Bool,              // Whether the left needle has an open gap anywhere.
-  is_right_side: Bool,
+  is_front: Bool,
 }
 
 // It has no stitches yet.
@@ -30,9 +31,12 @@ pub fn Scene.new(knitter: Knitter, first_step: Size, move_before: Maneuver?) -> 
     has_gap_ahead: knitter.gaps.any(
       gap => fabric.loops[gap.unworked].fate == :on_needle(knitter.left)
     ),
-    is_right_side: knitter.is_front,
+    is_front: knitter.is_front,
   }
 }
+
+// The right side is the one that's showing at the join. With no join, it's the front.
+pub fn Scene.is_right_side(self, join: Join?) -> Bool { @is_front == (join?.is_front else true) }
 
 // This has to come before the knitter takes the stitches' loops from the left needle.
 pub fn Scene.add_stitches(edit self, maneuver: Maneuver, count: Int, knitter: Knitter) {

@@ -7,7 +7,6 @@
 import ./fabric { LoopId, NeedleId }
 import ./lesson { Lesson }
 import ./pacing { Beat, change_time, wrap_time }
-import ./scenes { Scene }
 import ./steps { Step }
 import ./svg { Track, shown }
 
@@ -16,6 +15,9 @@ data Run { first: Int = 0, end: Int = 0, slide: Track = Track(0, "0") }
 
 // `order` is 1 for a loop's second wrap.
 data Tick { needle: NeedleId, place: Int, order: Int, from: Int, until: Int? = none }
+
+// The needles in the knitter's hands, and which side of the fabric is showing.
+data Hands { left: NeedleId, right: NeedleId, is_right_side: Bool }
 
 data Ticks {
   runs: List<Run>,
@@ -28,6 +30,8 @@ pub fn draw(lesson: Lesson, beats: [Beat]) -> List<Text> {
   fabric = lesson.knitter.fabric
   var ticks = Ticks { runs: fabric.needles.map(_ => Run {}) }, wraps_made = 0
   for scene in lesson.scenes {
+    is_right_side = scene.is_right_side(lesson.join)
+    hands = Hands { left: scene.left.needle, right: scene.right.needle, is_right_side }
     for at in scene.first_step..scene.end_of_stitches {
       step = lesson.steps[at]
       taken = if step.maneuver == :slip {
@@ -36,15 +40,15 @@ pub fn draw(lesson: Lesson, beats: [Beat]) -> List<Text> {
         fabric.loops[step.made()].through
       }
 
-      ticks.stitch(scene, step, taken, change_time(step.maneuver, beats[at]))
+      ticks.stitch(hands, step, taken, change_time(step.maneuver, beats[at]))
     }
 
     if scene.move_after == :wrap_turn {
-      left = ticks.runs[scene.left.needle]
-      place = if scene.is_right_side { left.end - 1 } else { left.first }
+      left = ticks.runs[hands.left]
+      place = if hands.is_right_side { left.end - 1 } else { left.first }
       ticks.add(
         fabric.wraps[wraps_made],
-        scene.left.needle,
+        hands.left,
         place,
         wrap_time(beats[scene.end_of_stitches]),
       )
@@ -62,16 +66,16 @@ fn Ticks.add(edit self, id: LoopId, needle: NeedleId, place: Int, from: Int) {
 }
 
 // Moves the ticks of a slipped loop across, and ends those of a worked one.
-fn Ticks.stitch(edit self, scene: Scene, step: Step, taken: [LoopId], time: Int) {
-  @runs[scene.left.needle].grow(-step.maneuver.takes, not scene.is_right_side, time)
-  @runs[scene.right.needle].grow(Int(step.maneuver != :bind_off), scene.is_right_side, time)
+fn Ticks.stitch(edit self, hands: Hands, step: Step, taken: [LoopId], time: Int) {
+  @runs[hands.left].grow(-step.maneuver.takes, not hands.is_right_side, time)
+  @runs[hands.right].grow(Int(step.maneuver != :bind_off), hands.is_right_side, time)
 
-  right = @runs[scene.right.needle]
-  place = if scene.is_right_side { right.first } else { right.end - 1 }
+  right = @runs[hands.right]
+  place = if hands.is_right_side { right.first } else { right.end - 1 }
   for id in taken {
     for at in @waiting.swap_remove(id) else [] {
       @all[at].until = time
-      if step.maneuver == :slip { @add(id, scene.right.needle, place, time) }
+      if step.maneuver == :slip { @add(id, hands.right, place, time) }
     }
   }
 }
