@@ -1,119 +1,146 @@
 // The side edges that grow while a flap is worked back and forth, and wait to be picked up.
+//
+// The rule is that each row at an edge gives it one loop, the nearest (`Edge.meet_row`). A row is
+// at the edge behind the yarn as it starts on a needle, and at the one ahead as it ends.
+//
+// When a row starts on a needle, it's too soon to tell a flap from a round. So an edge is begun in
+// either case, and `Edges.confirm` later finds it to be a flap's.
 import ./fabric { LoopId }
 
-// Wherever the yarn starts on a needle, it may later come back and turn, so an edge is begun there.
-// That's only sure to be a flap's once the work is turned with its needle in hand, or if it's where
-// the cast-on began.
-data Edge {
-  needles_before: Int,  // How many resting needles the yarn has to pass to get here.
-  is_rising: Bool,      // Whether the yarn will meet the oldest row first.
-  loops: Set<LoopId>,   // These are oldest first.
-  is_sure: Bool,
+// The yarn meets a rising edge's oldest row first, and a falling edge's newest.
+type Slope = rising | falling
+
+// Where an edge is, with how many resting needles the yarn has to pass to get there.
+data Place { needles_before: Int, slope: Slope }
+
+// These two are just past the left needle. The yarn would go down the first, and up the second.
+const ahead = Place { needles_before: 0, slope: :falling }
+const opposite = Place { needles_before: 0, slope: :rising }
+
+// This is where the right needle's loops begin, so the yarn would come around to it last.
+fn behind(resting_needles: Int) -> Place {
+  Place { needles_before: resting_needles, slope: :rising }
 }
 
-// The loop that a row has most lately made or slipped, which is its last if it ends here, and how
-// many needles were resting then. It may be bound off, or its needle may have been put down.
-data Latest { id: LoopId, resting_needles: Int }
+// After a turn, the yarn comes to it from the other direction.
+fn Place.turned(self, resting_needles: Int) -> Place {
+  Place {
+    needles_before: resting_needles - @needles_before,
+    slope: if @slope == :rising { :falling } else { :rising },
+  }
+}
 
-pub type Edges { open: List<Edge> = [], latest: Latest? = none }
+data Edge {
+  place: Place,
+  loops: Set<LoopId> = Set(),  // These are oldest first.
+  has_this_row: Bool = false,  // Whether the row that's being worked has given it a loop.
+  is_confirmed: Bool = false,
+}
+
+// A loop that's slipped may be the nearest in two rows or more, but it's only one place to pick up.
+fn Edge.meet_row(edit self, nearest: LoopId) {
+  if @has_this_row { return }
+  @loops.add(nearest)
+  @has_this_row = true
+}
+
+// The row that's being worked. `last` is the loop that it has most lately made or slipped, even if
+// that's bound off. `behind` was behind the yarn then, even if that needle has since been put down.
+data CurrentRow { last: LoopId, behind: Place }
+
+// There's no `row` from a turn until the next stitch.
+pub type Edges { open: List<Edge> = [], row: CurrentRow? = none, has_begun: Bool = false }
 
 pub fn Edges.new() -> Edges { Edges {} }
 
 pub spec fn Edges.has_only_loops_before(self, limit: Int) -> Bool {
-  (@latest is not some(latest) or latest.id < limit) and every edge in @open {
+  (@row is not some(row) or row.last < limit) and every edge in @open {
     every id in edge.loops { id < limit }
   }
 }
 
 // Records a loop that was made or slipped, whether or not it stays on the right needle.
-pub fn Edges.add_to_row(
-  edit self,
-  id: LoopId,
-  resting_needles: Int,
-  was_right_empty: Bool,
-  is_first_stitch: Bool,
-) {
-  // Binding off leaves the needle empty, but the edge behind it already has this row's loop.
-  if was_right_empty and (@latest is none or @find(resting_needles, true) is none) {
-    @extend(resting_needles, true, id, is_sure: is_first_stitch)
-  }
-
-  @latest = Latest { id, resting_needles }
+pub fn Edges.add_to_row(edit self, id: LoopId, resting_needles: Int, starts_needle: Bool) {
+  row = CurrentRow { last: id, behind: behind(resting_needles) }
+  if starts_needle { @meet_row_at(row.behind, id) }
+  if not @has_begun { @confirm(row.behind) }
+  (@row, @has_begun) = (row, true)
 }
 
-// Ends a row that turns with nothing on the left needle. Its last needle has an edge at each end.
+// Ends a row that turns with nothing on the left needle, and so has come to an edge.
 pub fn Edges.end_row(edit self) {
-  last = @latest else return
-  if @find(last.resting_needles, true) is some(at) { @open[at].is_sure = true }
-  @extend(0, false, last.id, is_sure: true)
-}
-
-fn Edges.extend(edit self, needles_before: Int, is_rising: Bool, id: LoopId, is_sure: Bool) {
-  if @find(needles_before, is_rising) is some(at) {
-    // A slipped loop is the end of two rows or more, but it's only one place to pick up.
-    @open[at].loops.add(id)
-  } else {
-    @open.push(Edge { needles_before, is_rising, loops: Set.of([id]), is_sure })
-  }
-}
-
-fn Edges.find(self, needles_before: Int, is_rising: Bool) -> Int? {
-  @open.find_where(edge => edge.needles_before == needles_before and edge.is_rising == is_rising)
+  row = @row else return
+  @meet_row_at(ahead, row.last)
+  @confirm(row.behind)
 }
 
 pub fn Edges.turn(edit self, resting_needles: Int) {
-  @latest = none
+  @confirm(ahead)
+  @confirm(behind(resting_needles))
+  @row = none
   for edit edge in @open {
-    is_in_hand = edge.needles_before == if edge.is_rising { resting_needles } else { 0 }
-    edge.is_sure = edge.is_sure or is_in_hand
-    edge.needles_before = resting_needles - edge.needles_before
-    edge.is_rising = not edge.is_rising
+    edge.place = edge.place.turned(resting_needles)
+    edge.has_this_row = false
   }
 }
 
-// Going on to another needle closes any edge that the yarn has skipped.
+// Going on to another needle loses the edges that the yarn passes. `resting_needles` is how many
+// there are afterward.
 pub fn Edges.pass_needle(edit self, resting_needles: Int, is_right_empty: Bool) {
-  @open.retain(edge => edge.needles_before > 0)
-  for edit edge in @open { edge.needles_before -= 1 }
+  @open.retain(edge => edge.place.needles_before > 0)
+  for edit edge in @open { edge.place.needles_before -= 1 }
 
-  // A round that has bound off a whole needle leaves no edge where that began.
-  if is_right_empty and @find(resting_needles, true) is some(at) and not @open[at].is_sure {
-    _ = @open.remove(at)
+  // An edge can't become a flap's once a round has bound off the whole needle that it's beside.
+  if is_right_empty and not @is_confirmed(behind(resting_needles)) {
+    @close(behind(resting_needles))
   }
 }
 
-// Between two needles, the yarn goes down one edge before it goes up the other. But it never goes
-// up one that may be no flap's, or stops for one if the other is sure.
-fn Edges.find_next(self) -> Int? {
-  falling = @find(0, false)
-  if @find(0, true) is some(rising) and @open[rising].is_sure {
-    if falling is not some(at) or not @open[at].is_sure { return rising }
-  }
-
-  falling
-}
-
-// The loops of the edge that's just beyond the left needle, in the order that the yarn meets them.
+// The loops of the edge that the yarn has reached, in the order that it meets them.
 pub fn Edges.next(self) -> List<LoopId> {
   claim every id in result { result.count_of(id) == 1 }
 
-  edge = @open[@find_next() else return @first_at_new_edge()]
-  if edge.is_rising { return edge.loops.keys() }
+  place = @reached() else return []
+  loops = if @find(place) is some(at) { @open[at].loops.keys() } else { [] }
+  if place.slope == :rising { return loops }
 
-  // The row that's being worked has come to the top of it.
-  falling = edge.loops.keys().reversed()
-  if @latest is some(last) and not edge.loops.has(last.id) { [last.id] + falling } else { falling }
-}
-
-// If only short rows have come before it, a flap's row is the first to reach this side.
-fn Edges.first_at_new_edge(self) -> List<LoopId> {
-  is_in_flap = @open.any(edge => edge.is_sure and edge.is_rising)
-  if is_in_flap and @latest is some(last) { [last.id] } else { [] }
+  // The row that's being worked hasn't ended, but it has come to the top of this edge.
+  falling = loops.reversed()
+  if @row is some(row) and not falling.has(row.last) { [row.last] + falling } else { falling }
 }
 
 pub fn Edges.close_next(edit self) {
-  if @find_next() is some(at) { _ = @open.remove(at) }
+  if @reached() is some(place) { @close(place) }
 }
+
+// Between two needles, the yarn goes down one edge before it goes up the other, unless only the
+// other is confirmed. A flap's row may be the first to reach its side, if the earlier were short.
+fn Edges.reached(self) -> Place? {
+  if @is_confirmed(opposite) and not @is_confirmed(ahead) { return opposite }
+
+  is_in_flap = @open.any(edge => edge.is_confirmed and edge.place.slope == :rising)
+  if is_in_flap or @find(ahead) is not none { ahead } else { none }
+}
+
+fn Edges.meet_row_at(edit self, place: Place, nearest: LoopId) {
+  at = @find(place) else @open.size
+  if at == @open.size { @open.push(Edge { place }) }
+  @open[at].meet_row(nearest)
+}
+
+// An edge is a flap's if the cast-on began at it, or once the work is turned on the needle beside
+// it. At a row's end, that includes a needle that `spare` has just put down.
+fn Edges.confirm(edit self, place: Place) {
+  if @find(place) is some(at) { @open[at].is_confirmed = true }
+}
+
+fn Edges.is_confirmed(self, place: Place) -> Bool {
+  @find(place) is some(at) and @open[at].is_confirmed
+}
+
+fn Edges.close(edit self, place: Place) { @open.retain(edge => edge.place != place) }
+
+fn Edges.find(self, place: Place) -> Int? { @open.find_where(edge => edge.place == place) }
 
 // Chooses `count` of an edge's loops, each from the middle of an equal share of it.
 pub fn spread_evenly(loops: [LoopId], count: Int) -> List<LoopId> {

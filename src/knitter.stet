@@ -184,7 +184,6 @@ pub fn Knitter.stitch(edit self, maneuver: Maneuver) -> LoopId {
     for gap in gaps_beside(id) { @gaps.swap_remove(gap) }
   }
 
-  was_right_empty = @fabric.needles[@right].is_empty()
   id = if maneuver == :slip {
     @fabric.slip(@left, @right)
   } else {
@@ -192,9 +191,16 @@ pub fn Knitter.stitch(edit self, maneuver: Maneuver) -> LoopId {
   }
 
   if maneuver == :bind_off { @fabric.bind_off(@right) }
-  is_first_stitch = maneuver == :cast_on and id == 0
-  @edges.add_to_row(id, @resting.size, was_right_empty, is_first_stitch)
+  @add_to_row(id)
   id
+}
+
+// Tells the edges of a loop that has just gone to the right needle, or been bound off from it.
+fn Knitter.add_to_row(edit self, id: LoopId) {
+  proved require id < @fabric.loops.size
+
+  starts_needle = @fabric.needles[@right].all(held => held == id)
+  @edges.add_to_row(id, @resting.size, starts_needle)
 }
 
 // The loops that can be picked up along the edge that the yarn has reached, in the order that it
@@ -261,9 +267,8 @@ pub fn Knitter.pick_up(edit self, count: Int) -> List<LoopId> {
   @edges.close_next()
   var made = List<LoopId>()
   for through in spread_evenly(edge, count) {
-    was_right_empty = @fabric.needles[@right].is_empty()
     id = @fabric.add_loop(@right, [through])
-    @edges.add_to_row(id, @resting.size, was_right_empty, is_first_stitch: false)
+    @add_to_row(id)
     made.push(id)
   }
 
@@ -388,7 +393,7 @@ fn Knitter.gather(edit self) {
   if @resting.is_empty() { fail Trouble.no_other_needle }
 
   @left = @resting.remove(0)
-  @edges.pass_needle(@resting.size, @fabric.needles[@right].is_empty())
+  @edges.pass_needle(@resting.size, is_right_empty: @fabric.needles[@right].is_empty())
 }
 
 // Puts the right needle down, and carries on with an empty one.
