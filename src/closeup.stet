@@ -53,19 +53,14 @@ fn Shot.draw(self) -> Text {
   @transition([:turn, :short_turn, :wrap_turn], "1 1", "0 1").around("scale", both)
 }
 
+// A slow step has a strand if it goes into a loop on the left needle, which a pick-up doesn't.
 fn Shot.front_strands(self) -> Text {
   var text = ""
-  for at in @scene.first_step..@scene.end_of_stitches {
+  for at in @scene.first_step..@scene.end() {
     step = @lesson.steps[at]
-    if @beats[at].pace != :slow or step.maneuver.takes == 0 { continue }
-    through = @columns.loops[step.made()].through
-    entered = if step.maneuver == :slip { step.made() } else { through[through.size - 1] }
-    strand = motions.front_strand(step.maneuver, @beats[at], @columns.looks[entered].tint)
-    text.add("<g transform='rotate(-10)'>{strand}</g>")
-  }
-
-  if @wrap_beat() is some(beat) and beat.pace == :slow {
-    strand = motions.front_strand(:wrap_turn, beat, @columns.looks[@next_loop().id].tint)
+    if @beats[at].pace != :slow or step.maneuver == :pick_up { continue }
+    nearest = step.entered(@lesson.knitter.fabric).last() else continue
+    strand = motions.front_strand(step.maneuver, @beats[at], @columns.looks[nearest].tint)
     text.add("<g transform='rotate(-10)'>{strand}</g>")
   }
 
@@ -75,12 +70,6 @@ fn Shot.front_strands(self) -> Text {
 // The beat of the `w&t` that closes the scene, if one does.
 fn Shot.wrap_beat(self) -> Beat? {
   if @scene.move_after == :wrap_turn { @beats[@scene.end_of_stitches] } else { none }
-}
-
-// The loop that's next on the left needle once the scene's stitches are done.
-fn Shot.next_loop(self) -> HeldLoop {
-  steps = @lesson.steps[@scene.first_step..@scene.end_of_stitches]
-  @scene.left.loops[steps.sum(step => step.maneuver.takes)]
 }
 
 // Goes from `away` to `present` as the scene opens with one of these moves, and back as it closes.

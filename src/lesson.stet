@@ -433,7 +433,8 @@ fn Lesson.move(edit self, maneuver: Maneuver, cue: Cue) {
     fail TooLarge { cue, limit: :needles, stages: @stages }
   }
 
-  @steps.push(Step { maneuver: made, loop_id: none, cue })
+  wrapped = if made == :wrap_turn { @knitter.fabric.wraps.last() } else { none }
+  @steps.push(Step { maneuver: made, wrapped, cue })
   @scenes[@scenes.size - 1].move_after = made
   @scenes.push(Scene(@knitter, @steps.size, made))
   @tick_off()

@@ -24,8 +24,10 @@ pub fn describe(pattern: Pattern, lesson: Lesson) -> Text {
     text.add("loop {id + 1}: {step.maneuver.name}{origin} (line {line}), {fate}\n")
   }
 
-  for at, step in lesson.steps.filter(step => step.maneuver == :wrap_turn) {
-    around = fabric.wraps[at]
+  var wrap_number = 0
+  for step in lesson.steps {
+    around = step.wrapped else continue
+    wrap_number += 1
     fate = match fabric.fate_of_wraps(around) {
       :waiting => "waiting"
       :lifted(later) => "lifted into {later + 1}"
@@ -33,7 +35,7 @@ pub fn describe(pattern: Pattern, lesson: Lesson) -> Text {
     }
 
     line = pattern.rows[step.cue.row].line
-    text.add("wrap {at + 1}: around {around + 1} (line {line}), {fate}\n")
+    text.add("wrap {wrap_number}: around {around + 1} (line {line}), {fate}\n")
   }
 
   for needle, held in fabric.needles {

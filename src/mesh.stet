@@ -17,37 +17,26 @@ pub data Knot {
 
 // The knots are in the order that they were worked, and only refer to earlier ones.
 pub fn of_lesson(lesson: Lesson) -> List<Knot> {
-  var knots = List<Knot>(), latest = List<Size>(), beside: Size? = none, row_start = 0
-  var wraps_made = 0
+  fabric = lesson.knitter.fabric
+  var knots = List<Knot>(), beside: Size? = none, row_start = 0
+  var latest: List<Size> = List.filled(fabric.loops.size, 0)  // Each loop's newest knot so far.
   for scene in lesson.scenes {
-    if scene.move_before == :wrap_turn {
-      around = lesson.knitter.fabric.wraps[wraps_made]
-      if beside is some(row_end) { knots[row_end].wrapped = latest[around] }
-      wraps_made += 1
-    }
-
-    if scene.move_before is some(move) and move.is_turn() {
-      beside = none
-      row_start = knots.size
-    }
-
     is_right_side = scene.is_right_side(lesson.join)
-    for step in scene.first_step..scene.end_of_stitches {
-      maneuver = lesson.steps[step].maneuver
-      loop_id = lesson.steps[step].made()
-      var below = List<Size>()
-      if maneuver == :slip {
-        below = [latest[loop_id]]
-        latest[loop_id] = knots.size
-      } else {
-        below = lesson.knitter.fabric.loops[loop_id].through.map(id => latest[id])
-        latest.push(knots.size)
+    for at in scene.first_step..scene.end() {
+      step = lesson.steps[at]
+      maneuver = step.maneuver
+      if step.wrapped is some(id) and beside is some(row_end) {
+        knots[row_end].wrapped = latest[id]
       }
 
-      parent = if maneuver == :pick_up { none } else { below.min() }
-      round_from = if parent is some(at) and at >= row_start { at } else { none }
-      knots.push(Knot { step, loop_id, maneuver, is_right_side, below, beside, round_from })
+      if maneuver.is_turn() { (beside, row_start) = (none, knots.size) }
 
+      loop_id = step.loop_id else continue
+      below = step.entered(fabric).map(id => latest[id])
+      parent = if maneuver == :pick_up { none } else { below.min() }
+      round_from = if parent is some(knot) and knot >= row_start { knot } else { none }
+      latest[loop_id] = knots.size
+      knots.push(Knot { step: at, loop_id, maneuver, is_right_side, below, beside, round_from })
       beside = knots.size - 1
     }
   }

@@ -35,6 +35,9 @@ pub fn Scene.new(knitter: Knitter, first_step: Size, move_before: Maneuver?) -> 
   }
 }
 
+// Where its steps end, counting the move after it.
+pub fn Scene.end(self) -> Size { @end_of_stitches + Int(@move_after is not none) }
+
 // The right side is the one that's showing at the join. With no join, it's the front.
 pub fn Scene.is_right_side(self, join: Join?) -> Bool { @is_front == (join?.is_front else true) }
 

@@ -28,31 +28,17 @@ data Ticks {
 // Returns each needle's ticks, in units of one loop from the left end of its strokes.
 pub fn draw(lesson: Lesson, beats: [Beat]) -> List<Text> {
   fabric = lesson.knitter.fabric
-  var ticks = Ticks { runs: fabric.needles.map(_ => Run {}) }, wraps_made = 0
+  var ticks = Ticks { runs: fabric.needles.map(_ => Run {}) }
   for scene in lesson.scenes {
     is_right_side = scene.is_right_side(lesson.join)
     hands = Hands { left: scene.left.needle, right: scene.right.needle, is_right_side }
-    for at in scene.first_step..scene.end_of_stitches {
+    for at in scene.first_step..scene.end() {
       step = lesson.steps[at]
-      taken = if step.maneuver == :slip {
-        [step.made()] + List<LoopId>()
-      } else {
-        fabric.loops[step.made()].through
+      if step.wrapped is some(id) {
+        ticks.wrap(hands, id, wrap_time(beats[at]))
+      } else if step.maneuver.kind == :stitch {
+        ticks.stitch(hands, step, step.entered(fabric), change_time(step.maneuver, beats[at]))
       }
-
-      ticks.stitch(hands, step, taken, change_time(step.maneuver, beats[at]))
-    }
-
-    if scene.move_after == :wrap_turn {
-      left = ticks.runs[hands.left]
-      place = if hands.is_right_side { left.end - 1 } else { left.first }
-      ticks.add(
-        fabric.wraps[wraps_made],
-        hands.left,
-        place,
-        wrap_time(beats[scene.end_of_stitches]),
-      )
-      wraps_made += 1
     }
   }
 
@@ -65,14 +51,21 @@ fn Ticks.add(edit self, id: LoopId, needle: NeedleId, place: Int, from: Int) {
   own.push(@all.size - 1)
 }
 
+// The wrapped loop is the next on the left needle.
+fn Ticks.wrap(edit self, hands: Hands, id: LoopId, time: Int) {
+  left = @runs[hands.left]
+  place = if hands.is_right_side { left.end - 1 } else { left.first }
+  @add(id, hands.left, place, time)
+}
+
 // Moves the ticks of a slipped loop across, and ends those of a worked one.
-fn Ticks.stitch(edit self, hands: Hands, step: Step, taken: [LoopId], time: Int) {
+fn Ticks.stitch(edit self, hands: Hands, step: Step, entered: [LoopId], time: Int) {
   @runs[hands.left].grow(-step.maneuver.takes, not hands.is_right_side, time)
   @runs[hands.right].grow(Int(step.maneuver != :bind_off), hands.is_right_side, time)
 
   right = @runs[hands.right]
   place = if hands.is_right_side { right.first } else { right.end - 1 }
-  for id in taken {
+  for id in entered {
     for at in @waiting.swap_remove(id) else [] {
       @all[at].until = time
       if step.maneuver == :slip { @add(id, hands.right, place, time) }
