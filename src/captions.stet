@@ -105,7 +105,7 @@ fn ending(pattern: Pattern, lesson: Lesson) -> Text {
   if lesson.stop is some(stop) {
     heading =
       label("heading failed", 20, 38, "The lesson stops at line {pattern.rows[stop.cue.row].line}")
-    return heading + paragraph(wrapped(messages.of_stop(stop, pattern).replace("`", "")))
+    return heading + paragraph(broken_into_lines(messages.of_stop(stop, pattern).replace("`", "")))
   }
 
   fabric = lesson.knitter.fabric
@@ -133,7 +133,7 @@ fn paragraph(lines: [Text]) -> Text {
   List.filled_by(lines.size, at => label("body", 22, 80 + 32 * at, lines[at])).join("")
 }
 
-fn wrapped(text: Str) -> List<Text> {
+fn broken_into_lines(text: Str) -> List<Text> {
   var lines = List<Text>()
   for word in text.words() {
     if edit lines.last() is some(line) and line.size + word.size < 56 {

@@ -4,7 +4,7 @@
 import ./columns { pitch }
 import ./looks { Tint }
 import ./maneuvers { Maneuver }
-import ./pacing { Beat }
+import ./pacing { Beat, wrap_percent }
 import ./svg { Track, shown }
 
 // How far the right needle slides and dips to put its tip through the next loop.
@@ -58,8 +58,8 @@ pub fn RightHand.act_out_wrap(edit self, beat: Beat) {
   @needle.glide(beat.at(10), beat.at(23), "{-reach}")
   @yarn.glide(beat.at(26), beat.at(31), yarn_through(-reach + 20, 14))
   @yarn.glide(beat.at(31), beat.at(36), yarn_through(-reach - 22, 8))
-  @yarn.glide(beat.at(36), beat.at(41), yarn_through(-reach + 8, -12))
-  @needle.glide(beat.at(41), beat.at(48), "0")
+  @yarn.glide(beat.at(36), beat.at(wrap_percent), yarn_through(-reach + 8, -12))
+  @needle.glide(beat.at(wrap_percent), beat.at(48), "0")
   @hand.glide(beat.at(47), beat.at(54), "0 0")
   @yarn.glide(beat.at(47), beat.at(54), slack_yarn())
 }
@@ -100,7 +100,7 @@ pub fn new_collar(beat: Beat, collar: Str) -> Text {
   shown(
     beat.start,
     none,
-    if beat.pace == :slow { fade(beat, 33, 41, "0", "1", collar) } else { collar },
+    if beat.pace == :slow { fade(beat, 33, wrap_percent, "0", "1", collar) } else { collar },
   )
 }
 

@@ -21,9 +21,13 @@ pub fn moving_part(maneuver: Maneuver, beat: Beat) -> Beat {
   Beat { ..beat, start: beat.at(50), length: beat.end() - beat.at(50) }
 }
 
+// A slow `w&t` has made its wrap once this percentage of its beat has passed. The yarn, the collar
+// and the tick all go by it.
+pub const wrap_percent = 41
+
 // When a `w&t` has made its wrap.
 pub fn wrap_time(beat: Beat) -> Int {
-  if beat.pace == :slow { beat.at(41) } else { beat.start }
+  if beat.pace == :slow { beat.at(wrap_percent) } else { beat.start }
 }
 
 // When a step's result shows. A slow stitch has three quarters of its beat to be formed first.
