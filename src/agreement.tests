@@ -5,6 +5,7 @@ import ./listing
 import ./maneuvers { Maneuver }
 import ./model { Model, Needle }
 import ./notation { Pattern }
+import ./samples { heel, flat_heel, wrapped_heel }
 import ./start
 import ./teacher
 
@@ -86,10 +87,6 @@ test "a lesson matches the model, and stops only where the model does" (seed: u6
   set_time_limit(120s)
   expect_to_match_the_model(teacher.directions(seed, each(10, 80)))
 }
-
-const heel: Str = embed "../examples/heel.knit"
-const flat_heel: Str = embed "../examples/flat-heel.knit"
-const wrapped_heel: Str = embed "../examples/wrapped-heel.knit"
 
 test "the examples match the model" {
   expect_to_match_the_model(each(heel, flat_heel, wrapped_heel))

@@ -1,3 +1,4 @@
+import ./samples { small_wrapped_heel }
 import ./screening
 import ./teacher
 import ./viewer { film_of, long_after, panel, words, words_in }
@@ -25,7 +26,7 @@ test "a lesson that stops ends on that instruction, and says why" {
 }
 
 test "a finished lesson counts its wraps, if it made any" {
-  expect words(film_of(screening.wrapped_heel), "commentary", long_after)
+  expect words(film_of(small_wrapped_heel), "commentary", long_after)
     .ends_with("|Bound off: 0|Wraps: 3 lifted, 4 left, 2 waiting")
   expect not words(film_of("co 1, turn, w&t, k1"), "commentary", long_after).contains("Wraps")
 }

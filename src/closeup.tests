@@ -1,6 +1,7 @@
 import ./fabric { LoopId }
 import ./model { Model }
-import ./screening { small_sock, wrapped_heel }
+import ./samples { small_sock, small_wrapped_heel }
+import ./screening
 import ./teacher
 import ./viewer { Place, Seen, film_of, long_after, panel, rounded, shapes, words, words_in }
 
@@ -214,7 +215,7 @@ test "after every step of a sock, each hand has the model's loops and gaps, in o
 }
 
 test "after every step of a wrapped heel, each hand has the model's collars and bars" {
-  expect_the_models_hands(wrapped_heel)
+  expect_the_models_hands(small_wrapped_heel)
 }
 
 test "after every step of any lesson, each hand has the model's loops and gaps, in order" (
@@ -226,7 +227,7 @@ test "after every step of any lesson, each hand has the model's loops and gaps, 
 
 test "from any line of a heel, each hand opens as the model left it, and goes on as it does" {
   set_time_limit(120s)
-  source = each(small_sock, wrapped_heel)
+  source = each(small_sock, small_wrapped_heel)
   expect_the_models_hands(source, each(2..=source.lines().size))
 }
 

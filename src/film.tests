@@ -2,6 +2,7 @@ import ./lesson
 import ./listing
 import ./messages
 import ./notation
+import ./samples { flat_heel }
 import ./viewer { film_of, long_after, words }
 
 test "the timeline is as long as the lesson, and marks each new maneuver" {
@@ -79,10 +80,8 @@ test "any lesson can be drawn, however odd its fabric" (phrases: Phrases) {
   expect not drawn.contains("NaN") and not drawn.contains("inf")
 }
 
-const practice_heel: [u8] = embed "../examples/flat-heel.knit"
-
 test "damaged directions are refused or played, with no panic" (position: u16, new_byte: u8?) {
-  var input = copy practice_heel
+  var input = copy flat_heel.bytes
   index = Int(position) % input.size
   if new_byte is some(byte) { input[index] = byte } else { input.truncate(index) }
   pattern = notation.parse(input.utf8_lossy()) catch _ { return }

@@ -1,9 +1,8 @@
-import ./lesson
 import ./mesh
-import ./notation
+import ./samples { knots_of }
 
 fn form_of(source: Str) -> Form {
-  knots = mesh.of_lesson(lesson.play(notation.parse(source)))
+  knots = knots_of(source)
   of(knots, mesh.first_round(knots), knots.find_where(knot => knot.below.size > 0) else knots.size)
 }
 

@@ -4,6 +4,7 @@ import vectors { Vec3 }
 import ./lesson
 import ./mesh
 import ./notation
+import ./samples { heel, wrapped_heel }
 import ./shape
 import ./surface { Patch, Point }
 import ./teacher
@@ -101,9 +102,6 @@ test "so does any frill at the other end, whether it's bound off or left unfinis
   expect_the_same_shape(tube, patches_of(plain))
   expect_an_open_frill(frill, tube.last_items(leg), tube[..leg])
 }
-
-const heel: Str = embed "../examples/heel.knit"
-const wrapped_heel: Str = embed "../examples/wrapped-heel.knit"
 
 test "no frill changes the shape of a sock, with either kind of heel" {
   set_time_limit(120s)

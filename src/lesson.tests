@@ -1,5 +1,6 @@
 import ./messages
 import ./notation
+import ./samples { heel, wrapped_heel }
 
 fn played(source: Str) -> Lesson { play(notation.parse(source)) }
 
@@ -228,8 +229,6 @@ expect ending(8, marked + "k to 4 before wrap")
 expect ending(2, "k1, w&t, p to wrap")
   == "2: `p to wrap` needs a wrapped stitch, but there's no wrap on the left needle"
 
-const heel: Str = embed "../examples/heel.knit"
-
 test "the example heel has the stitch counts that a knitter expects" {
   for (label, counts) in [
     ("First gusset edge", [8, 8, 10]),
@@ -246,8 +245,6 @@ test "the example heel has the stitch counts that a knitter expects" {
   lesson = played(heel)
   expect lesson.stop is none and lesson.knitter.fabric.needles.all(held => held.is_empty())
 }
-
-const wrapped_heel: Str = embed "../examples/wrapped-heel.knit"
 
 test "the wrapped example wraps eight of its ten side stitches twice, and lifts every wrap" {
   lesson = played(wrapped_heel)

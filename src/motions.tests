@@ -1,6 +1,7 @@
 // Checks that the picture acts out the first use of each maneuver, and hurries through the rest.
 import ./model { is_move, loops_used }
-import ./screening { small_sock, wrapped_heel }
+import ./samples { small_sock, small_wrapped_heel }
+import ./screening
 import ./teacher
 import ./viewer { Panel, Place, Seen, panel, rounded, words_in }
 
@@ -200,7 +201,7 @@ fn expect_first_uses_acted_out(source: Str, from_line: Int = 1) -> Set<Maneuver>
 
 test "each of the eighteen maneuvers is acted out and explained in its slow beat" {
   met = expect_first_uses_acted_out(small_sock)
-  expect met.size == 15 and met.union(expect_first_uses_acted_out(wrapped_heel)).size == 18
+  expect met.size == 15 and met.union(expect_first_uses_acted_out(small_wrapped_heel)).size == 18
 }
 
 test "the first wrap that's shown may be its stitch's second" {

@@ -1,5 +1,6 @@
 import ./fabric { LoopId }
-import ./screening { small_sock }
+import ./samples { heel, flat_heel, small_sock, small_wrapped_heel }
+import ./screening
 import ./teacher
 import ./viewer { Seen, film_of, long_after, panel, shapes, words }
 
@@ -50,8 +51,6 @@ test "however a knitted tube is begun, it's smooth outside, and the yarn is at i
   expect held.any(stitch => stitch.class is "far decrease light3" | "far decrease light4")
 }
 
-const heel: Str = embed "../examples/heel.knit"
-
 test "the first view faces the heel, and its knitted side, however the cuff is begun" {
   set_time_limit(120s)
   cuff = each("co 32, turn", "co 32, turn, p32, turn") + ", k8, spare, k8, spare, k16"
@@ -65,8 +64,6 @@ test "the first view faces the heel, and its knitted side, however the cuff is b
   )
   expect lit >= 200
 }
-
-const flat_heel: Str = embed "../examples/flat-heel.knit"
 
 test "the first view faces a heel that comes before the join" {
   source = "{flat_heel}co 14, spare, co 5, next, (k to end, next) x16"
@@ -153,7 +150,7 @@ fn expect_the_whole_films_fabric(source: Str, from_line: Int) {
 
 test "from any line of a heel, the fabric is what the whole picture has after the same step" {
   set_time_limit(120s)
-  source = each(small_sock, screening.wrapped_heel)
+  source = each(small_sock, small_wrapped_heel)
   expect_the_whole_films_fabric(source, each(2..=source.lines().size))
 }
 

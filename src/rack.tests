@@ -1,4 +1,5 @@
-import ./screening { small_sock, wrapped_heel }
+import ./samples { small_sock, small_wrapped_heel }
+import ./screening
 import ./teacher
 import ./viewer { Seen, film_of, long_after, panel, rounded, words }
 
@@ -75,7 +76,7 @@ test "after every step of a sock, each lettered needle has the model's count and
 }
 
 test "after every step of a wrapped heel, the model's wraps are marked on their own stitches" {
-  expect_the_models_needles(wrapped_heel)
+  expect_the_models_needles(small_wrapped_heel)
 }
 
 test "after every step of any lesson, each lettered needle has the model's count and holder" (
@@ -87,7 +88,7 @@ test "after every step of any lesson, each lettered needle has the model's count
 
 test "from any line of a heel, the needles open with the model's counts and wraps" {
   set_time_limit(120s)
-  source = each(small_sock, wrapped_heel)
+  source = each(small_sock, small_wrapped_heel)
   expect_the_models_needles(source, each(2..=source.lines().size))
 }
 

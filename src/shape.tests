@@ -2,6 +2,7 @@ import math { tau }
 import ./lesson
 import ./mesh
 import ./notation
+import ./samples { heel, wrapped_heel }
 import ./surface { row_height }
 
 fn patches_of(source: Str) -> List<Patch> {
@@ -39,8 +40,6 @@ test "a cuff that's joined after its first row is still a tube" {
   }
 }
 
-const heel: Str = embed "../examples/heel.knit"
-
 test "the example's heel turns a corner, so that its foot points away from its leg" {
   patches = patches_of(heel.cut_text("repeat 3\n  Toe").0)
   leg = middle(patches[256..288]) - middle(patches[..32])
@@ -48,8 +47,6 @@ test "the example's heel turns a corner, so that its foot points away from its l
   angle = leg.normalize_or_zero().dot(foot.normalize_or_zero()).acos().to_degrees()
   expect 50.0 < angle < 100.0
 }
-
-const wrapped_heel: Str = embed "../examples/wrapped-heel.knit"
 
 // Each wrap's row ends with the stitch before it, and the wrapped loop was made in an earlier row.
 fn widest_wrap(played: lesson.Lesson, patches: [Patch]) -> F64 {

@@ -3,6 +3,7 @@ import vectors { Vec3 }
 import ./lesson
 import ./mesh
 import ./notation
+import ./samples { flat_heel }
 import ./shape
 import ./surface { Patch }
 
@@ -68,17 +69,16 @@ test "a piece is as open if it's cast on in two parts as if it's cast on at once
 
 fn span(row: [Patch]) -> F64 { (row[row.size - 1].center - row[0].center).length() }
 
-const heel: Str = embed "../examples/flat-heel.knit"
-
 test "a piece stays open if it widens after a heel, or by picking up" {
-  turned = heel.cut_text("Gusset edge").0
+  turned = flat_heel.cut_text("Gusset edge").0
   source = each("{turned}k to end, co 14", "{turned}co 14, k to end", "co 4, (turn, k4) x30, pu 24")
 
   expect_an_open_needle(settled("{source}, (turn, k to end) x12").1)
 }
 
 test "a heel that widens first still cups" {
-  turned = heel.cut_text("Gusset edge").0.replace("co 14, turn, p to end", "co 4, turn, p4, co 10")
+  turned =
+    flat_heel.cut_text("Gusset edge").0.replace("co 14, turn, p to end", "co 4, turn, p4, co 10")
   (patches, last_row) = settled("{turned}k to end")
   flap = patches[4..18][7].up.normalize_or_zero()
   expect last_row[4].up.normalize_or_zero().dot(flap) < 0.7

@@ -1,10 +1,9 @@
-import ./lesson
 import ./mesh
-import ./notation
+import ./samples { flat_heel, knots_of }
 
 // How long each row or round is, in stitch widths.
 fn lengths(source: Str) -> Text {
-  knots = mesh.of_lesson(lesson.play(notation.parse(source)))
+  knots = knots_of(source)
   courses = mesh.courses(knots)
   all = widths(knots, courses)
   courses.map(course => all[course.from..course.until].sum().to_fixed(1)).join(" ")
@@ -22,9 +21,7 @@ test "stitches that have room aren't squeezed" {
   expect lengths("co 9, turn, (k2tog, co 1) x4, k1, turn, k9") == "9.0 9.0 9.0"
 }
 
-const heel: Str = embed "../examples/flat-heel.knit"
-
 test "a heel's turn squeezes nothing" {
-  knots = mesh.of_lesson(lesson.play(notation.parse(heel)))
+  knots = knots_of(flat_heel)
   expect widths(knots, mesh.courses(knots)).all(width => width == 1.0)
 }
