@@ -2,6 +2,7 @@
 import random { Rng }
 import ./lesson { Lesson }
 import ./notation
+import ./teacher { one_of }
 
 // A flap has two sides. A row starts or ends at one of them, or at neither if it's short.
 type Side = first | second
@@ -45,8 +46,6 @@ fn made_up_flap(seed: u64, needles: Int, is_in_sock: Bool) -> Flap {
 
   Flap { cast_on: if is_in_sock { "{heel}, spare, co 3, next" } else { "" }, rows }
 }
-
-fn one_of(edit rng: Rng, choices: [Str]) -> Text { choices[rng.below(choices.size)] }
 
 // Each way takes one stitch from the left needle, and leaves one on the right.
 fn edge_stitch(edit rng: Rng) -> Text {

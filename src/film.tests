@@ -27,13 +27,9 @@ test "with no step left to play, the picture is just its last frame" {
   expect not still.contains("<set") and not still.contains("<animate")
   expect still.contains("data-seconds='0'")
   for id in ["directions", "hands", "commentary", "fabric", "rack"] {
-    expect looks_at(still, id, 0) == looks_at(whole, id, long_after)
+    expect viewer.panel(still, id).looks_at(0.0)
+      == viewer.panel(whole, id).looks_at(F64(long_after))
   }
-}
-
-// Each thing in a panel that isn't hidden, whichever element draws it.
-fn looks_at(film: Str, id: Str, time: Int) -> List<viewer.Seen> {
-  viewer.panel(film, id).at(F64(time)).map(seen => viewer.Seen { ..seen, serial: 0 })
 }
 
 test "a later start says what it has shown, but counts the whole lesson" {

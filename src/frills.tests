@@ -1,25 +1,11 @@
 // Checks made-up frills by comparing each tube with the same one that has no frill.
 import math { tau }
-import vectors { Vec3 }
-import ./lesson
+import ./measures { middle, patches_of }
 import ./mesh
-import ./notation
 import ./samples { heel, wrapped_heel }
 import ./shape
-import ./surface { Patch, Point }
+import ./surface { Patch }
 import ./teacher
-
-fn patches_of(source: Str) -> List<Patch> {
-  played = lesson.play(notation.parse(source))
-  expect played.stop is none
-  shape.settle(mesh.of_lesson(played)).patches
-}
-
-fn middle(patches: [Patch]) -> Point {
-  var total = Vec3<F64>.zero()
-  for patch in patches { total = total + patch.center }
-  total * (1.0 / F64(patches.size))
-}
 
 type Leg = Int where 24 <= it <= 64
 type Depth = Int where 0 <= it <= 9
@@ -120,7 +106,7 @@ test "a frill can be drawn whatever is done after it" (seed: u64) {
   set_time_limit(120s)
   frill = each("co 40, next, k2tog to end", "co 20, next, (k1, co 1) x20")
   move = each("next", "turn")
-  played = lesson.play(notation.parse("{frill}, {move}\n{teacher.directions(seed, 30)}"))
+  played = samples.play("{frill}, {move}\n{teacher.directions(seed, 30)}")
   for patch in shape.settle(mesh.of_lesson(played)).patches {
     expect patch.center.is_finite() and patch.across.is_finite() and patch.up.is_finite()
   }

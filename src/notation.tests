@@ -1,5 +1,5 @@
 import random { Rng }
-import ./teacher
+import ./teacher { one_of }
 
 // Writes the first row's instructions out in full, as in "knit*2 (slip*1)-0".
 fn outline(source: Str) -> Text { outline_of(parse(source).rows[0].instructions) }
@@ -200,8 +200,6 @@ expect outline("k4, turn  # Row 2: p4") == "knit*4 turn*1"
 expect mistake("Turn #1 # Row 2: p4") == "1:6: expected a comma"
 expect mistake("- #1: k2") == "1:1: expected an instruction"
 expect parse("Title: k4, turn: repeat 3\nk").title == "k4, turn: repeat 3"
-
-fn one_of(edit rng: Rng, choices: [Str]) -> Text { choices[rng.below(choices.size)] }
 
 // Some of these would be instructions, or a `repeat` or its `end`, if they were cut short.
 fn made_up_label(edit rng: Rng) -> Text {

@@ -135,16 +135,15 @@ test "after every step of any lesson, each live loop has its own needle through 
   expect_the_models_fabric(teacher.directions(seed, 30))
 }
 
-// The ring sets off toward a quick stitch early, so it depends on the pace, and is left out.
-fn fabric_at(fabric: viewer.Panel, time: F64) -> List<Seen> {
-  fabric.at(time).filter(seen => seen.class != "pointer").map(seen => Seen { ..seen, serial: 0 })
-}
+// The ring sets off toward a quick stitch early, so it depends on the pace.
+fn without_ring(frame: [Seen]) -> List<Seen> { frame.filter(seen => seen.class != "pointer") }
 
 fn expect_the_whole_films_fabric(source: Str, from_line: Int) {
   (whole, later) = (screening.of(source), screening.of(source, from_line))
   (expected, fabric) = (panel(whole.film, "fabric"), panel(later.film, "fabric"))
   for (at, time) in later.pauses() {
-    expect fabric_at(fabric, time) == fabric_at(expected, F64(whole.beats[at].end()) - 0.01)
+    expect without_ring(fabric.looks_at(time))
+      == without_ring(expected.looks_at(F64(whole.beats[at].end()) - 0.01))
   }
 }
 

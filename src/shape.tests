@@ -1,19 +1,8 @@
 import math { tau }
-import ./lesson
-import ./mesh
-import ./notation
+import ./lesson { Lesson }
+import ./measures { expect_open_rounds, middle, patches_of, roundness }
 import ./samples { heel, wrapped_heel }
 import ./surface { row_height }
-
-fn patches_of(source: Str) -> List<Patch> {
-  settle(mesh.of_lesson(lesson.play(notation.parse(source)))).patches
-}
-
-fn middle(patches: [Patch]) -> Point {
-  var total = Vec3<F64>.zero()
-  for patch in patches { total = total + patch.center }
-  total * (1.0 / F64(patches.size))
-}
 
 test "a swatch curls gently away from its right side, and its columns stay straight" {
   patches = patches_of("co 8, turn\nrepeat 4\np8, turn, k8, turn\nend")
@@ -49,7 +38,7 @@ test "the example's heel turns a corner, so that its foot points away from its l
 }
 
 // Each wrap's row ends with the stitch before it, and the wrapped loop was made in an earlier row.
-fn widest_wrap(played: lesson.Lesson, patches: [Patch]) -> F64 {
+fn widest_wrap(played: Lesson, patches: [Patch]) -> F64 {
   var stitches = List<Size>(), widest = 0.0, wraps = 0
   for step in played.steps {
     if step.loop_id is some(id) { stitches.push(id) }
@@ -69,7 +58,7 @@ test "a wrapped heel is a cup that's held shut, whether its wraps are lifted or 
   patches = patches_of(source)
 
   // A wrap is 1.2 long before it's stretched. With nothing to hold them, the ends gape to 2.4.
-  expect widest_wrap(lesson.play(notation.parse(source)), patches) < 1.5
+  expect widest_wrap(samples.play(source), patches) < 1.5
 
   // With no flap or gusset, the foot turns less sharply than the other example's.
   ankle = middle(patches[384..416])
@@ -83,18 +72,6 @@ test "a wrapped heel is a cup that's held shut, whether its wraps are lifted or 
   expect heel_rows.all(patch => (patch.center - inside).dot(patch.normal()) > 0.0)
 }
 
-// How far the knots of a round are from its middle, at least and at most, as a share of the radius
-// that a circle of them would have. That's measured along their right sides, so it's negative for a
-// knot that faces inward.
-fn roundness(round: [Patch]) -> (F64, F64) {
-  center = middle(round)
-  radius = F64(round.size) / tau
-  shares = round
-    .map(patch => (patch.center - center).dot(patch.normal()) / radius)
-    .sorted_by(share => share)
-  (shares[0], shares[shares.size - 1])
-}
-
 test "however a tube is begun, each of its rounds is open and has its right side out" {
   set_time_limit(120s)
   size = each(16, 32)
@@ -104,10 +81,7 @@ test "however a tube is begun, each of its rounds is open and has its right side
     + ", turn, k to end".repeat(flat_rows)
     + (if added > 0 { ", co {added}" } else { "" })
     + ", (next, k to end) x16"
-  for round in patches_of(source).last_items(12 * size).chunks(size) {
-    (least, most) = roundness(round)
-    expect 0.7 < least and most < 1.3
-  }
+  expect_open_rounds(patches_of(source).last_items(12 * size), size)
 }
 
 // Each round is open, with every stitch upright, and rises no more than a spiral has to.
@@ -185,13 +159,6 @@ test "a short cuff stays level if it loses or gains stitches, or is bound off" {
 
   patches = patches_of("co {cast_on}, {rows}")
   expect_a_level_round(patches.last_items(size), growth(patches[..cast_on]))
-}
-
-fn expect_open_rounds(patches: [Patch], size: Int) {
-  for round in patches.chunks(size) {
-    (least, most) = roundness(round)
-    expect 0.7 < least and most < 1.3
-  }
 }
 
 test "a frilled cuff leaves the tube below it open" {

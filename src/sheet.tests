@@ -1,10 +1,7 @@
 // Checks that made-up flat pieces stay open, however they widen.
 import vectors { Vec3 }
-import ./lesson
-import ./mesh
-import ./notation
+import ./measures { patches_of }
 import ./samples { flat_heel }
-import ./shape
 import ./surface { Patch }
 
 // Each is a row or a few, and can be worked on four stitches or more without leaving fewer.
@@ -25,12 +22,11 @@ table Rows     | text: Str {
 type Piece = List<Rows> where it.size <= 12
 type CastOn = Int where 4 <= it <= 12
 
-// Returns the patches, and then those of the last row.
-fn settled(source: Str) -> (List<Patch>, List<Patch>) {
-  played = lesson.play(notation.parse("{source}, turn, k to end"))
-  expect played.stop is none
-  patches = shape.settle(mesh.of_lesson(played)).patches
-  (patches, patches.last_items(played.knitter.fabric.needles[played.knitter.right].size))
+// Works one more row. Returns all of the patches, and then those of that row.
+fn with_last_row(source: Str) -> (List<Patch>, List<Patch>) {
+  longer = "{source}, turn, k to end"
+  (patches, knitter) = (patches_of(longer), samples.play(longer).knitter)
+  (patches, patches.last_items(knitter.fabric.needles[knitter.right].size))
 }
 
 // The needle's ends are well apart, and it never turns back on its way from one to the other. A
@@ -51,7 +47,7 @@ fn expect_an_open_needle(row: [Patch]) {
 test "any flat piece that widens is open, and faces one way" (cast_on: CastOn, piece: Piece) {
   set_time_limit(120s)
   rows = piece.map(part => ", turn, {part.text}").join("")
-  (patches, last_row) = settled("co {cast_on}{rows}, co 1, (turn, k to end) x8")
+  (patches, last_row) = with_last_row("co {cast_on}{rows}, co 1, (turn, k to end) x8")
   expect_an_open_needle(last_row)
 
   // Part of a tube or a scroll would face away from the rest.
@@ -62,8 +58,8 @@ test "any flat piece that widens is open, and faces one way" (cast_on: CastOn, p
 
 test "a piece is as open if it's cast on in two parts as if it's cast on at once" {
   rows = "(turn, k to end) x15"
-  (_, expected) = settled("co 16, turn, p16, {rows}")
-  (_, last_row) = settled("co 4, turn, {each("p4, co 12", "co 12, p4")}, {rows}")
+  (_, expected) = with_last_row("co 16, turn, p16, {rows}")
+  (_, last_row) = with_last_row("co 4, turn, {each("p4, co 12", "co 12, p4")}, {rows}")
   expect (span(last_row) - span(expected)).abs() < 0.5
 }
 
@@ -73,19 +69,18 @@ test "a piece stays open if it widens after a heel, or by picking up" {
   turned = flat_heel.cut_text("Gusset edge").0
   source = each("{turned}k to end, co 14", "{turned}co 14, k to end", "co 4, (turn, k4) x30, pu 24")
 
-  expect_an_open_needle(settled("{source}, (turn, k to end) x12").1)
+  expect_an_open_needle(with_last_row("{source}, (turn, k to end) x12").1)
 }
 
 test "a heel that widens first still cups" {
   turned =
     flat_heel.cut_text("Gusset edge").0.replace("co 14, turn, p to end", "co 4, turn, p4, co 10")
-  (patches, last_row) = settled("{turned}k to end")
+  (patches, last_row) = with_last_row("{turned}k to end")
   flap = patches[4..18][7].up.normalize_or_zero()
   expect last_row[4].up.normalize_or_zero().dot(flap) < 0.7
 }
 
 test "a piece that widens may end with a decrease that reaches around to its own row" {
-  played = lesson.play(notation.parse("co 3, turn, k2, turn, k2, co 1, next, k2tog"))
-  expect played.stop is none
-  expect shape.settle(mesh.of_lesson(played)).patches.all(patch => patch.center.is_finite())
+  patches = patches_of("co 3, turn, k2, turn, k2, co 1, next, k2tog")
+  expect patches.all(patch => patch.center.is_finite())
 }

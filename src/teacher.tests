@@ -40,11 +40,11 @@ fn Model.can_follow(edit self, rows: Str) -> Bool {
   @stop is none
 }
 
+pub fn one_of(edit rng: Rng, choices: [Str]) -> Text { choices[rng.below(choices.size)] }
+
 type Teacher { rng: Rng }
 
 fn Teacher.count(edit self, most: Int) -> Int { 1 + @rng.below(most) }
-
-fn Teacher.one_of(edit self, words: [Str]) -> Text { words[@rng.below(words.size)] }
 
 // A row, or a `repeat` with up to `depth` levels.
 fn Teacher.block(edit self, depth: Int) -> Text {
@@ -67,33 +67,55 @@ fn Teacher.instruction(edit self, depth: Int) -> Text {
     8 if depth > 0 => "({@instructions(depth - 1)}) x{@count(3)}"
     9 | 10 => "{@stitches(0)}, turn"
     11 => "pu {@count(2)}"
-    12 => "{@one_of(["k", "k", "bo"])} to end, pu {@count(4)}"
-    13 => "({@one_of(["sl 1", "k 1", "bo 1"])}, {@rest_of_row()}) x{@count(4)}"
+    12 => "{one_of(edit @rng, ["k", "k", "bo"])} to end, pu {@count(4)}"
+    13 => "({one_of(edit @rng, ["sl 1", "k 1", "bo 1"])}, {@rest_of_row()}) x{@count(4)}"
     14 => "{@stitches(0)}, w&t"
-    15 => @one_of(["w&t", "w&t x2", "w&t x3", "co 2, turn, k 1, w&t x5", "sl to end, next, w&t"])
-    16 => "{@one_of(["w&t, turn", "w&t x4", "w&t, turn, sl 1, w&t, sl 1, turn"])}, {@lift()}"
-    17 => "co {@count(2)}, turn, w&t, {@one_of(["turn", "w&t"])}, {@lift()}"
-    18 => "{@one_of(["", "w&t, turn, "])}{@one_of(["k2tog", "ssk", "p2tog", "ssp"])} x1"
-    19 => "k {@count(3)}, w&t, sl to end, turn, {@repeatable(depth)} to {@one_of(["wrap", "1 before wrap"])}"
-    else => "{@one_of(["k", "p", "sl"])} to end, {@move()}"
+    15 => one_of(edit @rng, [
+      "w&t",
+      "w&t x2",
+      "w&t x3",
+      "co 2, turn, k 1, w&t x5",
+      "sl to end, next, w&t",
+    ])
+    16 =>
+      "{one_of(edit @rng, ["w&t, turn", "w&t x4", "w&t, turn, sl 1, w&t, sl 1, turn"])}, {@lift()}"
+    17 => "co {@count(2)}, turn, w&t, {one_of(edit @rng, ["turn", "w&t"])}, {@lift()}"
+    18 => "{one_of(edit @rng, ["", "w&t, turn, "])}{one_of(edit @rng, ["k2tog", "ssk", "p2tog", "ssp"])} x1"
+    19 => "k {@count(3)}, w&t, sl to end, turn, {@repeatable(depth)} to {one_of(edit @rng, ["wrap", "1 before wrap"])}"
+    else => "{one_of(edit @rng, ["k", "p", "sl"])} to end, {@move()}"
   }
 }
 
-fn Teacher.move(edit self) -> Text { @one_of(["turn", "turn", "turn", "next", "gather", "spare"]) }
+fn Teacher.move(edit self) -> Text {
+  one_of(edit @rng, ["turn", "turn", "turn", "next", "gather", "spare"])
+}
 
 fn Teacher.rest_of_row(edit self) -> Text {
-  stitches = @one_of(["k to end", "k to end", "k to last 1, bo 1"])
-  "{stitches}, {@one_of(["turn", "turn", "spare, turn, next"])}"
+  stitches = one_of(edit @rng, ["k to end", "k to end", "k to last 1, bo 1"])
+  "{stitches}, {one_of(edit @rng, ["turn", "turn", "spare, turn, next"])}"
 }
 
 fn Teacher.lift(edit self) -> Text {
-  stitch = @one_of(["kw", "pw"])
-  @one_of(["{stitch} 1", "{stitch} 1", "{stitch} 2", "{stitch} to end", "({stitch} 1, k 1) to end"])
+  stitch = one_of(edit @rng, ["kw", "pw"])
+  one_of(edit @rng, [
+    "{stitch} 1",
+    "{stitch} 1",
+    "{stitch} 2",
+    "{stitch} to end",
+    "({stitch} 1, k 1) to end",
+  ])
 }
 
 fn Teacher.goal(edit self) -> Text {
   count = @count(3)
-  @one_of(["end", "last {count}", "gap", "{count} before gap", "wrap", "{count} before wrap"])
+  one_of(edit @rng, [
+    "end",
+    "last {count}",
+    "gap",
+    "{count} before gap",
+    "wrap",
+    "{count} before wrap",
+  ])
 }
 
 // A fixed number of stitches from the left needle.
@@ -105,7 +127,9 @@ fn Teacher.stitches(edit self, depth: Int) -> Text {
 
 fn Teacher.repeatable(edit self, depth: Int) -> Text {
   if depth == 0 or @rng.chance(0.6) {
-    return @one_of(["k", "k", "k", "p", "p", "p", "sl", "sl", "bo", "k2tog", "ssk", "p2tog", "ssp"])
+    return one_of(edit @rng, [
+      "k", "k", "k", "p", "p", "p", "sl", "sl", "bo", "k2tog", "ssk", "p2tog", "ssp",
+    ])
   }
 
   "({List.filled_by(@count(3), _ => @stitches(depth - 1)).join(", ")})"

@@ -147,6 +147,11 @@ pub fn Panel.at(self, time: F64) -> List<Seen> {
   seen
 }
 
+// The same, but whichever elements draw it, so that two films can be compared.
+pub fn Panel.looks_at(self, time: F64) -> List<Seen> {
+  @at(time).map(seen => Seen { ..seen, serial: 0 })
+}
+
 data Inherited { class: Text = "", color: Text = "", place: Place = Place {}, opacity: F64 = 1.0 }
 
 fn Panel.look(self, serial: Size, time: F64, outer: Inherited, edit seen: List<Seen>) {
