@@ -5,7 +5,7 @@ import ./listing
 import ./maneuvers { Maneuver }
 import ./model { Model, Needle }
 import ./notation { Pattern }
-import ./samples { heel, flat_heel, wrapped_heel }
+import ./samples { flat_heel, heel, wrapped_heel }
 import ./start
 import ./teacher
 

@@ -1,11 +1,25 @@
-// Checks made-up frills by comparing each tube with the same one that has no frill.
+// Checks that a frill leaves its tube open. Made-up ones are compared with the same tube with none.
 import math { tau }
-import ./measures { middle, patches_of }
+import server/scenarios
+import ./command { expect_picture }
+import ./measures { expect_open_rounds, middle, patches_of }
 import ./mesh
-import ./samples { heel, wrapped_heel }
+import ./samples { heel, lesson_of, wrapped_heel }
 import ./shape
 import ./surface { Patch }
 import ./teacher
+
+test "a frilled cuff leaves the tube below it open" {
+  set_time_limit(120s)
+  (cuff, decrease, leg) = each((64, "k2tog", 32), (96, "(k1, k2tog)", 64))
+  source = "co {cuff}, next, (k to end, next) x3, {decrease} to end, next, (k to end, next) x24"
+  expect_open_rounds(patches_of(source).last_items(25 * leg), leg)
+}
+
+test "the command draws a frilled tube" with scenarios {
+  set_time_limit(120s)
+  expect_picture("co 64, next\n(k to end, next) x3\nk2tog to end, next\n(k to end, next) x24\n")
+}
 
 type Leg = Int where 24 <= it <= 64
 type Depth = Int where 0 <= it <= 9
@@ -106,7 +120,7 @@ test "a frill can be drawn whatever is done after it" (seed: u64) {
   set_time_limit(120s)
   frill = each("co 40, next, k2tog to end", "co 20, next, (k1, co 1) x20")
   move = each("next", "turn")
-  played = samples.play("{frill}, {move}\n{teacher.directions(seed, 30)}")
+  played = lesson_of("{frill}, {move}\n{teacher.directions(seed, 30)}")
   for patch in shape.settle(mesh.of_lesson(played)).patches {
     expect patch.center.is_finite() and patch.across.is_finite() and patch.up.is_finite()
   }

@@ -1,6 +1,5 @@
 // Follows the directions one stitch at a time, and records each step. Its claims say that this is
 // done as reading.stet defines it.
-import ./fabric { LoopId }
 import ./joins { Join }
 import ./knitter { Knitter, Trouble }
 import ./maneuvers { Maneuver }

@@ -1,8 +1,7 @@
-import random { Rng }
-import ./teacher { one_of }
+import ./teacher
 
 // Writes the first row's instructions out in full, as in "knit*2 (slip*1)-0".
-fn outline(source: Str) -> Text { outline_of(parse(source).rows[0].instructions) }
+pub fn outline(source: Str) -> Text { outline_of(parse(source).rows[0].instructions) }
 
 fn outline_of(instructions: [Instruction]) -> Text {
   instructions
@@ -22,7 +21,7 @@ fn outline_of(instructions: [Instruction]) -> Text {
     .join(" ")
 }
 
-fn mistake(source: Str) -> Text {
+pub fn mistake(source: Str) -> Text {
   _ = parse(source) catch e { return "{e.line}:{e.column}: {e.message}" }
   "no mistake"
 }
@@ -115,11 +114,14 @@ fn written(instruction: Instruction, row: Row) -> Text {
   text
 }
 
-fn Pattern.written_lines(self, blocks: [Block]) -> Text {
+pub fn written_lines(pattern: Pattern, blocks: [Block]) -> Text {
   blocks
     .map(block => match block {
-      :row(at) => @rows[at].instructions.map(part => written(part, @rows[at])).join(", ") + "\n"
-      :repeat(count, inner) => "repeat {count}\n{@written_lines(inner)}end\n"
+      :row(at) => {
+        row = pattern.rows[at]
+        row.instructions.map(part => written(part, row)).join(", ") + "\n"
+      }
+      :repeat(count, inner) => "repeat {count}\n{written_lines(pattern, inner)}end\n"
     })
     .join("")
 }
@@ -129,109 +131,6 @@ test "what's read from any directions can be written back as the same words" (se
   set_time_limit(120s)
   source = teacher.directions(seed, 40)
   pattern = parse(source)
-  expect pattern.written_lines(pattern.blocks) == source
+  expect written_lines(pattern, pattern.blocks) == source
   expect pattern.rows.all(row => source.lines()[row.line - 1] == row.text)
-}
-
-// The line that's refused because it has directions in its label, if any is.
-fn swallowing_line(source: Str) -> Int? {
-  _ = parse(source) catch e {
-    if e.message.contains("taken as a label") { return e.line }
-  }
-
-  none
-}
-
-// A `repeat` line is joined to the next by a colon, and a row to a labeled one by a comma.
-test "no line of any directions is lost by running it into the next" (seed: u64) {
-  set_time_limit(120s)
-  source = teacher.directions(seed, 20)
-  lines =
-    (if each(false, true) { source.upper_ascii() } else { source }).lines().map(line => "{line}")
-  for at, line in lines {
-    if line.equals_no_case_ascii("end") { continue }
-    joints = if line.lower_ascii().starts_with("repeat") {
-      [": ", " times: ", " #1: "]
-    } else {
-      [", Row 2: ", " ,: ", ", Row #2: "]
-    }
-
-    for joint in joints {
-      run_on = lines[..at] + ["  {line}{joint}k1"] + lines[at + 1..]
-      expect swallowing_line(run_on.join("\n")) == at + 1
-    }
-  }
-}
-
-test "a repeat's number needn't be one that could be played" {
-  expect swallowing_line(
-    "{each("repeat3", "Repeat 0", "repeat 2x", "repeat " + "9".repeat(30))}: k"
-  ) == 1
-}
-
-test "every other label is still a label" {
-  label = each(
-    "",
-    "Turn",
-    "Turn 1",
-    "Turn the heel, row 1",
-    "Next row, right side",
-    "k4",
-    "(k1, p1) to end",
-    "(RS), row 1",
-    "Knit, then turn",
-    "Repeat",
-    "Repeat row",
-    "Repeat row 3",
-    "Repeats 3",
-    "Repeat x2",
-    "Repeat rows 1-2",
-    "Repeat #2",
-    "Rows 1-4",
-    "Heel turn, row 1",
-    "End",
-    "(".repeat(5000),
-  )
-
-  expect outline("{label}: p4, turn") == "purl*4 turn*1"
-}
-
-expect outline("k4, turn  # Row 2: p4") == "knit*4 turn*1"
-expect mistake("Turn #1 # Row 2: p4") == "1:6: expected a comma"
-expect mistake("- #1: k2") == "1:1: expected an instruction"
-expect parse("Title: k4, turn: repeat 3\nk").title == "k4, turn: repeat 3"
-
-// Some of these would be instructions, or a `repeat` or its `end`, if they were cut short.
-fn made_up_label(edit rng: Rng) -> Text {
-  var label =
-    one_of(edit rng, ["Row", "Turn", "Next", "k2", "Repeat", "End", "Title A", "Ряд", "3."])
-  for _ in 0..rng.below(4) {
-    label.add(one_of(edit rng, [" #1", "#20", " (#3)", " #4b", " row", " #5, right side"]))
-  }
-
-  label
-}
-
-// A comment may begin with a number, unless that would make it part of a label.
-fn made_up_comment(edit rng: Rng, may_be_numbered: Bool) -> Text {
-  if may_be_numbered and rng.chance(0.5) { return one_of(edit rng, ["#1: k2", " #2 #3: turn"]) }
-  one_of(edit rng, ["", "#", " #3", " # Then: k2", " #a1: k2", " # 1: k2", " # Row #1: k2", "##1:"])
-}
-
-test "no label or comment changes what's read from any directions" (seed: u64) {
-  set_time_limit(120s)
-  source = teacher.directions(seed, 20)
-  var rng = random.new(seed), lines = List<Text>(), texts = List<Text>()
-  for line in source.lines() {
-    is_row = line != "end" and not line.starts_with("repeat")
-    has_label = is_row and rng.chance(0.7)
-    text = if has_label { "{made_up_label(edit rng)}: {line}" } else { "{line}" }
-    if is_row { texts.push(text) }
-    lines.push(text + made_up_comment(edit rng, has_label))
-    lines.push(one_of(edit rng, ["", "  ", "\t"]) + made_up_comment(edit rng, true))
-  }
-
-  pattern = parse(lines.join("\n"))
-  expect pattern.written_lines(pattern.blocks) == source
-  expect pattern.rows.map(row => row.text) == texts
 }

@@ -1,5 +1,5 @@
 import ./fabric { LoopId }
-import ./samples { heel, flat_heel, small_sock, small_wrapped_heel }
+import ./samples { flat_heel, heel, small_sock, small_wrapped_heel }
 import ./screening
 import ./teacher
 import ./viewer { Seen, film_of, long_after, panel, shapes, words }

@@ -3,11 +3,11 @@ import ./lesson { Lesson }
 import ./mesh { Knot }
 import ./notation
 
-pub fn play(source: Str) -> Lesson { lesson.play(notation.parse(source)) }
+pub fn lesson_of(source: Str) -> Lesson { lesson.play(notation.parse(source)) }
 
 // The directions have to play to their end.
 pub fn knots_of(source: Str) -> List<Knot> {
-  played = play(source)
+  played = lesson_of(source)
   expect played.stop is none
   mesh.of_lesson(played)
 }

@@ -1,7 +1,7 @@
 import math { tau }
 import ./lesson { Lesson }
 import ./measures { expect_open_rounds, middle, patches_of, roundness }
-import ./samples { heel, wrapped_heel }
+import ./samples { heel, lesson_of, wrapped_heel }
 import ./surface { row_height }
 
 test "a swatch curls gently away from its right side, and its columns stay straight" {
@@ -58,7 +58,7 @@ test "a wrapped heel is a cup that's held shut, whether its wraps are lifted or 
   patches = patches_of(source)
 
   // A wrap is 1.2 long before it's stretched. With nothing to hold them, the ends gape to 2.4.
-  expect widest_wrap(samples.play(source), patches) < 1.5
+  expect widest_wrap(lesson_of(source), patches) < 1.5
 
   // With no flap or gusset, the foot turns less sharply than the other example's.
   ankle = middle(patches[384..416])
@@ -159,24 +159,4 @@ test "a short cuff stays level if it loses or gains stitches, or is bound off" {
 
   patches = patches_of("co {cast_on}, {rows}")
   expect_a_level_round(patches.last_items(size), growth(patches[..cast_on]))
-}
-
-test "a frilled cuff leaves the tube below it open" {
-  set_time_limit(120s)
-  (cuff, decrease, leg) = each((64, "k2tog", 32), (96, "(k1, k2tog)", 64))
-  source = "co {cuff}, next, (k to end, next) x3, {decrease} to end, next, (k to end, next) x24"
-  expect_open_rounds(patches_of(source).last_items(25 * leg), leg)
-}
-
-// The needle runs from one side to the other, and never turns back.
-test "a flat piece that widens is an open sheet" {
-  (source, size) = each(
-    ("co 4, turn, p4, co 12, turn\n(k to end, turn, p to end, turn) x8", 16),
-    ("co 4, turn, p4, turn\n(k1, co 1, k to last 1, co 1, k1, turn, p to end, turn) x10", 24),
-  )
-
-  needle = patches_of(source).last_items(size).map(patch => patch.center)
-  chord = needle[size - 1] - needle[0]
-  expect chord.length() > 0.7 * F64(size)
-  for at in 1..size { expect (needle[at] - needle[at - 1]).dot(chord) > 0.0 }
 }

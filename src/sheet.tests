@@ -1,8 +1,30 @@
-// Checks that made-up flat pieces stay open, however they widen.
+// Checks that flat pieces stay open, however they widen.
 import vectors { Vec3 }
+import server/scenarios
+import ./command { expect_picture }
 import ./measures { patches_of }
-import ./samples { flat_heel }
+import ./samples { flat_heel, lesson_of }
 import ./surface { Patch }
+
+// The needle runs from one side to the other, and never turns back.
+test "a flat piece that widens is an open sheet" {
+  (source, size) = each(
+    ("co 4, turn, p4, co 12, turn\n(k to end, turn, p to end, turn) x8", 16),
+    ("co 4, turn, p4, turn\n(k1, co 1, k to last 1, co 1, k1, turn, p to end, turn) x10", 24),
+  )
+
+  needle = patches_of(source).last_items(size).map(patch => patch.center)
+  chord = needle[size - 1] - needle[0]
+  expect chord.length() > 0.7 * F64(size)
+  for at in 1..size { expect (needle[at] - needle[at - 1]).dot(chord) > 0.0 }
+}
+
+test "the command draws a sheet that widens" with scenarios {
+  set_time_limit(120s)
+  expect_picture(
+    "co 4, turn, p4, turn\n(k1, co 1, k to last 1, co 1, k1, turn, p to end, turn) x10\n"
+  )
+}
 
 // Each is a row or a few, and can be worked on four stitches or more without leaving fewer.
 table Rows     | text: Str {
@@ -25,7 +47,7 @@ type CastOn = Int where 4 <= it <= 12
 // Works one more row. Returns all of the patches, and then those of that row.
 fn with_last_row(source: Str) -> (List<Patch>, List<Patch>) {
   longer = "{source}, turn, k to end"
-  (patches, knitter) = (patches_of(longer), samples.play(longer).knitter)
+  (patches, knitter) = (patches_of(longer), lesson_of(longer).knitter)
   (patches, patches.last_items(knitter.fabric.needles[knitter.right].size))
 }
 
