@@ -3,7 +3,7 @@
 //
 // The directions are written out as one list of orders, with no brackets or repeats. A reading then
 // takes them from the front, one at a time.
-import ./knitter { Knitter, Trouble }
+import ./knitter { Knitter }
 import ./lesson { Stop, TooLarge }
 import ./maneuvers { Maneuver }
 import ./notation { Action, Block, Count, Instruction, Landmark, Pattern }

@@ -1,6 +1,6 @@
 // Lays out a flat piece that grows wider than it's begun.
 import vectors { vec3 }
-import ./mesh { Course, Knot }
+import ./mesh { Knot }
 import ./squeeze
 import ./surface { Point, row_height }
 
