@@ -59,6 +59,7 @@ pub data Held { needle: NeedleId, count: Size, loops: List<HeldLoop> = [] }
 
 fn Held.new(knitter: Knitter, needle: NeedleId) -> Held {
   var held = Held { needle, count: knitter.fabric.needles[needle].size }
+  held.loops.reserve(min(in_view, held.count))
   held.look_past(0, knitter)
   held
 }
