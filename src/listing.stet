@@ -45,4 +45,12 @@ pub fn describe(pattern: Pattern, lesson: Lesson) -> Text {
   text
 }
 
-fn numbers(ids: [LoopId]) -> Text { ids.map(id => "{id + 1}").join(" ") }
+fn numbers(ids: [LoopId]) -> Text {
+  var text = ""
+  for id in ids {
+    if not text.is_empty() { text.push(' ') }
+    text.add_int(id + 1)
+  }
+
+  text
+}
